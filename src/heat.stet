@@ -1,0 +1,126 @@
+// How heat moves through the chip and the batter. It's counted in whole units, and whatever leaves
+// one cell is added to another or to the losses, so rounding can't make or destroy any.
+import ./grid { Cell, cell_count, side }
+
+// A cell that holds no heat is at room temperature, and each `per_degree` units add 1 °C.
+pub const room_celsius = 20
+pub const per_degree = 1 << 12
+
+// The chip's cells come first, and then the batter's, so both layers are one array.
+const both_layers = 2 * cell_count
+
+// A conductance is the share of a difference in heat that flows in one step, in 1024ths.
+const share_bits = 10
+const along_chip = 20
+const along_batter = 8
+const chip_to_batter = 64
+const chip_to_heat_sink = 8
+const batter_to_air = 2
+
+// Entry i is the conductance from cell i to the next one in that direction. It's 0 past an edge.
+const eastward: [u8; both_layers] = conductances(1)
+const southward: [u8; both_layers] = conductances(side)
+const upward: [u8; both_layers] = conductances(cell_count)
+
+pub type Heat {
+  cells: [i32; both_layers] = [0; both_layers],
+  pub readonly put_in: Int = 0,
+  pub readonly lost: Int = 0,
+}
+
+pub fn Heat.new() -> Heat { Heat {} }
+
+pub fn at_celsius(celsius: Int) -> Int { (celsius - room_celsius) * per_degree }
+
+pub fn to_celsius(heat: Int) -> Int { room_celsius + heat / per_degree }
+
+pub fn Heat.chip(self) -> [i32] {
+  claim result.size == cell_count
+
+  @cells[..cell_count]
+}
+
+// A cell with no batter stays at 0.
+pub fn Heat.batter(self) -> [i32] {
+  claim result.size == cell_count
+
+  @cells[cell_count..]
+}
+
+pub fn Heat.stored(self) -> Int { @cells.sum() }
+
+// Adds `power` to the chip's cells, lets heat spread, and takes away what the surroundings draw.
+pub fn Heat.step(edit self, power: [i32; cell_count]) {
+  tested claim @stored() == (old self).stored() + power.sum() - (@lost - old @lost)
+
+  @put_in += warm(edit @cells[..cell_count], power)
+
+  var flows = [i32(0); both_layers]
+  conduct(edit @cells, 1, eastward, edit flows)
+  conduct(edit @cells, side, southward, edit flows)
+  conduct(edit @cells, cell_count, upward, edit flows)
+
+  @lost += cool(edit @cells[..cell_count], chip_to_heat_sink)
+  @lost += cool(edit @cells[cell_count..], batter_to_air)
+}
+
+// Returns how much was added.
+simd fn warm(edit cells: [i32], power: [i32]) -> Int {
+  require cells.size == cell_count, power.size == cell_count
+
+  var added = 0
+  for i in 0..cell_count {
+    cells[i] += power[i]
+    added += power[i]
+  }
+
+  added
+}
+
+// Moves heat between each cell and the one that's `gap` further on. `flows` is scratch space.
+simd fn conduct(edit cells: [i32], gap: Size, conductance: [u8], edit flows: [i32]) {
+  require cells.size == both_layers, conductance.size == both_layers, flows.size == both_layers
+  require gap <= both_layers
+
+  links = both_layers - gap
+  for i in 0..links { flows[i] = share(cells[i] - cells[i + gap], conductance[i]) }
+  for i in 0..links { cells[i] -= flows[i] }
+  for i in 0..links { cells[i + gap] += flows[i] }
+}
+
+// Returns how much was taken away.
+simd fn cool(edit cells: [i32], conductance: u8) -> Int {
+  require cells.size == cell_count
+
+  var taken = 0
+  for i in 0..cell_count {
+    loss = share(cells[i], conductance)
+    cells[i] -= loss
+    taken += loss
+  }
+
+  taken
+}
+
+// Rounds to the nearest unit.
+inline fn share(difference: i32, conductance: u8) -> i32 {
+  (difference * i32(conductance) + (1 << (share_bits - 1))) >> share_bits
+}
+
+fn conductances(gap: Size) -> [u8; both_layers] {
+  var all = [u8(0); both_layers]
+  for from in 0..both_layers - gap { all[from] = conductance_between(from, from + gap) }
+  all
+}
+
+fn conductance_between(from: Int, to: Int) -> u8 {
+  (a, b) = (from % cell_count, to % cell_count)
+  if a == b {
+    return if grid.has_batter[a] { chip_to_batter } else { 0 }
+  }
+
+  is_beside = (a % side - b % side).abs() + (a / side - b / side).abs() == 1
+  if not is_beside { return 0 }
+  if from < cell_count { return along_chip }
+  if grid.has_batter[a] and grid.has_batter[b] { along_batter } else { 0 }
+}
