@@ -1,0 +1,79 @@
+// Reads a picture in Netpbm's PGM format, whose pixels are either text (P2) or bytes (P5).
+import ./picture { Picture }
+
+pub table Problem | message: LogLine {
+  not_pgm         | "it isn't a PGM picture, which starts with P2 or P5"
+  bad_number      | "it has something else where a number should be"
+  no_pixels       | "its width or its height is 0"
+  bad_white       | "its value for white isn't from 1 to 65535"
+  cut_short       | "it ends before its last pixel"
+  too_bright      | "it has a pixel that's brighter than its value for white"
+}
+
+const word_ends = ascii_set(" \t\r\n\x0b\x0c#")
+const line_ends = ascii_set("\r\n")
+
+type Input { rest: [u8] }
+
+// Anything after the last pixel is ignored, since a PGM file may hold more pictures.
+pub fn parse(bytes: [u8]) -> Picture {
+  claim never panics
+  claim if succeeds { result.pixels.all(pixel => pixel <= result.white) }
+
+  is_text = bytes.starts_with("P2")
+  if not is_text and not bytes.starts_with("P5") { fail Problem.not_pgm }
+
+  var input = Input { rest: bytes[2..] }
+  width = input.next_number()
+  height = input.next_number()
+  if width == 0 or height == 0 { fail Problem.no_pixels }
+  white = u16.of(input.next_number()) else fail Problem.bad_white
+  if white == 0 { fail Problem.bad_white }
+
+  // A pixel takes at least a byte, so this refuses a huge size before any memory is set aside.
+  if width > input.rest.size / height { fail Problem.cut_short }
+
+  // In a P5 file, just one blank comes before the pixels, which may look like blanks themselves.
+  if not is_text {
+    input.skip_comment()
+    _ = input.next_byte()
+  }
+
+  var pixels = List<u16>()
+  for _ in 0..width * height {
+    pixel = if is_text { input.next_number() } else { input.next_sample(white) }
+    if pixel > white { fail Problem.too_bright }
+    pixels.push(u16(pixel))
+  }
+
+  Picture { width, height, white, pixels }
+}
+
+fn Input.next_number(edit self) -> Int {
+  claim if succeeds { result >= 0 }
+
+  while @rest.first() is some(byte) and word_ends.has(byte) {
+    if byte == '#' { @skip_comment() } else { @rest = @rest[1..] }
+  }
+
+  if @rest.is_empty() { fail Problem.cut_short }
+  end = @rest.find_in(word_ends) else @rest.size
+  number = @rest[..end].parse_digits(10) else fail Problem.bad_number
+  @rest = @rest[end..]
+  Int.of(number) else fail Problem.bad_number
+}
+
+fn Input.skip_comment(edit self) {
+  if @rest.starts_with("#") { @rest = @rest[(@rest.find_in(line_ends) else @rest.size)..] }
+}
+
+fn Input.next_sample(edit self, white: u16) -> Int {
+  first = @next_byte()
+  if white < 256 { first } else { 256 * first + @next_byte() }
+}
+
+fn Input.next_byte(edit self) -> Int {
+  byte = @rest.first() else fail Problem.cut_short
+  @rest = @rest[1..]
+  byte
+}

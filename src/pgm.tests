@@ -1,0 +1,43 @@
+type Length = Int where 1 <= it <= 4
+type White = u16 where it > 0
+
+test "both forms read back" (width: Length, height: Length, white: White, values: [u16; 16]) {
+  pixels = values[..width * height].map(value => u16(Int(value) % (Int(white) + 1)))
+  expected = Picture { width, height, white, pixels }
+  expect parse("P2 {width} {height} {white} {pixels.map(pixel => "{pixel}").join(" ")}") == expected
+
+  var raw = copy "P5\n{width} {height}\n{white}\n".bytes
+  for pixel in pixels {
+    if white < 256 { raw.push(u8(pixel)) } else { raw.put_be16(pixel) }
+  }
+
+  expect parse(raw) == expected
+}
+
+test "comments and any blanks may separate the numbers" {
+  expect parse("P2\r\n# by hand\r\n2\t1# size\n 9\n\n0 # black\n9\n").pixels == [0, 9]
+  expect parse("P5 2 1 255# white\nab").pixels == ['a', 'b']
+}
+
+test "raw pixels may look like blanks or comments" {
+  expect parse("P5 3 1 255\n\n #").pixels == ['\n', ' ', '#']
+}
+
+test "a damaged picture is refused with its reason" {
+  expect parse(each("", "P", "P6 1 1 255 abc", "GIF89a")) fails :not_pgm
+  expect parse(
+    each("P2 -1 1 9 0", "P2 1 1 9 1x", "P2 99999999999999999999 1 9 0")
+  ) fails :bad_number
+  expect parse(each("P2 0 1 9", "P5 1 0 9 ")) fails :no_pixels
+}
+
+test "pixels have to be in range" {
+  expect parse(each("P2 1 1 0 0", "P2 1 1 65536 0")) fails :bad_white
+  expect parse(each("P2 1 1 9 10", "P5 1 1 9 a", "P5 1 1 256 ab")) fails :too_bright
+}
+
+test "a picture can't promise more pixels than it has" {
+  expect parse(
+    each("P2", "P2 2 2 9 1 2 3", "P5 2 1 255 a", "P5 1 1 65535 a", "P5 9000000000 9000000000 255 a")
+  ) fails :cut_short
+}
