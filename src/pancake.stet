@@ -1,0 +1,54 @@
+// How batter browns, and how close a pancake is to its picture.
+import arrays
+import ./grid { cell_count }
+import ./heat
+import ./picture { Shades }
+
+// Batter doesn't brown below this temperature. Above it, the rate is the square of the excess.
+pub const onset_celsius = 120
+const onset = heat.at_celsius(onset_celsius)
+
+// Batter goes from pale to its darkest brown in 20,000 steps at 50 °C above the onset.
+pub const square_degree_steps = 50 * 50 * 20_000
+
+// The excess is rounded down to 16ths of a degree, so that its square fits in 32 bits.
+const excess_shift = 8
+const excess_per_degree = heat.per_degree >> excess_shift
+const darkest_dose = square_degree_steps * excess_per_degree * excess_per_degree
+
+// Doses are whole numbers, since a float would stop growing in a long, slow cook.
+pub type Pancake { doses: [Int; cell_count] = [0; cell_count] }
+
+pub fn Pancake.new() -> Pancake { Pancake {} }
+
+// Cooks for one step. `batter` is the heat in each cell.
+pub simd fn Pancake.brown(edit self, batter: [i32]) {
+  require batter.size == cell_count
+  tested claim every cell in 0..cell_count { @doses[cell] >= (old @doses)[cell] }
+
+  for cell in 0..cell_count {
+    excess = (max(batter[cell], i32(onset)) - i32(onset)) >> excess_shift
+    @doses[cell] += Int(excess) * Int(excess)
+  }
+}
+
+pub fn Pancake.shades(self) -> Shades { arrays.map(@doses, dose => F32(dose) / F32(darkest_dose)) }
+
+// The root mean square of the difference, over the cells that have batter.
+pub fn error(cooked: Shades, wanted: Shades) -> F64 {
+  batter_mean(cell => F64(cooked[cell] - wanted[cell]).powi(2)).sqrt()
+}
+
+// The error of the best pancake that's one shade all over, which is the score to beat.
+pub fn even_error(wanted: Shades) -> F64 {
+  error([F32(batter_mean(cell => F64(wanted[cell]))); cell_count], wanted)
+}
+
+fn batter_mean(value: fn(grid.Cell) -> F64) -> F64 {
+  var total = 0.0, count = 0
+  for cell in 0..cell_count {
+    if grid.has_batter[cell] { (total, count) = (total + value(cell), count + 1) }
+  }
+
+  total / F64(count)
+}
