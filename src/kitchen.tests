@@ -1,0 +1,26 @@
+import ./grid { cell_count, side }
+import ./heat
+
+// A short cook can only brown lightly. The scripts in test/ cook for the full time.
+test "a short cook browns a faint picture, and keeps its books" {
+  set_time_limit(120s)
+  var wanted = [F32(0); cell_count]
+  for cell in 0..cell_count {
+    if cell % side < 24 and cell / side < 40 { wanted[cell] = 0.1 }
+  }
+
+  meal = cook(wanted, 2010)
+  shades = meal.pancake.shades()
+  expect pancake.error(shades, wanted) < pancake.even_error(wanted) / 3.0
+  expect shades[28 * side + 12].is_near(0.1, 0.01)
+  expect shades[50 * side + 45] == 0.0
+
+  expect meal.migrations > 0 and meal.placement.loads.sum() == task_count
+  expect meal.chip.heat.put_in == meal.chip.heat.stored() + meal.chip.heat.lost
+}
+
+test "a white picture leaves the batter cold, with every task parked" {
+  meal = cook([0.0; cell_count], 200)
+  expect meal.placement.homes.all(home => quotas.parking.has(home))
+  expect meal.chip.heat.batter().all(warmth => warmth < heat.per_degree)
+}

@@ -1,0 +1,24 @@
+import math
+
+test "a cell asks for heat if it will be too pale, and refuses it if it will be too dark" {
+  time_left: F32 = 1.0 / 2500.0  // At 50 degrees above the onset, this browns by 1.
+  expect worth_of_a_degree(0.5, 0.0, time_left) > 0.0
+  expect worth_of_a_degree(0.5, onset + 30.0, time_left) > 0.0
+  expect worth_of_a_degree(0.5, onset + 40.0, time_left) < 0.0
+  expect worth_of_a_degree(-0.1, onset + 1.0, time_left) < 0.0
+
+  // A cell that's done doesn't mind its neighbours' heat until that would brown it.
+  expect worth_of_a_degree(each(0.0, -0.1), onset - 1.0, time_left) == 0.0
+}
+
+test "tasks go to what still needs browning, within the number that there are" {
+  // The top half is already done.
+  var cooked = [F32(0); cell_count]
+  cooked[..cell_count / 2].fill(1.0)
+  var scheduler = Scheduler.new([1.0; cell_count], 100)
+  for _ in 0..5 { scheduler.revise(cooked, [0; cell_count], 30_000) }
+
+  expect scheduler.plan[..12 * 32].all(load => load == 0.0)
+  expect scheduler.plan[24 * 32 + 16] > 0.1
+  expect math.sum(scheduler.plan).is_near(100.0, 0.01)
+}
