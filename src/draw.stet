@@ -11,15 +11,18 @@ pub type Ink = grey | brown
 const characters = ".:-=+*#%@"
 const reset = "\x1b[0m"
 
-// These are evenly spaced from pale batter, at 0, to the darkest brown, at 1. The last is burnt.
+// These run from pale batter, at 0, to the darkest brown, at 1. The last two are burnt.
 const browns = [
   [250, 232, 184],
   [236, 188, 102],
   [198, 130, 54],
   [140, 78, 30],
   [78, 40, 18],
-  [28, 20, 16],
+  [38, 20, 12],
+  [0, 0, 0],
 ]
+
+const browns_per_shade = 4
 
 // The nearest that a 256-colour terminal has, from 0 to 1.
 const browns_of_256 = [230, 223, 222, 179, 172, 130, 94, 52]
@@ -80,7 +83,7 @@ fn rgb(shade: F32, ink: Ink) -> Text {
 }
 
 fn brown(shade: F32) -> [Int; 3] {
-  position = shade * F32(browns.size - 2)
+  position = shade * F32(browns_per_shade)
   below = position.to_int_clamped(0, browns.size - 2)
   above_share = nearest(position - F32(below), 257)
   arrays.map(

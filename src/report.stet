@@ -1,0 +1,47 @@
+// What's printed when the pancake is done.
+import colors { ColorSupport }
+import ./draw
+import ./grid { core_count, side }
+import ./heat
+import ./kitchen { Meal }
+import ./pancake
+import ./picture { Shades }
+
+pub data Screen { support: ColorSupport, columns: Int }
+
+const gap = "  "
+
+pub fn text(wanted: Shades, meal: Meal, screen: Screen) -> Text {
+  cooked = meal.pancake.shades()
+  before: List<Text> = ["The picture".pad_end(side)] + draw.disc(wanted, :grey, screen.support)
+  after: List<Text> = ["The pancake"] + draw.disc(cooked, :brown, screen.support)
+  drawing = if screen.columns >= 2 * side + gap.size {
+    List.filled_by(before.size, row => "{before[row]}{gap}{after[row]}")
+  } else {
+    before + [""] + after
+  }
+
+  lines = drawing + [""] + figures(meal) + [score(cooked, wanted)]
+  lines.map(line => "{line.trim_end()}\n").join("")
+}
+
+fn figures(meal: Meal) -> List<Text> {
+  tasks = meal.placement.loads.sum().with_commas()
+  moves = meal.migrations.with_commas()
+  trips = meal.chip.trips.with_commas()
+  put_in = meal.chip.heat.put_in.with_commas()
+  stored = meal.chip.heat.stored().with_commas()
+  lost = meal.chip.heat.lost.with_commas()
+  [
+    "Tasks  {tasks} on {core_count.with_commas()} cores, moved {moves} times",
+    "Cores  throttled {trips} times, and peaked at {heat.to_celsius(meal.chip.peak)} °C",
+    "Heat   {put_in} put in = {stored} stored + {lost} lost",
+  ]
+}
+
+fn score(cooked: Shades, wanted: Shades) -> Text {
+  error = percent(pancake.error(cooked, wanted))
+  "Error  {error} RMS, where an evenly browned pancake gets {percent(pancake.even_error(wanted))}"
+}
+
+fn percent(share: F64) -> Text { "{(100.0 * share).to_fixed(1)}%" }

@@ -1,0 +1,28 @@
+import ./grid { cell_count }
+
+fn raw_lines(columns: Int) -> List<Text> {
+  var halves = [F32(0); cell_count]
+  halves[cell_count / 2..].fill(1.0)
+  text(halves, kitchen.cook(halves, 0), Screen { support: :plain, columns })
+    .lines()
+    .map(line => "{line}")
+}
+
+test "a narrow screen has the pancake below the picture, and the error comes last" {
+  lines = raw_lines(129)
+  expect lines[0] == "The picture" and lines[17] == "@".repeat(64)
+  expect lines[34] == "The pancake" and lines[51] == ".".repeat(64)
+  expect lines[67..].join("\n") == """
+
+    Tasks  2,048 on 1,024 cores, moved 0 times
+    Cores  throttled 0 times, and peaked at 20 °C
+    Heat   0 put in = 0 stored + 0 lost
+    Error  70.7% RMS, where an evenly browned pancake gets 50.0%
+    """
+}
+
+test "a wide screen has them side by side" {
+  lines = raw_lines(130)
+  expect lines.size == 38 and lines[0].find_bytes("The pancake") == 66
+  expect lines[17] == "{"@".repeat(64)}  {".".repeat(64)}"
+}
