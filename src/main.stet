@@ -1,26 +1,37 @@
-// pancake PICTURE [--steps N]
+// pancake [PICTURE | --seed N] [--steps N]
 import cli
 import io
 import terminal
 import unix { Terminal }
+import ./doodle
 import ./kitchen
 import ./pgm
-import ./picture { Shades }
-import ./report { Screen }
+import ./report { Order, Screen }
 
 // Browns a picture into a pancake, by moving busy tasks around the chip that it's cooking on.
 data Options {
-  picture: cli.FileOrDash,  // a greyscale picture in PGM format, or - for standard input
-  steps: Steps = 30_000,    // how many heat steps to cook for
-}
+  picture: cli.FileOrDash?,  // a greyscale picture in PGM format, or - for standard input
+  seed: u64?,                // which picture to make up, when none is given (random by default)
+  steps: Steps = 30_000,     // how many heat steps to cook for
+} where picture is none or seed is none, "give a picture or --seed, but not both"
 
 Options is cli.Cli { picture as "PICTURE" }
 
 // The heat ledger can count this many steps with every core flat out.
 type Steps = Int where 0 <= it <= 10_000_000_000
 
-fn read_picture(file: cli.FileOrDash) -> Shades {
-  pgm.parse(io.reader_or_stdin(file.path()).read_all()).fit()
+// A seed that's chosen for the user is short, so that it's easy to type again.
+const short_seeds = 100_000
+
+fn take_order(options: Options) -> Order {
+  if options.picture is some(file) {
+    bytes = io.reader_or_stdin(file.path()).read_all()
+    return Order { title: "The picture", wanted: pgm.parse(bytes).fit() }
+  }
+
+  seed = options.seed else u64(Random.below(short_seeds))
+  made_up = doodle.make_up(seed)
+  Order { title: "A {made_up.subject.name} (--seed {seed})", wanted: made_up.shades }
 }
 
 // A pipe has no width, and gets the narrow layout.
@@ -36,15 +47,15 @@ fn screen() -> Screen {
 
 fn main() -> u8 {
   options = cli.read<Options>("pancake") catch e { return cli.report(e) }
-  wanted = read_picture(options.picture) catch e {
+  order = take_order(options) catch e {
     return match e {
       pgm.Problem(problem) => io.report(1, "pancake: can't use that picture: {problem.message}")
       io.Error(reason) => io.report(2, "pancake: {reason}")
     }
   }
 
-  meal = kitchen.cook(wanted, options.steps)
-  io.with_stdout(add => add(report.text(wanted, meal, screen()))) catch e {
+  meal = kitchen.cook(order.wanted, options.steps)
+  io.with_stdout(add => add(report.text(order, meal, screen()))) catch e {
     return io.report(3, "pancake: the output is incomplete: {e}")
   }
 

@@ -16,6 +16,14 @@ test "a picture comes from a file or from standard input" with scenarios {
   })
 }
 
+test "with no picture it makes one up, and says how to get it again" with scenarios {
+  with_tool(() => {
+    cooked = run_command("--steps 0")
+    seed = cooked.stdout.cut_text("(--seed ").1?.cut(')').0 else panic("no seed was printed")
+    expect cooked.exit_code == 0 and run_command("--steps 0 --seed {seed}") == cooked
+  })
+}
+
 test "each mistake has its message and its exit code" with scenarios {
   with_tool(() => {
     expect run_command("notes") == CommandResult {
@@ -26,5 +34,6 @@ test "each mistake has its message and its exit code" with scenarios {
     expect run_command("x")
       == CommandResult { exit_code: 2, stderr: "pancake: \"x\": no such file or folder\n" }
     expect run_command("black.pgm --steps=-1").exit_code == 2
+    expect run_command("black.pgm --seed 1").stderr.contains("a picture or --seed, but not both")
   })
 }

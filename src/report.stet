@@ -7,13 +7,14 @@ import ./kitchen { Meal }
 import ./pancake
 import ./picture { Shades }
 
+pub data Order { title: Text, wanted: Shades }
 pub data Screen { support: ColorSupport, columns: Int }
 
 const gap = "  "
 
-pub fn text(wanted: Shades, meal: Meal, screen: Screen) -> Text {
+pub fn text(order: Order, meal: Meal, screen: Screen) -> Text {
   cooked = meal.pancake.shades()
-  before: List<Text> = ["The picture".pad_end(side)] + draw.disc(wanted, :grey, screen.support)
+  before: List<Text> = [order.title.pad_end(side)] + draw.disc(order.wanted, :grey, screen.support)
   after: List<Text> = ["The pancake"] + draw.disc(cooked, :brown, screen.support)
   drawing = if screen.columns >= 2 * side + gap.size {
     List.filled_by(before.size, row => "{before[row]}{gap}{after[row]}")
@@ -21,7 +22,7 @@ pub fn text(wanted: Shades, meal: Meal, screen: Screen) -> Text {
     before + [""] + after
   }
 
-  lines = drawing + [""] + figures(meal) + [score(cooked, wanted)]
+  lines = drawing + [""] + figures(meal) + [score(cooked, order.wanted)]
   lines.map(line => "{line.trim_end()}\n").join("")
 }
 

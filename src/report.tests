@@ -3,7 +3,8 @@ import ./grid { cell_count }
 fn raw_lines(columns: Int) -> List<Text> {
   var halves = [F32(0); cell_count]
   halves[cell_count / 2..].fill(1.0)
-  text(halves, kitchen.cook(halves, 0), Screen { support: :plain, columns })
+  order = Order { title: "The picture", wanted: halves }
+  text(order, kitchen.cook(halves, 0), Screen { support: :plain, columns })
     .lines()
     .map(line => "{line}")
 }

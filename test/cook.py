@@ -48,6 +48,10 @@ for name, darkness, most in [
 ]:
     assert cook(name, ["-"], pgm(darkness))[0] <= most
 
+for seed in range(5):
+    error, even_error = cook(f"seed {seed}", ["--seed", str(seed)])
+    assert error < even_error / 3
+
 assert cook("a short cook", ["-", "--steps", "10000"], pgm(ring))[0] <= 11
 assert cook("a long cook", ["-", "--steps", "99999"], pgm(ring))[0] <= 11
 
