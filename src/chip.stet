@@ -1,6 +1,6 @@
 // The cores, which turn their tasks into heat, and throttle when they're too hot.
-import ./grid { Core, cell_count, core_count }
-import ./heat { Heat }
+import ./grid { Core, cell_count, core_count, cores_across, side }
+import ./heat { Heat, Warmth }
 
 // A core runs this many tasks at once. Any more wait their turn, and add no heat.
 pub const slots = 8
@@ -14,7 +14,7 @@ pub const resume_celsius = 220
 const limit = heat.at_celsius(limit_celsius)
 const resume = heat.at_celsius(resume_celsius)
 
-type Running = Int where 0 <= it <= slots
+type Running = i32 where 0 <= it <= slots
 
 pub type Chip {
   pub readonly heat: Heat = Heat.new(),
@@ -29,25 +29,48 @@ pub type Chip {
 pub fn Chip.new() -> Chip { Chip {} }
 
 // Runs one heat step, with `loads[core]` tasks on each core.
-pub fn Chip.step(edit self, loads: [Size; core_count]) {
-  var power = [i32(0); cell_count]
+pub simd fn Chip.step(edit self, loads: [Size; core_count]) {
+  readings = sensors(@heat.chip())
+  var trips: i32 = 0, peak: i32 = 0
   for core in 0..core_count {
-    reading = sensor(@heat.chip(), core)
-    is_throttled = reading > if @is_throttled[core] { resume } else { limit }
-    @trips += Int(is_throttled and not @is_throttled[core])
-    @peak = max(@peak, reading)
+    was_throttled = @is_throttled[core]
+    is_throttled = readings[core] > if was_throttled { i32(resume) } else { i32(limit) }
+    trips += i32(is_throttled & (not was_throttled))
+    peak = max(peak, readings[core])
     @is_throttled[core] = is_throttled
-    @running[core] = if is_throttled { 0 } else { min(loads[core], slots) }
-    for cell in grid.cells_over(core) { power[cell] = i32(@running[core] * task_power) }
+    @running[core] = if is_throttled { 0 } else { i32(min(loads[core], slots)) }
   }
 
-  @heat.step(power)
+  @trips += trips
+  @peak = max(@peak, Int(peak))
+  @heat.step(power_from(@running))
 }
 
-// A core is as hot as the hottest of its cells.
-inline fn sensor(cells: [i32], core: Core) -> Int {
+// A core is as hot as the hottest of its cells. This goes by rows, so that it's vectorized.
+inline fn sensors(cells: [Warmth]) -> [Warmth; core_count] {
   require cells.size == cell_count
 
-  [a, b, c, d] = grid.cells_over(core)
-  max(max(cells[a], cells[b]), max(cells[c], cells[d]))
+  var readings: [Warmth; core_count] = [0; core_count]
+  for y in 0..cores_across {
+    for x in 0..cores_across {
+      at = 2 * (y * side + x)
+      readings[y * cores_across + x] =
+        max(max(cells[at], cells[at + 1]), max(cells[at + side], cells[at + side + 1]))
+    }
+  }
+
+  readings
+}
+
+inline fn power_from(running: [Running; core_count]) -> [i32; cell_count] {
+  var power = [i32(0); cell_count]
+  for y in 0..side {
+    for x in 0..cores_across {
+      amount = running[y / 2 * cores_across + x] * task_power
+      power[y * side + 2 * x] = amount
+      power[y * side + 2 * x + 1] = amount
+    }
+  }
+
+  power
 }

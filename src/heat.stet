@@ -6,6 +6,12 @@ import ./grid { Cell, cell_count, side }
 pub const room_celsius = 20
 pub const per_degree = 1 << 12
 
+// This goes up to 1,024 degrees, which throttling keeps far out of reach. With that range, a flow
+// is worked out in 32-bit vector lanes, with no test for overflow.
+pub type Warmth = i32 where 0 <= it < 1024 * per_degree
+
+type Flow = i32 where -1024 * per_degree <= it <= 1024 * per_degree
+
 // The chip's cells come first, and then the batter's, so both layers are one array.
 const both_layers = 2 * cell_count
 
@@ -23,7 +29,7 @@ const southward: [u8; both_layers] = conductances(side)
 const upward: [u8; both_layers] = conductances(cell_count)
 
 pub type Heat {
-  cells: [i32; both_layers] = [0; both_layers],
+  cells: [Warmth; both_layers] = [0; both_layers],
   pub readonly put_in: Int = 0,
   pub readonly lost: Int = 0,
 }
@@ -34,14 +40,14 @@ pub fn at_celsius(celsius: Int) -> Int { (celsius - room_celsius) * per_degree }
 
 pub fn to_celsius(heat: Int) -> Int { room_celsius + heat / per_degree }
 
-pub fn Heat.chip(self) -> [i32] {
+pub fn Heat.chip(self) -> [Warmth] {
   claim result.size == cell_count
 
   @cells[..cell_count]
 }
 
 // A cell with no batter stays at 0.
-pub fn Heat.batter(self) -> [i32] {
+pub fn Heat.batter(self) -> [Warmth] {
   claim result.size == cell_count
 
   @cells[cell_count..]
@@ -55,7 +61,7 @@ pub fn Heat.step(edit self, power: [i32; cell_count]) {
 
   @put_in += warm(edit @cells[..cell_count], power)
 
-  var flows = [i32(0); both_layers]
+  var flows: [Flow; both_layers] = [0; both_layers]
   conduct(edit @cells, 1, eastward, edit flows)
   conduct(edit @cells, side, southward, edit flows)
   conduct(edit @cells, cell_count, upward, edit flows)
@@ -65,7 +71,7 @@ pub fn Heat.step(edit self, power: [i32; cell_count]) {
 }
 
 // Returns how much was added.
-simd fn warm(edit cells: [i32], power: [i32]) -> Int {
+simd fn warm(edit cells: [Warmth], power: [i32]) -> Int {
   require cells.size == cell_count, power.size == cell_count
 
   var added = 0
@@ -78,18 +84,19 @@ simd fn warm(edit cells: [i32], power: [i32]) -> Int {
 }
 
 // Moves heat between each cell and the one that's `gap` further on. `flows` is scratch space.
-simd fn conduct(edit cells: [i32], gap: Size, conductance: [u8], edit flows: [i32]) {
+simd fn conduct(edit cells: [Warmth], gap: Size, conductance: [u8], edit flows: [Flow]) {
   require cells.size == both_layers, conductance.size == both_layers, flows.size == both_layers
-  require gap <= both_layers
+  require gap <= cell_count
 
   links = both_layers - gap
   for i in 0..links { flows[i] = share(cells[i] - cells[i + gap], conductance[i]) }
-  for i in 0..links { cells[i] -= flows[i] }
-  for i in 0..links { cells[i + gap] += flows[i] }
+  for i in 0..gap { cells[i] -= flows[i] }
+  for i in gap..links { cells[i] += flows[i - gap] - flows[i] }
+  for i in links..both_layers { cells[i] += flows[i - gap] }
 }
 
 // Returns how much was taken away.
-simd fn cool(edit cells: [i32], conductance: u8) -> Int {
+simd fn cool(edit cells: [Warmth], conductance: u8) -> Int {
   require cells.size == cell_count
 
   var taken = 0

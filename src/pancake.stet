@@ -22,7 +22,7 @@ pub type Pancake { doses: [Int; cell_count] = [0; cell_count] }
 pub fn Pancake.new() -> Pancake { Pancake {} }
 
 // Cooks for one step. `batter` is the heat in each cell.
-pub simd fn Pancake.brown(edit self, batter: [i32]) {
+pub simd fn Pancake.brown(edit self, batter: [heat.Warmth]) {
   require batter.size == cell_count
   tested claim every cell in 0..cell_count { @doses[cell] >= (old @doses)[cell] }
 

@@ -35,7 +35,7 @@ pub fn Scheduler.new(wanted: Shades, task_count: Size) -> Scheduler {
 }
 
 // Improves the plan, given the pancake so far and the heat that's in its batter.
-pub simd fn Scheduler.revise(edit self, cooked: Shades, batter: [i32], steps_left: Int) {
+pub simd fn Scheduler.revise(edit self, cooked: Shades, batter: [heat.Warmth], steps_left: Int) {
   require batter.size == cell_count, steps_left > 0
 
   settled = @footprint.spread(@plan)
