@@ -33,6 +33,8 @@ pub type Heat {
   pub readonly put_in: Int = 0,
   pub readonly lost: Int = 0,
 }
+  // Heat put in equals heat stored plus heat lost, exactly.
+  claim @put_in == @cells.sum() + @lost
 
 pub fn Heat.new() -> Heat { Heat {} }
 
@@ -53,11 +55,15 @@ pub fn Heat.batter(self) -> [Warmth] {
   @cells[cell_count..]
 }
 
-pub fn Heat.stored(self) -> Int { @cells.sum() }
+pub fn Heat.stored(self) -> Int {
+  claim @put_in == result + @lost
+
+  @cells.sum()
+}
 
 // Adds `power` to the chip's cells, lets heat spread, and takes away what the surroundings draw.
 pub fn Heat.step(edit self, power: [i32; cell_count]) {
-  tested claim @stored() == (old self).stored() + power.sum() - (@lost - old @lost)
+  claim @put_in == old @put_in + power.sum()
 
   @put_in += warm(edit @cells[..cell_count], power)
 
@@ -73,9 +79,12 @@ pub fn Heat.step(edit self, power: [i32; cell_count]) {
 // Returns how much was added.
 simd fn warm(edit cells: [Warmth], power: [i32]) -> Int {
   require cells.size == cell_count, power.size == cell_count
+  claim result == power.sum() and cells.sum() == (old cells).sum() + result
 
   var added = 0
   for i in 0..cell_count {
+    invariant added == power[..i].sum() and cells.sum() == (old cells).sum() + added
+
     cells[i] += power[i]
     added += power[i]
   }
@@ -87,20 +96,40 @@ simd fn warm(edit cells: [Warmth], power: [i32]) -> Int {
 simd fn conduct(edit cells: [Warmth], gap: Size, conductance: [u8], edit flows: [Flow]) {
   require cells.size == both_layers, conductance.size == both_layers, flows.size == both_layers
   require gap <= cell_count
+  claim cells.sum() == (old cells).sum()
 
   links = both_layers - gap
   for i in 0..links { flows[i] = share(cells[i] - cells[i + gap], conductance[i]) }
-  for i in 0..gap { cells[i] -= flows[i] }
-  for i in gap..links { cells[i] += flows[i - gap] - flows[i] }
-  for i in links..both_layers { cells[i] += flows[i - gap] }
+
+  // Each flow leaves cell i, and arrives `gap` cells later. The invariants count what's on its way.
+  for i in 0..gap {
+    invariant cells.sum() + flows[..i].sum() == (old cells).sum()
+
+    cells[i] -= flows[i]
+  }
+
+  for i in gap..links {
+    invariant cells.sum() + flows[..i].sum() - flows[..i - gap].sum() == (old cells).sum()
+
+    cells[i] += flows[i - gap] - flows[i]
+  }
+
+  for i in links..both_layers {
+    invariant cells.sum() + flows[..links].sum() - flows[..i - gap].sum() == (old cells).sum()
+
+    cells[i] += flows[i - gap]
+  }
 }
 
 // Returns how much was taken away.
 simd fn cool(edit cells: [Warmth], conductance: u8) -> Int {
   require cells.size == cell_count
+  claim result >= 0 and cells.sum() == (old cells).sum() - result
 
   var taken = 0
   for i in 0..cell_count {
+    invariant taken >= 0 and cells.sum() == (old cells).sum() - taken
+
     loss = share(cells[i], conductance)
     cells[i] -= loss
     taken += loss

@@ -24,7 +24,7 @@ pub fn Pancake.new() -> Pancake { Pancake {} }
 // Cooks for one step. `batter` is the heat in each cell.
 pub simd fn Pancake.brown(edit self, batter: [heat.Warmth]) {
   require batter.size == cell_count
-  tested claim every cell in 0..cell_count { @doses[cell] >= (old @doses)[cell] }
+  claim every cell in 0..cell_count { @doses[cell] >= (old @doses)[cell] }
 
   for cell in 0..cell_count {
     excess = (max(batter[cell], i32(onset)) - i32(onset)) >> excess_shift
