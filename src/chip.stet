@@ -30,6 +30,20 @@ pub fn Chip.new() -> Chip { Chip {} }
 
 // Runs one heat step, with `loads[core]` tasks on each core.
 pub simd fn Chip.step(edit self, loads: [Size; core_count]) {
+  // A core that's over its limit does no work, and nor does one that hasn't yet cooled.
+  claim every core in 0..core_count {
+    @is_throttled[core]
+      == (is_above((old @heat).chip(), core, limit_celsius)
+        or ((old @is_throttled)[core] and is_above((old @heat).chip(), core, resume_celsius)))
+  }
+
+  claim every core in 0..core_count {
+    @running[core] == if @is_throttled[core] { 0 } else { min(loads[core], slots) }
+  }
+
+  // The only heat that goes in is from the tasks that ran.
+  claim @heat.put_in == old @heat.put_in + power_from(@running).sum()
+
   readings = sensors(@heat.chip())
   var trips: i32 = 0, peak: i32 = 0
   for core in 0..core_count {
@@ -49,10 +63,15 @@ pub simd fn Chip.step(edit self, loads: [Size; core_count]) {
 // A core is as hot as the hottest of its cells. This goes by rows, so that it's vectorized.
 inline fn sensors(cells: [Warmth]) -> [Warmth; core_count] {
   require cells.size == cell_count
+  claim every core in 0..core_count { result[core] == hottest(cells, core) }
 
   var readings: [Warmth; core_count] = [0; core_count]
   for y in 0..cores_across {
+    invariant every core in 0..y * cores_across { readings[core] == hottest(cells, core) }
+
     for x in 0..cores_across {
+      invariant every core in 0..y * cores_across + x { readings[core] == hottest(cells, core) }
+
       at = 2 * (y * side + x)
       readings[y * cores_across + x] =
         max(max(cells[at], cells[at + 1]), max(cells[at + side], cells[at + side + 1]))
@@ -63,9 +82,19 @@ inline fn sensors(cells: [Warmth]) -> [Warmth; core_count] {
 }
 
 inline fn power_from(running: [Running; core_count]) -> [i32; cell_count] {
+  claim every cell in 0..cell_count { result[cell] == running[grid.core_under(cell)] * task_power }
+
   var power = [i32(0); cell_count]
   for y in 0..side {
+    invariant every cell in 0..y * side {
+      power[cell] == running[grid.core_under(cell)] * task_power
+    }
+
     for x in 0..cores_across {
+      invariant every cell in 0..y * side + 2 * x {
+        power[cell] == running[grid.core_under(cell)] * task_power
+      }
+
       amount = running[y / 2 * cores_across + x] * task_power
       power[y * side + 2 * x] = amount
       power[y * side + 2 * x + 1] = amount
@@ -73,4 +102,17 @@ inline fn power_from(running: [Running; core_count]) -> [i32; cell_count] {
   }
 
   power
+}
+
+spec fn is_above(cells: [Warmth], core: Core, celsius: Int) -> Bool {
+  require cells.size == cell_count
+
+  hottest(cells, core) > (celsius - heat.room_celsius) * heat.per_degree
+}
+
+spec fn hottest(cells: [Warmth], core: Core) -> Int {
+  require cells.size == cell_count
+
+  [a, b, c, d] = grid.cells_over(core)
+  max(max(cells[a], cells[b]), max(cells[c], cells[d]))
 }
