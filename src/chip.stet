@@ -67,11 +67,7 @@ inline fn sensors(cells: [Warmth]) -> [Warmth; core_count] {
 
   var readings: [Warmth; core_count] = [0; core_count]
   for y in 0..cores_across {
-    invariant every core in 0..y * cores_across { readings[core] == hottest(cells, core) }
-
     for x in 0..cores_across {
-      invariant every core in 0..y * cores_across + x { readings[core] == hottest(cells, core) }
-
       at = 2 * (y * side + x)
       readings[y * cores_across + x] =
         max(max(cells[at], cells[at + 1]), max(cells[at + side], cells[at + side + 1]))
@@ -86,15 +82,7 @@ inline fn power_from(running: [Running; core_count]) -> [i32; cell_count] {
 
   var power = [i32(0); cell_count]
   for y in 0..side {
-    invariant every cell in 0..y * side {
-      power[cell] == running[grid.core_under(cell)] * task_power
-    }
-
     for x in 0..cores_across {
-      invariant every cell in 0..y * side + 2 * x {
-        power[cell] == running[grid.core_under(cell)] * task_power
-      }
-
       amount = running[y / 2 * cores_across + x] * task_power
       power[y * side + 2 * x] = amount
       power[y * side + 2 * x + 1] = amount

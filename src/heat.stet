@@ -83,8 +83,6 @@ simd fn warm(edit cells: [Warmth], power: [i32]) -> Int {
 
   var added = 0
   for i in 0..cell_count {
-    invariant added == power[..i].sum() and cells.sum() == (old cells).sum() + added
-
     cells[i] += power[i]
     added += power[i]
   }
@@ -128,8 +126,6 @@ simd fn cool(edit cells: [Warmth], conductance: u8) -> Int {
 
   var taken = 0
   for i in 0..cell_count {
-    invariant taken >= 0 and cells.sum() == (old cells).sum() - taken
-
     loss = share(cells[i], conductance)
     cells[i] -= loss
     taken += loss

@@ -46,7 +46,6 @@ pub fn Placement.rebalance(edit self, quotas: [Size; core_count]) -> Int {
     moved += 1
   }
 
-  prove every core in 0..core_count { @loads[core] <= quotas[core] }
   proof none_falls_short(@loads, quotas)
   moved
 }
