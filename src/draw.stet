@@ -1,6 +1,5 @@
 // Draws the pancake's disc for a terminal. Each character stands for two cells, one above the
 // other, so the disc comes out round.
-import arrays
 import colors { ColorSupport }
 import ./grid { Cell, side }
 import ./picture { Shades }
@@ -86,12 +85,12 @@ fn brown(shade: F32) -> [Int; 3] {
   position = shade * F32(browns_per_shade)
   below = position.to_int_clamped(0, browns.size - 2)
   above_share = nearest(position - F32(below), 257)
-  arrays.map(
-    [0, 1, 2],
-    channel => (
-      browns[below][channel] * (256 - above_share) + browns[below + 1][channel] * above_share
-    ) / 256,
-  )
+  var mixed = browns[below]
+  for channel, above in browns[below + 1] {
+    mixed[channel] = (mixed[channel] * (256 - above_share) + above * above_share) / 256
+  }
+
+  mixed
 }
 
 // Picks one of `count` levels that run from 0 to 1. Anything darker gets the last.

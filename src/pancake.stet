@@ -1,5 +1,4 @@
 // How batter browns, and how close a pancake is to its picture.
-import arrays
 import ./grid { cell_count }
 import ./heat
 import ./picture { Shades }
@@ -32,7 +31,11 @@ pub simd fn Pancake.brown(edit self, batter: [heat.Warmth]) {
   }
 }
 
-pub fn Pancake.shades(self) -> Shades { arrays.map(@doses, dose => F32(dose) / F32(darkest_dose)) }
+pub fn Pancake.shades(self) -> Shades {
+  var shades = [F32(0); cell_count]
+  for cell, dose in @doses { shades[cell] = F32(dose) / F32(darkest_dose) }
+  shades
+}
 
 // The root mean square of the difference, over the cells that have batter.
 pub fn error(cooked: Shades, wanted: Shades) -> F64 {

@@ -1,5 +1,3 @@
-import arrays
-
 fn shade_after(steps: Int, celsius: Int) -> F32 {
   var pancake = Pancake.new()
   for _ in 0..steps { pancake.brown([i32(heat.at_celsius(celsius)); cell_count]) }
@@ -14,7 +12,11 @@ test "twice as far above the onset browns four times as fast" {
 }
 
 test "the error leaves out the corners, where there's no batter" {
-  corners = arrays.map(grid.has_batter, is_batter => if is_batter { F32(0) } else { F32(1) })
+  var corners = [F32(0); cell_count]
+  for cell, is_batter in grid.has_batter {
+    corners[cell] = if is_batter { 0.0 } else { 1.0 }
+  }
+
   expect error([0.0; cell_count], corners) == 0.0
   expect error([0.25; cell_count], corners) == 0.25
 }
