@@ -12,3 +12,18 @@
 5. The pancake looks like the picture, and the error that's printed is that pancake's error.
 6. A damaged picture is refused with a reason. It never crashes the command.
 7. Tens of thousands of heat steps finish in seconds.
+
+## Other rules
+- A picture of any size is scaled so that its longer side spans the pancake, and is centred on
+  white. The pancake is round, so the corners are cut off, and don't count toward the error.
+- White is unbrowned batter and black is the darkest brown. Batter can burn past that, which counts
+  as error. Only a true-colour terminal draws it darker.
+- The picture and the pancake are side by side on a terminal of 130 columns or more. Otherwise the
+  pancake is below. A pipe, `NO_COLOR` or a terminal with under 256 colours gets plain characters.
+- A made-up picture is a cat, a panda, a smiley, a flower or a fish. Its seed is printed above it.
+  Giving both a picture and `--seed` is refused.
+- Anything after a PGM picture's last pixel is ignored.
+- `--steps` goes from 0 to 10 billion, which keeps the heat ledger within 64 bits. Under about
+  5,000 steps, a dark picture comes out underdone.
+- The exit code is 1 for a damaged picture, 2 for a wrong option or a file that can't be read, and
+  3 if the output couldn't be written.
