@@ -64,6 +64,7 @@ pub fn Heat.stored(self) -> Int {
 // Adds `power` to the chip's cells, lets heat spread, and takes away what the surroundings draw.
 pub fn Heat.step(edit self, power: [i32; cell_count]) {
   claim @put_in == old @put_in + power.sum()
+  claim @lost >= old @lost  // No heat comes back in from the surroundings.
 
   @put_in += warm(edit @cells[..cell_count], power)
 
