@@ -22,8 +22,11 @@ const settling_steps = 1000
 // How many degrees one task adds to each cell of batter around it, once the heat has settled.
 pub type Footprint { rows: [[F32; span]; span] }
 
+// The chip is always the same, so this is measured once, when the program is built.
+pub const measured: Footprint = Footprint.measure()
+
 // Runs one core in the middle of a spare chip, and reads the batter above it.
-pub fn Footprint.measure() -> Footprint {
+fn Footprint.measure() -> Footprint {
   cells = grid.cells_over(core_count / 2 + cores_across / 2)
   var spare = Heat.new(), power = [i32(0); cell_count]
   for cell in cells { power[cell] = chip.slots * chip.task_power }

@@ -1,7 +1,6 @@
 import math
 
 test "the forecast is close to what the chip really does" {
-  footprint = Footprint.measure()
   var loads: [Size; core_count] = [0; core_count], plan = [F32(0); core_count]
   for (x, y, tasks) in [(8, 10, 4), (9, 10, 2), (20, 12, 5), (15, 24, 3), (16, 25, 3)] {
     loads[y * cores_across + x] = tasks
@@ -11,7 +10,7 @@ test "the forecast is close to what the chip really does" {
   var real = chip.Chip.new()
   for _ in 0..settling_steps { real.step(loads) }
 
-  predicted = footprint.spread(plan)
+  predicted = measured.spread(plan)
   expect predicted.any(degrees => degrees > 40.0)
   for cell, warmth in real.heat.batter() {
     expect predicted[cell].is_near(F32(warmth) / F32(heat.per_degree), 1.0)

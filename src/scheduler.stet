@@ -31,7 +31,7 @@ pub type Scheduler {
 }
 
 pub fn Scheduler.new(wanted: Shades, task_count: Size) -> Scheduler {
-  Scheduler { wanted, task_count, footprint: Footprint.measure() }
+  Scheduler { wanted, task_count, footprint: forecast.measured }
 }
 
 // Improves the plan, given the pancake so far and the heat that's in its batter.
