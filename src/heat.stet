@@ -16,12 +16,12 @@ type Flow = i32 where -1024 * per_degree <= it <= 1024 * per_degree
 const both_layers = 2 * cell_count
 
 // A conductance is the share of a difference in heat that flows in one step, in 1024ths.
-const share_bits = 10
-const along_chip = 20
-const along_batter = 8
-const chip_to_batter = 64
-const chip_to_heat_sink = 8
-const batter_to_air = 2
+pub const share_bits = 10
+pub const along_chip = 20
+pub const along_batter = 8
+pub const chip_to_batter = 64
+pub const chip_to_heat_sink = 8
+pub const batter_to_air = 2
 
 // Entry i is the conductance from cell i to the next one in that direction. It's 0 past an edge.
 const eastward: [u8; both_layers] = conductances(1)

@@ -5,15 +5,15 @@ import ./picture { Shades }
 
 // Batter doesn't brown below this temperature. Above it, the rate is the square of the excess.
 pub const onset_celsius = 120
-const onset = heat.at_celsius(onset_celsius)
+pub const onset = heat.at_celsius(onset_celsius)
 
 // Batter goes from pale to its darkest brown in 20,000 steps at 50 °C above the onset.
 pub const square_degree_steps = 50 * 50 * 20_000
 
 // The excess is rounded down to 16ths of a degree, so that its square fits in 32 bits.
-const excess_shift = 8
+pub const excess_shift = 8
 const excess_per_degree = heat.per_degree >> excess_shift
-const darkest_dose = square_degree_steps * excess_per_degree * excess_per_degree
+pub const darkest_dose = square_degree_steps * excess_per_degree * excess_per_degree
 
 // Doses are whole numbers, since a float would stop growing in a long, slow cook.
 pub type Pancake { doses: [Int; cell_count] = [0; cell_count] }

@@ -1,0 +1,58 @@
+// Sixteen floats that are worked on at once, and how a row of the grid is dealt out to them.
+import /src/grid { side }
+
+pub const lanes = 16
+pub type Lane = Int where 0 <= it < lanes
+pub type Vector = [F32; lanes]
+
+// A row of cells. Column x is in lane x / 4 of vector x % 4, so that most cells are in the same
+// lane as their neighbours, and few values have to cross lanes.
+pub const strands = side / lanes
+pub type Row = [Vector; strands]
+
+// A row of cores. Column x is in lane x / 2 of vector x % 2, which is the lane of its cells.
+pub type CoreRow = [Vector; 2]
+
+pub inline fn of(value: fn(Lane) -> F32) -> Vector {
+  var values = [F32(0); lanes]
+  for k in 0..lanes { values[k] = value(k) }
+  values
+}
+
+pub inline fn add(a: Vector, b: Vector) -> Vector { of(k => a[k] + b[k]) }
+
+// This is one instruction, since it does nothing special about NaNs, as `max` has to.
+pub inline fn larger(a: Vector, b: Vector) -> Vector {
+  of(k => if a[k] > b[k] { a[k] } else { b[k] })
+}
+
+// Gives each lane the value of the next one, and the last lane the first's.
+pub inline fn from_next(values: Vector) -> Vector { of(k => values[(k + 1) % lanes]) }
+
+pub inline fn from_previous(values: Vector) -> Vector { of(k => values[(k + lanes - 1) % lanes]) }
+
+pub inline fn row_of(value: fn(Int) -> F32) -> Row {
+  var row = [[F32(0); lanes]; strands]
+  for j in 0..strands { row[j] = of(k => value(strands * k + j)) }
+  row
+}
+
+pub inline fn core_row_of(value: fn(Int) -> F32) -> CoreRow {
+  [of(k => value(2 * k)), of(k => value(2 * k + 1))]
+}
+
+pub inline fn at_column(row: Row, x: Size) -> F32 { row[x % strands][x / strands] }
+
+test "a core is in the same lane as its cells" {
+  (cells, cores) = (row_of(x => F32(x)), core_row_of(x => F32(x)))
+  for x in 0..side {
+    expect at_column(cells, x) == F32(x)
+    expect cores[x % strands / 2][x / strands] == F32(x / 2)
+  }
+}
+
+test "values go round the lanes" {
+  numbers = of(k => F32(k))
+  expect from_next(numbers)[0] == 1.0 and from_next(numbers)[15] == 0.0
+  expect from_previous(from_next(numbers)) == numbers
+}
