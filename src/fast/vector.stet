@@ -21,6 +21,8 @@ pub inline fn of(value: fn(Lane) -> F32) -> Vector {
 
 pub inline fn add(a: Vector, b: Vector) -> Vector { of(k => a[k] + b[k]) }
 
+pub inline fn subtract(a: Vector, b: Vector) -> Vector { of(k => a[k] - b[k]) }
+
 // This is one instruction, since it does nothing special about NaNs, as `max` has to.
 pub inline fn larger(a: Vector, b: Vector) -> Vector {
   of(k => if a[k] > b[k] { a[k] } else { b[k] })
