@@ -28,6 +28,21 @@ pub type Chip {
 
 pub fn Chip.new() -> Chip { Chip {} }
 
+// What a chip has to report, with its heat in whole units.
+pub data Figures { trips: Int, peak: Int, put_in: Int, stored: Int, lost: Int }
+
+pub fn Chip.figures(self) -> Figures {
+  claim result.put_in == result.stored + result.lost
+
+  Figures {
+    trips: @trips,
+    peak: @peak,
+    put_in: @heat.put_in,
+    stored: @heat.stored(),
+    lost: @heat.lost,
+  }
+}
+
 // Runs one heat step, with `loads[core]` tasks on each core.
 pub simd fn Chip.step(edit self, loads: [Size; core_count]) {
   // A core that's over its limit does no work, and nor does one that hasn't yet cooled.

@@ -1,5 +1,8 @@
 // Cooks a pancake, by running the scheduler and the chip in turn.
-import ./chip { Chip }
+import ./chip { Chip, Figures }
+import ./fast/griddle { Griddle }
+import ./grid { cell_count }
+import ./heat { Warmth }
 import ./pancake { Pancake }
 import ./picture { Shades }
 import ./placement { Placement }
@@ -11,9 +14,39 @@ pub const task_count = 2048
 
 const steps_per_round = 25
 
-pub data Meal { pancake: Pancake, chip: Chip, placement: Placement, migrations: Int }
+pub data Meal {
+  shades: Shades,
+  batter: [Warmth; cell_count],
+  figures: Figures,
+  placement: Placement,
+  migrations: Int,
+}
 
 pub fn cook(wanted: Shades, steps: Size) -> Meal {
+  tested claim same as plain_cook
+  tested claim result.figures.put_in == result.figures.stored + result.figures.lost
+  claim result.placement.homes.size == task_count
+
+  var scheduler = Scheduler.new(wanted, task_count), dealer = Dealer.new()
+  var placement = Placement.new(task_count), migrations = 0
+  var griddle = Griddle.new()
+  for step in 0..steps by steps_per_round {
+    scheduler.revise(griddle.shades(), griddle.batter(), steps - step)
+    migrations += placement.rebalance(dealer.deal(scheduler.plan, task_count))
+    griddle.cook(placement.loads, min(steps_per_round, steps - step))
+  }
+
+  Meal {
+    shades: griddle.shades(),
+    batter: griddle.batter(),
+    figures: griddle.figures(),
+    placement,
+    migrations,
+  }
+}
+
+// This says what a cook is. The command runs `cook`, which has to give exactly the same meal.
+fn plain_cook(wanted: Shades, steps: Size) -> Meal {
   claim result.placement.homes.size == task_count
 
   var scheduler = Scheduler.new(wanted, task_count), dealer = Dealer.new()
@@ -29,5 +62,7 @@ pub fn cook(wanted: Shades, steps: Size) -> Meal {
     pancake.brown(chip.heat.batter())
   }
 
-  Meal { pancake, chip, placement, migrations }
+  var batter: [Warmth; cell_count] = [0; cell_count]
+  batter.copy_from(chip.heat.batter())
+  Meal { shades: pancake.shades(), batter, figures: chip.figures(), placement, migrations }
 }

@@ -10,17 +10,17 @@ test "a short cook browns a faint picture, and keeps its books" {
   }
 
   meal = cook(wanted, 2010)
-  shades = meal.pancake.shades()
+  shades = meal.shades
   expect pancake.error(shades, wanted) < pancake.even_error(wanted) / 3.0
   expect shades[28 * side + 12].is_near(0.1, 0.01)
   expect shades[50 * side + 45] == 0.0
 
   expect meal.migrations > 0 and meal.placement.loads.sum() == task_count
-  expect meal.chip.heat.put_in == meal.chip.heat.stored() + meal.chip.heat.lost
+  expect meal.figures.put_in == meal.figures.stored + meal.figures.lost
 }
 
 test "a white picture leaves the batter cold, with every task parked" {
   meal = cook([0.0; cell_count], 200)
   expect meal.placement.homes.all(home => quotas.parking.has(home))
-  expect meal.chip.heat.batter().all(warmth => warmth < heat.per_degree)
+  expect meal.batter.all(warmth => warmth < heat.per_degree)
 }

@@ -13,7 +13,7 @@ pub const square_degree_steps = 50 * 50 * 20_000
 // The excess is rounded down to 16ths of a degree, so that its square fits in 32 bits.
 pub const excess_shift = 8
 const excess_per_degree = heat.per_degree >> excess_shift
-pub const darkest_dose = square_degree_steps * excess_per_degree * excess_per_degree
+const darkest_dose = square_degree_steps * excess_per_degree * excess_per_degree
 
 // Doses are whole numbers, since a float would stop growing in a long, slow cook.
 pub type Pancake { doses: [Int; cell_count] = [0; cell_count] }
@@ -33,9 +33,11 @@ pub simd fn Pancake.brown(edit self, batter: [heat.Warmth]) {
 
 pub fn Pancake.shades(self) -> Shades {
   var shades = [F32(0); cell_count]
-  for cell, dose in @doses { shades[cell] = F32(dose) / F32(darkest_dose) }
+  for cell, dose in @doses { shades[cell] = shade(dose) }
   shades
 }
+
+pub inline fn shade(dose: Int) -> F32 { F32(dose) / F32(darkest_dose) }
 
 // The root mean square of the difference, over the cells that have batter.
 pub fn error(cooked: Shades, wanted: Shades) -> F64 {

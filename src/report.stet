@@ -13,7 +13,7 @@ pub data Screen { support: ColorSupport, columns: Int }
 const gap = "  "
 
 pub fn text(order: Order, meal: Meal, screen: Screen) -> Text {
-  cooked = meal.pancake.shades()
+  cooked = meal.shades
   before: List<Text> = [order.title.pad_end(side)] + draw.disc(order.wanted, :grey, screen.support)
   after: List<Text> = ["The pancake"] + draw.disc(cooked, :brown, screen.support)
   drawing = if screen.columns >= 2 * side + gap.size {
@@ -29,13 +29,13 @@ pub fn text(order: Order, meal: Meal, screen: Screen) -> Text {
 fn figures(meal: Meal) -> List<Text> {
   tasks = meal.placement.loads.sum().with_commas()
   moves = meal.migrations.with_commas()
-  trips = meal.chip.trips.with_commas()
-  put_in = meal.chip.heat.put_in.with_commas()
-  stored = meal.chip.heat.stored().with_commas()
-  lost = meal.chip.heat.lost.with_commas()
+  trips = meal.figures.trips.with_commas()
+  put_in = meal.figures.put_in.with_commas()
+  stored = meal.figures.stored.with_commas()
+  lost = meal.figures.lost.with_commas()
   [
     "Tasks  {tasks} on {core_count.with_commas()} cores, moved {moves} times",
-    "Cores  throttled {trips} times, and peaked at {heat.to_celsius(meal.chip.peak)} °C",
+    "Cores  throttled {trips} times, and peaked at {heat.to_celsius(meal.figures.peak)} °C",
     "Heat   {put_in} put in = {stored} stored + {lost} lost",
   ]
 }

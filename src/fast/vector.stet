@@ -13,6 +13,9 @@ pub type Row = [Vector; strands]
 // A row of cores. Column x is in lane x / 2 of vector x % 2, which is the lane of its cells.
 pub type CoreRow = [Vector; 2]
 
+// A whole number for each lane, for sums that would outgrow a float.
+pub type Totals = [Int; lanes]
+
 pub inline fn of(value: fn(Lane) -> F32) -> Vector {
   var values = [F32(0); lanes]
   for k in 0..lanes { values[k] = value(k) }
@@ -22,6 +25,10 @@ pub inline fn of(value: fn(Lane) -> F32) -> Vector {
 pub inline fn add(a: Vector, b: Vector) -> Vector { of(k => a[k] + b[k]) }
 
 pub inline fn subtract(a: Vector, b: Vector) -> Vector { of(k => a[k] - b[k]) }
+
+pub inline fn add_to(edit totals: Totals, amounts: Vector) {
+  for k in 0..lanes { totals[k] += amounts[k].to_int_clamped(-(1 << 24), 1 << 24) }
+}
 
 // This is one instruction, since it does nothing special about NaNs, as `max` has to.
 pub inline fn larger(a: Vector, b: Vector) -> Vector {

@@ -1,0 +1,91 @@
+// The chip and the pancake on it, cooked in bands on several threads.
+import parallel
+import /src/chip { Figures }
+import /src/grid { cell_count, core_count, cores_across, side }
+import /src/heat { Warmth }
+import /src/pancake
+import /src/picture { Shades }
+import ./band { Band, Strip }
+import ./level
+import ./sweep { Power }
+import ./vector { lanes, strands }
+
+pub type Griddle {
+  bands: [Band; band.count] = [Band.new(); band.count],
+  // A stretch reads the latest of these, and writes the other.
+  states: [[Strip; cores_across]; 2] = [[band.cold; cores_across]; 2],
+  latest: Int where 0 <= it < 2 = 0,
+}
+
+pub fn Griddle.new() -> Griddle { Griddle {} }
+
+// Runs heat steps with `loads[core]` tasks on each core.
+pub fn Griddle.cook(edit self, loads: [Size; core_count], steps: Size) {
+  demand = demand_of(loads)
+  edit bands = @bands[..]
+  var steps_left = steps
+  for stretches_left in reverse 1..=steps.ceil_div(band.longest_stretch) {
+    stretch = steps_left / stretches_left
+    @states.edit_two(@latest, 1 - @latest, (edit before, edit after) => {
+      parallel.each_index(band.count, k => {
+        bands[k].cook(k, before, demand, stretch, edit after.chunk(k, band.strips))
+      })
+    })
+
+    @latest = 1 - @latest
+    steps_left -= stretch
+  }
+}
+
+simd fn demand_of(loads: [Size; core_count]) -> Power {
+  var demand = [[[F32(0); lanes]; 2]; cores_across]
+  for y in 0..cores_across {
+    demand[y] = vector.core_row_of(
+      x => F32(i32(min(loads[y * cores_across + x], chip.slots)) * chip.task_power)
+    )
+  }
+
+  demand
+}
+
+pub fn Griddle.shades(self) -> Shades {
+  var shades = [F32(0); cell_count]
+  for cell in 0..cell_count {
+    (x, y) = (cell % side, cell / side)
+    dose = @bands[y / band.rows].doses[y % band.rows][x % strands][x / strands]
+    shades[cell] = pancake.shade(dose)
+  }
+
+  shades
+}
+
+pub fn Griddle.batter(self) -> [Warmth; cell_count] {
+  var cells: [Warmth; cell_count] = [0; cell_count]
+  for cell in 0..cell_count {
+    (x, y) = (cell % side, cell / side)
+    cells[cell] = i32(level.to_heat(vector.at_column(@states[@latest][y / 2].batter[y % 2], x)))
+  }
+
+  cells
+}
+
+pub fn Griddle.figures(self) -> Figures {
+  var stored = 0, peak = 0
+  for strip in @states[@latest] {
+    for row in [strip.chip[0], strip.chip[1], strip.batter[0], strip.batter[1]] {
+      stored += row.sum(levels => levels.sum(level.to_heat))
+    }
+  }
+
+  for part in @bands {
+    for highest in part.peak { peak = max(peak, level.to_heat(highest)) }
+  }
+
+  Figures {
+    trips: @bands.sum(part => part.trips.sum()),
+    peak,
+    put_in: @bands.sum(part => part.put_in.sum()),
+    stored,
+    lost: @bands.sum(part => part.lost.sum()),
+  }
+}

@@ -1,0 +1,36 @@
+import random
+import /src/chip { Chip }
+import /src/pancake { Pancake }
+
+// Cooks each round on a griddle and on a plain chip, and expects them to agree on everything.
+fn compare(rounds: Int, loads_for: fn(Int) -> ([Size; core_count], Size)) -> Figures {
+  var griddle = Griddle.new(), plain = Chip.new(), plain_pancake = Pancake.new()
+  for round in 0..rounds {
+    (loads, steps) = loads_for(round)
+    griddle.cook(loads, steps)
+    for _ in 0..steps {
+      plain.step(loads)
+      plain_pancake.brown(plain.heat.batter())
+    }
+
+    expect griddle.figures() == plain.figures()
+    expect griddle.batter()[..] == plain.heat.batter()
+    expect griddle.shades() == plain_pancake.shades()
+  }
+
+  griddle.figures()
+}
+
+test "a griddle that's flat out throttles and browns just as the plain chip does" {
+  expect compare(12, _ => ([chip.slots; core_count], 27)).trips > 10_000
+}
+
+test "so does one with any loads, in rounds of any length" (seed: u64) {
+  var rng = random.new(seed)
+  _ = compare(8, _ => {
+    var loads: [Size; core_count] = [0; core_count]
+    (least, spread) = (rng.below(9), 1 + rng.below(6))
+    for edit load in loads { load = least + rng.below(spread) }
+    (loads, rng.below(40))
+  })
+}
