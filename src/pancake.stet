@@ -33,11 +33,11 @@ pub simd fn Pancake.brown(edit self, batter: [heat.Warmth]) {
 
 pub fn Pancake.shades(self) -> Shades {
   var shades = [F32(0); cell_count]
-  for cell, dose in @doses { shades[cell] = shade(dose) }
+  for cell, dose in @doses { shades[cell] = shade(F32(dose)) }
   shades
 }
 
-pub inline fn shade(dose: Int) -> F32 { F32(dose) / F32(darkest_dose) }
+pub inline fn shade(dose: F32) -> F32 { dose / F32(darkest_dose) }
 
 // The root mean square of the difference, over the cells that have batter.
 pub fn error(cooked: Shades, wanted: Shades) -> F64 {

@@ -5,7 +5,7 @@
 import /src/chip
 import /src/grid { cores_across, side }
 import /src/heat
-import ./level
+import ./level { Level }
 import ./sweep { BatterSweep, Layer, Power }
 import ./vector { CoreRow, Row, Totals, Vector, lanes, strands }
 
@@ -16,14 +16,16 @@ pub type Number = Int where 0 <= it < count
 
 // A longer stretch could brown a cell by more than a float can count.
 pub const longest_stretch = 9
-pub type Stretch = Int where 0 <= it <= longest_stretch
+pub type Stretch = Int where 1 <= it <= longest_stretch
 
 // A row of cores and the cells over it, which is what bands pass to each other. A core is
 // throttled while it's above its threshold, which is lower if it's throttled already.
 pub data Strip { chip: [Row; 2], batter: [Row; 2], thresholds: CoreRow }
 
+pub type State = [Strip; cores_across]
+
 const limit = level.of(heat.at_celsius(chip.limit_celsius))
-const resume = level.of(heat.at_celsius(chip.resume_celsius))
+pub const resume = level.of(heat.at_celsius(chip.resume_celsius))
 
 const cold_row: Row = [[level.zero; lanes]; strands]
 
@@ -36,8 +38,11 @@ pub const cold = Strip {
 // Floats count exactly from here up to as far above 0.
 const no_dose: F32 = -16_777_216.0
 
+// A row's browning. An F64 counts exactly up to 700,000 times the darkest brown.
+pub type Doses = [[F64; lanes]; strands]
+
 pub type Band {
-  pub readonly doses: [[Totals; strands]; rows] = [[[0; lanes]; strands]; rows],
+  pub readonly doses: [Doses; rows] = [[[0.0; lanes]; strands]; rows],
   // The ledger, for the band's own cells and cores.
   pub readonly put_in: Totals = [0; lanes],
   pub readonly lost: Totals = [0; lanes],
@@ -48,87 +53,134 @@ pub type Band {
   batter: Layer = [cold_row; side],
   thresholds: [CoreRow; cores_across] = [cold.thresholds; cores_across],
   power: Power = [[[0.0; lanes]; 2]; cores_across],
+  new_trips: Vector = [0.0; lanes],
   new_doses: [Row; rows] = [[[no_dose; lanes]; strands]; rows],
 }
 
 pub fn Band.new() -> Band { Band {} }
 
+// What every band is told for a stretch. `demand` is the power of the cores that aren't throttled,
+// and `peak` is a level that some core is known to have reached.
+pub data Order { demand: read Power, steps: Stretch, peak: Level }
+
 // Cooks for a stretch, from the whole chip's state `before`, and puts the band's part in `after`.
-// `demand` is the power of the cores that aren't throttled.
-pub simd fn Band.cook(
-  edit self,
-  number: Number,
-  before: [Strip; cores_across],
-  demand: Power,
-  steps: Stretch,
-  edit after: [Strip],
-) {
+pub simd fn Band.cook(edit self, number: Number, order: Order, before: State, edit after: [Strip]) {
   require after.size == strips
 
-  // Heat crosses a row in a step, and can then throttle a core that also heats the row beyond.
+  // Heat crosses a row in a step, and can then throttle a core that also heats the row beyond. But
+  // it's usually clear that no core near another band will throttle, and half as many rows will do.
+  ceiling = ceiling_near_seams(number, order, before)
+  is_calm = ceiling <= resume
+  @load(number, if is_calm { order.steps.ceil_div(2) } else { order.steps }, before, order.demand)
+
+  // The ceiling covers the whole of an inner band, which then has nothing to learn from its
+  // sensors.
+  is_watched = number == 0 or number == count - 1 or ceiling > order.peak
   first = number * strips
-  for y in max(first - steps, 0)..min(first + strips + steps, cores_across) {
+  if is_calm and not is_watched { @thresholds[first..first + strips].fill(cold.thresholds) }
+
+  var put_in = [F32(0); lanes], lost = [F32(0); lanes]
+  for steps_left in reverse 0..order.steps {
+    if is_watched or not is_calm {
+      @throttle(number, order.demand, if is_calm { 0 } else { steps_left + 1 })
+    }
+
+    for y in first..first + strips {
+      put_in = vector.add(put_in, vector.add(@power[y][0], @power[y][1]))
+    }
+
+    lost = vector.add(lost, @step(number, if is_calm { steps_left } else { 2 * steps_left }))
+  }
+
+  vector.add_to(edit @put_in, vector.of(k => 4.0 * put_in[k]))
+  vector.add_to(edit @lost, lost)
+  vector.add_to(edit @trips, replace(edit @new_trips, [0.0; lanes]))
+  @count_doses()
+  @save(number, edit after)
+}
+
+// Returns a level that the stretch can't exceed in the cores that this band works out for its
+// neighbours, nor in its own if it's an inner band. Spreading never makes a cell hotter than the
+// hottest was, so only power can. This leaves out the chip's corners, which are hot but far away.
+inline fn ceiling_near_seams(number: Number, order: Order, before: State) -> Level {
+  reach = order.steps / 2 + 1
+  start = max(number, 1) * strips - reach
+  end = min(number + 1, count - 1) * strips + reach
+  var hottest = [level.zero; lanes], strongest = [F32(0); lanes]
+  for y in start..end {
+    hottest = vector.larger(hottest, before[y].extreme(vector.larger))
+    strongest = vector.larger(strongest, vector.larger(order.demand[y][0], order.demand[y][1]))
+  }
+
+  vector.largest(hottest) + F32(order.steps) * vector.largest(strongest)
+}
+
+// Uses `pick` to choose among all the cells in each lane.
+inline fn Strip.extreme(self, pick: fn(Vector, Vector) -> Vector) -> Vector {
+  var row = cold_row
+  for j in 0..strands {
+    row[j] = pick(pick(@chip[0][j], @chip[1][j]), pick(@batter[0][j], @batter[1][j]))
+  }
+
+  pick(pick(row[0], row[1]), pick(row[2], row[3]))
+}
+
+// Copies in the band's strips, and `margin` more on each side.
+inline fn Band.load(edit self, number: Number, margin: Int, before: State, demand: Power) {
+  for y in max(number * strips - margin, 0)..min((number + 1) * strips + margin, cores_across) {
     for half in 0..2 {
       @chip[2 * y + half] = before[y].chip[half]
       @batter[2 * y + half] = before[y].batter[half]
     }
 
     @thresholds[y] = before[y].thresholds
+    @power[y] = demand[y]
   }
+}
 
-  var put_in = [F32(0); lanes], lost = [F32(0); lanes]
-  for steps_left in reverse 0..steps {
-    @throttle(number, demand, steps_left + 1)
-    for y in first..first + strips {
-      put_in = vector.add(put_in, vector.add(@power[y][0], @power[y][1]))
-    }
+inline fn Band.save(self, number: Number, edit after: [Strip]) {
+  require after.size == strips
 
-    lost = vector.add(lost, @step(number, 2 * steps_left))
-  }
-
-  vector.add_to(edit @put_in, vector.of(k => 4.0 * put_in[k]))
-  vector.add_to(edit @lost, lost)
-  @count_doses()
+  var coldest = [level.zero; lanes], hottest = [level.zero; lanes]
   for i, edit strip in after {
-    y = first + i
+    y = number * strips + i
     for half in 0..2 {
       strip.chip[half] = @chip[2 * y + half]
       strip.batter[half] = @batter[2 * y + half]
     }
 
     strip.thresholds = @thresholds[y]
+    coldest = vector.smaller(coldest, strip.extreme(vector.smaller))
+    hottest = vector.larger(hottest, strip.extreme(vector.larger))
+  }
+
+  if vector.any(k => (coldest[k] < level.zero) | (hottest[k] > level.of(level.most_heat))) {
+    panic("a cell is colder than the room, or hotter than throttling allows")
   }
 }
 
 // Sets the power of the band's cores, and of `margin` more rows of them on each side.
-inline fn Band.throttle(edit self, number: Number, demand: Power, margin: Stretch) {
+inline fn Band.throttle(edit self, number: Number, demand: Power, margin: Int) {
   first = number * strips
-  var peak = @peak, trips = [F32(0); lanes]
+  var peak = @peak, trips = @new_trips
   for y in max(first - margin, 0)..min(first + strips + margin, cores_across) {
-    is_own = F32(Int(first <= y < first + strips))
+    counted = F32(Int(first <= y < first + strips))
+    (upper, lower) = (@chip[2 * y], @chip[2 * y + 1])
     for j in 0..2 {
-      (upper, lower) = (@chip[2 * y], @chip[2 * y + 1])
       reading = vector.larger(
         vector.larger(upper[2 * j], upper[2 * j + 1]),
         vector.larger(lower[2 * j], lower[2 * j + 1]),
       )
-      threshold = @thresholds[y][j]
+      was = @thresholds[y][j]
+      now = vector.of(k => if reading[k] > was[k] { resume } else { limit })
+      @power[y][j] = vector.of(k => if reading[k] > was[k] { 0.0 } else { demand[y][j][k] })
+      @thresholds[y][j] = now
+      trips = vector.of(k => if now[k] < was[k] { trips[k] + counted } else { trips[k] })
       peak = vector.larger(peak, reading)
-      trips = vector.of(k => {
-        if (reading[k] > threshold[k]) & (threshold[k] == limit) {
-          trips[k] + is_own
-        } else {
-          trips[k]
-        }
-      })
-
-      @power[y][j] = vector.of(k => if reading[k] > threshold[k] { 0.0 } else { demand[y][j][k] })
-      @thresholds[y][j] = vector.of(k => if reading[k] > threshold[k] { resume } else { limit })
     }
   }
 
-  @peak = peak
-  vector.add_to(edit @trips, trips)
+  (@peak, @new_trips) = (peak, trips)
 }
 
 // Runs one heat step on the band's rows, and on `margin` more on each side. Returns the heat that
@@ -154,10 +206,7 @@ inline fn Band.step(edit self, number: Number, margin: Int) -> Vector {
 inline fn Band.count_doses(edit self) {
   for y in 0..rows {
     for j in 0..strands {
-      for k in 0..lanes {
-        @doses[y][j][k] += @new_doses[y][j][k].to_int_clamped(-(1 << 24), 1 << 24) + (1 << 24)
-      }
-
+      for k in 0..lanes { @doses[y][j][k] += F64(@new_doses[y][j][k]) - F64(no_dose) }
       @new_doses[y][j] = [no_dose; lanes]
     }
   }

@@ -5,16 +5,18 @@ import /src/grid { cell_count, core_count, cores_across, side }
 import /src/heat { Warmth }
 import /src/pancake
 import /src/picture { Shades }
-import ./band { Band, Strip }
-import ./level
+import ./band { Band, Order, State }
+import ./level { Level }
 import ./sweep { Power }
 import ./vector { lanes, strands }
 
 pub type Griddle {
   bands: [Band; band.count] = [Band.new(); band.count],
   // A stretch reads the latest of these, and writes the other.
-  states: [[Strip; cores_across]; 2] = [[band.cold; cores_across]; 2],
+  states: [State; 2] = [[band.cold; cores_across]; 2],
   latest: Int where 0 <= it < 2 = 0,
+  // The peak so far, which is only kept up to date while it's low enough to matter to a band.
+  known_peak: Level = level.zero,
 }
 
 pub fn Griddle.new() -> Griddle { Griddle {} }
@@ -22,18 +24,19 @@ pub fn Griddle.new() -> Griddle { Griddle {} }
 // Runs heat steps with `loads[core]` tasks on each core.
 pub fn Griddle.cook(edit self, loads: [Size; core_count], steps: Size) {
   demand = demand_of(loads)
+  if @known_peak < band.resume { @known_peak = @peak() }
   edit bands = @bands[..]
   var steps_left = steps
   for stretches_left in reverse 1..=steps.ceil_div(band.longest_stretch) {
-    stretch = steps_left / stretches_left
+    order = Order { demand, steps: steps_left / stretches_left, peak: @known_peak }
     @states.edit_two(@latest, 1 - @latest, (edit before, edit after) => {
       parallel.each_index(band.count, k => {
-        bands[k].cook(k, before, demand, stretch, edit after.chunk(k, band.strips))
+        bands[k].cook(k, order, before, edit after.chunk(k, band.strips))
       })
     })
 
     @latest = 1 - @latest
-    steps_left -= stretch
+    steps_left -= order.steps
   }
 }
 
@@ -53,7 +56,7 @@ pub fn Griddle.shades(self) -> Shades {
   for cell in 0..cell_count {
     (x, y) = (cell % side, cell / side)
     dose = @bands[y / band.rows].doses[y % band.rows][x % strands][x / strands]
-    shades[cell] = pancake.shade(dose)
+    shades[cell] = pancake.shade(F32(dose))
   }
 
   shades
@@ -70,22 +73,24 @@ pub fn Griddle.batter(self) -> [Warmth; cell_count] {
 }
 
 pub fn Griddle.figures(self) -> Figures {
-  var stored = 0, peak = 0
+  var stored = 0
   for strip in @states[@latest] {
     for row in [strip.chip[0], strip.chip[1], strip.batter[0], strip.batter[1]] {
       stored += row.sum(levels => levels.sum(level.to_heat))
     }
   }
 
-  for part in @bands {
-    for highest in part.peak { peak = max(peak, level.to_heat(highest)) }
-  }
-
   Figures {
     trips: @bands.sum(part => part.trips.sum()),
-    peak,
+    peak: level.to_heat(@peak()),
     put_in: @bands.sum(part => part.put_in.sum()),
     stored,
     lost: @bands.sum(part => part.lost.sum()),
   }
+}
+
+fn Griddle.peak(self) -> Level {
+  var peak = [level.zero; lanes]
+  for part in @bands { peak = vector.larger(peak, part.peak) }
+  vector.largest(peak)
 }

@@ -34,3 +34,18 @@ test "so does one with any loads, in rounds of any length" (seed: u64) {
     (loads, rng.below(40))
   })
 }
+
+// A busy corner sets the peak, as in a real cook. The one busy core takes its band from calm to
+// throttling and back, at each distance from a seam.
+test "so does a calm one, where a single core heats up, throttles and cools" {
+  (y, busy) = (each(2..30), each(5, 8))
+  _ = compare(9, round => {
+    var loads: [Size; core_count] = [1; core_count]
+    loads[0] = 100
+    for x in 0..2 {
+      loads[y * cores_across + x] = if 2 <= round < 7 { busy } else { 0 }
+    }
+
+    (loads, 26)
+  })
+}

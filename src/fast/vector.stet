@@ -1,4 +1,5 @@
 // Sixteen floats that are worked on at once, and how a row of the grid is dealt out to them.
+import masks
 import /src/grid { side }
 
 pub const lanes = 16
@@ -34,6 +35,18 @@ pub inline fn add_to(edit totals: Totals, amounts: Vector) {
 pub inline fn larger(a: Vector, b: Vector) -> Vector {
   of(k => if a[k] > b[k] { a[k] } else { b[k] })
 }
+
+pub inline fn smaller(a: Vector, b: Vector) -> Vector {
+  of(k => if a[k] < b[k] { a[k] } else { b[k] })
+}
+
+pub inline fn largest(values: Vector) -> F32 {
+  var best = values
+  for gap in [8, 4, 2, 1] { best = larger(best, of(k => best[k ^ gap])) }
+  best[0]
+}
+
+pub inline fn any(test: fn(Lane) -> Bool) -> Bool { masks.bitmask_x16(test) != 0 }
 
 // Gives each lane the value of the next one, and the last lane the first's.
 pub inline fn from_next(values: Vector) -> Vector { of(k => values[(k + 1) % lanes]) }
