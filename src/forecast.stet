@@ -9,8 +9,8 @@ pub type PerCore = [F32; core_count]
 pub type PerCell = [F32; cell_count]
 
 // A footprint is a square of cells around a core. Its rows are two whole AVX2 vectors.
-const span = 16
-const margin = (span - 2) / 2
+pub const span = 16
+pub const margin = (span - 2) / 2
 
 // The grid with a margin all around it, so that no footprint has to be cut at an edge.
 const padded_side = side + 2 * margin
@@ -20,7 +20,7 @@ type Padded = [F32; padded_side * padded_side]
 const settling_steps = 1000
 
 // How many degrees one task adds to each cell of batter around it, once the heat has settled.
-pub type Footprint { rows: [[F32; span]; span] }
+pub data Footprint { rows: [[F32; span]; span] }
 
 // The chip is always the same, so this is measured once, when the program is built.
 pub const measured: Footprint = Footprint.measure()

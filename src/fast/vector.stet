@@ -53,6 +53,11 @@ pub inline fn from_next(values: Vector) -> Vector { of(k => values[(k + 1) % lan
 
 pub inline fn from_previous(values: Vector) -> Vector { of(k => values[(k + lanes - 1) % lanes]) }
 
+// Gives each lane the value that's `offset` lanes on, or 0 if that's past an end.
+pub inline fn shifted(values: Vector, offset: Int) -> Vector {
+  of(k => if 0 <= k + offset < lanes { values[k + offset] } else { 0.0 })
+}
+
 pub inline fn row_of(value: fn(Int) -> F32) -> Row {
   var row = [[F32(0); lanes]; strands]
   for j in 0..strands { row[j] = of(k => value(strands * k + j)) }
