@@ -1,6 +1,7 @@
 // Cooks a pancake, by running the scheduler and the chip in turn.
 import ./chip { Chip, Figures }
 import ./fast/griddle { Griddle }
+import ./fast/planner
 import ./grid { cell_count }
 import ./heat { Warmth }
 import ./pancake { Pancake }
@@ -27,13 +28,17 @@ pub fn cook(wanted: Shades, steps: Size) -> Meal {
   tested claim result.figures.put_in == result.figures.stored + result.figures.lost
   claim result.placement.homes.size == task_count
 
-  var scheduler = Scheduler.new(wanted, task_count), dealer = Dealer.new()
+  var outlooks = planner.outlooks(wanted, steps), plan = planner.idle, dealer = Dealer.new()
   var placement = Placement.new(task_count), migrations = 0
-  var griddle = Griddle.new()
-  for step in 0..steps by steps_per_round {
-    scheduler.revise(griddle.shades(), griddle.batter(), steps - step)
-    migrations += placement.rebalance(dealer.deal(scheduler.plan, task_count))
-    griddle.cook(placement.loads, min(steps_per_round, steps - step))
+  var griddle = Griddle.new(), steps_left = steps
+  while steps_left > 0 {
+    planner.revise(edit plan, outlooks, task_count)
+    migrations += placement.rebalance(dealer.deal(planner.by_core(plan), task_count))
+    round = min(steps_per_round, steps_left)
+    steps_left -= round
+    griddle.cook(placement.loads, round, edit outlooks, (edit outlook, number, doses, strips) => {
+      outlook.appraise(number, plan, doses, strips, steps_left)
+    })
   }
 
   Meal {

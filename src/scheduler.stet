@@ -39,13 +39,13 @@ pub simd fn Scheduler.revise(edit self, cooked: Shades, batter: [heat.Warmth], s
   require batter.size == cell_count, steps_left > 0
 
   settled = @footprint.spread(@plan)
-  time_left = F32(steps_left) / F32(pancake.square_degree_steps)
+  time_left = time_for(steps_left)
   var worth = [F32(0); cell_count]
   for cell in 0..cell_count {
     // The footprint knows nothing of throttling or the pancake's rim, so what it has missed so far
     // is assumed to go on.
-    @expected[cell] += settling * (settled[cell] - @expected[cell])
-    missed = F32(batter[cell]) / F32(heat.per_degree) - @expected[cell]
+    @expected[cell] = settle(@expected[cell], settled[cell])
+    missed = to_degrees(F32(batter[cell])) - @expected[cell]
     value = worth_of_a_degree(@wanted[cell] - cooked[cell], settled[cell] + missed, time_left)
     worth[cell] = if grid.has_batter[cell] { value } else { 0.0 }
   }
@@ -53,9 +53,16 @@ pub simd fn Scheduler.revise(edit self, cooked: Shades, batter: [heat.Warmth], s
   @follow(@footprint.gather(worth))
 }
 
+pub inline fn time_for(steps: Int) -> F32 { F32(steps) / F32(pancake.square_degree_steps) }
+
+pub inline fn to_degrees(warmth: F32) -> F32 { warmth / F32(heat.per_degree) }
+
+// Returns a temperature one round later.
+pub inline fn settle(now: F32, settled: F32) -> F32 { now + settling * (settled - now) }
+
 // Says how much a cell would gain from being hotter than `degrees`, if it still needs `need` more
 // browning. It's negative if the cell is going to be too dark.
-inline fn worth_of_a_degree(need: F32, degrees: F32, time_left: F32) -> F32 {
+pub inline fn worth_of_a_degree(need: F32, degrees: F32, time_left: F32) -> F32 {
   excess = max(degrees - onset, 0.0)
   shortfall = max(need - time_left * excess * excess, -1.0)
 
@@ -67,8 +74,7 @@ inline fn worth_of_a_degree(need: F32, degrees: F32, time_left: F32) -> F32 {
 
 // Moves each core's plan by its slope, within what the core and the tasks allow.
 inline fn Scheduler.follow(edit self, slopes: PerCore) {
-  degrees = @footprint.degrees_per_task()
-  rate = gain / (degrees * degrees * F32(cell_count / core_count))
+  rate = rate_for(@footprint)
   var total = F32(0)
   for core in 0..core_count {
     @plan[core] = (@plan[core] + rate * slopes[core]).clamp(0.0, F32(chip.slots))
@@ -78,4 +84,10 @@ inline fn Scheduler.follow(edit self, slopes: PerCore) {
   if total > F32(@task_count) {
     for edit load in @plan { load *= F32(@task_count) / total }
   }
+}
+
+// How many tasks a core gains for each unit of slope.
+pub fn rate_for(footprint: Footprint) -> F32 {
+  degrees = footprint.degrees_per_task()
+  gain / (degrees * degrees * F32(cell_count / core_count))
 }

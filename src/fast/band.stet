@@ -40,9 +40,10 @@ const no_dose: F32 = -16_777_216.0
 
 // A row's browning. An F64 counts exactly up to 700,000 times the darkest brown.
 pub type Doses = [[F64; lanes]; strands]
+pub const raw: [Doses; rows] = [[[0.0; lanes]; strands]; rows]
 
 pub type Band {
-  pub readonly doses: [Doses; rows] = [[[0.0; lanes]; strands]; rows],
+  pub readonly doses: [Doses; rows] = raw,
   // The ledger, for the band's own cells and cores.
   pub readonly put_in: Totals = [0; lanes],
   pub readonly lost: Totals = [0; lanes],

@@ -33,8 +33,8 @@ pub inline fn spread(footprint: Footprint, loads: CoreGrid, first: Size, edit de
   }
 }
 
-// Given what a degree is worth in each cell, returns what a task is worth on a row of cores.
-pub inline fn gather(footprint: Footprint, worth: [Row; side], core_y: Size) -> CoreRow {
+// Given what a degree is worth in each row's cells, returns what a task is worth on a row of cores.
+pub inline fn gather(footprint: Footprint, core_y: Size, worth: fn(Int) -> Row) -> CoreRow {
   require core_y < cores_across
 
   top = 2 * core_y - margin
@@ -45,10 +45,11 @@ pub inline fn gather(footprint: Footprint, worth: [Row; side], core_y: Size) -> 
     // A column is summed in its cells' lane, and only then moved to its core's.
     var columns = [[[F32(0); lanes]; span / 2]; 2]
     for y in max(top, 0)..min(top + span, side) {
+      row = worth(y)
       for x in 0..span / 2 {
         weight = footprint.rows[y - top][half * span / 2 + x]
         for j in 0..2 {
-          cells = worth[y][(2 * j + x + 1) % strands]
+          cells = row[(2 * j + x + 1) % strands]
           columns[j][x] = vector.of(k => columns[j][x][k] + cells[k] * weight)
         }
       }

@@ -32,6 +32,7 @@ test "and so are they gathered" (seed: u64) {
 
   expected = footprint.gather(plain)
   for y in 0..cores_across {
-    expect gather(footprint, worth, y) == vector.core_row_of(x => expected[y * cores_across + x])
+    expect gather(footprint, y, row => worth[row])
+      == vector.core_row_of(x => expected[y * cores_across + x])
   }
 }

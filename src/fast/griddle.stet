@@ -5,7 +5,7 @@ import /src/grid { cell_count, core_count, cores_across, side }
 import /src/heat { Warmth }
 import /src/pancake
 import /src/picture { Shades }
-import ./band { Band, Order, State }
+import ./band { Band, Doses, Order, State, Strip }
 import ./level { Level }
 import ./sweep { Power }
 import ./vector { lanes, strands }
@@ -21,8 +21,15 @@ pub type Griddle {
 
 pub fn Griddle.new() -> Griddle { Griddle {} }
 
-// Runs heat steps with `loads[core]` tasks on each core.
-pub fn Griddle.cook(edit self, loads: [Size; core_count], steps: Size) {
+// Runs heat steps with `loads[core]` tasks on each core. As each band finishes its last step, its
+// thread has `observe` update that band's item of `notes`, which saves the threads a meeting.
+pub inline fn Griddle.cook<T: Plain>(
+  edit self,
+  loads: [Size; core_count],
+  steps: Size,
+  edit notes: [T; band.count],
+  observe: pure fn(edit T, band.Number, [Doses; band.rows], [Strip]),
+) {
   demand = demand_of(loads)
   if @known_peak < band.resume { @known_peak = @peak() }
   edit bands = @bands[..]
@@ -31,7 +38,9 @@ pub fn Griddle.cook(edit self, loads: [Size; core_count], steps: Size) {
     order = Order { demand, steps: steps_left / stretches_left, peak: @known_peak }
     @states.edit_two(@latest, 1 - @latest, (edit before, edit after) => {
       parallel.each_index(band.count, k => {
-        bands[k].cook(k, order, before, edit after.chunk(k, band.strips))
+        edit strips = after.chunk(k, band.strips)
+        bands[k].cook(k, order, before, edit strips)
+        if stretches_left == 1 { observe(edit notes[k], k, bands[k].doses, strips) }
       })
     })
 

@@ -7,7 +7,9 @@ fn compare(rounds: Int, loads_for: fn(Int) -> ([Size; core_count], Size)) -> Fig
   var griddle = Griddle.new(), plain = Chip.new(), plain_pancake = Pancake.new()
   for round in 0..rounds {
     (loads, steps) = loads_for(round)
-    griddle.cook(loads, steps)
+    var visits = [0; band.count]
+    griddle.cook(loads, steps, edit visits, (edit count, _, _, _) => { count += 1 })
+    expect visits == [min(steps, 1); band.count]
     for _ in 0..steps {
       plain.step(loads)
       plain_pancake.brown(plain.heat.batter())

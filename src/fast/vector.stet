@@ -46,6 +46,13 @@ pub inline fn largest(values: Vector) -> F32 {
   best[0]
 }
 
+// This adds in an order of its own.
+pub inline fn sum(values: Vector) -> F32 {
+  var sums = values
+  for gap in [8, 4, 2, 1] { sums = add(sums, of(k => sums[k ^ gap])) }
+  sums[0]
+}
+
 pub inline fn any(test: fn(Lane) -> Bool) -> Bool { masks.bitmask_x16(test) != 0 }
 
 // Gives each lane the value of the next one, and the last lane the first's.

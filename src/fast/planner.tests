@@ -1,0 +1,30 @@
+import random
+import /src/grid { cell_count }
+import /src/heat { Warmth }
+import /src/scheduler { Scheduler }
+
+test "the plan is the plain scheduler's, whether or not tasks are short" (seed: u64) {
+  var rng = random.new(seed), wanted = [F32(0); cell_count]
+  for edit shade in wanted { shade = F32(rng.float()) }
+  (task_count, steps) = (1 + rng.below(3000), 1 + rng.below(100_000))
+  var plain = Scheduler.new(wanted, task_count), cooked = [F32(0); cell_count]
+  var batter: [Warmth; cell_count] = [0; cell_count], plan = idle, all = outlooks(wanted, steps)
+  for _ in 0..4 {
+    plain.revise(cooked, batter, steps)
+    revise(edit plan, all, task_count)
+    expect by_core(plan) == plain.plan
+
+    for number, edit outlook in all {
+      var doses = band.raw, strips = [band.cold; band.strips]
+      for i in 0..band.rows * side {
+        (x, y, cell) = (i % side, i / side, number * band.rows * side + i)
+        dose = rng.below(15_000_000_000)
+        (cooked[cell], batter[cell]) = (pancake.shade(F32(dose)), i32(rng.below(level.most_heat)))
+        doses[y][x % strands][x / strands] = F64(dose)
+        strips[y / 2].batter[y % 2][x % strands][x / strands] = level.of(batter[cell])
+      }
+
+      outlook.appraise(number, plan, doses, strips, steps)
+    }
+  }
+}
