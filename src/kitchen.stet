@@ -1,7 +1,9 @@
 // Cooks a pancake, by running the scheduler and the chip in turn.
 import ./chip { Chip, Figures }
+import ./fast/dealing
 import ./fast/griddle { Griddle }
 import ./fast/planner
+import ./fast/vector
 import ./grid { cell_count }
 import ./heat { Warmth }
 import ./pancake { Pancake }
@@ -28,15 +30,17 @@ pub fn cook(wanted: Shades, steps: Size) -> Meal {
   tested claim result.figures.put_in == result.figures.stored + result.figures.lost
   claim result.placement.homes.size == task_count
 
-  var outlooks = planner.outlooks(wanted, steps), plan = planner.idle, dealer = Dealer.new()
+  var outlooks = planner.outlooks(wanted, steps), plan = planner.idle
+  var dealer = dealing.Dealer.new(), shares = vector.no_cores
   var placement = Placement.new(task_count), migrations = 0
   var griddle = Griddle.new(), steps_left = steps
   while steps_left > 0 {
     planner.revise(edit plan, outlooks, task_count)
-    migrations += placement.rebalance(dealer.deal(planner.by_core(plan), task_count))
+    dealer.deal(plan, task_count, edit shares)
+    migrations += placement.rebalance(dealing.quotas_of(shares))
     round = min(steps_per_round, steps_left)
     steps_left -= round
-    griddle.cook(placement.loads, round, edit outlooks, (edit outlook, number, doses, strips) => {
+    griddle.cook(shares, round, edit outlooks, (edit outlook, number, doses, strips) => {
       outlook.appraise(number, plan, doses, strips, steps_left)
     })
   }

@@ -53,7 +53,7 @@ pub type Band {
   chip: Layer = [cold_row; side],
   batter: Layer = [cold_row; side],
   thresholds: [CoreRow; cores_across] = [cold.thresholds; cores_across],
-  power: Power = [[[0.0; lanes]; 2]; cores_across],
+  power: Power = vector.no_cores,
   new_trips: Vector = [0.0; lanes],
   new_doses: [Row; rows] = [[[no_dose; lanes]; strands]; rows],
 }

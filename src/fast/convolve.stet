@@ -2,10 +2,7 @@
 // as there, in the same order, so it comes out the same to the last bit.
 import /src/forecast { Footprint, margin, span }
 import /src/grid { cores_across, side }
-import ./vector { CoreRow, Row, lanes, strands }
-
-// A number for each core.
-pub type CoreGrid = [CoreRow; cores_across]
+import ./vector { CoreGrid, CoreRow, Row, lanes, strands }
 
 // Sets `degrees`, which are the rows from `first` on, to what they'd gain under these loads.
 pub inline fn spread(footprint: Footprint, loads: CoreGrid, first: Size, edit degrees: [Row]) {

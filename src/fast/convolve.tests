@@ -12,8 +12,7 @@ test "any rows are spread to the same bits as in the plain version" (seed: u64) 
   var rng = random.new(seed), plain = [F32(0); core_count]
   footprint = any_footprint(edit rng)
   for edit load in plain { load = F32(max(10.0 * rng.float() - 2.0, 0.0)) }
-  var loads = [[[F32(0); lanes]; 2]; cores_across]
-  for y, edit row in loads { row = vector.core_row_of(x => plain[y * cores_across + x]) }
+  loads = vector.core_grid_of(core => plain[core])
 
   var degrees = [vector.row_of(_ => 1.0); side]
   cut = rng.below(side + 1)

@@ -8,10 +8,11 @@ import /src/picture { Shades }
 import ./band { Band, Doses, Order, State, Strip }
 import ./level { Level }
 import ./sweep { Power }
-import ./vector { lanes, strands }
+import ./vector { CoreGrid, lanes, strands }
 
 pub type Griddle {
   bands: [Band; band.count] = [Band.new(); band.count],
+  demand: Power = vector.no_cores,
   // A stretch reads the latest of these, and writes the other.
   states: [State; 2] = [[band.cold; cores_across]; 2],
   latest: Int where 0 <= it < 2 = 0,
@@ -21,21 +22,21 @@ pub type Griddle {
 
 pub fn Griddle.new() -> Griddle { Griddle {} }
 
-// Runs heat steps with `loads[core]` tasks on each core. As each band finishes its last step, its
-// thread has `observe` update that band's item of `notes`, which saves the threads a meeting.
+// Runs heat steps with these numbers of tasks on the cores. As each band finishes its last step,
+// its thread has `observe` update that band's item of `notes`, which saves the threads a meeting.
 pub inline fn Griddle.cook<T: Plain>(
   edit self,
-  loads: [Size; core_count],
+  loads: CoreGrid,
   steps: Size,
   edit notes: [T; band.count],
   observe: pure fn(edit T, band.Number, [Doses; band.rows], [Strip]),
 ) {
-  demand = demand_of(loads)
+  set_demand(edit @demand, loads)
   if @known_peak < band.resume { @known_peak = @peak() }
   edit bands = @bands[..]
   var steps_left = steps
   for stretches_left in reverse 1..=steps.ceil_div(band.longest_stretch) {
-    order = Order { demand, steps: steps_left / stretches_left, peak: @known_peak }
+    order = Order { demand: @demand, steps: steps_left / stretches_left, peak: @known_peak }
     @states.edit_two(@latest, 1 - @latest, (edit before, edit after) => {
       parallel.each_index(band.count, k => {
         edit strips = after.chunk(k, band.strips)
@@ -49,15 +50,13 @@ pub inline fn Griddle.cook<T: Plain>(
   }
 }
 
-simd fn demand_of(loads: [Size; core_count]) -> Power {
-  var demand = [[[F32(0); lanes]; 2]; cores_across]
-  for y in 0..cores_across {
-    demand[y] = vector.core_row_of(
-      x => F32(i32(min(loads[y * cores_across + x], chip.slots)) * chip.task_power)
-    )
+simd fn set_demand(edit demand: Power, loads: CoreGrid) {
+  for y, edit row in demand {
+    for j in 0..2 {
+      running = vector.smaller(loads[y][j], [F32(chip.slots); lanes])
+      row[j] = vector.of(k => running[k] * F32(chip.task_power))
+    }
   }
-
-  demand
 }
 
 pub fn Griddle.shades(self) -> Shades {

@@ -1,5 +1,6 @@
 import random
 import /src/chip { Chip }
+import /src/grid { core_count, cores_across }
 import /src/pancake { Pancake }
 
 // Cooks each round on a griddle and on a plain chip, and expects them to agree on everything.
@@ -8,7 +9,12 @@ fn compare(rounds: Int, loads_for: fn(Int) -> ([Size; core_count], Size)) -> Fig
   for round in 0..rounds {
     (loads, steps) = loads_for(round)
     var visits = [0; band.count]
-    griddle.cook(loads, steps, edit visits, (edit count, _, _, _) => { count += 1 })
+    griddle.cook(
+      vector.core_grid_of(core => F32(loads[core])),
+      steps,
+      edit visits,
+      (edit count, _, _, _) => { count += 1 },
+    )
     expect visits == [min(steps, 1); band.count]
     for _ in 0..steps {
       plain.step(loads)

@@ -10,6 +10,7 @@
 import /src/chip
 import /src/heat
 import /src/pancake
+import ./vector
 
 pub type Level = F32
 
@@ -24,9 +25,7 @@ const nearly_one: F32 = 1.0 - 0.5 / zero
 
 pub inline fn of(warmth: Int) -> Level { zero + F32(warmth) }
 
-pub inline fn to_heat(level: Level) -> Int { to_int(level - zero) }
-
-pub fn to_int(number: F32) -> Int { number.to_int() else panic("heat isn't a number") }
+pub inline fn to_heat(level: Level) -> Int { vector.to_int(level - zero) }
 
 pub inline fn fraction(conductance: Int) -> F32 { F32(conductance) / F32(1 << heat.share_bits) }
 

@@ -7,10 +7,10 @@ import /src/picture { Shades }
 import /src/pancake
 import /src/scheduler
 import ./band { Doses, Strip }
-import ./convolve { CoreGrid }
+import ./convolve
 import ./level
 import ./rim
-import ./vector { CoreRow, Row, lanes, strands }
+import ./vector { CoreGrid, CoreRow, Row, lanes, strands }
 
 type Rows = [Row; band.rows]
 const blank: Rows = [[[0.0; lanes]; strands]; band.rows]
@@ -28,7 +28,7 @@ pub type Outlooks = [Outlook; band.count]
 
 // How many tasks each core should run on average.
 pub type Plan = CoreGrid
-pub const idle: Plan = [[[0.0; lanes]; 2]; cores_across]
+pub const idle: Plan = vector.no_cores
 
 // Appraises a pancake that has yet to be cooked.
 pub fn outlooks(wanted: Shades, steps: Size) -> Outlooks {
@@ -120,14 +120,4 @@ simd fn ration(edit plan: Plan, task_count: Size) {
       for j in 0..2 { loads[j] = vector.of(k => loads[j][k] * share) }
     }
   }
-}
-
-// Puts a plan in the cores' own order.
-pub simd fn by_core(plan: Plan) -> forecast.PerCore {
-  var loads = [F32(0); grid.core_count]
-  for y in 0..cores_across {
-    for x in 0..cores_across { loads[y * cores_across + x] = plan[y][x % 2][x / 2] }
-  }
-
-  loads
 }

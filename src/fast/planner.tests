@@ -12,7 +12,7 @@ test "the plan is the plain scheduler's, whether or not tasks are short" (seed: 
   for _ in 0..4 {
     plain.revise(cooked, batter, steps)
     revise(edit plan, all, task_count)
-    expect by_core(plan) == plain.plan
+    expect plan == vector.core_grid_of(core => plain.plan[core])
 
     for number, edit outlook in all {
       var doses = band.raw, strips = [band.cold; band.strips]

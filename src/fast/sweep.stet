@@ -6,13 +6,13 @@ import /src/grid { cores_across, side }
 import /src/heat
 import ./level
 import ./rim
-import ./vector { CoreRow, Row, Vector, lanes, strands }
+import ./vector { CoreGrid, Row, Vector, lanes, strands }
 
 // The level of each cell in the chip, or in the batter.
 pub type Layer = [Row; side]
 
 // What each core adds to each of its cells in a step.
-pub type Power = [CoreRow; cores_across]
+pub type Power = CoreGrid
 
 // Warms the chip's rows from `start` up to `end`, and spreads their heat along the chip.
 pub inline fn warm_chip(edit chip: Layer, power: Power, start: Int, end: Int) {

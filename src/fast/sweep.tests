@@ -24,7 +24,7 @@ test "any range of rows gets what the plain step gives it" (seed: u64) {
     warm_chip(edit under, power, start, end)
     var sweep = BatterSweep.new(batter, start)
     for y in start..end {
-      lost += sweep.finish_row(edit under, edit batter, y).sum(amount => level.to_int(amount))
+      lost += sweep.finish_row(edit under, edit batter, y).sum(amount => vector.to_int(amount))
     }
 
     plain.step(by_cell)

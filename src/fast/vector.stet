@@ -1,6 +1,6 @@
 // Sixteen floats that are worked on at once, and how a row of the grid is dealt out to them.
 import masks
-import /src/grid { side }
+import /src/grid { Core, cores_across, side }
 
 pub const lanes = 16
 pub type Lane = Int where 0 <= it < lanes
@@ -14,6 +14,10 @@ pub type Row = [Vector; strands]
 // A row of cores. Column x is in lane x / 2 of vector x % 2, which is the lane of its cells.
 pub type CoreRow = [Vector; 2]
 
+// A number for each core.
+pub type CoreGrid = [CoreRow; cores_across]
+pub const no_cores: CoreGrid = [[[0.0; lanes]; 2]; cores_across]
+
 // A whole number for each lane, for sums that would outgrow a float.
 pub type Totals = [Int; lanes]
 
@@ -26,6 +30,8 @@ pub inline fn of(value: fn(Lane) -> F32) -> Vector {
 pub inline fn add(a: Vector, b: Vector) -> Vector { of(k => a[k] + b[k]) }
 
 pub inline fn subtract(a: Vector, b: Vector) -> Vector { of(k => a[k] - b[k]) }
+
+pub fn to_int(number: F32) -> Int { number.to_int() else panic("a count isn't a number") }
 
 pub inline fn add_to(edit totals: Totals, amounts: Vector) {
   for k in 0..lanes { totals[k] += amounts[k].to_int_clamped(-(1 << 24), 1 << 24) }
@@ -73,6 +79,16 @@ pub inline fn row_of(value: fn(Int) -> F32) -> Row {
 
 pub inline fn core_row_of(value: fn(Int) -> F32) -> CoreRow {
   [of(k => value(2 * k)), of(k => value(2 * k + 1))]
+}
+
+pub fn core_grid_of(value: fn(Core) -> F32) -> CoreGrid {
+  var cores = no_cores
+  for y, edit row in cores { row = core_row_of(x => value(y * cores_across + x)) }
+  cores
+}
+
+pub inline fn at_core(cores: CoreGrid, core: Core) -> edit F32 {
+  cores[core / cores_across][core % 2][core % cores_across / 2]
 }
 
 pub inline fn at_column(row: Row, x: Size) -> F32 { row[x % strands][x / strands] }
