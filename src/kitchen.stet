@@ -64,7 +64,7 @@ fn plain_cook(wanted: Shades, steps: Size) -> Meal {
   for step in 0..steps {
     if step % steps_per_round == 0 {
       scheduler.revise(pancake.shades(), chip.heat.batter(), steps - step)
-      migrations += placement.rebalance(dealer.deal(scheduler.plan, task_count))
+      migrations += placement.plain_rebalance(dealer.deal(scheduler.plan, task_count))
     }
 
     chip.step(placement.loads)

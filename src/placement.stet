@@ -1,4 +1,5 @@
 // Which core each task sits on. Only this module can move a task.
+import masks
 import ./grid { Core, core_count }
 
 // Tasks are numbered from 0, and `homes[task]` is the task's one core. `loads[core]` is how many
@@ -28,7 +29,38 @@ fn Placement.migrate(edit self, task: Size, to: Core) {
 
 // Moves tasks until each core has its quota, and returns how many moved. A task only moves if its
 // core has too many.
-pub fn Placement.rebalance(edit self, quotas: [Size; core_count]) -> Int {
+pub simd fn Placement.rebalance(edit self, quotas: [Size; core_count]) -> Int {
+  require quotas.sum() == @homes.size
+  tested claim same as Placement.plain_rebalance
+  tested claim @loads == quotas
+  claim @homes.size == (old @homes).size
+
+  // Whether a task moves is hard to predict, so each is written down, and kept only if it does.
+  var surplus = [0; core_count], movers = List.filled(@homes.size + 1, 0), count = 0
+  for core in 0..core_count { surplus[core] = @loads[core] - quotas[core] }
+  for task, home in @homes {
+    movers[count] = task
+    count += Int(surplus[home] > 0)
+    surplus[home] -= 1
+  }
+
+  var moved = 0
+  for first in 0..core_count by 64 {
+    var vacancies = masks.bitmask_x64(k => @loads[first + k] < quotas[first + k])
+    while vacancies != 0 {
+      core = first + masks.first_set_bit(vacancies)
+      vacancies = masks.clear_first_set_bit(vacancies)
+      while @loads[core] < quotas[core] {
+        @migrate(movers[moved], core)
+        moved += 1
+      }
+    }
+  }
+
+  moved
+}
+
+pub fn Placement.plain_rebalance(edit self, quotas: [Size; core_count]) -> Int {
   require quotas.sum() == @homes.size
   claim @homes.size == (old @homes).size
   claim @loads == quotas
