@@ -14,8 +14,8 @@ pub const strips = cores_across / count
 pub const rows = side / count
 pub type Number = Int where 0 <= it < count
 
-// A longer stretch could brown a cell by more than a float can count.
-pub const longest_stretch = 9
+// Two of these make a round.
+pub const longest_stretch = 13
 pub type Stretch = Int where 1 <= it <= longest_stretch
 
 // A row of cores and the cells over it, which is what bands pass to each other. A core is
@@ -35,8 +35,10 @@ pub const cold = Strip {
   thresholds: [[limit; lanes]; 2],
 }
 
-// Floats count exactly from here up to as far above 0.
+// Floats count exactly from here up to as far above 0. That's room for a whole stretch's browning
+// at up to `resume`, or for `hot_steps` at any heat.
 const no_dose: F32 = -16_777_216.0
+const hot_steps = 9
 
 // A row's browning. An F64 counts exactly up to 700,000 times the darkest brown.
 pub type Doses = [[F64; lanes]; strands]
@@ -76,13 +78,13 @@ pub simd fn Band.cook(edit self, number: Number, order: Order, before: State, ed
 
   // The ceiling covers the whole of an inner band, which then has nothing to learn from its
   // sensors.
-  is_watched = number == 0 or number == count - 1 or ceiling > order.peak
+  is_watched = not is_calm or number == 0 or number == count - 1 or ceiling > order.peak
   first = number * strips
-  if is_calm and not is_watched { @thresholds[first..first + strips].fill(cold.thresholds) }
+  if not is_watched { @thresholds[first..first + strips].fill(cold.thresholds) }
 
   var put_in = [F32(0); lanes], lost = [F32(0); lanes]
   for steps_left in reverse 0..order.steps {
-    if is_watched or not is_calm {
+    if is_watched {
       @throttle(number, order.demand, if is_calm { 0 } else { steps_left + 1 })
     }
 
@@ -91,19 +93,19 @@ pub simd fn Band.cook(edit self, number: Number, order: Order, before: State, ed
     }
 
     lost = vector.add(lost, @step(number, if is_calm { steps_left } else { 2 * steps_left }))
+    if steps_left == 0 or (is_watched and steps_left == hot_steps) { @count_doses() }
   }
 
   vector.add_to(edit @put_in, vector.of(k => 4.0 * put_in[k]))
   vector.add_to(edit @lost, lost)
   vector.add_to(edit @trips, replace(edit @new_trips, [0.0; lanes]))
-  @count_doses()
   @save(number, edit after)
 }
 
 // Returns a level that the stretch can't exceed in the cores that this band works out for its
 // neighbours, nor in its own if it's an inner band. Spreading never makes a cell hotter than the
 // hottest was, so only power can. This leaves out the chip's corners, which are hot but far away.
-inline fn ceiling_near_seams(number: Number, order: Order, before: State) -> Level {
+simd fn ceiling_near_seams(number: Number, order: Order, before: State) -> Level {
   reach = order.steps / 2 + 1
   start = max(number, 1) * strips - reach
   end = min(number + 1, count - 1) * strips + reach
@@ -127,7 +129,7 @@ inline fn Strip.extreme(self, pick: fn(Vector, Vector) -> Vector) -> Vector {
 }
 
 // Copies in the band's strips, and `margin` more on each side.
-inline fn Band.load(edit self, number: Number, margin: Int, before: State, demand: Power) {
+simd fn Band.load(edit self, number: Number, margin: Int, before: State, demand: Power) {
   for y in max(number * strips - margin, 0)..min((number + 1) * strips + margin, cores_across) {
     for half in 0..2 {
       @chip[2 * y + half] = before[y].chip[half]
@@ -139,7 +141,7 @@ inline fn Band.load(edit self, number: Number, margin: Int, before: State, deman
   }
 }
 
-inline fn Band.save(self, number: Number, edit after: [Strip]) {
+simd fn Band.save(self, number: Number, edit after: [Strip]) {
   require after.size == strips
 
   var coldest = [level.zero; lanes], hottest = [level.zero; lanes]
@@ -161,7 +163,7 @@ inline fn Band.save(self, number: Number, edit after: [Strip]) {
 }
 
 // Sets the power of the band's cores, and of `margin` more rows of them on each side.
-inline fn Band.throttle(edit self, number: Number, demand: Power, margin: Int) {
+simd fn Band.throttle(edit self, number: Number, demand: Power, margin: Int) {
   first = number * strips
   var peak = @peak, trips = @new_trips
   for y in max(first - margin, 0)..min(first + strips + margin, cores_across) {
@@ -186,7 +188,7 @@ inline fn Band.throttle(edit self, number: Number, demand: Power, margin: Int) {
 
 // Runs one heat step on the band's rows, and on `margin` more on each side. Returns the heat that
 // its own rows lost.
-inline fn Band.step(edit self, number: Number, margin: Int) -> Vector {
+simd fn Band.step(edit self, number: Number, margin: Int) -> Vector {
   require 0 <= margin <= side
 
   first = number * rows
@@ -204,7 +206,7 @@ inline fn Band.step(edit self, number: Number, margin: Int) -> Vector {
   lost
 }
 
-inline fn Band.count_doses(edit self) {
+simd fn Band.count_doses(edit self) {
   for y in 0..rows {
     for j in 0..strands {
       for k in 0..lanes { @doses[y][j][k] += F64(@new_doses[y][j][k]) - F64(no_dose) }

@@ -34,7 +34,7 @@ pub inline fn subtract(a: Vector, b: Vector) -> Vector { of(k => a[k] - b[k]) }
 pub fn to_int(number: F32) -> Int { number.to_int() else panic("a count isn't a number") }
 
 pub inline fn add_to(edit totals: Totals, amounts: Vector) {
-  for k in 0..lanes { totals[k] += amounts[k].to_int_clamped(-(1 << 24), 1 << 24) }
+  for k in 0..lanes { totals[k] += amounts[k].to_int_clamped(-(1 << 30), 1 << 30) }
 }
 
 // This is one instruction, since it does nothing special about NaNs, as `max` has to.
