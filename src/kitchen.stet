@@ -1,9 +1,9 @@
 // Cooks a pancake, by running the scheduler and the chip in turn.
 import ./chip { Chip, Figures }
+import ./fast/band
 import ./fast/dealing
 import ./fast/griddle { Griddle }
-import ./fast/planner
-import ./fast/vector
+import ./fast/planner { Planner }
 import ./grid { cell_count }
 import ./heat { Warmth }
 import ./pancake { Pancake }
@@ -28,23 +28,39 @@ pub data Meal {
 pub fn cook(wanted: Shades, steps: Size) -> Meal {
   tested claim same as plain_cook
   tested claim result.figures.put_in == result.figures.stored + result.figures.lost
-  claim result.placement.homes.size == task_count
+  tested claim result.placement.homes.size == task_count
 
-  var outlooks = planner.outlooks(wanted, steps), plan = planner.idle
-  var dealer = dealing.Dealer.new(), shares = vector.no_cores
-  var placement = Placement.new(task_count), migrations = 0
+  var outlooks = planner.outlooks(wanted, steps), plans = Planner.new()
   var griddle = Griddle.new(), steps_left = steps
+
+  // The top band has only one neighbour, so its thread has the time to move the tasks.
+  var movers: [Mover?; band.count] = [
+    Mover { placement: Placement.new(task_count) },
+    none,
+    none,
+    none,
+  ]
   while steps_left > 0 {
-    planner.revise(edit plan, outlooks, task_count)
-    dealer.deal(plan, task_count, edit shares)
-    migrations += placement.rebalance(dealing.quotas_of(shares))
+    plans.revise(outlooks, task_count)
     round = min(steps_per_round, steps_left)
     steps_left -= round
-    griddle.cook(shares, round, edit outlooks, (edit outlook, number, doses, strips) => {
-      outlook.appraise(number, plan, doses, strips, steps_left)
-    })
+    griddle.cook(
+      plans.shares,
+      round,
+      edit movers,
+      (edit chore) => {
+        if edit chore is some(mover) {
+          mover.migrations += mover.placement.rebalance(dealing.quotas_of(plans.shares))
+        }
+      },
+      edit outlooks,
+      (edit outlook, number, doses, strips) => outlook.appraise(
+        number, plans.plan, doses, strips, steps_left,
+      ),
+    )
   }
 
+  Mover { placement, migrations } = movers[0] else panic("the top band keeps the tasks")
   Meal {
     shades: griddle.shades(),
     batter: griddle.batter(),
@@ -53,6 +69,8 @@ pub fn cook(wanted: Shades, steps: Size) -> Meal {
     migrations,
   }
 }
+
+type Mover { placement: Placement, migrations: Int = 0 }
 
 // This says what a cook is. The command runs `cook`, which has to give exactly the same meal.
 fn plain_cook(wanted: Shades, steps: Size) -> Meal {

@@ -7,7 +7,7 @@ import /src/grid { cores_across, side }
 import /src/heat
 import ./level { Level }
 import ./sweep { BatterSweep, Layer, Power }
-import ./vector { CoreRow, Row, Totals, Vector, lanes, strands }
+import ./vector { CoreGrid, CoreRow, Row, Totals, Vector, lanes, strands }
 
 pub const count = 4
 pub const strips = cores_across / count
@@ -55,6 +55,7 @@ pub type Band {
   chip: Layer = [cold_row; side],
   batter: Layer = [cold_row; side],
   thresholds: [CoreRow; cores_across] = [cold.thresholds; cores_across],
+  demand: Power = vector.no_cores,  // This is the power that a core has unless it's throttled.
   power: Power = vector.no_cores,
   new_trips: Vector = [0.0; lanes],
   new_doses: [Row; rows] = [[[no_dose; lanes]; strands]; rows],
@@ -62,9 +63,9 @@ pub type Band {
 
 pub fn Band.new() -> Band { Band {} }
 
-// What every band is told for a stretch. `demand` is the power of the cores that aren't throttled,
+// What every band is told for a stretch. `loads` is the number of tasks on each core,
 // and `peak` is a level that some core is known to have reached.
-pub data Order { demand: read Power, steps: Stretch, peak: Level }
+pub data Order { loads: read CoreGrid, steps: Stretch, peak: Level }
 
 // Cooks for a stretch, from the whole chip's state `before`, and puts the band's part in `after`.
 pub simd fn Band.cook(edit self, number: Number, order: Order, before: State, edit after: [Strip]) {
@@ -74,7 +75,7 @@ pub simd fn Band.cook(edit self, number: Number, order: Order, before: State, ed
   // it's usually clear that no core near another band will throttle, and half as many rows will do.
   ceiling = ceiling_near_seams(number, order, before)
   is_calm = ceiling <= resume
-  @load(number, if is_calm { order.steps.ceil_div(2) } else { order.steps }, before, order.demand)
+  @load(number, if is_calm { order.steps.ceil_div(2) } else { order.steps }, before, order.loads)
 
   // The ceiling covers the whole of an inner band, which then has nothing to learn from its
   // sensors.
@@ -85,7 +86,7 @@ pub simd fn Band.cook(edit self, number: Number, order: Order, before: State, ed
   var put_in = [F32(0); lanes], lost = [F32(0); lanes]
   for steps_left in reverse 0..order.steps {
     if is_watched {
-      @throttle(number, order.demand, if is_calm { 0 } else { steps_left + 1 })
+      @throttle(number, if is_calm { 0 } else { steps_left + 1 })
     }
 
     for y in first..first + strips {
@@ -109,13 +110,18 @@ simd fn ceiling_near_seams(number: Number, order: Order, before: State) -> Level
   reach = order.steps / 2 + 1
   start = max(number, 1) * strips - reach
   end = min(number + 1, count - 1) * strips + reach
-  var hottest = [level.zero; lanes], strongest = [F32(0); lanes]
+  var hottest = [level.zero; lanes], busiest = [F32(0); lanes]
   for y in start..end {
     hottest = vector.larger(hottest, before[y].extreme(vector.larger))
-    strongest = vector.larger(strongest, vector.larger(order.demand[y][0], order.demand[y][1]))
+    busiest = vector.larger(busiest, vector.larger(order.loads[y][0], order.loads[y][1]))
   }
 
-  vector.largest(hottest) + F32(order.steps) * vector.largest(strongest)
+  vector.largest(hottest) + F32(order.steps) * vector.largest(power_of(busiest))
+}
+
+inline fn power_of(loads: Vector) -> Vector {
+  running = vector.smaller(loads, [F32(chip.slots); lanes])
+  vector.of(k => running[k] * F32(chip.task_power))
 }
 
 // Uses `pick` to choose among all the cells in each lane.
@@ -129,7 +135,7 @@ inline fn Strip.extreme(self, pick: fn(Vector, Vector) -> Vector) -> Vector {
 }
 
 // Copies in the band's strips, and `margin` more on each side.
-simd fn Band.load(edit self, number: Number, margin: Int, before: State, demand: Power) {
+simd fn Band.load(edit self, number: Number, margin: Int, before: State, loads: CoreGrid) {
   for y in max(number * strips - margin, 0)..min((number + 1) * strips + margin, cores_across) {
     for half in 0..2 {
       @chip[2 * y + half] = before[y].chip[half]
@@ -137,7 +143,8 @@ simd fn Band.load(edit self, number: Number, margin: Int, before: State, demand:
     }
 
     @thresholds[y] = before[y].thresholds
-    @power[y] = demand[y]
+    for j in 0..2 { @demand[y][j] = power_of(loads[y][j]) }
+    @power[y] = @demand[y]
   }
 }
 
@@ -163,7 +170,7 @@ simd fn Band.save(self, number: Number, edit after: [Strip]) {
 }
 
 // Sets the power of the band's cores, and of `margin` more rows of them on each side.
-simd fn Band.throttle(edit self, number: Number, demand: Power, margin: Int) {
+simd fn Band.throttle(edit self, number: Number, margin: Int) {
   first = number * strips
   var peak = @peak, trips = @new_trips
   for y in max(first - margin, 0)..min(first + strips + margin, cores_across) {
@@ -176,7 +183,7 @@ simd fn Band.throttle(edit self, number: Number, demand: Power, margin: Int) {
       )
       was = @thresholds[y][j]
       now = vector.of(k => if reading[k] > was[k] { resume } else { limit })
-      @power[y][j] = vector.of(k => if reading[k] > was[k] { 0.0 } else { demand[y][j][k] })
+      @power[y][j] = vector.of(k => if reading[k] > was[k] { 0.0 } else { @demand[y][j][k] })
       @thresholds[y][j] = now
       trips = vector.of(k => if now[k] < was[k] { trips[k] + counted } else { trips[k] })
       peak = vector.larger(peak, reading)

@@ -7,12 +7,10 @@ import /src/pancake
 import /src/picture { Shades }
 import ./band { Band, Doses, Order, State, Strip }
 import ./level { Level }
-import ./sweep { Power }
 import ./vector { CoreGrid, lanes, strands }
 
 pub type Griddle {
   bands: [Band; band.count] = [Band.new(); band.count],
-  demand: Power = vector.no_cores,
   // A stretch reads the latest of these, and writes the other.
   states: [State; 2] = [[band.cold; cores_across]; 2],
   latest: Int where 0 <= it < 2 = 0,
@@ -22,40 +20,33 @@ pub type Griddle {
 
 pub fn Griddle.new() -> Griddle { Griddle {} }
 
-// Runs heat steps with these numbers of tasks on the cores. As each band finishes its last step,
-// its thread has `observe` update that band's item of `notes`, which saves the threads a meeting.
-pub inline fn Griddle.cook<T: Plain>(
+// Runs heat steps with these numbers of tasks on the cores. To save the threads a meeting, each
+// band's thread also does other work: `before_first` on its item of `chores`, and once it has
+// finished the last step, `after_last` on its item of `notes`.
+pub inline fn Griddle.cook<C: Any, N: Any>(
   edit self,
   loads: CoreGrid,
   steps: Size,
-  edit notes: [T; band.count],
-  observe: pure fn(edit T, band.Number, [Doses; band.rows], [Strip]),
+  edit chores: [C; band.count],
+  before_first: pure fn(edit C),
+  edit notes: [N; band.count],
+  after_last: pure fn(edit N, band.Number, [Doses; band.rows], [Strip]),
 ) {
-  set_demand(edit @demand, loads)
   if @known_peak < band.resume { @known_peak = @peak() }
   edit bands = @bands[..]
-  var steps_left = steps
-  for stretches_left in reverse 1..=steps.ceil_div(band.longest_stretch) {
-    order = Order { demand: @demand, steps: steps_left / stretches_left, peak: @known_peak }
+  stretches = steps.ceil_div(band.longest_stretch)
+  for stretch in 0..stretches {
+    order = Order { loads, steps: (steps + stretch) / stretches, peak: @known_peak }
     @states.edit_two(@latest, 1 - @latest, (edit before, edit after) => {
       parallel.each_index(band.count, k => {
+        if stretch == 0 { before_first(edit chores[k]) }
         edit strips = after.chunk(k, band.strips)
         bands[k].cook(k, order, before, edit strips)
-        if stretches_left == 1 { observe(edit notes[k], k, bands[k].doses, strips) }
+        if stretch == stretches - 1 { after_last(edit notes[k], k, bands[k].doses, strips) }
       })
     })
 
     @latest = 1 - @latest
-    steps_left -= order.steps
-  }
-}
-
-simd fn set_demand(edit demand: Power, loads: CoreGrid) {
-  for y, edit row in demand {
-    for j in 0..2 {
-      running = vector.smaller(loads[y][j], [F32(chip.slots); lanes])
-      row[j] = vector.of(k => running[k] * F32(chip.task_power))
-    }
   }
 }
 

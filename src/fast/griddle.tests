@@ -8,14 +8,17 @@ fn compare(rounds: Int, loads_for: fn(Int) -> ([Size; core_count], Size)) -> Fig
   var griddle = Griddle.new(), plain = Chip.new(), plain_pancake = Pancake.new()
   for round in 0..rounds {
     (loads, steps) = loads_for(round)
-    var visits = [0; band.count]
+    var chores = [0; band.count], visits = [0; band.count]
     griddle.cook(
       vector.core_grid_of(core => F32(loads[core])),
       steps,
+      edit chores,
+      (edit count) => { count += 1 },
       edit visits,
       (edit count, _, _, _) => { count += 1 },
     )
-    expect visits == [min(steps, 1); band.count]
+
+    expect chores == visits and visits == [min(steps, 1); band.count]
     for _ in 0..steps {
       plain.step(loads)
       plain_pancake.brown(plain.heat.batter())

@@ -8,9 +8,10 @@ import /src/pancake
 import /src/scheduler
 import ./band { Doses, Strip }
 import ./convolve
+import ./dealing { Debts }
 import ./level
 import ./rim
-import ./vector { CoreGrid, CoreRow, Row, lanes, strands }
+import ./vector { CoreGrid, CoreRow, Row, Vector, lanes, strands }
 
 type Rows = [Row; band.rows]
 const blank: Rows = [[[0.0; lanes]; strands]; band.rows]
@@ -26,10 +27,6 @@ pub type Outlook {
 
 pub type Outlooks = [Outlook; band.count]
 
-// How many tasks each core should run on average.
-pub type Plan = CoreGrid
-pub const idle: Plan = vector.no_cores
-
 // Appraises a pancake that has yet to be cooked.
 pub fn outlooks(wanted: Shades, steps: Size) -> Outlooks {
   var all = [Outlook { wanted: blank }; band.count]
@@ -38,7 +35,7 @@ pub fn outlooks(wanted: Shades, steps: Size) -> Outlooks {
       row = vector.row_of(x => wanted[(number * band.rows + y) * side + x])
     }
 
-    outlook.appraise(number, idle, band.raw, [band.cold; band.strips], steps)
+    outlook.appraise(number, vector.no_cores, band.raw, [band.cold; band.strips], steps)
   }
 
   all
@@ -48,7 +45,7 @@ pub fn outlooks(wanted: Shades, steps: Size) -> Outlooks {
 pub simd fn Outlook.appraise(
   edit self,
   number: band.Number,
-  plan: Plan,
+  plan: CoreGrid,
   doses: [Doses; band.rows],
   strips: [Strip],
   steps_left: Size,
@@ -76,39 +73,86 @@ pub simd fn Outlook.appraise(
   }
 }
 
-// Moves each core's plan by its slope, within what the core and the tasks allow.
-pub fn revise(edit plan: Plan, outlooks: Outlooks, task_count: Size) {
+pub type Planner {
+  // How many tasks each core should run on average, and how many it has this round.
+  pub readonly plan: CoreGrid = vector.no_cores,
+  pub readonly shares: CoreGrid = vector.no_cores,
+  debts: [Debts; cores_across] = [dealing.no_debts; cores_across],
+}
+
+pub fn Planner.new() -> Planner { Planner {} }
+
+// How many tasks a band has planned, and how many it has dealt.
+data Sums { planned: Vector, dealt: Vector }
+
+// Moves each core's plan by its slope, within what the core and the tasks allow, and deals it.
+pub fn Planner.revise(edit self, outlooks: Outlooks, task_count: Size) {
+  var sums = [Sums { planned: [0.0; lanes], dealt: [0.0; lanes] }; band.count]
+  edit plan = @plan[..]
+  edit debts = @debts[..]
+  edit shares = @shares[..]
   parallel.each_index(band.count, k => {
-    follow(k * band.strips, outlooks, edit plan.chunk(k, band.strips))
+    sums[k] = follow(
+      k,
+      outlooks,
+      edit plan.chunk(k, band.strips),
+      edit debts.chunk(k, band.strips),
+      edit shares.chunk(k, band.strips),
+    )
   })
 
-  ration(edit plan, task_count)
+  @finish(sums, task_count)
 }
 
 const rate: F32 = scheduler.rate_for(forecast.measured)
 
-simd fn follow(first: Size, outlooks: Outlooks, edit plan: [CoreRow]) {
-  require first + plan.size <= cores_across
+simd fn follow(
+  number: band.Number,
+  outlooks: Outlooks,
+  edit plan: [CoreRow],
+  edit debts: [Debts],
+  edit shares: [CoreRow],
+) -> Sums {
+  require plan.size == band.strips, debts.size == band.strips, shares.size == band.strips
 
+  var planned = [F32(0); lanes], dealt = [F32(0); lanes]
   for i, edit loads in plan {
     slopes = convolve.gather(
       forecast.measured,
-      first + i,
+      number * band.strips + i,
       y => outlooks[y / band.rows].worth[y % band.rows],
     )
     for j in 0..2 {
       loads[j] = vector.of(k => (loads[j][k] + rate * slopes[j][k]).clamp(0.0, F32(chip.slots)))
     }
+
+    shares[i] = dealing.deal_row(loads, edit debts[i])
+    planned = vector.add(planned, vector.add(loads[0], loads[1]))
+    dealt = vector.add(dealt, vector.add(shares[i][0], shares[i][1]))
   }
+
+  Sums { planned, dealt }
+}
+
+simd fn Planner.finish(edit self, sums: [Sums; band.count], task_count: Size) {
+  var planned = [F32(0); lanes], all_dealt = [F32(0); lanes]
+  for part in sums {
+    (planned, all_dealt) = (vector.add(planned, part.planned), vector.add(all_dealt, part.dealt))
+  }
+
+  // This sum isn't in the plain version's order, but it's within 0.01% of that one.
+  has_room = vector.sum(planned) < 0.999 * F32(task_count)
+  var dealt = vector.to_int(vector.sum(all_dealt))
+  if not has_room { ration(edit @plan, task_count) }
+  if not has_room or dealt > task_count {
+    dealt = dealing.deal_again(@plan, task_count, edit @debts, edit @shares)
+  }
+
+  dealing.park(edit @shares, task_count - dealt)
 }
 
 // Scales the plan down if it asks for more tasks than there are.
-simd fn ration(edit plan: Plan, task_count: Size) {
-  // Adding up core by core is slow, and within 0.01% of this.
-  var sums = [F32(0); lanes]
-  for loads in plan { sums = vector.add(sums, vector.add(loads[0], loads[1])) }
-  if vector.sum(sums) < 0.999 * F32(task_count) { return }
-
+simd fn ration(edit plan: CoreGrid, task_count: Size) {
   var total = F32(0)
   for loads in plan {
     for k in 0..lanes { total = total + loads[0][k] + loads[1][k] }

@@ -1,6 +1,7 @@
 import random
 import /src/grid { cell_count }
 import /src/heat { Warmth }
+import /src/quotas
 import /src/scheduler { Scheduler }
 
 test "the plan is the plain scheduler's, whether or not tasks are short" (seed: u64) {
@@ -8,11 +9,15 @@ test "the plan is the plain scheduler's, whether or not tasks are short" (seed: 
   for edit shade in wanted { shade = F32(rng.float()) }
   (task_count, steps) = (1 + rng.below(3000), 1 + rng.below(100_000))
   var plain = Scheduler.new(wanted, task_count), cooked = [F32(0); cell_count]
-  var batter: [Warmth; cell_count] = [0; cell_count], plan = idle, all = outlooks(wanted, steps)
+  var batter: [Warmth; cell_count] = [0; cell_count]
+  var planner = Planner.new()
+  var all = outlooks(wanted, steps)
+  var dealer = quotas.Dealer.new()
   for _ in 0..4 {
     plain.revise(cooked, batter, steps)
-    revise(edit plan, all, task_count)
-    expect plan == vector.core_grid_of(core => plain.plan[core])
+    planner.revise(all, task_count)
+    expect planner.plan == vector.core_grid_of(core => plain.plan[core])
+    expect dealing.quotas_of(planner.shares) == dealer.deal(plain.plan, task_count)
 
     for number, edit outlook in all {
       var doses = band.raw, strips = [band.cold; band.strips]
@@ -24,7 +29,7 @@ test "the plan is the plain scheduler's, whether or not tasks are short" (seed: 
         strips[y / 2].batter[y % 2][x % strands][x / strands] = level.of(batter[cell])
       }
 
-      outlook.appraise(number, plan, doses, strips, steps)
+      outlook.appraise(number, planner.plan, doses, strips, steps)
     }
   }
 }
