@@ -54,8 +54,8 @@ pub fn cook(wanted: Shades, steps: Size) -> Meal {
         }
       },
       edit outlooks,
-      (edit outlook, number, doses, strips) => outlook.appraise(
-        number, plans.plan, doses, strips, steps_left,
+      (edit outlook, number, doses, batter) => outlook.appraise(
+        number, plans.plan, doses, batter, steps_left,
       ),
     )
   }

@@ -18,21 +18,22 @@ pub type Number = Int where 0 <= it < count
 pub const longest_stretch = 13
 pub type Stretch = Int where 1 <= it <= longest_stretch
 
-// A row of cores and the cells over it, which is what bands pass to each other. A core is
-// throttled while it's above its threshold, which is lower if it's throttled already.
-pub data Strip { chip: [Row; 2], batter: [Row; 2], thresholds: CoreRow }
+pub type Rows = [Row; rows]
 
-pub type State = [Strip; cores_across]
+// A copy of a band's state, for the others to read. A band never reads its own, since that's slow
+// once another thread has.
+pub data Post { chip: Rows, batter: Rows, thresholds: [CoreRow; strips] }
+pub type Posts = [Post; count]
 
+// A core is throttled while it's above its threshold, which is lower if it's throttled already.
 const limit = level.of(heat.at_celsius(chip.limit_celsius))
 pub const resume = level.of(heat.at_celsius(chip.resume_celsius))
+const unthrottled: CoreRow = [[limit; lanes]; 2]
 
 const cold_row: Row = [[level.zero; lanes]; strands]
 
-pub const cold = Strip {
-  chip: [cold_row; 2],
-  batter: [cold_row; 2],
-  thresholds: [[limit; lanes]; 2],
+pub fn Post.cold() -> Post {
+  Post { chip: [cold_row; rows], batter: [cold_row; rows], thresholds: [unthrottled; strips] }
 }
 
 // Floats count exactly from here up to as far above 0. That's room for a whole stretch's browning
@@ -51,10 +52,11 @@ pub type Band {
   pub readonly lost: Totals = [0; lanes],
   pub readonly trips: Totals = [0; lanes],
   pub readonly peak: Vector = [level.zero; lanes],
-  // The rest is scratch space for a stretch.
+  // Between stretches, only the band's own rows of these are up to date.
   chip: Layer = [cold_row; side],
-  batter: Layer = [cold_row; side],
-  thresholds: [CoreRow; cores_across] = [cold.thresholds; cores_across],
+  pub readonly batter: Layer = [cold_row; side],
+  thresholds: CoreGrid = [unthrottled; cores_across],
+  // The rest is scratch space for a stretch.
   demand: Power = vector.no_cores,  // This is the power that a core has unless it's throttled.
   power: Power = vector.no_cores,
   new_trips: Vector = [0.0; lanes],
@@ -67,21 +69,26 @@ pub fn Band.new() -> Band { Band {} }
 // and `peak` is a level that some core is known to have reached.
 pub data Order { loads: read CoreGrid, steps: Stretch, peak: Level }
 
-// Cooks for a stretch, from the whole chip's state `before`, and puts the band's part in `after`.
-pub simd fn Band.cook(edit self, number: Number, order: Order, before: State, edit after: [Strip]) {
-  require after.size == strips
-
+// Cooks for a stretch, given the posts from the one before.
+pub simd fn Band.cook(edit self, number: Number, order: Order, before: Posts, edit after: Post) {
   // Heat crosses a row in a step, and can then throttle a core that also heats the row beyond. But
   // it's usually clear that no core near another band will throttle, and half as many rows will do.
-  ceiling = ceiling_near_seams(number, order, before)
+  reach = order.steps / 2 + 1
+  @load(number, reach, before, order.loads)
+  ceiling = @ceiling_near_seams(number, reach, order.steps)
   is_calm = ceiling <= resume
-  @load(number, if is_calm { order.steps.ceil_div(2) } else { order.steps }, before, order.loads)
+  if not is_calm {
+    @load(number, order.steps, before, order.loads)
+    each_in_margin(number, order.steps, y => {
+      @thresholds[y] = before[y / strips].thresholds[y % strips]
+    })
+  }
 
   // The ceiling covers the whole of an inner band, which then has nothing to learn from its
   // sensors.
   is_watched = not is_calm or number == 0 or number == count - 1 or ceiling > order.peak
   first = number * strips
-  if not is_watched { @thresholds[first..first + strips].fill(cold.thresholds) }
+  if not is_watched { @thresholds[first..first + strips].fill(unthrottled) }
 
   var put_in = [F32(0); lanes], lost = [F32(0); lanes]
   for steps_left in reverse 0..order.steps {
@@ -106,64 +113,60 @@ pub simd fn Band.cook(edit self, number: Number, order: Order, before: State, ed
 // Returns a level that the stretch can't exceed in the cores that this band works out for its
 // neighbours, nor in its own if it's an inner band. Spreading never makes a cell hotter than the
 // hottest was, so only power can. This leaves out the chip's corners, which are hot but far away.
-simd fn ceiling_near_seams(number: Number, order: Order, before: State) -> Level {
-  reach = order.steps / 2 + 1
+simd fn Band.ceiling_near_seams(self, number: Number, reach: Stretch, steps: Stretch) -> Level {
   start = max(number, 1) * strips - reach
   end = min(number + 1, count - 1) * strips + reach
-  var hottest = [level.zero; lanes], busiest = [F32(0); lanes]
-  for y in start..end {
-    hottest = vector.larger(hottest, before[y].extreme(vector.larger))
-    busiest = vector.larger(busiest, vector.larger(order.loads[y][0], order.loads[y][1]))
+  var hottest = [level.zero; lanes], strongest = [F32(0); lanes]
+  for y in 2 * start..2 * end { hottest = vector.larger(hottest, @extreme(y, vector.larger)) }
+  for row in @demand[start..end] {
+    strongest = vector.larger(strongest, vector.larger(row[0], row[1]))
   }
 
-  vector.largest(hottest) + F32(order.steps) * vector.largest(power_of(busiest))
+  vector.largest(hottest) + F32(steps) * vector.largest(strongest)
 }
 
-inline fn power_of(loads: Vector) -> Vector {
-  running = vector.smaller(loads, [F32(chip.slots); lanes])
-  vector.of(k => running[k] * F32(chip.task_power))
-}
-
-// Uses `pick` to choose among all the cells in each lane.
-inline fn Strip.extreme(self, pick: fn(Vector, Vector) -> Vector) -> Vector {
+// Uses `pick` to choose among a row's cells in each lane.
+inline fn Band.extreme(self, y: Int, pick: fn(Vector, Vector) -> Vector) -> Vector {
   var row = cold_row
-  for j in 0..strands {
-    row[j] = pick(pick(@chip[0][j], @chip[1][j]), pick(@batter[0][j], @batter[1][j]))
-  }
-
+  for j in 0..strands { row[j] = pick(@chip[y][j], @batter[y][j]) }
   pick(pick(row[0], row[1]), pick(row[2], row[3]))
 }
 
-// Copies in the band's strips, and `margin` more on each side.
-simd fn Band.load(edit self, number: Number, margin: Int, before: State, loads: CoreGrid) {
+// Visits the rows of cores that are within `margin` of the band, but not in it.
+inline fn each_in_margin(number: Number, margin: Stretch, visit: fn(Int)) {
+  (first, end) = (number * strips, (number + 1) * strips)
+  for y in max(first - margin, 0)..first { visit(y) }
+  for y in end..min(end + margin, cores_across) { visit(y) }
+}
+
+// Copies in the cells over `margin` rows of cores on each side, and sets all the cores to run.
+simd fn Band.load(edit self, number: Number, margin: Stretch, before: Posts, loads: CoreGrid) {
+  each_in_margin(number, margin, core_y => {
+    for y in 2 * core_y..2 * core_y + 2 {
+      @chip[y] = before[y / rows].chip[y % rows]
+      @batter[y] = before[y / rows].batter[y % rows]
+    }
+  })
+
   for y in max(number * strips - margin, 0)..min((number + 1) * strips + margin, cores_across) {
-    for half in 0..2 {
-      @chip[2 * y + half] = before[y].chip[half]
-      @batter[2 * y + half] = before[y].batter[half]
+    for j in 0..2 {
+      running = vector.smaller(loads[y][j], [F32(chip.slots); lanes])
+      @demand[y][j] = vector.of(k => running[k] * F32(chip.task_power))
     }
 
-    @thresholds[y] = before[y].thresholds
-    for j in 0..2 { @demand[y][j] = power_of(loads[y][j]) }
     @power[y] = @demand[y]
   }
 }
 
-simd fn Band.save(self, number: Number, edit after: [Strip]) {
-  require after.size == strips
-
+simd fn Band.save(self, number: Number, edit after: Post) {
   var coldest = [level.zero; lanes], hottest = [level.zero; lanes]
-  for i, edit strip in after {
-    y = number * strips + i
-    for half in 0..2 {
-      strip.chip[half] = @chip[2 * y + half]
-      strip.batter[half] = @batter[2 * y + half]
-    }
-
-    strip.thresholds = @thresholds[y]
-    coldest = vector.smaller(coldest, strip.extreme(vector.smaller))
-    hottest = vector.larger(hottest, strip.extreme(vector.larger))
+  for y in number * rows..(number + 1) * rows {
+    (after.chip[y % rows], after.batter[y % rows]) = (@chip[y], @batter[y])
+    coldest = vector.smaller(coldest, @extreme(y, vector.smaller))
+    hottest = vector.larger(hottest, @extreme(y, vector.larger))
   }
 
+  for i, edit row in after.thresholds { row = @thresholds[number * strips + i] }
   if vector.any(k => (coldest[k] < level.zero) | (hottest[k] > level.of(level.most_heat))) {
     panic("a cell is colder than the room, or hotter than throttling allows")
   }

@@ -5,14 +5,15 @@ import /src/grid { cell_count, core_count, cores_across, side }
 import /src/heat { Warmth }
 import /src/pancake
 import /src/picture { Shades }
-import ./band { Band, Doses, Order, State, Strip }
+import ./band { Band, Doses, Order, Post, Posts }
 import ./level { Level }
+import ./sweep { Layer }
 import ./vector { CoreGrid, lanes, strands }
 
 pub type Griddle {
   bands: [Band; band.count] = [Band.new(); band.count],
   // A stretch reads the latest of these, and writes the other.
-  states: [State; 2] = [[band.cold; cores_across]; 2],
+  posts: [Posts; 2] = [[Post.cold(); band.count]; 2],
   latest: Int where 0 <= it < 2 = 0,
   // The peak so far, which is only kept up to date while it's low enough to matter to a band.
   known_peak: Level = level.zero,
@@ -30,19 +31,20 @@ pub inline fn Griddle.cook<C: Any, N: Any>(
   edit chores: [C; band.count],
   before_first: pure fn(edit C),
   edit notes: [N; band.count],
-  after_last: pure fn(edit N, band.Number, [Doses; band.rows], [Strip]),
+  after_last: pure fn(edit N, band.Number, [Doses; band.rows], Layer),
 ) {
   if @known_peak < band.resume { @known_peak = @peak() }
   edit bands = @bands[..]
   stretches = steps.ceil_div(band.longest_stretch)
   for stretch in 0..stretches {
     order = Order { loads, steps: (steps + stretch) / stretches, peak: @known_peak }
-    @states.edit_two(@latest, 1 - @latest, (edit before, edit after) => {
+    @posts.edit_two(@latest, 1 - @latest, (edit before, edit after) => {
       parallel.each_index(band.count, k => {
         if stretch == 0 { before_first(edit chores[k]) }
-        edit strips = after.chunk(k, band.strips)
-        bands[k].cook(k, order, before, edit strips)
-        if stretch == stretches - 1 { after_last(edit notes[k], k, bands[k].doses, strips) }
+        bands[k].cook(k, order, before, edit after[k])
+        if stretch == stretches - 1 {
+          after_last(edit notes[k], k, bands[k].doses, bands[k].batter)
+        }
       })
     })
 
@@ -65,7 +67,7 @@ pub fn Griddle.batter(self) -> [Warmth; cell_count] {
   var cells: [Warmth; cell_count] = [0; cell_count]
   for cell in 0..cell_count {
     (x, y) = (cell % side, cell / side)
-    cells[cell] = i32(level.to_heat(vector.at_column(@states[@latest][y / 2].batter[y % 2], x)))
+    cells[cell] = i32(level.to_heat(vector.at_column(@bands[y / band.rows].batter[y], x)))
   }
 
   cells
@@ -73,9 +75,11 @@ pub fn Griddle.batter(self) -> [Warmth; cell_count] {
 
 pub fn Griddle.figures(self) -> Figures {
   var stored = 0
-  for strip in @states[@latest] {
-    for row in [strip.chip[0], strip.chip[1], strip.batter[0], strip.batter[1]] {
-      stored += row.sum(levels => levels.sum(level.to_heat))
+  for post in @posts[@latest] {
+    for y in 0..band.rows {
+      for row in [post.chip[y], post.batter[y]] {
+        stored += row.sum(levels => levels.sum(level.to_heat))
+      }
     }
   }
 

@@ -6,14 +6,14 @@ import /src/grid { cores_across, side }
 import /src/picture { Shades }
 import /src/pancake
 import /src/scheduler
-import ./band { Doses, Strip }
+import ./band { Doses, Rows }
 import ./convolve
 import ./dealing { Debts }
 import ./level
 import ./rim
+import ./sweep { Layer }
 import ./vector { CoreGrid, CoreRow, Row, Vector, lanes, strands }
 
-type Rows = [Row; band.rows]
 const blank: Rows = [[[0.0; lanes]; strands]; band.rows]
 
 // How one band of the pancake is coming along.
@@ -21,6 +21,8 @@ pub type Outlook {
   wanted: Rows,
   // The batter's temperature now, if every forecast had been right.
   expected: Rows = blank,
+  // Where it would settle under the plan.
+  settled: Rows = blank,
   // What another degree is worth in each cell.
   worth: Rows = blank,
 }
@@ -35,7 +37,13 @@ pub fn outlooks(wanted: Shades, steps: Size) -> Outlooks {
       row = vector.row_of(x => wanted[(number * band.rows + y) * side + x])
     }
 
-    outlook.appraise(number, vector.no_cores, band.raw, [band.cold; band.strips], steps)
+    outlook.appraise(
+      number,
+      vector.no_cores,
+      band.raw,
+      [[[level.zero; lanes]; strands]; side],
+      steps,
+    )
   }
 
   all
@@ -47,22 +55,19 @@ pub simd fn Outlook.appraise(
   number: band.Number,
   plan: CoreGrid,
   doses: [Doses; band.rows],
-  strips: [Strip],
+  batter: Layer,
   steps_left: Size,
 ) {
-  require strips.size == band.strips
-
-  // Each cell's worth takes the place of its settled temperature.
   first = number * band.rows
-  convolve.spread(forecast.measured, plan, first, edit @worth)
+  convolve.spread(forecast.measured, plan, first, edit @settled)
   time_left = scheduler.time_for(steps_left)
   for y in 0..band.rows {
     for j in 0..strands {
-      settled = @worth[y][j]
+      settled = @settled[y][j]
       expected = vector.of(k => scheduler.settle(@expected[y][j][k], settled[k]))
       cooked = vector.of(k => pancake.shade(F32(doses[y][j][k])))
       worth = vector.of(k => {
-        missed = scheduler.to_degrees(strips[y / 2].batter[y % 2][j][k] - level.zero) - expected[k]
+        missed = scheduler.to_degrees(batter[first + y][j][k] - level.zero) - expected[k]
         scheduler.worth_of_a_degree(@wanted[y][j][k] - cooked[k], settled[k] + missed, time_left)
       })
 

@@ -20,16 +20,16 @@ test "the plan is the plain scheduler's, whether or not tasks are short" (seed: 
     expect dealing.quotas_of(planner.shares) == dealer.deal(plain.plan, task_count)
 
     for number, edit outlook in all {
-      var doses = band.raw, strips = [band.cold; band.strips]
+      var doses = band.raw, levels = [vector.row_of(_ => level.zero); side]
       for i in 0..band.rows * side {
         (x, y, cell) = (i % side, i / side, number * band.rows * side + i)
         dose = rng.below(15_000_000_000)
         (cooked[cell], batter[cell]) = (pancake.shade(F32(dose)), i32(rng.below(level.most_heat)))
         doses[y][x % strands][x / strands] = F64(dose)
-        strips[y / 2].batter[y % 2][x % strands][x / strands] = level.of(batter[cell])
+        levels[cell / side][x % strands][x / strands] = level.of(batter[cell])
       }
 
-      outlook.appraise(number, planner.plan, doses, strips, steps)
+      outlook.appraise(number, planner.plan, doses, levels, steps)
     }
   }
 }
