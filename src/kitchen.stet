@@ -1,8 +1,8 @@
 // Cooks a pancake, by running the scheduler and the chip in turn.
 import ./chip { Chip, Figures }
 import ./fast/band
-import ./fast/dealing
 import ./fast/griddle { Griddle }
+import ./fast/mover { Mover }
 import ./fast/planner { Planner }
 import ./grid { cell_count }
 import ./heat { Warmth }
@@ -34,12 +34,7 @@ pub fn cook(wanted: Shades, steps: Size) -> Meal {
   var griddle = Griddle.new(), steps_left = steps
 
   // The top band has only one neighbour, so its thread has the time to move the tasks.
-  var movers: [Mover?; band.count] = [
-    Mover { placement: Placement.new(task_count) },
-    none,
-    none,
-    none,
-  ]
+  var movers: [Mover?; band.count] = [Mover.new(task_count), none, none, none]
   while steps_left > 0 {
     plans.revise(outlooks, task_count)
     round = min(steps_per_round, steps_left)
@@ -48,29 +43,25 @@ pub fn cook(wanted: Shades, steps: Size) -> Meal {
       plans.shares,
       round,
       edit movers,
-      (edit chore) => {
-        if edit chore is some(mover) {
-          mover.migrations += mover.placement.rebalance(dealing.quotas_of(plans.shares))
-        }
+      (edit chore, turn) => {
+        if edit chore is some(worker) { worker.work(plans.shares, turn) }
       },
       edit outlooks,
-      (edit outlook, number, doses, batter) => outlook.appraise(
-        number, plans.plan, doses, batter, steps_left,
-      ),
+      (edit outlook, number, doses, batter) => {
+        outlook.appraise(number, plans.plan, doses, batter, steps_left)
+      },
     )
   }
 
-  Mover { placement, migrations } = movers[0] else panic("the top band keeps the tasks")
+  done = movers[0] else panic("the top band keeps the tasks")
   Meal {
     shades: griddle.shades(),
     batter: griddle.batter(),
     figures: griddle.figures(),
-    placement,
-    migrations,
+    placement: done.placement,
+    migrations: done.migrations,
   }
 }
-
-type Mover { placement: Placement, migrations: Int = 0 }
 
 // This says what a cook is. The command runs `cook`, which has to give exactly the same meal.
 fn plain_cook(wanted: Shades, steps: Size) -> Meal {

@@ -29,20 +29,42 @@ fn Placement.migrate(edit self, task: Size, to: Core) {
 
 // Moves tasks until each core has its quota, and returns how many moved. A task only moves if its
 // core has too many.
-pub simd fn Placement.rebalance(edit self, quotas: [Size; core_count]) -> Int {
+pub fn Placement.rebalance(edit self, quotas: [Size; core_count]) -> Int {
   require quotas.sum() == @homes.size
   tested claim same as Placement.plain_rebalance
   tested claim @loads == quotas
   claim @homes.size == (old @homes).size
 
+  @fill_vacancies(@leavers(quotas), quotas)
+}
+
+// The first half of a rebalance. Returns the tasks that have to move.
+pub simd fn Placement.leavers(self, quotas: [Size; core_count]) -> List<Size> {
+  var surplus = [0; core_count], total = 0
+  for core in 0..core_count {
+    surplus[core] = @loads[core] - quotas[core]
+    total += max(surplus[core], 0)
+  }
+
   // Whether a task moves is hard to predict, so each is written down, and kept only if it does.
-  var surplus = [0; core_count], movers = List.filled(@homes.size + 1, 0), count = 0
-  for core in 0..core_count { surplus[core] = @loads[core] - quotas[core] }
+  var tasks = List<Size>.filled(total, 0), found = 0
   for task, home in @homes {
-    movers[count] = task
-    count += Int(surplus[home] > 0)
+    if found == total { break }
+    tasks[found] = task
+    found += Int(surplus[home] > 0)
     surplus[home] -= 1
   }
+
+  tasks
+}
+
+// The second half, which moves those tasks to the cores that have too few.
+pub simd fn Placement.fill_vacancies(
+  edit self,
+  leavers: [Size],
+  quotas: [Size; core_count],
+) -> Int {
+  claim @homes.size == (old @homes).size
 
   var moved = 0
   for first in 0..core_count by 64 {
@@ -51,7 +73,7 @@ pub simd fn Placement.rebalance(edit self, quotas: [Size; core_count]) -> Int {
       core = first + masks.first_set_bit(vacancies)
       vacancies = masks.clear_first_set_bit(vacancies)
       while @loads[core] < quotas[core] {
-        @migrate(movers[moved], core)
+        @migrate(leavers[moved], core)
         moved += 1
       }
     }

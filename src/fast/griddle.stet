@@ -21,15 +21,18 @@ pub type Griddle {
 
 pub fn Griddle.new() -> Griddle { Griddle {} }
 
+// Where a stretch comes in its round.
+pub data Turn { is_first: Bool, is_last: Bool }
+
 // Runs heat steps with these numbers of tasks on the cores. To save the threads a meeting, each
-// band's thread also does other work: `before_first` on its item of `chores`, and once it has
-// finished the last step, `after_last` on its item of `notes`.
+// band's thread also does other work: `before_each` stretch on its item of `chores`, and
+// `after_last` on its item of `notes`.
 pub inline fn Griddle.cook<C: Any, N: Any>(
   edit self,
   loads: CoreGrid,
   steps: Size,
   edit chores: [C; band.count],
-  before_first: pure fn(edit C),
+  before_each: pure fn(edit C, Turn),
   edit notes: [N; band.count],
   after_last: pure fn(edit N, band.Number, [Doses; band.rows], Layer),
 ) {
@@ -37,12 +40,13 @@ pub inline fn Griddle.cook<C: Any, N: Any>(
   edit bands = @bands[..]
   stretches = steps.ceil_div(band.longest_stretch)
   for stretch in 0..stretches {
+    turn = Turn { is_first: stretch == 0, is_last: stretch == stretches - 1 }
     order = Order { loads, steps: (steps + stretch) / stretches, peak: @known_peak }
     @posts.edit_two(@latest, 1 - @latest, (edit before, edit after) => {
       parallel.each_index(band.count, k => {
-        if stretch == 0 { before_first(edit chores[k]) }
+        before_each(edit chores[k], turn)
         bands[k].cook(k, order, before, edit after[k])
-        if stretch == stretches - 1 {
+        if turn.is_last {
           after_last(edit notes[k], k, bands[k].doses, bands[k].batter)
         }
       })

@@ -13,12 +13,12 @@ fn compare(rounds: Int, loads_for: fn(Int) -> ([Size; core_count], Size)) -> Fig
       vector.core_grid_of(core => F32(loads[core])),
       steps,
       edit chores,
-      (edit count) => { count += 1 },
+      (edit count, turn) => { count += Int(turn.is_first) + Int(turn.is_last) },
       edit visits,
       (edit count, _, _, _) => { count += 1 },
     )
 
-    expect chores == visits and visits == [min(steps, 1); band.count]
+    expect chores == [2 * min(steps, 1); band.count] and visits == [min(steps, 1); band.count]
     for _ in 0..steps {
       plain.step(loads)
       plain_pancake.brown(plain.heat.batter())
