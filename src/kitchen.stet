@@ -34,7 +34,7 @@ pub fn cook(wanted: Shades, steps: Size) -> Meal {
   var griddle = Griddle.new(), steps_left = steps
 
   // The top band has only one neighbour, so its thread has the time to move the tasks.
-  var movers: [Mover?; band.count] = [Mover.new(task_count), none, none, none]
+  var movers: [Box<Mover>?; band.count] = [Box.of(Mover.new(task_count)), none, none, none]
   while steps_left > 0 {
     plans.revise(outlooks, task_count)
     round = min(steps_per_round, steps_left)

@@ -46,24 +46,40 @@ pub type Doses = [[F64; lanes]; strands]
 pub const raw: [Doses; rows] = [[[0.0; lanes]; strands]; rows]
 
 pub type Band {
-  pub readonly doses: [Doses; rows] = raw,
+  pub readonly doses: [Doses; rows],
   // The ledger, for the band's own cells and cores.
-  pub readonly put_in: Totals = [0; lanes],
-  pub readonly lost: Totals = [0; lanes],
-  pub readonly trips: Totals = [0; lanes],
-  pub readonly peak: Vector = [level.zero; lanes],
+  pub readonly put_in: Totals,
+  pub readonly lost: Totals,
+  pub readonly trips: Totals,
+  pub readonly peak: Vector,
   // Between stretches, only the band's own rows of these are up to date.
-  chip: Layer = [cold_row; side],
-  pub readonly batter: Layer = [cold_row; side],
-  thresholds: CoreGrid = [unthrottled; cores_across],
+  chip: Layer,
+  pub readonly batter: Layer,
+  thresholds: CoreGrid,
   // The rest is scratch space for a stretch.
-  demand: Power = vector.no_cores,  // This is the power that a core has unless it's throttled.
-  power: Power = vector.no_cores,
-  new_trips: Vector = [0.0; lanes],
-  new_doses: [Row; rows] = [[[no_dose; lanes]; strands]; rows],
+  demand: Power,  // This is the power that a core has unless it's throttled.
+  power: Power,
+  new_trips: Vector,
+  new_doses: [Row; rows],
 }
 
-pub fn Band.new() -> Band { Band {} }
+// These aren't the fields' defaults, since the program would then hold a copy of them all.
+pub fn Band.new() -> Band {
+  Band {
+    doses: raw,
+    put_in: [0; lanes],
+    lost: [0; lanes],
+    trips: [0; lanes],
+    peak: [level.zero; lanes],
+    chip: [cold_row; side],
+    batter: [cold_row; side],
+    thresholds: [unthrottled; cores_across],
+    demand: vector.no_cores,
+    power: vector.no_cores,
+    new_trips: [0.0; lanes],
+    new_doses: [[[no_dose; lanes]; strands]; rows],
+  }
+}
 
 // What every band is told for a stretch. `loads` is the number of tasks on each core,
 // and `peak` is a level that some core is known to have reached.

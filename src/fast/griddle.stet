@@ -11,15 +11,22 @@ import ./sweep { Layer }
 import ./vector { CoreGrid, lanes, strands }
 
 pub type Griddle {
-  bands: [Band; band.count] = [Band.new(); band.count],
+  bands: [Band; band.count],
   // A stretch reads the latest of these, and writes the other.
-  posts: [Posts; 2] = [[Post.cold(); band.count]; 2],
-  latest: Int where 0 <= it < 2 = 0,
+  posts: [Posts; 2],
+  latest: Int where 0 <= it < 2,
   // The peak so far, which is only kept up to date while it's low enough to matter to a band.
-  known_peak: Level = level.zero,
+  known_peak: Level,
 }
 
-pub fn Griddle.new() -> Griddle { Griddle {} }
+pub fn Griddle.new() -> Griddle {
+  Griddle {
+    bands: [Band.new(), Band.new(), Band.new(), Band.new()],
+    posts: [[Post.cold(); band.count]; 2],
+    latest: 0,
+    known_peak: level.zero,
+  }
+}
 
 // Where a stretch comes in its round.
 pub data Turn { is_first: Bool, is_last: Bool }

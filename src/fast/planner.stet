@@ -80,12 +80,18 @@ pub simd fn Outlook.appraise(
 
 pub type Planner {
   // How many tasks each core should run on average, and how many it has this round.
-  pub readonly plan: CoreGrid = vector.no_cores,
-  pub readonly shares: CoreGrid = vector.no_cores,
-  debts: [Debts; cores_across] = [dealing.no_debts; cores_across],
+  pub readonly plan: CoreGrid,
+  pub readonly shares: CoreGrid,
+  debts: [Debts; cores_across],
 }
 
-pub fn Planner.new() -> Planner { Planner {} }
+pub fn Planner.new() -> Planner {
+  Planner {
+    plan: vector.no_cores,
+    shares: vector.no_cores,
+    debts: [dealing.no_debts; cores_across],
+  }
+}
 
 // How many tasks a band has planned, and how many it has dealt.
 data Sums { planned: Vector, dealt: Vector }
