@@ -26,7 +26,7 @@ const short_seeds = 100_000
 fn take_order(options: Options) -> Order {
   if options.picture is some(file) {
     bytes = io.reader_or_stdin(file.path()).read_all()
-    return Order { title: "The picture", wanted: pgm.parse(bytes).fit() }
+    return Order { title: "The picture", wanted: pgm.read_shades(bytes) }
   }
 
   seed = options.seed else u64(Random.below(short_seeds))

@@ -1,5 +1,5 @@
 // Reads a picture in Netpbm's PGM format, whose pixels are either text (P2) or bytes (P5).
-import ./picture { Picture }
+import ./picture { Picture, Shades }
 
 pub table Problem | message: LogLine {
   not_pgm         | "it isn't a PGM picture, which starts with P2 or P5"
@@ -15,10 +15,47 @@ const line_ends = ascii_set("\r\n")
 
 type Input { rest: [u8] }
 
+// `pixels` is all that follows the header.
+data Header { is_text: Bool, width: Size, height: Size, white: u16, pixels: [u8] }
+  where width > 0 and height > 0 and white > 0 and width * height <= 1 << 56
+
+// Reads a picture and fits it to the grid. Most have a byte for each pixel, and need no copy.
+pub fn read_shades(bytes: [u8]) -> Shades {
+  tested claim same as plain_read_shades
+
+  Header { is_text, width, height, white, pixels } = read_header(bytes)
+  if is_text or white > 255 or pixels.size < width * height { return plain_read_shades(bytes) }
+  if brightest(pixels[..width * height]) > white { fail Problem.too_bright }
+  picture.fit(width, height, white, i => pixels[i])
+}
+
+fn plain_read_shades(bytes: [u8]) -> Shades { parse(bytes).fit() }
+
+simd fn brightest(pixels: [u8]) -> u8 {
+  var most = u8(0)
+  for pixel in pixels { most = max(most, pixel) }
+  most
+}
+
 // Anything after the last pixel is ignored, since a PGM file may hold more pictures.
 pub fn parse(bytes: [u8]) -> Picture {
   claim never panics
   claim if succeeds { result.pixels.all(pixel => pixel <= result.white) }
+
+  header = read_header(bytes)
+  Header { is_text, width, height, white, .. } = header
+  var input = Input { rest: header.pixels }, pixels = List<u16>()
+  for _ in 0..width * height {
+    pixel = if is_text { input.next_number() } else { input.next_sample(white) }
+    if pixel > white { fail Problem.too_bright }
+    pixels.push(u16(pixel))
+  }
+
+  Picture { width, height, white, pixels }
+}
+
+fn read_header(bytes: [u8]) -> Header {
+  claim never panics
 
   is_text = bytes.starts_with("P2")
   if not is_text and not bytes.starts_with("P5") { fail Problem.not_pgm }
@@ -39,14 +76,7 @@ pub fn parse(bytes: [u8]) -> Picture {
     _ = input.next_byte()
   }
 
-  var pixels = List<u16>()
-  for _ in 0..width * height {
-    pixel = if is_text { input.next_number() } else { input.next_sample(white) }
-    if pixel > white { fail Problem.too_bright }
-    pixels.push(u16(pixel))
-  }
-
-  Picture { width, height, white, pixels }
+  Header { is_text, width, height, white, pixels: input.rest }
 }
 
 fn Input.next_number(edit self) -> Int {

@@ -1,3 +1,5 @@
+import ./grid
+
 type Length = Int where 1 <= it <= 4
 type White = u16 where it > 0
 
@@ -40,4 +42,16 @@ test "a picture can't promise more pixels than it has" {
   expect parse(
     each("P2", "P2 2 2 9 1 2 3", "P5 2 1 255 a", "P5 1 1 65535 a", "P5 9000000000 9000000000 255 a")
   ) fails :cut_short
+}
+
+test "a picture gets the same shades if it isn't copied" (size: [Length; 2], pixels: [u8; 16]) {
+  bytes = concat(["P5 {size[0]} {size[1]} {max(pixels.max() else 1, 1)}\n", pixels[..]])
+  expect read_shades(bytes) == parse(bytes).fit()
+}
+
+test "and it's refused for the same reasons" {
+  expect read_shades("P5 2 1 97 ab") fails :too_bright
+  expect read_shades(each("P5 2 1 255 a", "P5 3 3 255# a long comment\nab")) fails :cut_short
+  expect read_shades("P5 3 3 97# a long comment\nab") fails :too_bright
+  expect read_shades("P5 1 1 97 ab") == [0.0; grid.cell_count]
 }

@@ -10,23 +10,28 @@ pub data Picture { width: Size, height: Size, white: u16, pixels: List<u16> }
 
 // Scales the picture so that its longer side spans the grid, and centres it on white. Each cell is
 // the average of what it covers, so fine detail turns grey and doesn't flicker in and out.
-pub fn Picture.fit(self) -> Shades {
+pub fn Picture.fit(self) -> Shades { fit(@width, @height, @white, i => @pixels[i]) }
+
+// The same, for pixels that are kept in any form.
+pub inline fn fit(width: Size, height: Size, white: u16, pixel: fn(Int) -> u16) -> Shades {
+  require width > 0, height > 0, white > 0
+
   // Lengths are in units that make a pixel, a cell and the margins all whole numbers.
   pixel_size = 2 * side
-  cell_size = 2 * max(@width, @height)
-  left = (cell_size * side - pixel_size * @width) / 2
-  top = (cell_size * side - pixel_size * @height) / 2
+  cell_size = 2 * max(width, height)
+  left = (cell_size * side - pixel_size * width) / 2
+  top = (cell_size * side - pixel_size * height) / 2
 
   var shades = [F32(0); cell_count]
   for cell in 0..cell_count {
     var ink = 0.0
-    each_overlap(cell / side * cell_size - top, cell_size, pixel_size, @height, (y, tall) => {
-      each_overlap(cell % side * cell_size - left, cell_size, pixel_size, @width, (x, wide) => {
-        ink += F64(tall * wide * (@white - @pixels[y * @width + x]))
+    each_overlap(cell / side * cell_size - top, cell_size, pixel_size, height, (y, tall) => {
+      each_overlap(cell % side * cell_size - left, cell_size, pixel_size, width, (x, wide) => {
+        ink += F64(tall * wide * (white - pixel(y * width + x)))
       })
     })
 
-    shades[cell] = F32(ink / (F64(cell_size) * F64(cell_size) * F64(@white)))
+    shades[cell] = F32(ink / (F64(cell_size) * F64(cell_size) * F64(white)))
   }
 
   shades
