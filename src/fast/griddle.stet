@@ -10,10 +10,11 @@ import ./level { Level }
 import ./sweep { Layer }
 import ./vector { CoreGrid, lanes, strands }
 
+// The lists are on the heap, where they can reuse the memory that a picture's file was read into.
 pub type Griddle {
-  bands: [Band; band.count],
+  bands: List<Band>,
   // A stretch reads the latest of these, and writes the other.
-  posts: [Posts; 2],
+  posts: List<Posts>,
   latest: Int where 0 <= it < 2,
   // The peak so far, which is only kept up to date while it's low enough to matter to a band.
   known_peak: Level,
@@ -21,8 +22,8 @@ pub type Griddle {
 
 pub fn Griddle.new() -> Griddle {
   Griddle {
-    bands: [Band.new(), Band.new(), Band.new(), Band.new()],
-    posts: [[Post.cold(); band.count]; 2],
+    bands: List.filled(band.count, Band.new()),
+    posts: List.filled(2, [Post.cold(); band.count]),
     latest: 0,
     known_peak: level.zero,
   }
