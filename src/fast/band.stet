@@ -36,10 +36,10 @@ pub fn Post.cold() -> Post {
   Post { chip: [cold_row; rows], batter: [cold_row; rows], thresholds: [unthrottled; strips] }
 }
 
-// Floats count exactly from here up to as far above 0. That's room for a whole stretch's browning
-// at up to `resume`, or for `hot_steps` at any heat.
+// New browning is summed in F32s, which count exactly from here up to as far above 0. That's room
+// for 9 steps at the greatest heat, and for a whole round at the usual heat.
 const no_dose: F32 = -16_777_216.0
-const hot_steps = 9
+const most_dose: F32 = level.excess(level.of(level.most_heat)).powi(2)
 
 // A row's browning. An F64 counts exactly up to 700,000 times the darkest brown.
 pub type Doses = [[F64; lanes]; strands]
@@ -106,8 +106,10 @@ pub simd fn Band.cook(edit self, number: Number, order: Order, before: Posts, ed
   first = number * strips
   if not is_watched { @thresholds[first..first + strips].fill(unthrottled) }
 
-  var put_in = [F32(0); lanes], lost = [F32(0); lanes]
+  var put_in = [F32(0); lanes], lost = [F32(0); lanes], room = F32(0)
   for steps_left in reverse 0..order.steps {
+    if room <= most_dose { room = @make_room_for_doses() }
+    room -= most_dose
     if is_watched {
       @throttle(number, if is_calm { 0 } else { steps_left + 1 })
     }
@@ -117,7 +119,6 @@ pub simd fn Band.cook(edit self, number: Number, order: Order, before: Posts, ed
     }
 
     lost = vector.add(lost, @step(number, if is_calm { steps_left } else { 2 * steps_left }))
-    if steps_left == 0 or (is_watched and steps_left == hot_steps) { @count_doses() }
   }
 
   vector.add_to(edit @put_in, vector.of(k => 4.0 * put_in[k]))
@@ -232,7 +233,22 @@ simd fn Band.step(edit self, number: Number, margin: Int) -> Vector {
   lost
 }
 
-simd fn Band.count_doses(edit self) {
+// Returns how much more `new_doses` can hold, which is at least a few steps' worth.
+simd fn Band.make_room_for_doses(edit self) -> F32 {
+  var fullest = [[no_dose; lanes]; strands]
+  for row in @new_doses {
+    for j in 0..strands { fullest[j] = vector.larger(fullest[j], row[j]) }
+  }
+
+  upper = vector.larger(fullest[0], fullest[1])
+  most = vector.largest(vector.larger(upper, vector.larger(fullest[2], fullest[3])))
+  if most <= 0.0 { return -no_dose - most }
+  @count_doses()
+  -2.0 * no_dose
+}
+
+// Brings `doses` up to date.
+pub simd fn Band.count_doses(edit self) {
   for y in 0..rows {
     for j in 0..strands {
       for k in 0..lanes { @doses[y][j][k] += F64(@new_doses[y][j][k]) - F64(no_dose) }

@@ -55,6 +55,7 @@ pub inline fn Griddle.cook<C: Any, N: Any>(
         before_each(edit chores[k], turn)
         bands[k].cook(k, order, before, edit after[k])
         if turn.is_last {
+          bands[k].count_doses()
           after_last(edit notes[k], k, bands[k].doses, bands[k].batter)
         }
       })
