@@ -1,4 +1,4 @@
-// A quarter of the chip and of the pancake, which one thread cooks.
+// About a quarter of the chip and of the pancake, which one thread cooks.
 //
 // Threads are slow to meet, so a band cooks for a *stretch* of several steps without hearing from
 // the others. To do that it also works out the rows around it, as far as they can still affect it.
@@ -10,19 +10,42 @@ import ./sweep { BatterSweep, Layer, Power }
 import ./vector { CoreGrid, CoreRow, Row, Totals, Vector, lanes, strands }
 
 pub const count = 4
-pub const strips = cores_across / count
-pub const rows = side / count
 pub type Number = Int where 0 <= it < count
+
+// The rows of cores where bands meet. The outer bands have only one neighbour, so they can take on
+// more: the top one moves the tasks, and the bottom one has more rows.
+type Seam = Int where 0 <= it <= cores_across
+const seams: [Seam; count + 1] = [0, 8, 15, 22, 32]
+pub const most_rows = 20
+
+// A band's first row of cells, and how many it has.
+pub inline fn rows_of(number: Number) -> (Int, Int) {
+  (2 * seams[number], 2 * (seams[number + 1] - seams[number]))
+}
+
+// Which band each row of cells is in, and where in it.
+pub data Place { band: Number, row: Int where 0 <= it < most_rows }
+pub const places: [Place; side] = find_places()
+
+fn find_places() -> [Place; side] {
+  var all = [Place { band: 0, row: 0 }; side]
+  for band in 0..count {
+    (first, rows) = rows_of(band)
+    for row in 0..rows { all[first + row] = Place { band, row } }
+  }
+
+  all
+}
 
 // Two of these make a round.
 pub const longest_stretch = 13
 pub type Stretch = Int where 1 <= it <= longest_stretch
 
-pub type Rows = [Row; rows]
+pub type Rows = [Row; most_rows]
 
 // A copy of a band's state, for the others to read. A band never reads its own, since that's slow
 // once another thread has.
-pub data Post { chip: Rows, batter: Rows, thresholds: [CoreRow; strips] }
+pub data Post { chip: Rows, batter: Rows, thresholds: [CoreRow; most_rows / 2] }
 pub type Posts = [Post; count]
 
 // A core is throttled while it's above its threshold, which is lower if it's throttled already.
@@ -33,7 +56,11 @@ const unthrottled: CoreRow = [[limit; lanes]; 2]
 const cold_row: Row = [[level.zero; lanes]; strands]
 
 pub fn Post.cold() -> Post {
-  Post { chip: [cold_row; rows], batter: [cold_row; rows], thresholds: [unthrottled; strips] }
+  Post {
+    chip: [cold_row; most_rows],
+    batter: [cold_row; most_rows],
+    thresholds: [unthrottled; most_rows / 2],
+  }
 }
 
 // New browning is summed in F32s, which count exactly from here up to as far above 0. That's room
@@ -41,12 +68,12 @@ pub fn Post.cold() -> Post {
 const no_dose: F32 = -16_777_216.0
 const most_dose: F32 = level.excess(level.of(level.most_heat)).powi(2)
 
-// A row's browning. An F64 counts exactly up to 700,000 times the darkest brown.
-pub type Doses = [[F64; lanes]; strands]
-pub const raw: [Doses; rows] = [[[0.0; lanes]; strands]; rows]
+// A band's browning. An F64 counts exactly up to 700,000 times the darkest brown.
+pub type Doses = [[[F64; lanes]; strands]; most_rows]
+pub const raw: Doses = [[[0.0; lanes]; strands]; most_rows]
 
 pub type Band {
-  pub readonly doses: [Doses; rows],
+  pub readonly doses: Doses,
   // The ledger, for the band's own cells and cores.
   pub readonly put_in: Totals,
   pub readonly lost: Totals,
@@ -60,7 +87,7 @@ pub type Band {
   demand: Power,  // This is the power that a core has unless it's throttled.
   power: Power,
   new_trips: Vector,
-  new_doses: [Row; rows],
+  new_doses: [Row; most_rows],
 }
 
 // These aren't the fields' defaults, since the program would then hold a copy of them all.
@@ -77,7 +104,7 @@ pub fn Band.new() -> Band {
     demand: vector.no_cores,
     power: vector.no_cores,
     new_trips: [0.0; lanes],
-    new_doses: [[[no_dose; lanes]; strands]; rows],
+    new_doses: [[[no_dose; lanes]; strands]; most_rows],
   }
 }
 
@@ -96,25 +123,26 @@ pub simd fn Band.cook(edit self, number: Number, order: Order, before: Posts, ed
   if not is_calm {
     @load(number, order.steps, before, order.loads)
     each_in_margin(number, order.steps, y => {
-      @thresholds[y] = before[y / strips].thresholds[y % strips]
+      place = places[2 * y]
+      @thresholds[y] = before[place.band].thresholds[place.row / 2]
     })
   }
 
   // The ceiling covers the whole of an inner band, which then has nothing to learn from its
   // sensors.
   is_watched = not is_calm or number == 0 or number == count - 1 or ceiling > order.peak
-  first = number * strips
-  if not is_watched { @thresholds[first..first + strips].fill(unthrottled) }
+  (first, end) = (seams[number], seams[number + 1])
+  if not is_watched { @thresholds[first..end].fill(unthrottled) }
 
   var put_in = [F32(0); lanes], lost = [F32(0); lanes], room = F32(0)
   for steps_left in reverse 0..order.steps {
-    if room <= most_dose { room = @make_room_for_doses() }
+    if room <= most_dose { room = @make_room_for_doses(number) }
     room -= most_dose
     if is_watched {
       @throttle(number, if is_calm { 0 } else { steps_left + 1 })
     }
 
-    for y in first..first + strips {
+    for y in first..end {
       put_in = vector.add(put_in, vector.add(@power[y][0], @power[y][1]))
     }
 
@@ -131,8 +159,8 @@ pub simd fn Band.cook(edit self, number: Number, order: Order, before: Posts, ed
 // neighbours, nor in its own if it's an inner band. Spreading never makes a cell hotter than the
 // hottest was, so only power can. This leaves out the chip's corners, which are hot but far away.
 simd fn Band.ceiling_near_seams(self, number: Number, reach: Stretch, steps: Stretch) -> Level {
-  start = max(number, 1) * strips - reach
-  end = min(number + 1, count - 1) * strips + reach
+  start = seams[max(number, 1)] - reach
+  end = seams[min(number + 1, count - 1)] + reach
   var hottest = [level.zero; lanes], strongest = [F32(0); lanes]
   for y in 2 * start..2 * end { hottest = vector.larger(hottest, @extreme(y, vector.larger)) }
   for row in @demand[start..end] {
@@ -151,7 +179,7 @@ inline fn Band.extreme(self, y: Int, pick: fn(Vector, Vector) -> Vector) -> Vect
 
 // Visits the rows of cores that are within `margin` of the band, but not in it.
 inline fn each_in_margin(number: Number, margin: Stretch, visit: fn(Int)) {
-  (first, end) = (number * strips, (number + 1) * strips)
+  (first, end) = (seams[number], seams[number + 1])
   for y in max(first - margin, 0)..first { visit(y) }
   for y in end..min(end + margin, cores_across) { visit(y) }
 }
@@ -160,12 +188,13 @@ inline fn each_in_margin(number: Number, margin: Stretch, visit: fn(Int)) {
 simd fn Band.load(edit self, number: Number, margin: Stretch, before: Posts, loads: CoreGrid) {
   each_in_margin(number, margin, core_y => {
     for y in 2 * core_y..2 * core_y + 2 {
-      @chip[y] = before[y / rows].chip[y % rows]
-      @batter[y] = before[y / rows].batter[y % rows]
+      place = places[y]
+      @chip[y] = before[place.band].chip[place.row]
+      @batter[y] = before[place.band].batter[place.row]
     }
   })
 
-  for y in max(number * strips - margin, 0)..min((number + 1) * strips + margin, cores_across) {
+  for y in max(seams[number] - margin, 0)..min(seams[number + 1] + margin, cores_across) {
     for j in 0..2 {
       running = vector.smaller(loads[y][j], [F32(chip.slots); lanes])
       @demand[y][j] = vector.of(k => running[k] * F32(chip.task_power))
@@ -177,13 +206,14 @@ simd fn Band.load(edit self, number: Number, margin: Stretch, before: Posts, loa
 
 simd fn Band.save(self, number: Number, edit after: Post) {
   var coldest = [level.zero; lanes], hottest = [level.zero; lanes]
-  for y in number * rows..(number + 1) * rows {
-    (after.chip[y % rows], after.batter[y % rows]) = (@chip[y], @batter[y])
+  (first, rows) = rows_of(number)
+  for y in first..first + rows {
+    (after.chip[y - first], after.batter[y - first]) = (@chip[y], @batter[y])
     coldest = vector.smaller(coldest, @extreme(y, vector.smaller))
     hottest = vector.larger(hottest, @extreme(y, vector.larger))
   }
 
-  for i, edit row in after.thresholds { row = @thresholds[number * strips + i] }
+  for i in 0..rows / 2 { after.thresholds[i] = @thresholds[first / 2 + i] }
   if vector.any(k => (coldest[k] < level.zero) | (hottest[k] > level.of(level.most_heat))) {
     panic("a cell is colder than the room, or hotter than throttling allows")
   }
@@ -191,10 +221,10 @@ simd fn Band.save(self, number: Number, edit after: Post) {
 
 // Sets the power of the band's cores, and of `margin` more rows of them on each side.
 simd fn Band.throttle(edit self, number: Number, margin: Int) {
-  first = number * strips
+  (first, end) = (seams[number], seams[number + 1])
   var peak = @peak, trips = @new_trips
-  for y in max(first - margin, 0)..min(first + strips + margin, cores_across) {
-    counted = F32(Int(first <= y < first + strips))
+  for y in max(first - margin, 0)..min(end + margin, cores_across) {
+    counted = F32(Int(first <= y < end))
     (upper, lower) = (@chip[2 * y], @chip[2 * y + 1])
     for j in 0..2 {
       reading = vector.larger(
@@ -218,7 +248,7 @@ simd fn Band.throttle(edit self, number: Number, margin: Int) {
 simd fn Band.step(edit self, number: Number, margin: Int) -> Vector {
   require 0 <= margin <= side
 
-  first = number * rows
+  (first, rows) = rows_of(number)
   (start, end) = (max(first - margin, 0), min(first + rows + margin, side))
   sweep.warm_chip(edit @chip, @power, start, end)
 
@@ -234,22 +264,22 @@ simd fn Band.step(edit self, number: Number, margin: Int) -> Vector {
 }
 
 // Returns how much more `new_doses` can hold, which is at least a few steps' worth.
-simd fn Band.make_room_for_doses(edit self) -> F32 {
+simd fn Band.make_room_for_doses(edit self, number: Number) -> F32 {
   var fullest = [[no_dose; lanes]; strands]
-  for row in @new_doses {
+  for row in @new_doses[..rows_of(number).1] {
     for j in 0..strands { fullest[j] = vector.larger(fullest[j], row[j]) }
   }
 
   upper = vector.larger(fullest[0], fullest[1])
   most = vector.largest(vector.larger(upper, vector.larger(fullest[2], fullest[3])))
   if most <= 0.0 { return -no_dose - most }
-  @count_doses()
+  @count_doses(number)
   -2.0 * no_dose
 }
 
 // Brings `doses` up to date.
-pub simd fn Band.count_doses(edit self) {
-  for y in 0..rows {
+pub simd fn Band.count_doses(edit self, number: Number) {
+  for y in 0..rows_of(number).1 {
     for j in 0..strands {
       for k in 0..lanes { @doses[y][j][k] += F64(@new_doses[y][j][k]) - F64(no_dose) }
       @new_doses[y][j] = [no_dose; lanes]

@@ -42,7 +42,7 @@ pub inline fn Griddle.cook<C: Any, N: Any>(
   edit chores: [C; band.count],
   before_each: pure fn(edit C, Turn),
   edit notes: [N; band.count],
-  after_last: pure fn(edit N, band.Number, [Doses; band.rows], Layer),
+  after_last: pure fn(edit N, band.Number, Doses, Layer),
 ) {
   if @known_peak < band.resume { @known_peak = @peak() }
   edit bands = @bands[..]
@@ -55,7 +55,7 @@ pub inline fn Griddle.cook<C: Any, N: Any>(
         before_each(edit chores[k], turn)
         bands[k].cook(k, order, before, edit after[k])
         if turn.is_last {
-          bands[k].count_doses()
+          bands[k].count_doses(k)
           after_last(edit notes[k], k, bands[k].doses, bands[k].batter)
         }
       })
@@ -69,7 +69,8 @@ pub fn Griddle.shades(self) -> Shades {
   var shades = [F32(0); cell_count]
   for cell in 0..cell_count {
     (x, y) = (cell % side, cell / side)
-    dose = @bands[y / band.rows].doses[y % band.rows][x % strands][x / strands]
+    place = band.places[y]
+    dose = @bands[place.band].doses[place.row][x % strands][x / strands]
     shades[cell] = pancake.shade(F32(dose))
   }
 
@@ -80,7 +81,7 @@ pub fn Griddle.batter(self) -> [Warmth; cell_count] {
   var cells: [Warmth; cell_count] = [0; cell_count]
   for cell in 0..cell_count {
     (x, y) = (cell % side, cell / side)
-    cells[cell] = i32(level.to_heat(vector.at_column(@bands[y / band.rows].batter[y], x)))
+    cells[cell] = i32(level.to_heat(vector.at_column(@bands[band.places[y].band].batter[y], x)))
   }
 
   cells
@@ -88,11 +89,10 @@ pub fn Griddle.batter(self) -> [Warmth; cell_count] {
 
 pub fn Griddle.figures(self) -> Figures {
   var stored = 0
-  for post in @posts[@latest] {
-    for y in 0..band.rows {
-      for row in [post.chip[y], post.batter[y]] {
-        stored += row.sum(levels => levels.sum(level.to_heat))
-      }
+  for place in band.places {
+    post = @posts[@latest][place.band]
+    for row in [post.chip[place.row], post.batter[place.row]] {
+      stored += row.sum(levels => levels.sum(level.to_heat))
     }
   }
 

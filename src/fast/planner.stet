@@ -14,7 +14,7 @@ import ./rim
 import ./sweep { Layer }
 import ./vector { CoreGrid, CoreRow, Row, Vector, lanes, strands }
 
-const blank: Rows = [[[0.0; lanes]; strands]; band.rows]
+const blank: Rows = [[[0.0; lanes]; strands]; band.most_rows]
 
 // How one band of the pancake is coming along.
 pub type Outlook {
@@ -33,8 +33,9 @@ pub type Outlooks = [Outlook; band.count]
 pub fn outlooks(wanted: Shades, steps: Size) -> Outlooks {
   var all = [Outlook { wanted: blank }; band.count]
   for number, edit outlook in all {
-    for y, edit row in outlook.wanted {
-      row = vector.row_of(x => wanted[(number * band.rows + y) * side + x])
+    (first, rows) = band.rows_of(number)
+    for y in 0..rows {
+      outlook.wanted[y] = vector.row_of(x => wanted[(first + y) * side + x])
     }
 
     outlook.appraise(
@@ -54,14 +55,14 @@ pub simd fn Outlook.appraise(
   edit self,
   number: band.Number,
   plan: CoreGrid,
-  doses: [Doses; band.rows],
+  doses: Doses,
   batter: Layer,
   steps_left: Size,
 ) {
-  first = number * band.rows
-  convolve.spread(forecast.measured, plan, first, edit @settled)
+  (first, rows) = band.rows_of(number)
+  convolve.spread(forecast.measured, plan, first, edit @settled[..rows])
   time_left = scheduler.time_for(steps_left)
-  for y in 0..band.rows {
+  for y in 0..rows {
     for j in 0..strands {
       settled = @settled[y][j]
       expected = vector.of(k => scheduler.settle(@expected[y][j][k], settled[k]))
@@ -93,7 +94,10 @@ pub fn Planner.new() -> Planner {
   }
 }
 
-// How many tasks a band has planned, and how many it has dealt.
+// Each thread revises this many rows of cores.
+const part_rows = cores_across / band.count
+
+// How many tasks a thread has planned, and how many it has dealt.
 data Sums { planned: Vector, dealt: Vector }
 
 // Moves each core's plan by its slope, within what the core and the tasks allow, and deals it.
@@ -106,9 +110,9 @@ pub fn Planner.revise(edit self, outlooks: Outlooks, task_count: Size) {
     sums[k] = follow(
       k,
       outlooks,
-      edit plan.chunk(k, band.strips),
-      edit debts.chunk(k, band.strips),
-      edit shares.chunk(k, band.strips),
+      edit plan.chunk(k, part_rows),
+      edit debts.chunk(k, part_rows),
+      edit shares.chunk(k, part_rows),
     )
   })
 
@@ -124,14 +128,14 @@ simd fn follow(
   edit debts: [Debts],
   edit shares: [CoreRow],
 ) -> Sums {
-  require plan.size == band.strips, debts.size == band.strips, shares.size == band.strips
+  require plan.size == part_rows, debts.size == part_rows, shares.size == part_rows
 
   var planned = [F32(0); lanes], dealt = [F32(0); lanes]
   for i, edit loads in plan {
     slopes = convolve.gather(
       forecast.measured,
-      number * band.strips + i,
-      y => outlooks[y / band.rows].worth[y % band.rows],
+      number * part_rows + i,
+      y => outlooks[band.places[y].band].worth[band.places[y].row],
     )
     for j in 0..2 {
       loads[j] = vector.of(k => (loads[j][k] + rate * slopes[j][k]).clamp(0.0, F32(chip.slots)))

@@ -21,8 +21,9 @@ test "the plan is the plain scheduler's, whether or not tasks are short" (seed: 
 
     for number, edit outlook in all {
       var doses = band.raw, levels = [vector.row_of(_ => level.zero); side]
-      for i in 0..band.rows * side {
-        (x, y, cell) = (i % side, i / side, number * band.rows * side + i)
+      (first, rows) = band.rows_of(number)
+      for i in 0..rows * side {
+        (x, y, cell) = (i % side, i / side, first * side + i)
         dose = rng.below(15_000_000_000)
         (cooked[cell], batter[cell]) = (pancake.shade(F32(dose)), i32(rng.below(level.most_heat)))
         doses[y][x % strands][x / strands] = F64(dose)
