@@ -28,7 +28,7 @@ pub data Meal {
 pub fn cook(wanted: Shades, steps: Size) -> Meal {
   tested claim same as plain_cook
   tested claim result.figures.put_in == result.figures.stored + result.figures.lost
-  tested claim result.placement.homes.size == task_count
+  claim result.placement.homes.size == task_count
 
   var outlooks = planner.outlooks(wanted, steps), plans = Planner.new()
   var griddle = Griddle.new(), steps_left = steps

@@ -23,10 +23,19 @@ data Header { is_text: Bool, width: Size, height: Size, white: u16, pixels: [u8]
 pub fn read_shades(bytes: [u8]) -> Shades {
   tested claim same as plain_read_shades
 
-  Header { is_text, width, height, white, pixels } = read_header(bytes)
-  if is_text or white > 255 or pixels.size < width * height { return plain_read_shades(bytes) }
-  if brightest(pixels[..width * height]) > white { fail Problem.too_bright }
-  picture.fit(width, height, white, i => pixels[i])
+  header = read_header(bytes)
+  pixels = header.byte_pixels() else return plain_read_shades(bytes)
+  picture.fit(header.width, header.height, header.white, i => pixels[i])
+}
+
+// Returns the pixels, if they're all there and are a byte each.
+fn Header.byte_pixels(self) -> [u8]? {
+  claim never panics
+
+  count = @width * @height
+  if @is_text or @white > 255 or @pixels.size < count { return none }
+  if brightest(@pixels[..count]) > @white { fail Problem.too_bright }
+  @pixels[..count]
 }
 
 fn plain_read_shades(bytes: [u8]) -> Shades { parse(bytes).fit() }
