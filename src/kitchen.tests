@@ -1,5 +1,6 @@
+import random
+import ./doodle
 import ./grid { cell_count, side }
-import ./heat
 
 // A short cook can only brown lightly. The scripts in test/ cook for the full time.
 test "a short cook browns a faint picture, and keeps its books" {
@@ -23,4 +24,19 @@ test "a white picture leaves the batter cold, with every task parked" {
   meal = cook([0.0; cell_count], 200)
   expect meal.placement.homes.all(home => quotas.parking.has(home))
   expect meal.batter.all(warmth => warmth < heat.per_degree)
+}
+
+// These are too short for their pictures, so they throttle, and use every task.
+test "a cook gives exactly the plain version's meal" {
+  set_time_limit(120s)
+  (wanted, steps) = (doodle.make_up(each(0, 3)).shades, each(0, 1, 13, 14, 26, 413))
+  expect cook(wanted, steps) == plain_cook(wanted, steps)
+}
+
+test "and so it does for a speckled picture of any darkness" (seed: u64) {
+  set_time_limit(120s)
+  var rng = random.new(seed), wanted = [F32(0); cell_count]
+  (darkest, steps) = (rng.float().powi(4), rng.below(200))
+  for edit shade in wanted { shade = F32(darkest * rng.float()) }
+  expect cook(wanted, steps) == plain_cook(wanted, steps)
 }
