@@ -13,7 +13,8 @@ pub const count = 4
 pub type Number = Int where 0 <= it < count
 
 // The rows of cores where bands meet. The outer bands have only one neighbour, so they can take on
-// more: the top one moves the tasks, and the bottom one has more rows.
+// more: the top one moves the tasks, and the bottom one has more rows. A seam that was any nearer
+// to an edge would have the hot corners within its reach, and would never be calm.
 type Seam = Int where 0 <= it <= cores_across
 const seams: [Seam; count + 1] = [0, 8, 15, 22, 32]
 pub const most_rows = 20
@@ -108,8 +109,8 @@ pub fn Band.new() -> Band {
   }
 }
 
-// What every band is told for a stretch. `loads` is the number of tasks on each core,
-// and `peak` is a level that some core is known to have reached.
+// What every band is told for a stretch. `loads` is the number of tasks on each core, and `peak`
+// is a level that some core is known to have reached.
 pub data Order { loads: read CoreGrid, steps: Stretch, peak: Level }
 
 // Cooks for a stretch, given the posts from the one before.
@@ -129,10 +130,9 @@ pub simd fn Band.cook(edit self, number: Number, order: Order, before: Posts, ed
   }
 
   // The ceiling covers the whole of an inner band, which then has nothing to learn from its
-  // sensors.
+  // sensors. A threshold that's left low does no harm, since the next reading is below it.
   is_watched = not is_calm or number == 0 or number == count - 1 or ceiling > order.peak
   (first, end) = (seams[number], seams[number + 1])
-  if not is_watched { @thresholds[first..end].fill(unthrottled) }
 
   var put_in = [F32(0); lanes], lost = [F32(0); lanes], room = F32(0)
   for steps_left in reverse 0..order.steps {

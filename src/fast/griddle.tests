@@ -60,3 +60,14 @@ test "so does a calm one, where a single core heats up, throttles and cools" {
     (loads, 26)
   })
 }
+
+test "the peak is found when it's in a calm inner band" {
+  y = each(11, 18)
+  figures = compare(3, _ => {
+    var loads: [Size; core_count] = [0; core_count]
+    loads[y * cores_across + 16] = 2
+    (loads, 25)
+  })
+
+  expect figures.trips == 0 and figures.peak > 0
+}
