@@ -1,5 +1,5 @@
 #!/usr/bin/env python3
-"""Long cooks, which are slow in the development build that test/ gets. Run it from the top:
+"""A cook that takes minutes in a development build. Run it from the project's top:
 
     stet build && PROGRAM=tmp/main slow/long_cook.py
 """
@@ -7,9 +7,7 @@ import os
 import sys
 
 sys.path.append(os.path.join(os.path.dirname(__file__), "..", "test"))
-from cooking import cook, pgm, ring
-
-assert cook("a long cook", ["-", "--steps", "99999"], pgm(ring))[0] <= 11
+from cooking import cook
 
 # These were printed by the program before it was tuned.
 figures = [14_138_074, 466_897, 15_067_375_472_640, 3_264_584_830]

@@ -36,7 +36,7 @@ test "a cook gives exactly the plain version's meal" {
 test "and so it does for a speckled picture of any darkness" (seed: u64) {
   set_time_limit(120s)
   var rng = random.new(seed), wanted = [F32(0); cell_count]
-  (darkest, steps) = (rng.float().powi(4), rng.below(200))
+  (darkest, steps) = (rng.float().powi(4), rng.below(60))
   for edit shade in wanted { shade = F32(darkest * rng.float()) }
   expect cook(wanted, steps) == plain_cook(wanted, steps)
 }

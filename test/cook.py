@@ -16,6 +16,7 @@ for name, darkness, most in [
     assert cook(name, ["-"], pgm(darkness))[0] <= most
 
 assert cook("a short cook", ["-", "--steps", "10000"], pgm(ring))[0] <= 11
+assert cook("a long cook", ["-", "--steps", "99999"], pgm(ring))[0] <= 11
 
 row = bytes(x * 256 // 4000 for x in range(4000))
 assert cook("16 million pixels", ["-"], b"P5 4000 4000 255\n" + row * 4000)[0] <= 1
