@@ -12,6 +12,7 @@
 5. The pancake looks like the picture, and the error that's printed is that pancake's error.
 6. A damaged picture is refused with a reason. It never crashes the command.
 7. Tens of thousands of heat steps finish in seconds.
+8. The command's cook gives exactly what `plain_cook` does, on any number of threads.
 
 ## Other rules
 - A picture of any size is scaled so that its longer side spans the pancake, and is centred on
