@@ -11,8 +11,11 @@ pub const task_power = heat.per_degree * 3 / 4
 // A core stops when it's above the limit, and starts again once it's down to the second figure.
 pub const limit_celsius = 230
 pub const resume_celsius = 220
-const limit = heat.at_celsius(limit_celsius)
-const resume = heat.at_celsius(resume_celsius)
+pub const limit = heat.at_celsius(limit_celsius)
+pub const resume = heat.at_celsius(resume_celsius)
+
+// A core stops above its limit, so no cell gets more than one step's heat beyond that.
+pub const most_heat = limit + slots * task_power
 
 type Running = i32 where 0 <= it <= slots
 

@@ -20,10 +20,17 @@ pub type Pancake { doses: [Int; cell_count] = [0; cell_count] }
 
 pub fn Pancake.new() -> Pancake { Pancake {} }
 
+// How much a cell browns in one step, if its batter has this much heat.
+pub spec fn dose_from(warmth: Int) -> Int {
+  excess = max(warmth - onset, 0) >> excess_shift
+  excess * excess
+}
+
 // Cooks for one step. `batter` is the heat in each cell.
 pub simd fn Pancake.brown(edit self, batter: [heat.Warmth]) {
   require batter.size == cell_count
   claim every cell in 0..cell_count { @doses[cell] >= (old @doses)[cell] }
+  claim every cell in 0..cell_count { @doses[cell] == (old @doses)[cell] + dose_from(batter[cell]) }
 
   for cell in 0..cell_count {
     excess = (max(batter[cell], i32(onset)) - i32(onset)) >> excess_shift

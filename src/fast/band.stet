@@ -4,7 +4,6 @@
 // the others. To do that it also works out the rows around it, as far as they can still affect it.
 import /src/chip
 import /src/grid { cores_across, side }
-import /src/heat
 import ./level { Level }
 import ./sweep { BatterSweep, Layer, Power }
 import ./vector { CoreGrid, CoreRow, Row, Totals, Vector, lanes, strands }
@@ -50,8 +49,8 @@ pub data Post { chip: Rows, batter: Rows, thresholds: [CoreRow; most_rows / 2] }
 pub type Posts = [Post; count]
 
 // A core is throttled while it's above its threshold, which is lower if it's throttled already.
-const limit = level.of(heat.at_celsius(chip.limit_celsius))
-pub const resume = level.of(heat.at_celsius(chip.resume_celsius))
+const limit = level.of(chip.limit)
+pub const resume = level.of(chip.resume)
 const unthrottled: CoreRow = [[limit; lanes]; 2]
 
 const cold_row: Row = [[level.zero; lanes]; strands]
@@ -67,7 +66,7 @@ pub fn Post.cold() -> Post {
 // New browning is summed in F32s, which count exactly from here up to as far above 0. That's room
 // for 9 steps at the greatest heat, and for a whole round at the usual heat.
 const no_dose: F32 = -16_777_216.0
-const most_dose: F32 = level.excess(level.of(level.most_heat)).powi(2)
+const most_dose: F32 = level.excess(level.of(chip.most_heat)).powi(2)
 
 // A band's browning. An F64 counts exactly up to 700,000 times the darkest brown.
 pub type Doses = [[[F64; lanes]; strands]; most_rows]
@@ -214,7 +213,7 @@ simd fn Band.save(self, number: Number, edit after: Post) {
   }
 
   for i in 0..rows / 2 { after.thresholds[i] = @thresholds[first / 2 + i] }
-  if vector.any(k => (coldest[k] < level.zero) | (hottest[k] > level.of(level.most_heat))) {
+  if vector.any(k => (coldest[k] < level.zero) | (hottest[k] > level.of(chip.most_heat))) {
     panic("a cell is colder than the room, or hotter than throttling allows")
   }
 }

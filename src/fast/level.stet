@@ -5,9 +5,8 @@
 // a half to even, where heat.stet rounds it up. So each share is first nudged up, by too little to
 // change anything but a tie.
 //
-// This all holds for heat up to `most_heat`, and the tests try every difference. Don't rearrange
-// these sums, since each depends on just where it's rounded.
-import /src/chip
+// This all holds for heat up to `chip.most_heat`, and the tests try every difference. Don't
+// rearrange these sums, since each depends on just where it's rounded.
 import /src/heat
 import /src/pancake
 import ./vector
@@ -16,9 +15,6 @@ pub type Level = F32
 
 // Floats are 1 apart from here up to twice this.
 pub const zero: Level = 8_388_608.0
-
-// A core stops above its limit, so no cell gets more than one step's heat beyond that.
-pub const most_heat = heat.at_celsius(chip.limit_celsius) + chip.slots * chip.task_power
 
 // This is the largest float below 1. It takes just over a half off a level.
 const nearly_one: F32 = 1.0 - 0.5 / zero

@@ -1,3 +1,5 @@
+import /src/chip { most_heat }
+
 fn share(difference: Int, conductance: Int) -> Int { (difference * conductance + 512) >> 10 }
 
 // The nudge depends on the level that's subtracted, so each difference is tried at both extremes.

@@ -25,7 +25,7 @@ test "the plan is the plain scheduler's, whether or not tasks are short" (seed: 
       for i in 0..rows * side {
         (x, y, cell) = (i % side, i / side, first * side + i)
         dose = rng.below(15_000_000_000)
-        (cooked[cell], batter[cell]) = (pancake.shade(F32(dose)), i32(rng.below(level.most_heat)))
+        (cooked[cell], batter[cell]) = (pancake.shade(F32(dose)), i32(rng.below(chip.most_heat)))
         doses[y][x % strands][x / strands] = F64(dose)
         levels[cell / side][x % strands][x / strands] = level.of(batter[cell])
       }

@@ -1,0 +1,186 @@
+// The chip and the pancake as proofs see them, and the rules that they keep. The plain cook and the
+// fast one are each proved to follow this model, so what's proved here holds for both.
+import /src/chip
+import /src/grid { core_count, cores_across, side }
+import /src/heat
+import /src/pancake
+import ./cells { Cells }
+import ./step { Step }
+
+// How many tasks sit on each core.
+pub type Loads = [Size; core_count]
+
+// `put_in`, `lost` and `doses` are each cell's running totals.
+pub spec data State {
+  chip: Cells,
+  batter: Cells,
+  put_in: Cells,
+  lost: Cells,
+  doses: Cells,
+  // Whether each core was throttled in the latest step.
+  throttled: List<Bool>,
+}
+
+pub spec fn State.cold() -> State {
+  zeros = Cells.of((_, _) => 0)
+  State { chip: zeros, batter: zeros, put_in: zeros, lost: zeros, doses: zeros, throttled: [] }
+}
+
+// The core in row y and column x is as hot as the hottest of its cells.
+pub spec fn State.reading(self, y: Int, x: Int) -> Int {
+  max(
+    max(@chip.at(2 * y, 2 * x), @chip.at(2 * y, 2 * x + 1)),
+    max(@chip.at(2 * y + 1, 2 * x), @chip.at(2 * y + 1, 2 * x + 1)),
+  )
+}
+
+pub spec fn State.was_throttled(self, y: Int, x: Int) -> Bool {
+  @throttled.get(y * cores_across + x) else false
+}
+
+// Whether that core is throttled in the coming step.
+pub spec fn State.must_rest(self, y: Int, x: Int) -> Bool {
+  @reading(y, x) > if @was_throttled(y, x) { chip.resume } else { chip.limit }
+}
+
+// What a core adds to each of its cells, unless it's throttled.
+pub spec fn demand(loads: Loads, y: Int, x: Int) -> Int {
+  min(loads.get(y * cores_across + x) else 0, chip.slots) * chip.task_power
+}
+
+pub spec fn State.core_power(self, loads: Loads, y: Int, x: Int) -> Int {
+  if @must_rest(y, x) { 0 } else { demand(loads, y, x) }
+}
+
+pub spec fn State.power(self, loads: Loads) -> Cells {
+  opaque
+
+  claim every y in 0..side {
+    every x in 0..side { result.at(y, x) == @core_power(loads, y / 2, x / 2) }
+  }
+
+  Cells.of((y, x) => @core_power(loads, y / 2, x / 2))
+}
+
+pub spec fn State.heat_step(self, loads: Loads) -> Step {
+  Step { chip: @chip, batter: @batter, power: @power(loads) }
+}
+
+pub spec fn browning(batter: Cells) -> Cells {
+  opaque
+
+  claim every y in 0..side {
+    every x in 0..side { result.at(y, x) == pancake.dose_from(batter.at(y, x)) }
+  }
+
+  Cells.of((y, x) => pancake.dose_from(batter.at(y, x)))
+}
+
+// The state one step later.
+pub spec fn State.next(self, loads: Loads) -> State {
+  opaque
+  spec coming = @heat_step(loads)
+  claim result.chip == coming.next_chip() and result.batter == coming.next_batter()
+  claim result.put_in == @put_in.plus(coming.power) and result.lost == @lost.plus(coming.lost())
+  claim result.doses == @doses.plus(browning(result.batter))
+  claim every y in 0..cores_across {
+    every x in 0..cores_across { result.was_throttled(y, x) == @must_rest(y, x) }
+  }
+
+  ahead = @heat_step(loads)
+  State {
+    chip: ahead.next_chip(),
+    batter: ahead.next_batter(),
+    put_in: @put_in.plus(ahead.power),
+    lost: @lost.plus(ahead.lost()),
+    doses: @doses.plus(browning(ahead.next_batter())),
+    throttled: range_list(0, core_count)
+      .map(core => @must_rest(core / cores_across, core % cores_across)),
+  }
+}
+
+// The state after a step with each of these loads, starting from cold.
+pub spec fn cooked(schedule: [Loads]) -> State {
+  opaque
+
+  claim result.is_in_range() and result.is_balanced() by {
+    if schedule.last() is some(loads) {
+      stays_in_range(cooked(schedule[..schedule.size - 1]), loads)
+      stays_balanced(cooked(schedule[..schedule.size - 1]), loads)
+    } else {
+      starts_well()
+    }
+  }
+
+  loads = schedule.last() else return State.cold()
+  cooked(schedule[..schedule.size - 1]).next(loads)
+}
+
+// No cell is colder than the room, or hotter than 236 °C.
+pub spec fn State.is_in_range(self) -> Bool {
+  opaque
+
+  @chip.is_within(0, side, chip.most_heat) and @batter.is_within(0, side, chip.most_heat)
+}
+
+// Heat put in equals heat stored plus heat lost.
+pub spec fn State.is_balanced(self) -> Bool {
+  opaque
+
+  @put_in.total() == @chip.total() + @batter.total() + @lost.total()
+}
+
+pub proof fn starts_well() {
+  claim State.cold().is_in_range() and State.cold().is_balanced()
+
+  zeros = State.cold().chip
+  cells.rows_add_up(zeros, zeros, zeros, side)
+}
+
+pub proof fn stays_balanced(state: State, loads: Loads) {
+  require state.is_balanced()
+  claim state.next(loads).is_balanced()
+
+  step.conserves_heat(state.heat_step(loads))
+  cells.rows_add_up(state.put_in, state.power(loads), state.next(loads).put_in, side)
+  cells.rows_add_up(state.lost, state.heat_step(loads).lost(), state.next(loads).lost, side)
+}
+
+pub proof fn stays_in_range(state: State, loads: Loads) {
+  require state.is_in_range()
+  claim state.heat_step(loads).warmed().is_within(0, side, chip.most_heat)
+  claim state.next(loads).is_in_range()
+
+  prove state.heat_step(loads).warmed().is_within(0, side, chip.most_heat)
+
+  step.stays_within(state.heat_step(loads), -1, side + 1, chip.most_heat)
+}
+
+// A core that's over 230 °C does no work, in that step or any later one, until it's down to 220 °C.
+pub proof fn rests_until_cool(schedule: [Loads], y: Int, x: Int, tripped: Int, now: Int) {
+  require 0 <= y < cores_across, 0 <= x < cores_across, 0 <= tripped <= now < schedule.size
+  require cooked(schedule[..tripped]).reading(y, x) > (230 - heat.room_celsius) * heat.per_degree
+  require every at in tripped..=now {
+    cooked(schedule[..at]).reading(y, x) > (220 - heat.room_celsius) * heat.per_degree
+  }
+
+  claim cooked(schedule[..=now]).was_throttled(y, x)
+  claim every row in 2 * y..2 * y + 2 {
+    every column in 2 * x..2 * x + 2 {
+      cooked(schedule[..=now]).put_in.at(row, column)
+        == cooked(schedule[..now]).put_in.at(row, column)
+    }
+  }
+
+  if now > tripped { rests_until_cool(schedule, y, x, tripped, now - 1) }
+  prove cooked(schedule[..=now]) == cooked(schedule[..now]).next(schedule[now])
+}
+
+// A step never takes any browning away, and adds none to batter that's at 120 °C or below.
+pub proof fn only_hot_batter_browns(state: State, loads: Loads, y: Int, x: Int) {
+  spec next = state.next(loads)
+  claim next.doses.at(y, x) >= state.doses.at(y, x)
+  claim if next.batter.at(y, x) <= (120 - heat.room_celsius) * heat.per_degree {
+    next.doses.at(y, x) == state.doses.at(y, x)
+  }
+}
