@@ -1,6 +1,8 @@
 // The cores, which turn their tasks into heat, and throttle when they're too hot.
 import ./grid { Core, cell_count, core_count, cores_across, side }
 import ./heat { Heat, Warmth }
+import ./model/cells as model_cells
+import ./model/state { State }
 
 // A core runs this many tasks at once. Any more wait their turn, and add no heat.
 pub const slots = 8
@@ -29,13 +31,41 @@ pub type Chip {
   pub readonly peak: Int = 0,
 }
 
-pub fn Chip.new() -> Chip { Chip {} }
+pub fn Chip.new() -> Chip {
+  claim result.follows(State.cold()) by {
+    model_cells.rows_add_up(State.cold().put_in, State.cold().put_in, State.cold().put_in, side)
+  }
+
+  Chip {}
+}
 
 // What a chip has to report, with its heat in whole units.
 pub data Figures { trips: Int, peak: Int, put_in: Int, stored: Int, lost: Int }
 
+pub spec fn Figures.has_ledger_of(self, model: State) -> Bool {
+  @put_in == model.put_in.total()
+    and @stored == model.chip.total() + model.batter.total()
+    and @lost == model.lost.total()
+}
+
+pub spec fn Chip.follows(self, model: State) -> Bool {
+  opaque
+
+  @heat.holds(model.chip, model.batter)
+    and @heat.put_in == model.put_in.total()
+    and every core in 0..core_count {
+      @is_throttled[core] == model.was_throttled(core / cores_across, core % cores_across)
+    }
+}
+
 pub fn Chip.figures(self) -> Figures {
   claim result.put_in == result.stored + result.lost
+  claim every model: State {
+    if @follows(model) and model.is_balanced() { result.has_ledger_of(model) }
+  } by {
+    model_cells.list_adds_up(model.chip, @heat.chip(), side)
+    model_cells.list_adds_up(model.batter, @heat.batter(), side)
+  }
 
   Figures {
     trips: @trips,
@@ -61,6 +91,18 @@ pub simd fn Chip.step(edit self, loads: [Size; core_count]) {
 
   // The only heat that goes in is from the tasks that ran.
   claim @heat.put_in == old @heat.put_in + power_from(@running).sum()
+  claim every model: State {
+    if (old self).follows(model) { @follows(model.next(loads)) }
+  } by {
+    prove every core in 0..core_count {
+      @is_throttled[core] == model.must_rest(core / cores_across, core % cores_across)
+    }
+
+    prove model.power(loads).is_listed_in(power_from(@running))
+    prove @heat.holds(model.heat_step(loads).next_chip(), model.heat_step(loads).next_batter())
+    model_cells.list_adds_up(model.power(loads), power_from(@running), side)
+    model_cells.rows_add_up(model.put_in, model.power(loads), model.next(loads).put_in, side)
+  }
 
   readings = sensors(@heat.chip())
   var trips: i32 = 0, peak: i32 = 0

@@ -1,6 +1,10 @@
 // How heat moves through the chip and the batter. It's counted in whole units, and whatever leaves
 // one cell is added to another or to the losses, so rounding can't make or destroy any.
 import ./grid { Cell, cell_count, side }
+import ./model/cells { Cells }
+import ./model/step { Step }
+
+part proofs/heat
 
 // A cell that holds no heat is at room temperature, and each `per_degree` units add 1 °C.
 pub const room_celsius = 20
@@ -23,10 +27,13 @@ pub const chip_to_batter = 64
 pub const chip_to_heat_sink = 8
 pub const batter_to_air = 2
 
-// Entry i is the conductance from cell i to the next one in that direction. It's 0 past an edge.
-const eastward: [u8; both_layers] = conductances(1)
-const southward: [u8; both_layers] = conductances(side)
-const upward: [u8; both_layers] = conductances(cell_count)
+// Entry i is the conductance from cell i to the one that's `gap` further on. It's 0 past an edge.
+type Links { gap: Size, conductance: [u8; both_layers] }
+  claim every i in 0..both_layers - @gap { @conductance[i] == conductance_between(i, i + @gap) }
+
+const eastward = Links.new(1)
+const southward = Links.new(side)
+const upward = Links.new(cell_count)
 
 pub type Heat {
   cells: [Warmth; both_layers] = [0; both_layers],
@@ -61,26 +68,53 @@ pub fn Heat.stored(self) -> Int {
   @cells.sum()
 }
 
+pub spec fn Heat.holds(self, chip: Cells, batter: Cells) -> Bool {
+  chip.is_listed_in(@cells[..cell_count]) and batter.is_listed_in(@cells[cell_count..])
+}
+
 // Adds `power` to the chip's cells, lets heat spread, and takes away what the surroundings draw.
 pub fn Heat.step(edit self, power: [i32; cell_count]) {
   claim @put_in == old @put_in + power.sum()
   claim @lost >= old @lost  // No heat comes back in from the surroundings.
+  claim every model: Step {
+    if (old self).holds(model.chip, model.batter) and model.power.is_listed_in(power) {
+      @holds(model.next_chip(), model.next_batter())
+    }
+  }
 
   @put_in += warm(edit @cells[..cell_count], power)
+  spec warmed = @cells
+  prove @put_in == @cells.sum() + @lost
 
   var flows: [Flow; both_layers] = [0; both_layers]
-  conduct(edit @cells, 1, eastward, edit flows)
-  conduct(edit @cells, side, southward, edit flows)
-  conduct(edit @cells, cell_count, upward, edit flows)
+  conduct(edit @cells, eastward.gap, eastward.conductance, edit flows)
+  spec across = @cells
+  conduct(edit @cells, southward.gap, southward.conductance, edit flows)
+  spec spread = @cells
+  conduct(edit @cells, upward.gap, upward.conductance, edit flows)
+  spec risen = @cells
+  prove @put_in == @cells.sum() + @lost
 
   @lost += cool(edit @cells[..cell_count], chip_to_heat_sink)
+  prove @put_in == @cells.sum() + @lost
   @lost += cool(edit @cells[cell_count..], batter_to_air)
+  prove @put_in == @cells.sum() + @lost
+
+  prove every model: Step {
+    if (old self).holds(model.chip, model.batter) and model.power.is_listed_in(power) {
+      @holds(model.next_chip(), model.next_batter())
+    }
+  } by {
+    spreads_as_modelled(model.warmed(), model.batter, warmed, across, spread)
+    rises_as_modelled(model, spread, risen)
+  }
 }
 
 // Returns how much was added.
 simd fn warm(edit cells: [Warmth], power: [i32]) -> Int {
   require cells.size == cell_count, power.size == cell_count
   claim result == power.sum() and cells.sum() == (old cells).sum() + result
+  claim every i in 0..cell_count { cells[i] == (old cells)[i] + power[i] }
 
   var added = 0
   for i in 0..cell_count {
@@ -96,6 +130,7 @@ simd fn conduct(edit cells: [Warmth], gap: Size, conductance: [u8], edit flows: 
   require cells.size == both_layers, conductance.size == both_layers, flows.size == both_layers
   require gap <= cell_count
   claim cells.sum() == (old cells).sum()
+  claim is_conducted(old cells, cells, gap, conductance)
 
   links = both_layers - gap
   for i in 0..links { flows[i] = share(cells[i] - cells[i + gap], conductance[i]) }
@@ -124,6 +159,9 @@ simd fn conduct(edit cells: [Warmth], gap: Size, conductance: [u8], edit flows: 
 simd fn cool(edit cells: [Warmth], conductance: u8) -> Int {
   require cells.size == cell_count
   claim result >= 0 and cells.sum() == (old cells).sum() - result
+  claim every i in 0..cell_count {
+    cells[i] == (old cells)[i] - step.share((old cells)[i], conductance)
+  }
 
   var taken = 0
   for i in 0..cell_count {
@@ -140,10 +178,10 @@ inline fn share(difference: i32, conductance: u8) -> i32 {
   (difference * i32(conductance) + (1 << (share_bits - 1))) >> share_bits
 }
 
-fn conductances(gap: Size) -> [u8; both_layers] {
-  var all = [u8(0); both_layers]
-  for from in 0..both_layers - gap { all[from] = conductance_between(from, from + gap) }
-  all
+fn Links.new(gap: Size) -> Links {
+  var conductance = [u8(0); both_layers]
+  for from in 0..both_layers - gap { conductance[from] = conductance_between(from, from + gap) }
+  Links { gap, conductance }
 }
 
 fn conductance_between(from: Int, to: Int) -> u8 {

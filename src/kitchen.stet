@@ -6,6 +6,7 @@ import ./fast/mover { Mover }
 import ./fast/planner { Planner }
 import ./grid { cell_count }
 import ./heat { Warmth }
+import ./model/state { Loads, State }
 import ./pancake { Pancake }
 import ./picture { Shades }
 import ./placement { Placement }
@@ -23,6 +24,20 @@ pub data Meal {
   figures: Figures,
   placement: Placement,
   migrations: Int,
+}
+
+// The loads on the cores in each step of a cook.
+spec data Schedule { steps: List<Loads> }
+
+// The meal is what the model makes of a schedule that has every task on a core in every step, and
+// that ends with the meal's placement.
+spec fn Meal.is_cooked_by(self, schedule: Schedule) -> Bool {
+  model = state.cooked(schedule.steps)
+  (every loads in schedule.steps { loads.sum() == task_count })
+    and (schedule.steps.last() else @placement.loads) == @placement.loads
+    and @figures.has_ledger_of(model)
+    and model.batter.is_listed_in(@batter)
+    and pancake.are_shades_of(@shades, model.doses)
 }
 
 pub fn cook(wanted: Shades, steps: Size) -> Meal {
@@ -66,11 +81,21 @@ pub fn cook(wanted: Shades, steps: Size) -> Meal {
 // This says what a cook is. The command runs `cook`, which has to give exactly the same meal.
 fn plain_cook(wanted: Shades, steps: Size) -> Meal {
   claim result.placement.homes.size == task_count
+  claim any schedule: Schedule {
+    schedule.steps.size == steps and result.is_cooked_by(schedule)
+  }
 
   var scheduler = Scheduler.new(wanted, task_count), dealer = Dealer.new()
   var placement = Placement.new(task_count), migrations = 0
   var chip = Chip.new(), pancake = Pancake.new()
+  spec var done = Schedule { steps: [] }
   for step in 0..steps {
+    invariant placement.homes.size == task_count and done.steps.size == step
+    invariant every loads in done.steps { loads.sum() == task_count }
+    invariant (done.steps.last() else placement.loads) == placement.loads
+    invariant chip.follows(state.cooked(done.steps))
+    invariant state.cooked(done.steps).doses.is_listed_in(pancake.doses)
+
     if step % steps_per_round == 0 {
       scheduler.revise(pancake.shades(), chip.heat.batter(), steps - step)
       migrations += placement.plain_rebalance(dealer.deal(scheduler.plan, task_count))
@@ -78,9 +103,14 @@ fn plain_cook(wanted: Shades, steps: Size) -> Meal {
 
     chip.step(placement.loads)
     pancake.brown(chip.heat.batter())
+    prove state.cooked(done.steps + [placement.loads])
+      == state.cooked(done.steps).next(placement.loads)
+    spec done = Schedule { steps: done.steps + [placement.loads] }
   }
 
   var batter: [Warmth; cell_count] = [0; cell_count]
   batter.copy_from(chip.heat.batter())
-  Meal { shades: pancake.shades(), batter, figures: chip.figures(), placement, migrations }
+  meal = Meal { shades: pancake.shades(), batter, figures: chip.figures(), placement, migrations }
+  prove meal.is_cooked_by(done)
+  meal
 }

@@ -1,6 +1,7 @@
 // How batter browns, and how close a pancake is to its picture.
-import ./grid { cell_count }
+import ./grid { cell_count, side }
 import ./heat
+import ./model/cells { Cells }
 import ./picture { Shades }
 
 // Batter doesn't brown below this temperature. Above it, the rate is the square of the excess.
@@ -16,7 +17,7 @@ const excess_per_degree = heat.per_degree >> excess_shift
 const darkest_dose = square_degree_steps * excess_per_degree * excess_per_degree
 
 // Doses are whole numbers, since a float would stop growing in a long, slow cook.
-pub type Pancake { doses: [Int; cell_count] = [0; cell_count] }
+pub type Pancake { pub readonly doses: [Int; cell_count] = [0; cell_count] }
 
 pub fn Pancake.new() -> Pancake { Pancake {} }
 
@@ -39,12 +40,27 @@ pub simd fn Pancake.brown(edit self, batter: [heat.Warmth]) {
 }
 
 pub fn Pancake.shades(self) -> Shades {
+  claim every cell in 0..cell_count { identical(result[cell], shade(F32(@doses[cell]))) }
+
   var shades = [F32(0); cell_count]
   for cell, dose in @doses { shades[cell] = shade(F32(dose)) }
   shades
 }
 
+pub spec fn are_shades_of(shades: Shades, doses: Cells) -> Bool {
+  every cell in 0..cell_count {
+    Int.of(doses.at(cell / side, cell % side)) is some(dose)
+      and identical(shades[cell], shade(F32(dose)))
+  }
+}
+
 pub inline fn shade(dose: F32) -> F32 { dose / F32(darkest_dose) }
+
+// So a cell whose dose never falls never gets paler.
+pub proof fn a_larger_dose_is_no_paler(less: Int, more: Int) {
+  require 0 <= less <= more <= Int.max_value()
+  claim shade(F32(less)) <= shade(F32(more))
+}
 
 // The root mean square of the difference, over the cells that have batter.
 pub fn error(cooked: Shades, wanted: Shades) -> F64 {

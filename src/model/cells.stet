@@ -44,6 +44,12 @@ pub spec fn Cells.minus(self, other: Cells) -> Cells {
   Cells.of((y, x) => @at(y, x) - other.at(y, x))
 }
 
+// Whether a list has these numbers, row by row.
+pub spec fn Cells.is_listed_in(self, list: [Int]) -> Bool {
+  list.size == side * side
+    and every cell in 0..side * side { list[cell] == @at(cell / side, cell % side) }
+}
+
 // Each cell in these rows has from 0 to `most`.
 pub spec fn Cells.is_within(self, rows_from: Int, rows_to: Int, most: Int) -> Bool {
   every y in rows_from..rows_to {
@@ -83,4 +89,21 @@ proof fn row_adds_up(a: Cells, b: Cells, sum: Cells, y: Int, columns: Int) {
   claim sum.row_total(y, columns) == a.row_total(y, columns) + b.row_total(y, columns)
 
   if columns > 0 { row_adds_up(a, b, sum, y, columns - 1) }
+}
+
+pub proof fn list_adds_up(cells: Cells, list: [Int], rows: Int) {
+  require cells.is_listed_in(list), 0 <= rows <= side
+  claim list[..rows * side].sum() == cells.rows_total(0, rows)
+
+  if rows > 0 {
+    list_adds_up(cells, list, rows - 1)
+    listed_row_adds_up(cells, list, rows - 1, side)
+  }
+}
+
+proof fn listed_row_adds_up(cells: Cells, list: [Int], y: Int, columns: Int) {
+  require cells.is_listed_in(list), 0 <= y < side, 0 <= columns <= side
+  claim list[..y * side + columns].sum() == list[..y * side].sum() + cells.row_total(y, columns)
+
+  if columns > 0 { listed_row_adds_up(cells, list, y, columns - 1) }
 }
