@@ -5,11 +5,16 @@
 // a half to even, where heat.stet rounds it up. So each share is first nudged up, by too little to
 // change anything but a tie.
 //
-// This all holds for heat up to `chip.most_heat`, and the tests try every difference. Don't
+// This all holds for heat up to `chip.most_heat`, as proofs/level.stet shows. Don't
 // rearrange these sums, since each depends on just where it's rounded.
+import /src/chip
 import /src/heat
+import /src/model/step
 import /src/pancake
+import ./exact
 import ./vector
+
+part proofs/level
 
 pub type Level = F32
 
@@ -18,6 +23,11 @@ pub const zero: Level = 8_388_608.0
 
 // This is the largest float below 1. It takes just over a half off a level.
 const nearly_one: F32 = 1.0 - 0.5 / zero
+
+// The level stands for this much heat.
+pub spec fn holds(level: Level, warmth: Int) -> Bool {
+  0 <= warmth <= chip.most_heat and exact.equals(level, (1 << 23) + warmth)
+}
 
 pub inline fn of(warmth: Int) -> Level { zero + F32(warmth) }
 
