@@ -4,6 +4,8 @@
 // the others. To do that it also works out the rows around it, as far as they can still affect it.
 import /src/chip
 import /src/grid { cores_across, side }
+import /src/model/state { State }
+import /src/model/step { Step }
 import ./level { Level }
 import ./sweep { BatterSweep, Layer, Power }
 import ./vector { CoreGrid, CoreRow, Row, Totals, Vector, lanes, strands }
@@ -145,7 +147,14 @@ pub simd fn Band.cook(edit self, number: Number, order: Order, before: Posts, ed
       put_in = vector.add(put_in, vector.add(@power[y][0], @power[y][1]))
     }
 
-    lost = vector.add(lost, @step(number, if is_calm { steps_left } else { 2 * steps_left }))
+    lost = vector.add(
+      lost,
+      @step(
+        number,
+        if is_calm { steps_left } else { 2 * steps_left },
+        proof_only(State.cold().heat_step([0; 1024])),
+      ),
+    )
   }
 
   vector.add_to(edit @put_in, vector.of(k => 4.0 * put_in[k]))
@@ -244,22 +253,49 @@ simd fn Band.throttle(edit self, number: Number, margin: Int) {
 
 // Runs one heat step on the band's rows, and on `margin` more on each side. Returns the heat that
 // its own rows lost.
-simd fn Band.step(edit self, number: Number, margin: Int) -> Vector {
+simd fn Band.step(edit self, number: Number, margin: Int, model: ProofOnly<Step>) -> Vector {
+  spec top = rows_of(number).0 - margin
+  spec bottom = 2 * seams[number + 1] + margin
   require 0 <= margin <= side
+  proved require model.is_in_range(), sweep.rows_supply(@power, model.power, top - 1, bottom + 1)
+  proved require sweep.rows_show(@chip, model.chip, top - 1, bottom + 1)
+  proved require sweep.rows_show(@batter, model.batter, top - 1, bottom + 1)
+  claim sweep.rows_show(@chip, model.next_chip(), top, bottom)
+  claim sweep.rows_show(@batter, model.next_batter(), top, bottom)
 
   (first, rows) = rows_of(number)
   (start, end) = (max(first - margin, 0), min(first + rows + margin, side))
-  sweep.warm_chip(edit @chip, @power, start, end)
+  sweep.warm_chip(edit @chip, @power, start, end, model)
 
-  var pass = BatterSweep.new(@batter, start), lost = [F32(0); lanes]
-  for y in start..first { _ = pass.finish_row(edit @chip, edit @batter, y) }
+  var pass = BatterSweep.new(@batter, start, model), lost = [F32(0); lanes]
+  for y in start..first {
+    invariant pass.is_at(y, model) and is_swept(@chip, @batter, model, start, y, end)
+
+    _ = pass.finish_row(edit @chip, edit @batter, y, model)
+  }
+
   for y in first..first + rows {
-    lost = vector.add(lost, pass.finish_row(edit @chip, edit @batter, y))
+    invariant pass.is_at(y, model) and is_swept(@chip, @batter, model, start, y, end)
+
+    lost = vector.add(lost, pass.finish_row(edit @chip, edit @batter, y, model))
     sweep.brown(edit @new_doses[y - first], @batter[y])
   }
 
-  for y in first + rows..end { _ = pass.finish_row(edit @chip, edit @batter, y) }
+  for y in first + rows..end {
+    invariant pass.is_at(y, model) and is_swept(@chip, @batter, model, start, y, end)
+
+    _ = pass.finish_row(edit @chip, edit @batter, y, model)
+  }
+
   lost
+}
+
+// The rows from `start` up to `y` are finished, and the rest are ready to be.
+spec fn is_swept(under: Layer, over: Layer, model: Step, start: Int, y: Int, end: Int) -> Bool {
+  sweep.rows_show(under, model.next_chip(), start, y)
+    and sweep.rows_show(over, model.next_batter(), start, y)
+    and sweep.rows_show(under, model.spread_chip(), y, end)
+    and sweep.rows_show(over, model.batter, y, end + 1)
 }
 
 // Returns how much more `new_doses` can hold, which is at least a few steps' worth.

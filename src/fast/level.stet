@@ -61,3 +61,9 @@ pub inline fn excess(level: Level) -> F32 {
   above = level.mul_add(1.0 / unit, -of(pancake.onset) / unit)
   (if above > 0.0 { above } else { 0.0 }).floor()
 }
+
+// Adds a step's browning to a dose.
+pub inline fn browned(dose: F32, level: Level) -> F32 {
+  above = excess(level)
+  above.mul_add(above, dose)
+}

@@ -1,6 +1,7 @@
 // The conductances that depend on where the batter is. They're 0 outside the pancake's rim.
 import /src/grid { side }
 import /src/heat
+import /src/model/step { covers }
 import ./level
 import ./vector { Row }
 
@@ -46,6 +47,48 @@ fn count_bare() -> [Bare; side + 2] {
   }
 
   counts
+}
+
+// The tables have a share just where there's batter on both sides.
+pub proof fn matches_the_batter(y: Int, j: Int, k: Int) {
+  spec x = vector.strands * k + j
+  spec is_batter = covers(:batter, y, x)
+
+  require -1 <= y < side, 0 <= j < vector.strands, 0 <= k < vector.lanes
+
+  claim shares(y).up[j][k] == if is_batter { level.fraction(heat.chip_to_batter) } else { 0.0 }
+  claim shares(y).east[j][k]
+    == if is_batter and covers(:batter, y, x + 1) { level.fraction(heat.along_batter) } else { 0.0 }
+  claim southward(y)[j][k]
+    == if is_batter and covers(:batter, y + 1, x) { level.fraction(heat.along_batter) } else { 0.0 }
+
+  prove is_right(y, j, k) by { prove tried.rows == side }
+}
+
+// The build tries every entry, since it can't make `tried` unless its `where` holds.
+data Tried { rows: Int }
+  where rows <= side and every y in -1..rows {
+    every j in 0..vector.strands {
+      every k in 0..vector.lanes { is_right(y, j, k) }
+    }
+  }
+
+const tried = Tried { rows: side }
+
+fn is_right(y: Int, j: Int, k: Int) -> Bool {
+  x = vector.strands * k + j
+  shares(y).up[j][k] == share_if(has_batter(y, x), heat.chip_to_batter)
+    and shares(y).east[j][k]
+      == share_if(has_batter(y, x) and has_batter(y, x + 1), heat.along_batter)
+    and southward(y)[j][k] == share_if(has_batter(y, x) and has_batter(y + 1, x), heat.along_batter)
+}
+
+fn has_batter(y: Int, x: Int) -> Bool {
+  0 <= y < side and 0 <= x < side and grid.has_batter[y * side + x]
+}
+
+fn share_if(is_linked: Bool, conductance: Int) -> F32 {
+  if is_linked { level.fraction(conductance) } else { 0.0 }
 }
 
 test "heat flows just where there's batter" {

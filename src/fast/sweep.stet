@@ -1,12 +1,20 @@
 // One heat step for a range of rows, in two sweeps. Each cell gets what `Heat.step` and
 // `Pancake.brown` would give it, but all of a row's stages are done while it's in registers.
 //
-// A sweep also reads the row on each side of its range.
+// A sweep also reads the row on each side of its range. `model` is the step that it's proved to
+// carry out, and takes no time or room.
+import /src/chip { most_heat }
 import /src/grid { cores_across, side }
 import /src/heat
+import /src/model/cells { Cells }
+import /src/model/step { Step }
+import /src/pancake
+import ./exact
 import ./level
 import ./rim
-import ./vector { CoreGrid, Row, Vector, lanes, strands }
+import ./vector { CoreGrid, CoreRow, Row, Vector, lanes, strands }
+
+part proofs/sweep
 
 // The level of each cell in the chip, or in the batter.
 pub type Layer = [Row; side]
@@ -14,24 +22,100 @@ pub type Layer = [Row; side]
 // What each core adds to each of its cells in a step.
 pub type Power = CoreGrid
 
+// The row's levels are row y of `cells`.
+pub spec fn shows(row: Row, cells: Cells, y: Int) -> Bool {
+  opaque
+
+  every j in 0..strands {
+    every k in 0..lanes { level.holds(row[j][k], cells.at(y, strands * k + j)) }
+  }
+}
+
+// So are those of the layer's rows that are from `start` up to `end`.
+pub spec fn rows_show(layer: Layer, cells: Cells, start: Int, end: Int) -> Bool {
+  every y in max(start, 0)..min(end, side) { shows(layer[y], cells, y) }
+}
+
+// A row of cores has what's added to each cell of row y.
+pub spec fn supplies(cores: CoreRow, cells: Cells, y: Int) -> Bool {
+  opaque
+
+  every j in 0..strands {
+    every k in 0..lanes { exact.equals(cores[j / 2][k], cells.at(y, strands * k + j)) }
+  }
+}
+
+pub spec fn rows_supply(power: Power, cells: Cells, start: Int, end: Int) -> Bool {
+  every y in max(start, 0)..min(end, side) { supplies(power[y / 2], cells, y) }
+}
+
+// The sum of the cells of row y that are in lane k.
+pub spec fn in_lane(cells: Cells, y: Int, k: Int) -> Int {
+  x = strands * k
+  cells.at(y, x) + cells.at(y, x + 1) + cells.at(y, x + 2) + cells.at(y, x + 3)
+}
+
+// The most heat that those can lose in a step.
+pub const most_lost = strands * most_heat * (heat.chip_to_heat_sink + heat.batter_to_air) / 1024
+
 // Warms the chip's rows from `start` up to `end`, and spreads their heat along the chip.
-pub inline fn warm_chip(edit chip: Layer, power: Power, start: Int, end: Int) {
+pub inline fn warm_chip(
+  edit chip: Layer,
+  power: Power,
+  start: Int,
+  end: Int,
+  model: ProofOnly<Step>,
+) {
   require 0 <= start < end <= side
+  proved require model.is_in_range()
+  proved require rows_show(chip, model.chip, start - 1, end + 1)
+  proved require rows_supply(power, model.power, start - 1, end + 1)
+  claim rows_show(chip, model.spread_chip(), start, end)
 
   // Past the chip's edge, a row is its own neighbour, so nothing flows.
   share = level.fraction(heat.along_chip)
-  above = warmed(chip, power, max(start - 1, 0))
-  var row = warmed(chip, power, start), filled = copy row
+  above = warmed(chip, power, max(start - 1, 0), model)
+  var row = warmed(chip, power, start, model), filled = copy row
   for j in 0..strands {
     filled[j] = vector.of(k => row[j][k] + level.flow(above[j][k], row[j][k], share))
   }
 
+  spec across = step.across(model.warmed(), :chip)
+  prove every j in 0..strands {
+    every k in 0..lanes {
+      level.holds(filled[j][k], with_inflow(across, :chip, start, strands * k + j))
+    }
+  } by {
+    chip_fills(above[j][k], row[j][k], across, start, strands * k + j)
+  }
+
   for y in start..end {
-    below = warmed(chip, power, min(y + 1, side - 1))
+    invariant rows_show(chip, model.spread_chip(), start, y)
+      and rows_show(chip, model.chip, y, end + 1)
+    invariant y == side or (shows(row, across, y) and is_filled(filled, across, :chip, y))
+
+    below = warmed(chip, power, min(y + 1, side - 1), model)
+    spec was_filled = filled
+    spec before = chip
     for j in 0..strands {
       flow = vector.of(k => level.flow(row[j][k], below[j][k], share))
       chip[y][j] = vector.subtract(filled[j], flow)
       filled[j] = vector.add(below[j], flow)
+    }
+
+    prove every other in 0..side { other == y or identical(chip[other], before[other]) }
+    prove every j in 0..strands {
+      every k in 0..lanes {
+        level.holds(chip[y][j][k], model.spread_chip().at(y, strands * k + j))
+          and (y + 1 == side
+            or level.holds(filled[j][k], with_inflow(across, :chip, y + 1, strands * k + j)))
+      }
+    } by {
+      step.stages_are_in_range(model)
+      chip_drains(was_filled[j][k], row[j][k], below[j][k], across, y, strands * k + j)
+      if y + 1 < side {
+        chip_fills(row[j][k], below[j][k], across, y + 1, strands * k + j)
+      }
     }
 
     row = below
@@ -39,14 +123,30 @@ pub inline fn warm_chip(edit chip: Layer, power: Power, start: Int, end: Int) {
 }
 
 // Returns a row of the chip once it has its cores' heat, and that has spread east and west.
-inline fn warmed(chip: Layer, power: Power, y: Int) -> Row {
+inline fn warmed(chip: Layer, power: Power, y: Int, model: ProofOnly<Step>) -> Row {
   require 0 <= y < side
+  proved require model.is_in_range()
+  proved require shows(chip[y], model.chip, y), supplies(power[y / 2], model.power, y)
+  claim shows(result, step.across(model.warmed(), :chip), y)
 
   var row = chip[y], flows = copy row
   for j in 0..strands { row[j] = vector.add(row[j], power[y / 2][j / 2]) }
+  prove every j in 0..strands {
+    every k in 0..lanes {
+      level.holds(row[j][k], model.warmed().at(y, strands * k + j))
+    }
+  } by {
+    warms(chip[y][j][k], power[y / 2][j / 2][k], model, y, strands * k + j)
+  }
+
+  spec before = row
   for j in 0..strands {
     east = if j + 1 < strands { row[j + 1] } else { vector.from_next(row[0]) }
     flows[j] = vector.of(k => level.flow(row[j][k], east[k], chip_eastward[j][k]))
+  }
+
+  prove every j in 0..strands {
+    every k in 0..lanes { identical(flows[j][k], flow_east(before, j, k)) }
   }
 
   for j in 0..strands {
@@ -54,6 +154,13 @@ inline fn warmed(chip: Layer, power: Power, y: Int) -> Row {
     row[j] = vector.add(vector.subtract(row[j], flows[j]), arriving)
   }
 
+  prove every j in 0..strands {
+    every k in 0..lanes {
+      identical(row[j][k], before[j][k] - flows[j][k] + west_of(flows, j, k))
+    }
+  }
+
+  proof chip_spreads_across(before, flows, row, model.warmed(), y)
   row
 }
 
@@ -64,12 +171,21 @@ const chip_eastward: Row =
 // finish, as its southward flow sees it, and `filled` is that row plus the flow from the north.
 pub type BatterSweep { row: Row, filled: Row }
 
-pub inline fn BatterSweep.new(batter: Layer, start: Int) -> BatterSweep {
-  require 0 <= start < side
+// The next row to finish is row y.
+pub spec fn BatterSweep.is_at(self, y: Int, model: Step) -> Bool {
+  across = step.across(model.batter, :batter)
+  y == side or (shows(@row, across, y) and is_filled(@filled, across, :batter, y))
+}
 
-  above = spread_batter(batter, max(start - 1, 0))
+pub inline fn BatterSweep.new(batter: Layer, start: Int, model: ProofOnly<Step>) -> BatterSweep {
+  require 0 <= start < side
+  proved require rows_show(batter, model.batter, start - 1, start + 1)
+  proved require model.is_in_range()
+  claim result.is_at(start, model)
+
+  above = spread_batter(batter, max(start - 1, 0), model)
   var sweep = BatterSweep { row: above, filled: above }
-  _ = sweep.flow_south(batter, start - 1)
+  _ = sweep.flow_south(batter, start - 1, model)
   sweep
 }
 
@@ -80,10 +196,25 @@ pub inline fn BatterSweep.finish_row(
   edit chip: Layer,
   edit batter: Layer,
   y: Int,
+  model: ProofOnly<Step>,
 ) -> Vector {
   require 0 <= y < side
+  proved require model.is_in_range(), @is_at(y, model), rows_show(batter, model.batter, y, y + 2)
+  proved require shows(chip[y], model.spread_chip(), y)
+  claim @is_at(y + 1, model)
+  claim shows(chip[y], model.next_chip(), y) and shows(batter[y], model.next_batter(), y)
+  claim every other in 0..side {
+    other == y
+      or (identical(chip[other], (old chip)[other])
+        and identical(batter[other], (old batter)[other]))
+  }
 
-  row = @flow_south(batter, y)
+  claim every k in 0..lanes {
+    exact.equals(result[k], in_lane(model.lost(), y, k))
+      and 0 <= in_lane(model.lost(), y, k) <= most_lost
+  }
+
+  row = @flow_south(batter, y, model)
   var lost = [[F32(0); lanes]; strands]
   for j in 0..strands {
     (under, share) = (chip[y][j], rim.shares(y).up[j])
@@ -96,14 +227,28 @@ pub inline fn BatterSweep.finish_row(
     lost[j] = vector.add(to_sink, to_air)
   }
 
+  prove every j in 0..strands {
+    every k in 0..lanes {
+      has_risen(chip[y][j][k], batter[y][j][k], lost[j][k], model, y, strands * k + j)
+    }
+  } by {
+    rim.matches_the_batter(y, j, k)
+    rises((old chip)[y][j][k], row[j][k], rim.shares(y).up[j][k], model, y, strands * k + j)
+  }
+
+  proof losses_add_up(lost, model.lost(), y)
   vector.add(vector.add(lost[0], lost[1]), vector.add(lost[2], lost[3]))
 }
 
 // Returns row y once heat has flowed between it and the next, and moves on to that one.
-inline fn BatterSweep.flow_south(edit self, batter: Layer, y: Int) -> Row {
+inline fn BatterSweep.flow_south(edit self, batter: Layer, y: Int, model: ProofOnly<Step>) -> Row {
   require -1 <= y < side
+  proved require model.is_in_range(), shows(@row, step.across(model.batter, :batter), max(y, 0))
+  proved require shows(batter[min(y + 1, side - 1)], model.batter, min(y + 1, side - 1))
+  claim @is_at(y + 1, model)
+  claim if y >= 0 and (old self).is_at(y, model) { shows(result, model.spread_batter(), y) }
 
-  below = spread_batter(batter, min(y + 1, side - 1))
+  below = spread_batter(batter, min(y + 1, side - 1), model)
   var finished = @filled
   for j in 0..strands {
     share = rim.southward(y)[j]
@@ -112,17 +257,60 @@ inline fn BatterSweep.flow_south(edit self, batter: Layer, y: Int) -> Row {
     @filled[j] = vector.of(k => level.receive(below[j][k], drop[k], share[k]))
   }
 
+  spec across = step.across(model.batter, :batter)
+  prove every j in 0..strands {
+    every k in 0..lanes {
+      y + 1 == side
+        or level.holds(@filled[j][k], with_inflow(across, :batter, y + 1, strands * k + j))
+    }
+  } by {
+    rim.matches_the_batter(y, j, k)
+    if y + 1 < side {
+      batter_fills(@row[j][k], below[j][k], rim.southward(y)[j][k], across, y + 1, strands * k + j)
+    }
+  }
+
+  prove every j in 0..strands {
+    every k in 0..lanes {
+      if y >= 0 and (old self).is_at(y, model) {
+        level.holds(finished[j][k], model.spread_batter().at(y, strands * k + j))
+      }
+    }
+  } by {
+    rim.matches_the_batter(y, j, k)
+    if y >= 0 and (old self).is_at(y, model) {
+      step.stages_are_in_range(model)
+      batter_drains(
+        (old @filled)[j][k],
+        @row[j][k],
+        below[j][k],
+        rim.southward(y)[j][k],
+        across,
+        y,
+        strands * k + j,
+      )
+    }
+  }
+
   @row = below
   finished
 }
 
 // Returns a row of the batter once its heat has spread east and west.
-inline fn spread_batter(batter: Layer, y: Int) -> Row {
+inline fn spread_batter(batter: Layer, y: Int, model: ProofOnly<Step>) -> Row {
   require 0 <= y < side
+  proved require shows(batter[y], model.batter, y)
+  claim shows(result, step.across(model.batter, :batter), y)
 
   before = batter[y]
   var row = before
   for j in 0..strands {
+    invariant every i in 0..strands {
+      every k in 0..lanes {
+        identical(row[i][k], exchanged(before, rim.shares(y).east, i, k, j))
+      }
+    }
+
     share = rim.shares(y).east[j]
     east = if j + 1 < strands { before[j + 1] } else { vector.from_next(before[0]) }
     drop = vector.of(k => level.drop(before[j][k], east[k]))
@@ -135,6 +323,7 @@ inline fn spread_batter(batter: Layer, y: Int) -> Row {
     }
   }
 
+  proof batter_spreads_across(before, row, model.batter, y)
   row
 }
 
@@ -146,8 +335,13 @@ inline fn cool(levels: Vector, conductance: Int) -> (Vector, Vector) {
 
 // Adds a step's browning to a row's doses.
 pub inline fn brown(edit doses: Row, batter: Row) {
+  claim every j in 0..strands {
+    every k in 0..lanes {
+      identical(doses[j][k], level.browned((old doses)[j][k], batter[j][k]))
+    }
+  }
+
   for j in 0..strands {
-    excess = vector.of(k => level.excess(batter[j][k]))
-    doses[j] = vector.of(k => excess[k].mul_add(excess[k], doses[j][k]))
+    doses[j] = vector.of(k => level.browned(doses[j][k], batter[j][k]))
   }
 }

@@ -2,12 +2,16 @@ import random
 import /src/chip
 import /src/grid { cell_count }
 import /src/heat { Heat }
+import /src/model/state { State }
 
 fn layer_of(cells: [heat.Warmth]) -> Layer {
   var layer = [vector.row_of(_ => 0.0); side]
   for y in 0..side { layer[y] = vector.row_of(x => level.of(cells[y * side + x])) }
   layer
 }
+
+// Only proofs look at the model, so a test can pass any.
+fn any_model() -> ProofOnly<Step> { proof_only(State.cold().heat_step([0; grid.core_count])) }
 
 test "any range of rows gets what the plain step gives it" (seed: u64) {
   var rng = random.new(seed), plain = Heat.new()
@@ -21,10 +25,11 @@ test "any range of rows gets what the plain step gives it" (seed: u64) {
 
     (start, end) = if rng.chance(0.5) { (0, side) } else { (rng.below(32), 32 + rng.below(33)) }
     var under = layer_of(plain.chip()), batter = layer_of(plain.batter()), lost = plain.lost
-    warm_chip(edit under, power, start, end)
-    var sweep = BatterSweep.new(batter, start)
+    warm_chip(edit under, power, start, end, any_model())
+    var sweep = BatterSweep.new(batter, start, any_model())
     for y in start..end {
-      lost += sweep.finish_row(edit under, edit batter, y).sum(amount => vector.to_int(amount))
+      lost += sweep.finish_row(edit under, edit batter, y, any_model())
+        .sum(amount => vector.to_int(amount))
     }
 
     plain.step(by_cell)

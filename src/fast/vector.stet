@@ -22,6 +22,8 @@ pub const no_cores: CoreGrid = [[[0.0; lanes]; 2]; cores_across]
 pub type Totals = [Int; lanes]
 
 pub inline fn of(value: fn(Lane) -> F32) -> Vector {
+  claim every k in 0..lanes { identical(result[k], value(k)) }
+
   var values = [F32(0); lanes]
   for k in 0..lanes { values[k] = value(k) }
   values
@@ -62,9 +64,17 @@ pub inline fn sum(values: Vector) -> F32 {
 pub inline fn any(test: fn(Lane) -> Bool) -> Bool { masks.bitmask_x16(test) != 0 }
 
 // Gives each lane the value of the next one, and the last lane the first's.
-pub inline fn from_next(values: Vector) -> Vector { of(k => values[(k + 1) % lanes]) }
+pub inline fn from_next(values: Vector) -> Vector {
+  claim every k in 0..lanes { identical(result[k], values[(k + 1) % lanes]) }
 
-pub inline fn from_previous(values: Vector) -> Vector { of(k => values[(k + lanes - 1) % lanes]) }
+  of(k => values[(k + 1) % lanes])
+}
+
+pub inline fn from_previous(values: Vector) -> Vector {
+  claim every k in 0..lanes { identical(result[k], values[(k + lanes - 1) % lanes]) }
+
+  of(k => values[(k + lanes - 1) % lanes])
+}
 
 // Gives each lane the value that's `offset` lanes on, or 0 if that's past an end.
 pub inline fn shifted(values: Vector, offset: Int) -> Vector {

@@ -1,4 +1,5 @@
 // What one heat step does to each cell, in exact arithmetic, and why it conserves heat.
+import /src/chip
 import /src/grid { side }
 import /src/heat
 import ./cells { Cells }
@@ -122,6 +123,13 @@ pub spec fn Step.lost(self) -> Cells {
   Cells.of((y, x) => @to_sink(y, x) + @to_air(y, x))
 }
 
+// No cell is colder than the room or hotter than throttling allows, even with the cores' heat.
+pub spec fn Step.is_in_range(self) -> Bool {
+  opaque
+
+  @warmed().is_within(0, side, chip.most_heat) and @batter.is_within(0, side, chip.most_heat)
+}
+
 // What was there and what's added is what's left and what's lost.
 pub proof fn conserves_heat(step: Step) {
   claim step.chip.total() + step.batter.total() + step.power.total()
@@ -212,4 +220,16 @@ pub proof fn stays_within(step: Step, from: Int, to: Int, most: Int) {
 
   spreading_stays_within(step.warmed(), :chip, from, to, most)
   spreading_stays_within(step.batter, :batter, from, to, most)
+}
+
+// Every stage of a step is then in that range too.
+pub proof fn stages_are_in_range(step: Step) {
+  require step.is_in_range()
+  claim step.warmed().is_within(0, side, chip.most_heat)
+  claim step.batter.is_within(0, side, chip.most_heat)
+  claim across(step.warmed(), :chip).is_within(0, side, chip.most_heat)
+  claim across(step.batter, :batter).is_within(0, side, chip.most_heat)
+
+  spreading_stays_within(step.warmed(), :chip, 0, side, chip.most_heat)
+  spreading_stays_within(step.batter, :batter, 0, side, chip.most_heat)
 }

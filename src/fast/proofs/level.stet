@@ -224,7 +224,7 @@ pub proof fn cools(level: Level, warmth: Int, conductance: Int) {
 pub proof fn browns(level: Level, dose: F32, warmth: Int, so_far: Int) {
   require holds(level, warmth), exact.equals(dose, so_far)
   require so_far + pancake.dose_from(warmth) <= exact.limit
-  claim exact.equals(excess(level).mul_add(excess(level), dose), so_far + pancake.dose_from(warmth))
+  claim exact.equals(browned(dose, level), so_far + pancake.dose_from(warmth))
 
   sound(warmth)
   prove identical(level, of(warmth))
