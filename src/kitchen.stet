@@ -4,8 +4,9 @@ import ./fast/band
 import ./fast/griddle { Griddle }
 import ./fast/mover { Mover }
 import ./fast/planner { Planner }
-import ./grid { cell_count }
+import ./grid { cell_count, side }
 import ./heat { Warmth }
+import ./model/cells
 import ./model/state { Loads, State }
 import ./pancake { Pancake }
 import ./picture { Shades }
@@ -17,6 +18,9 @@ import ./scheduler { Scheduler }
 pub const task_count = 2048
 
 const steps_per_round = 25
+
+const most_steps = 10_000_000_000
+pub type Steps = Int where 0 <= it <= most_steps
 
 pub data Meal {
   shades: Shades,
@@ -40,7 +44,24 @@ spec fn Meal.is_cooked_by(self, schedule: Schedule) -> Bool {
     and pancake.are_shades_of(@shades, model.doses)
 }
 
-pub fn cook(wanted: Shades, steps: Size) -> Meal {
+// Even with every core flat out, the longest cook's ledger and doses fit in an Int.
+pub proof fn totals_fit(schedule: [Loads]) {
+  spec model = state.cooked(schedule)
+
+  require schedule.size <= most_steps
+
+  claim 0 <= model.lost.total() <= model.put_in.total() <= Int.max_value()
+  claim model.doses.is_within(0, side, Int.max_value())
+
+  state.totals_grow_slowly(schedule)
+  cooked = state.cooked(schedule)
+  cells.rows_are_bounded(cooked.put_in, side, schedule.size * state.most_power)
+  cells.rows_are_bounded(cooked.lost, side, schedule.size * chip.most_heat)
+  cells.rows_are_bounded(cooked.chip, side, chip.most_heat)
+  cells.rows_are_bounded(cooked.batter, side, chip.most_heat)
+}
+
+pub fn cook(wanted: Shades, steps: Steps) -> Meal {
   tested claim same as plain_cook
   tested claim result.figures.put_in == result.figures.stored + result.figures.lost
   claim result.placement.homes.size == task_count
@@ -79,7 +100,7 @@ pub fn cook(wanted: Shades, steps: Size) -> Meal {
 }
 
 // This says what a cook is. The command runs `cook`, which has to give exactly the same meal.
-fn plain_cook(wanted: Shades, steps: Size) -> Meal {
+fn plain_cook(wanted: Shades, steps: Steps) -> Meal {
   claim result.placement.homes.size == task_count
   claim any schedule: Schedule {
     schedule.steps.size == steps and result.is_cooked_by(schedule)

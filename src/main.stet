@@ -4,7 +4,7 @@ import io
 import terminal
 import unix { Terminal }
 import ./doodle
-import ./kitchen
+import ./kitchen { Steps }
 import ./pgm
 import ./report { Order, Screen }
 
@@ -16,9 +16,6 @@ data Options {
 } where picture is none or seed is none, "give a picture or --seed, but not both"
 
 Options is cli.Cli { picture as "PICTURE" }
-
-// The heat ledger can count this many steps with every core flat out.
-type Steps = Int where 0 <= it <= 10_000_000_000
 
 // A seed that's chosen for the user is short, so that it's easy to type again.
 const short_seeds = 100_000

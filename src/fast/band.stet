@@ -6,6 +6,7 @@ import /src/chip
 import /src/grid { cores_across, side }
 import /src/model/state { State }
 import /src/model/step { Step }
+import ./exact
 import ./level { Level }
 import ./sweep { BatterSweep, Layer, Power }
 import ./vector { CoreGrid, CoreRow, Row, Totals, Vector, lanes, strands }
@@ -70,9 +71,9 @@ pub fn Post.cold() -> Post {
 const no_dose: F32 = -16_777_216.0
 const most_dose: F32 = level.excess(level.of(chip.most_heat)).powi(2)
 
-// A band's browning. An F64 counts exactly up to 700,000 times the darkest brown.
-pub type Doses = [[[F64; lanes]; strands]; most_rows]
-pub const raw: Doses = [[[0.0; lanes]; strands]; most_rows]
+// A band's browning. A long cook could take it past what an F64 counts exactly.
+pub type Doses = [[Totals; strands]; most_rows]
+pub const raw: Doses = [[[0; lanes]; strands]; most_rows]
 
 pub type Band {
   pub readonly doses: Doses,
@@ -316,7 +317,10 @@ simd fn Band.make_room_for_doses(edit self, number: Number) -> F32 {
 pub simd fn Band.count_doses(edit self, number: Number) {
   for y in 0..rows_of(number).1 {
     for j in 0..strands {
-      for k in 0..lanes { @doses[y][j][k] += F64(@new_doses[y][j][k]) - F64(no_dose) }
+      for k in 0..lanes {
+        @doses[y][j][k] += vector.whole(@new_doses[y][j][k]) + exact.limit
+      }
+
       @new_doses[y][j] = [no_dose; lanes]
     }
   }

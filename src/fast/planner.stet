@@ -66,7 +66,8 @@ pub simd fn Outlook.appraise(
     for j in 0..strands {
       settled = @settled[y][j]
       expected = vector.of(k => scheduler.settle(@expected[y][j][k], settled[k]))
-      cooked = vector.of(k => pancake.shade(F32(doses[y][j][k])))
+      dose = vector.of(k => F32(doses[y][j][k]))
+      cooked = vector.of(k => pancake.shade(dose[k]))
       worth = vector.of(k => {
         missed = scheduler.to_degrees(batter[first + y][j][k] - level.zero) - expected[k]
         scheduler.worth_of_a_degree(@wanted[y][j][k] - cooked[k], settled[k] + missed, time_left)

@@ -26,7 +26,7 @@ test "the plan is the plain scheduler's, whether or not tasks are short" (seed: 
         (x, y, cell) = (i % side, i / side, first * side + i)
         dose = rng.below(15_000_000_000)
         (cooked[cell], batter[cell]) = (pancake.shade(F32(dose)), i32(rng.below(chip.most_heat)))
-        doses[y][x % strands][x / strands] = F64(dose)
+        doses[y][x % strands][x / strands] = dose
         levels[cell / side][x % strands][x / strands] = level.of(batter[cell])
       }
 

@@ -35,8 +35,11 @@ pub inline fn subtract(a: Vector, b: Vector) -> Vector { of(k => a[k] - b[k]) }
 
 pub fn to_int(number: F32) -> Int { number.to_int() else panic("a count isn't a number") }
 
+// The same, in a form that's vectorized, for a float that's known to be a whole number.
+pub inline fn whole(number: F32) -> Int { number.to_int_clamped(-(1 << 30), 1 << 30) }
+
 pub inline fn add_to(edit totals: Totals, amounts: Vector) {
-  for k in 0..lanes { totals[k] += amounts[k].to_int_clamped(-(1 << 30), 1 << 30) }
+  for k in 0..lanes { totals[k] += whole(amounts[k]) }
 }
 
 // This is one instruction, since it does nothing special about NaNs, as `max` has to.

@@ -107,3 +107,20 @@ proof fn listed_row_adds_up(cells: Cells, list: [Int], y: Int, columns: Int) {
 
   if columns > 0 { listed_row_adds_up(cells, list, y, columns - 1) }
 }
+
+pub proof fn rows_are_bounded(cells: Cells, rows: Int, most: Int) {
+  require cells.is_within(0, side, most), 0 <= rows <= side
+  claim 0 <= cells.rows_total(0, rows) <= rows * side * most
+
+  if rows > 0 {
+    rows_are_bounded(cells, rows - 1, most)
+    row_is_bounded(cells, rows - 1, side, most)
+  }
+}
+
+proof fn row_is_bounded(cells: Cells, y: Int, columns: Int, most: Int) {
+  require 0 <= columns, every x in 0..columns { 0 <= cells.at(y, x) <= most }
+  claim 0 <= cells.row_total(y, columns) <= columns * most
+
+  if columns > 0 { row_is_bounded(cells, y, columns - 1, most) }
+}

@@ -10,6 +10,11 @@ import ./step { Step }
 // How many tasks sit on each core.
 pub type Loads = [Size; core_count]
 
+// The most heat and the most browning that a cell can gain in a step.
+pub const most_power = chip.slots * chip.task_power
+const most_excess = (chip.most_heat - pancake.onset) >> pancake.excess_shift
+pub const most_dose = most_excess * most_excess
+
 // `put_in`, `lost` and `doses` are each cell's running totals.
 pub spec data State {
   chip: Cells,
@@ -154,6 +159,30 @@ pub proof fn stays_in_range(state: State, loads: Loads) {
   prove state.heat_step(loads).warmed().is_within(0, side, chip.most_heat)
 
   step.stays_within(state.heat_step(loads), -1, side + 1, chip.most_heat)
+}
+
+pub proof fn a_step_adds_little(state: State, loads: Loads) {
+  require state.is_in_range()
+  claim state.power(loads).is_within(0, side, most_power)
+  claim state.heat_step(loads).lost().is_within(0, side, chip.most_heat)
+  claim browning(state.next(loads).batter).is_within(0, side, most_dose)
+
+  stays_in_range(state, loads)
+  step.spreading_stays_within(state.heat_step(loads).warmed(), :chip, -1, side + 1, chip.most_heat)
+  step.spreading_stays_within(state.batter, :batter, -1, side + 1, chip.most_heat)
+}
+
+pub proof fn totals_grow_slowly(schedule: [Loads]) {
+  claim cooked(schedule).put_in.is_within(0, side, schedule.size * most_power)
+  claim cooked(schedule).lost.is_within(0, side, schedule.size * chip.most_heat)
+  claim cooked(schedule).doses.is_within(0, side, schedule.size * most_dose)
+
+  if schedule.last() is some(loads) {
+    earlier = schedule[..schedule.size - 1]
+    totals_grow_slowly(earlier)
+    a_step_adds_little(cooked(earlier), loads)
+    prove cooked(schedule) == cooked(earlier).next(loads)
+  }
 }
 
 // A core that's over 230 °C does no work, in that step or any later one, until it's down to 220 °C.
