@@ -10,10 +10,19 @@ pub const limit = 1 << 24
 pub spec fn equals(x: F32, n: Int) -> Bool {
   opaque
 
-  claim if result { -limit <= n <= limit }
+  claim if result { -limit <= n <= limit and value(x) == n }
 
   -limit <= n <= limit and F64(x) == F64(n)
 }
+
+pub spec fn value(x: F32) -> Int {
+  opaque
+
+  x.to_int() else 0
+}
+
+// The float is a whole number from 0 to `most`.
+pub spec fn is_count(x: F32, most: Int) -> Bool { equals(x, value(x)) and 0 <= value(x) <= most }
 
 const largest_squared = 2048
 const hair: F32 = 1e-8
@@ -59,6 +68,14 @@ pub proof fn conversion(n: Int) {
   claim equals(F32(n), n)
 
   steady(n)
+}
+
+pub proof fn is_the_conversion(a: F32, n: Int) {
+  require equals(a, n)
+  claim a == F32(n) and (n == 0 or identical(a, F32(n)))
+
+  steady(n)
+  prove a == F32(n)
 }
 
 pub proof fn sum(a: F32, b: F32, m: Int, n: Int) {
@@ -108,11 +125,23 @@ pub proof fn order(a: F32, b: F32, m: Int, n: Int) {
   require equals(a, m), equals(b, n)
   claim (a < b) == (m < n) and (a > b) == (m > n) and (a <= b) == (m <= n)
 
-  if m == n { prove a == b } else if m < n { prove a < b } else { prove a > b }
+  if m == n {
+    is_the_conversion(a, m)
+    is_the_conversion(b, m)
+  } else if m < n {
+    prove a < b
+  } else {
+    prove a > b
+  }
 }
 
 pub proof fn to_int(a: F32, n: Int) {
   require equals(a, n)
   claim a.to_int() == n
   claim a.to_int_clamped(-(1 << 30), 1 << 30) == n
+}
+
+pub proof fn is_at_most(a: F32, n: Int, bound: F32) {
+  require equals(a, n), a <= bound <= 2e7
+  claim n <= Int(bound)
 }

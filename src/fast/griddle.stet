@@ -3,6 +3,8 @@ import parallel
 import /src/chip { Figures }
 import /src/grid { cell_count, core_count, cores_across, side }
 import /src/heat { Warmth }
+import /src/model/cells { Cells }
+import /src/model/state { Loads, State }
 import /src/pancake
 import /src/picture { Shades }
 import ./band { Band, Doses, Order, Post, Posts }
@@ -50,12 +52,15 @@ pub inline fn Griddle.cook<C: Any, N: Any>(
   for stretch in 0..stretches {
     turn = Turn { is_first: stretch == 0, is_last: stretch == stretches - 1 }
     order = Order { loads, steps: (steps + stretch) / stretches, peak: @known_peak }
+    model: ProofOnly<State> = proof_only(State.cold())
+    tasks: ProofOnly<Loads> = proof_only([0; core_count])
+    doses: ProofOnly<Cells> = proof_only(model.doses)
     @posts.edit_two(@latest, 1 - @latest, (edit before, edit after) => {
       parallel.each_index(band.count, k => {
         before_each(edit chores[k], turn)
-        bands[k].cook(k, order, before, edit after[k])
+        bands[k].cook(k, order, before, edit after[k], model, tasks)
         if turn.is_last {
-          bands[k].count_doses(k)
+          bands[k].count_doses(k, doses)
           after_last(edit notes[k], k, bands[k].doses, bands[k].batter)
         }
       })
@@ -99,7 +104,7 @@ pub fn Griddle.figures(self) -> Figures {
   Figures {
     trips: @bands.sum(part => part.trips.sum()),
     peak: level.to_heat(@peak()),
-    put_in: @bands.sum(part => part.put_in.sum()),
+    put_in: 4 * @bands.sum(part => part.put_in.sum()),
     stored,
     lost: @bands.sum(part => part.lost.sum()),
   }

@@ -1,6 +1,7 @@
 // Sixteen floats that are worked on at once, and how a row of the grid is dealt out to them.
 import masks
-import /src/grid { Core, cores_across, side }
+import /src/grid { Core, core_count, cores_across, side }
+import ./exact
 
 pub const lanes = 16
 pub type Lane = Int where 0 <= it < lanes
@@ -17,6 +18,21 @@ pub type CoreRow = [Vector; 2]
 // A number for each core.
 pub type CoreGrid = [CoreRow; cores_across]
 pub const no_cores: CoreGrid = [[[0.0; lanes]; 2]; cores_across]
+
+// The row has the loads of the cores in row y.
+pub spec fn lists(row: CoreRow, loads: [Size; core_count], y: Int) -> Bool {
+  opaque
+
+  require 0 <= y < cores_across
+
+  every j in 0..2 {
+    every k in 0..lanes { exact.equals(row[j][k], loads[y * cores_across + 2 * k + j]) }
+  }
+}
+
+pub spec fn lists_all(cores: CoreGrid, loads: [Size; core_count]) -> Bool {
+  every y in 0..cores_across { lists(cores[y], loads, y) }
+}
 
 // A whole number for each lane, for sums that would outgrow a float.
 pub type Totals = [Int; lanes]
@@ -39,6 +55,8 @@ pub fn to_int(number: F32) -> Int { number.to_int() else panic("a count isn't a 
 pub inline fn whole(number: F32) -> Int { number.to_int_clamped(-(1 << 30), 1 << 30) }
 
 pub inline fn add_to(edit totals: Totals, amounts: Vector) {
+  claim every k in 0..lanes { totals[k] == (old totals)[k] + whole(amounts[k]) }
+
   for k in 0..lanes { totals[k] += whole(amounts[k]) }
 }
 
@@ -51,7 +69,15 @@ pub inline fn smaller(a: Vector, b: Vector) -> Vector {
   of(k => if a[k] < b[k] { a[k] } else { b[k] })
 }
 
+pub spec fn is_between(values: Vector, low: F32, high: F32) -> Bool {
+  every k in 0..lanes { low <= values[k] <= high }
+}
+
 pub inline fn largest(values: Vector) -> F32 {
+  claim if is_between(values, -2e7, 2e7) {
+    is_between(values, -2e7, result) and any k in 0..lanes { result == values[k] }
+  }
+
   var best = values
   for gap in [8, 4, 2, 1] { best = larger(best, of(k => best[k ^ gap])) }
   best[0]

@@ -121,6 +121,15 @@ pub spec fn cooked(schedule: [Loads]) -> State {
   cooked(schedule[..schedule.size - 1]).next(loads)
 }
 
+// The state after some more steps with the same loads.
+pub spec fn State.after(self, loads: Loads, steps: Int) -> State {
+  opaque
+
+  claim if steps <= 0 { result == self }
+
+  if steps <= 0 { self } else { @after(loads, steps - 1).next(loads) }
+}
+
 // No cell is colder than the room, or hotter than 236 °C.
 pub spec fn State.is_in_range(self) -> Bool {
   opaque
@@ -153,12 +162,57 @@ pub proof fn stays_balanced(state: State, loads: Loads) {
 
 pub proof fn stays_in_range(state: State, loads: Loads) {
   require state.is_in_range()
-  claim state.heat_step(loads).warmed().is_within(0, side, chip.most_heat)
+  claim state.heat_step(loads).is_in_range()
   claim state.next(loads).is_in_range()
 
   prove state.heat_step(loads).warmed().is_within(0, side, chip.most_heat)
 
   step.stays_within(state.heat_step(loads), -1, side + 1, chip.most_heat)
+}
+
+pub proof fn goes_on(state: State, loads: Loads, steps: Int) {
+  require state.is_in_range(), steps >= 0
+  claim state.after(loads, steps).is_in_range()
+  claim state.after(loads, steps + 1) == state.after(loads, steps).next(loads)
+
+  if steps > 0 {
+    goes_on(state, loads, steps - 1)
+    stays_in_range(state.after(loads, steps - 1), loads)
+  }
+}
+
+// Spreading can't make a cell hotter than the hottest was, so only power can. Heat from outside
+// these rows of cores comes one row of cells nearer in each step.
+pub proof fn warms_slowly(
+  state: State,
+  loads: Loads,
+  from: Int,
+  to: Int,
+  hottest: Int,
+  strongest: Int,
+  steps: Int,
+) {
+  spec later = state.after(loads, steps)
+
+  require 0 <= from, to <= cores_across, 0 <= hottest, 0 <= strongest, 0 <= steps
+  require state.chip.is_within(2 * from, 2 * to, hottest),
+    state.batter.is_within(2 * from, 2 * to, hottest)
+  require every y in from..to {
+    every x in 0..cores_across { demand(loads, y, x) <= strongest }
+  }
+
+  claim later.chip.is_within(2 * from + steps, 2 * to - steps, hottest + steps * strongest)
+  claim later.batter.is_within(2 * from + steps, 2 * to - steps, hottest + steps * strongest)
+
+  if steps > 0 {
+    warms_slowly(state, loads, from, to, hottest, strongest, steps - 1)
+    last = state.after(loads, steps - 1)
+    (top, bottom, most) = (2 * from + steps - 1, 2 * to - steps + 1, hottest + steps * strongest)
+    prove state.after(loads, steps) == last.next(loads)
+    prove most == hottest + (steps - 1) * strongest + strongest
+    prove last.power(loads).is_within(top, bottom, strongest)
+    step.stays_within(last.heat_step(loads), top, bottom, most)
+  }
 }
 
 pub proof fn a_step_adds_little(state: State, loads: Loads) {
