@@ -1,9 +1,12 @@
 // quotas.stet's dealing, sixteen cores at a time. There are usually enough tasks to go round, so
 // each band deals to its own cores, and only if the total is too high is that done again.
 import /src/chip
-import /src/grid { core_count, cores_across }
+import /src/grid { Core, core_count, cores_across }
 import /src/quotas { parking }
+import ./exact
 import ./vector { CoreGrid, CoreRow, Vector, lanes }
+
+part proofs/dealing
 
 const slots = F32(chip.slots)
 
@@ -13,6 +16,8 @@ pub const no_debts = Debts { before: vector.no_cores[0], after: vector.no_cores[
 
 // Begins a new deal for a row of cores, as if there were no end of tasks.
 pub inline fn deal_row(plan: CoreRow, edit debts: Debts) -> CoreRow {
+  claim is_fair(result)
+
   debts.before = debts.after
   shares = due_now(plan, debts)
   settle(plan, shares, edit debts)
@@ -27,24 +32,62 @@ pub simd fn deal_again(
   edit debts: [Debts; cores_across],
   edit shares: CoreGrid,
 ) -> Int {
+  claim is_dealt(shares, result) and 0 <= result <= task_count
+
   var sums = [F32(0); lanes]
-  for y, edit row in shares {
+  proof nothing_is_tallied()
+  for y in 0..cores_across {
+    invariant tallies(sums, shares[..y])
+
     row = due_now(plan[y], debts[y])
+    proof tallies_row(row)
+    proof tallies_both(sums, vector.add(row[0], row[1]), shares[..y], [row])
+    spec earlier = shares[..y]
+    shares[y] = row
+    prove identical(shares[..y + 1], earlier + [row])
     sums = vector.add(sums, vector.add(row[0], row[1]))
   }
 
-  dealt = vector.to_int(vector.sum(sums))
-  if dealt > task_count { take_back(edit shares, F32(dealt - task_count)) }
+  dealt = count_tasks(sums, proof_only(shares))
+  if dealt > task_count {
+    take_back(edit shares, dealt - task_count, proof_only(dealt))
+  }
+
   for y, edit row in debts { settle(plan[y], shares[y], edit row) }
   min(dealt, task_count)
 }
 
+// Adds up the lanes of a tally of all the shares.
+pub inline fn count_tasks(sums: Vector, shares: ProofOnly<CoreGrid>) -> Int {
+  proved require tallies(sums, shares)
+  claim is_dealt(shares, result) and 0 <= result <= chip.slots * core_count
+
+  proof tally_is_dealt(sums, shares)
+  var total = 0
+  for k in 0..lanes {
+    invariant total == first_lanes(sums, k) and 0 <= total <= k * 2 * chip.slots * cores_across
+
+    proof exact.to_int(sums[k], exact.value(sums[k]))
+    total += vector.whole(sums[k])
+  }
+
+  total
+}
+
 inline fn due_now(plan: CoreRow, debts: Debts) -> CoreRow {
+  claim is_fair(result)
+
   [whole_tasks(debts.before[0], plan[0]), whole_tasks(debts.before[1], plan[1])]
 }
 
 inline fn whole_tasks(owed: Vector, plan: Vector) -> Vector {
+  claim are_counts(result, chip.slots)
+
   possible = vector.smaller(vector.larger(vector.add(owed, plan), [0.0; lanes]), [slots; lanes])
+  prove every k in 0..lanes { exact.is_count(possible[k].floor(), chip.slots) } by {
+    rounds_down_to_count(possible[k])
+  }
+
   vector.of(k => possible[k].floor())
 }
 
@@ -55,36 +98,116 @@ inline fn settle(plan: CoreRow, shares: CoreRow, edit debts: Debts) {
 }
 
 // Cores are dealt to in order, so it's the last ones that go short.
-fn take_back(edit shares: CoreGrid, excess: F32) {
+fn take_back(edit shares: CoreGrid, excess: Size, dealt: ProofOnly<Int>) {
+  proved require is_dealt(shares, dealt), 0 < excess <= dealt <= exact.limit
+  claim is_dealt(shares, dealt - excess)
+
   var left = excess
   for core in reverse 0..core_count {
-    edit share = vector.at_core(edit shares, core)
-    taken = min(share, left)
-    share -= taken
+    invariant is_dealt(shares, dealt - excess + left) and 0 < left <= excess
+    invariant every done in core..core_count { counts(shares)[done] == 0 }
+
+    proof share_is_part(shares, core, dealt - excess + left)
+    proof exact.to_int(share_of(shares, core), counts(shares)[core])
+    taken = min(vector.whole(vector.at_core(shares, core)), left)
+    add_tasks(edit shares, core, -taken, proof_only(dealt - excess + left))
     left -= taken
-    if left == 0.0 { return }
+    if left == 0 { return }
   }
+
+  prove counts(shares).sum() == 0
 }
 
-pub fn park(edit shares: CoreGrid, spare: Size) {
-  for corner in parking {
-    vector.at_core(edit shares, corner) += F32(spare / parking.size)
+pub fn park(edit shares: CoreGrid, spare: Size, dealt: ProofOnly<Int>) {
+  proved require is_dealt(shares, dealt), 0 <= dealt, dealt + spare <= exact.limit
+  claim is_dealt(shares, dealt + spare)
+
+  each_corner = spare / parking.size
+  for i, corner in parking {
+    invariant is_dealt(shares, dealt + i * each_corner)
+
+    add_tasks(edit shares, corner, each_corner, proof_only(dealt + i * each_corner))
   }
 
-  vector.at_core(edit shares, parking[0]) += F32(spare % parking.size)
+  add_tasks(
+    edit shares,
+    parking[0],
+    spare % parking.size,
+    proof_only(dealt + parking.size * each_corner),
+  )
+}
+
+inline fn add_tasks(edit shares: CoreGrid, core: Core, more: Int, dealt: ProofOnly<Int>) {
+  proved require is_dealt(shares, dealt),
+    more >= 0 or -more <= counts(shares)[core],
+    dealt + more <= exact.limit
+  claim is_dealt(shares, dealt + more)
+  claim every other in 0..core_count {
+    counts(shares)[other] == counts(old shares)[other] + if other == core { more } else { 0 }
+  }
+
+  proof {
+    share_is_part(shares, core, dealt)
+    exact.conversion(more)
+    exact.sum(share_of(shares, core), F32(more), counts(shares)[core], more)
+  }
+
+  vector.at_core(edit shares, core) += F32(more)
+  prove differs_at(old shares, shares, core)
+  proof one_share_changes(old shares, shares, core, dealt, more)
 }
 
 // Puts the shares in the cores' own order.
 pub simd fn quotas_of(shares: CoreGrid) -> [Size; core_count] {
-  var counts: [Size; core_count] = [0; core_count]
+  claim never panics
+  claim every core in 0..core_count {
+    result[core] == share_of(shares, core).to_int_clamped(0, exact.limit)
+  }
+
+  var ordered: [Size; core_count] = [0; core_count]
   for y, row in shares {
+    invariant every core in 0..y * cores_across {
+      ordered[core] == share_of(shares, core).to_int_clamped(0, exact.limit)
+    }
+
     for half in 0..2 {
-      ordered = vector.of(k => row[k % 2][half * lanes / 2 + k / 2])
+      invariant every core in 0..y * cores_across + half * lanes {
+        ordered[core] == share_of(shares, core).to_int_clamped(0, exact.limit)
+      }
+
+      values = vector.of(k => row[k % 2][half * lanes / 2 + k / 2])
       for k in 0..lanes {
-        counts[y * cores_across + half * lanes + k] = ordered[k].to_int_clamped(0, 1 << 24)
+        invariant every core in 0..y * cores_across + half * lanes + k {
+          ordered[core] == share_of(shares, core).to_int_clamped(0, exact.limit)
+        }
+
+        ordered[y * cores_across + half * lanes + k] = values[k].to_int_clamped(0, exact.limit)
       }
     }
   }
 
-  counts
+  ordered
+}
+
+// So the tasks are moved to the very cores that the chip runs them on, and none is left over.
+pub proof fn quotas_are_the_shares(shares: CoreGrid, tasks: Int) {
+  require is_dealt(shares, tasks)
+  claim vector.lists_all(shares, quotas_of(shares)) and quotas_of(shares).sum() == tasks
+
+  quotas = quotas_of(shares)
+  prove every core in 0..core_count { exact.equals(share_of(shares, core), quotas[core]) } by {
+    prove exact.is_count(share_of(shares, core), exact.limit)
+    prove quotas[core] == exact.value(share_of(shares, core))
+  }
+
+  prove quotas == counts(shares)
+  prove every y in 0..cores_across {
+    every j in 0..2 {
+      every k in 0..lanes {
+        exact.equals(shares[y][j][k], quotas[y * cores_across + 2 * k + j])
+      }
+    }
+  } by {
+    prove identical(shares[y][j][k], share_of(shares, y * cores_across + 2 * k + j))
+  }
 }

@@ -16,7 +16,7 @@ test "the quotas are the plain dealer's, whether or not tasks are short" (seed: 
       dealt = deal_again(rows, task_count, edit debts, edit shares)
     }
 
-    park(edit shares, task_count - dealt)
+    park(edit shares, task_count - dealt, proof_only(dealt))
     expect quotas_of(shares) == plain.deal(plan, task_count)
   }
 }

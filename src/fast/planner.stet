@@ -9,6 +9,7 @@ import /src/scheduler
 import ./band { Doses, Rows }
 import ./convolve
 import ./dealing { Debts }
+import ./exact
 import ./level
 import ./rim
 import ./sweep { Layer }
@@ -103,11 +104,18 @@ data Sums { planned: Vector, dealt: Vector }
 
 // Moves each core's plan by its slope, within what the core and the tasks allow, and deals it.
 pub fn Planner.revise(edit self, outlooks: Outlooks, task_count: Size) {
+  proved require task_count <= exact.limit
+
+  // Whatever the plan asks for, each task gets one place.
+  claim dealing.is_dealt(@shares, task_count)
+
   var sums = [Sums { planned: [0.0; lanes], dealt: [0.0; lanes] }; band.count]
   edit plan = @plan[..]
   edit debts = @debts[..]
   edit shares = @shares[..]
   parallel.each_index(band.count, k => {
+    invariant are_tallied(sums, shares, k)
+
     sums[k] = follow(
       k,
       outlooks,
@@ -120,6 +128,15 @@ pub fn Planner.revise(edit self, outlooks: Outlooks, task_count: Size) {
   @finish(sums, task_count)
 }
 
+// The first few threads' sums count the tasks that they dealt.
+spec fn are_tallied(sums: [Sums; band.count], shares: [CoreRow], threads: Int) -> Bool {
+  require shares.size == cores_across, threads <= band.count
+
+  every k in 0..threads {
+    dealing.tallies(sums[k].dealt, shares[k * part_rows..(k + 1) * part_rows])
+  }
+}
+
 const rate: F32 = scheduler.rate_for(forecast.measured)
 
 simd fn follow(
@@ -130,9 +147,13 @@ simd fn follow(
   edit shares: [CoreRow],
 ) -> Sums {
   require plan.size == part_rows, debts.size == part_rows, shares.size == part_rows
+  claim dealing.tallies(result.dealt, shares)
 
   var planned = [F32(0); lanes], dealt = [F32(0); lanes]
+  proof dealing.nothing_is_tallied()
   for i, edit loads in plan {
+    invariant dealing.tallies(dealt, shares[..i])
+
     slopes = convolve.gather(
       forecast.measured,
       number * part_rows + i,
@@ -142,7 +163,14 @@ simd fn follow(
       loads[j] = vector.of(k => (loads[j][k] + rate * slopes[j][k]).clamp(0.0, F32(chip.slots)))
     }
 
+    spec earlier = shares[..i]
     shares[i] = dealing.deal_row(loads, edit debts[i])
+    proof {
+      dealing.tallies_row(shares[i])
+      dealing.tallies_both(dealt, vector.add(shares[i][0], shares[i][1]), earlier, [shares[i]])
+      prove identical(shares[..i + 1], earlier + [shares[i]])
+    }
+
     planned = vector.add(planned, vector.add(loads[0], loads[1]))
     dealt = vector.add(dealt, vector.add(shares[i][0], shares[i][1]))
   }
@@ -151,20 +179,32 @@ simd fn follow(
 }
 
 simd fn Planner.finish(edit self, sums: [Sums; band.count], task_count: Size) {
+  proved require are_tallied(sums, @shares, band.count), task_count <= exact.limit
+  claim dealing.is_dealt(@shares, task_count)
+
   var planned = [F32(0); lanes], all_dealt = [F32(0); lanes]
-  for part in sums {
+  proof dealing.nothing_is_tallied()
+  for k, part in sums {
+    invariant dealing.tallies(all_dealt, @shares[..k * part_rows])
+
+    proof {
+      (earlier, rows) = (@shares[..k * part_rows], @shares[k * part_rows..(k + 1) * part_rows])
+      dealing.tallies_both(all_dealt, part.dealt, earlier, rows)
+      prove identical(@shares[..(k + 1) * part_rows], earlier + rows)
+    }
+
     (planned, all_dealt) = (vector.add(planned, part.planned), vector.add(all_dealt, part.dealt))
   }
 
   // This sum isn't in the plain version's order, but it's within 0.01% of that one.
   has_room = vector.sum(planned) < 0.999 * F32(task_count)
-  var dealt = vector.to_int(vector.sum(all_dealt))
+  var dealt = dealing.count_tasks(all_dealt, proof_only(@shares))
   if not has_room { ration(edit @plan, task_count) }
   if not has_room or dealt > task_count {
     dealt = dealing.deal_again(@plan, task_count, edit @debts, edit @shares)
   }
 
-  dealing.park(edit @shares, task_count - dealt)
+  dealing.park(edit @shares, task_count - dealt, proof_only(dealt))
 }
 
 // Scales the plan down if it asks for more tasks than there are.

@@ -1,5 +1,4 @@
 // Sixteen floats that are worked on at once, and how a row of the grid is dealt out to them.
-import masks
 import /src/grid { Core, core_count, cores_across, side }
 import ./exact
 
@@ -89,8 +88,6 @@ pub inline fn sum(values: Vector) -> F32 {
   for gap in [8, 4, 2, 1] { sums = add(sums, of(k => sums[k ^ gap])) }
   sums[0]
 }
-
-pub inline fn any(test: fn(Lane) -> Bool) -> Bool { masks.bitmask_x16(test) != 0 }
 
 // Gives each lane the value of the next one, and the last lane the first's.
 pub inline fn from_next(values: Vector) -> Vector {

@@ -1,0 +1,170 @@
+// How shares, which are floats in lanes, are counted as whole tasks.
+part of dealing
+
+// Each lane is a whole number from 0 to `most`.
+pub spec fn are_counts(values: Vector, most: Int) -> Bool {
+  every k in 0..lanes { exact.is_count(values[k], most) }
+}
+
+pub spec fn first_lanes(values: Vector, count: Int) -> Int {
+  require count <= lanes
+
+  if count <= 0 {
+    0
+  } else {
+    first_lanes(values, count - 1) + exact.value(values[count - 1])
+  }
+}
+
+pub spec fn tasks_in(values: Vector) -> Int { first_lanes(values, lanes) }
+
+pub spec fn tasks_in_row(row: CoreRow) -> Int { tasks_in(row[0]) + tasks_in(row[1]) }
+
+// No core in the row has more than it can run.
+pub spec fn is_fair(row: CoreRow) -> Bool {
+  are_counts(row[0], chip.slots) and are_counts(row[1], chip.slots)
+}
+
+// `sums` counts the tasks in these rows.
+pub spec fn tallies(sums: Vector, rows: [CoreRow]) -> Bool {
+  opaque
+
+  (every row in rows { is_fair(row) })
+    and are_counts(sums, 2 * chip.slots * rows.size)
+    and tasks_in(sums) == rows.sum(row => tasks_in_row(row))
+}
+
+pub proof fn nothing_is_tallied() {
+  claim tallies([0.0; lanes], [])
+
+  exact.conversion(0)
+  prove every count in 0..=lanes { first_lanes([0.0; lanes], count) == 0 }
+}
+
+pub proof fn tallies_row(row: CoreRow) {
+  require is_fair(row)
+  claim tallies(vector.add(row[0], row[1]), [row])
+
+  counts_add(row[0], row[1], vector.add(row[0], row[1]), chip.slots, chip.slots, lanes)
+}
+
+pub proof fn tallies_both(a: Vector, b: Vector, first: [CoreRow], second: [CoreRow]) {
+  require tallies(a, first), tallies(b, second), first.size + second.size <= cores_across
+  claim tallies(vector.add(a, b), first + second)
+
+  counts_add(
+    a,
+    b,
+    vector.add(a, b),
+    2 * chip.slots * first.size,
+    2 * chip.slots * second.size,
+    lanes,
+  )
+}
+
+proof fn counts_add(a: Vector, b: Vector, sum: Vector, most_a: Int, most_b: Int, count: Int) {
+  require are_counts(a, most_a), are_counts(b, most_b), most_a + most_b <= exact.limit
+  require 0 <= count <= lanes, every k in 0..lanes { identical(sum[k], a[k] + b[k]) }
+  claim every k in 0..count { exact.is_count(sum[k], most_a + most_b) }
+  claim first_lanes(sum, count) == first_lanes(a, count) + first_lanes(b, count)
+
+  if count > 0 {
+    k = count - 1
+    counts_add(a, b, sum, most_a, most_b, k)
+    exact.sum(a[k], b[k], exact.value(a[k]), exact.value(b[k]))
+  }
+}
+
+spec fn share_of(shares: CoreGrid, core: Int) -> F32 {
+  require 0 <= core < core_count
+
+  shares[core / cores_across][core % 2][core % cores_across / 2]
+}
+
+// Each core's share, in the cores' own order.
+pub spec fn counts(shares: CoreGrid) -> List<Int> {
+  opaque
+
+  claim result.size == core_count
+  claim every core in 0..core_count { result[core] == exact.value(share_of(shares, core)) }
+
+  range_list(0, core_count).map(core => exact.value(share_of(shares, core)))
+}
+
+// Each core's share is a whole number, and they add up to `tasks`.
+pub spec fn is_dealt(shares: CoreGrid, tasks: Int) -> Bool {
+  opaque
+
+  (every core in 0..core_count { exact.is_count(share_of(shares, core), exact.limit) })
+    and counts(shares).sum() == tasks
+}
+
+pub proof fn tally_is_dealt(sums: Vector, shares: CoreGrid) {
+  require tallies(sums, shares)
+  claim is_dealt(shares, tasks_in(sums)) and are_counts(sums, 2 * chip.slots * cores_across)
+
+  rows_add_up(shares, cores_across)
+  prove every core in 0..core_count { exact.is_count(share_of(shares, core), exact.limit) } by {
+    prove is_fair(shares[core / cores_across])
+  }
+}
+
+proof fn rows_add_up(shares: CoreGrid, rows: Int) {
+  require 0 <= rows <= cores_across
+  claim counts(shares)[..rows * cores_across].sum() == shares[..rows].sum(row => tasks_in_row(row))
+
+  if rows > 0 {
+    rows_add_up(shares, rows - 1)
+    row_adds_up(shares, rows - 1, lanes)
+  }
+}
+
+proof fn row_adds_up(shares: CoreGrid, y: Int, count: Int) {
+  require 0 <= y < cores_across, 0 <= count <= lanes
+  claim counts(shares)[..y * cores_across + 2 * count].sum()
+    == counts(shares)[..y * cores_across].sum()
+      + first_lanes(shares[y][0], count)
+      + first_lanes(shares[y][1], count)
+
+  if count > 0 {
+    row_adds_up(shares, y, count - 1)
+    at = y * cores_across + 2 * count - 2
+    prove counts(shares)[at] == exact.value(shares[y][0][count - 1])
+    prove counts(shares)[at + 1] == exact.value(shares[y][1][count - 1])
+    prove counts(shares)[..at + 1].sum() == counts(shares)[..at].sum() + counts(shares)[at]
+  }
+}
+
+// `after` differs from `before` in just one core's share.
+spec fn differs_at(before: CoreGrid, after: CoreGrid, core: Int) -> Bool {
+  every other in 0..core_count {
+    other == core or identical(share_of(after, other), share_of(before, other))
+  }
+}
+
+proof fn one_share_changes(before: CoreGrid, after: CoreGrid, core: Int, tasks: Int, more: Int) {
+  require 0 <= core < core_count, is_dealt(before, tasks), differs_at(before, after, core)
+  require exact.equals(share_of(after, core), counts(before)[core] + more),
+    counts(before)[core] + more >= 0
+  claim is_dealt(after, tasks + more)
+
+  prove counts(after) == counts(before).with_item_at(core, counts(before)[core] + more)
+}
+
+proof fn share_is_part(shares: CoreGrid, core: Int, tasks: Int) {
+  require 0 <= core < core_count, is_dealt(shares, tasks)
+  claim exact.equals(share_of(shares, core), counts(shares)[core])
+    and 0 <= counts(shares)[core] <= tasks
+
+  prove every count in counts(shares) { count >= 0 }
+}
+
+proof fn rounds_down_to_count(possible: F32) {
+  require 0.0 <= possible <= slots
+  claim exact.is_count(possible.floor(), chip.slots)
+
+  prove any n in 0..=chip.slots { F64(possible.floor()) == F64(n) }
+  prove every n in 0..=chip.slots {
+    if F64(possible.floor()) == F64(n) { exact.equals(possible.floor(), n) }
+  }
+}
