@@ -27,21 +27,30 @@ fn Placement.migrate(edit self, task: Size, to: Core) {
   @homes[task] = to
 }
 
-// Moves tasks until each core has its quota, and returns how many moved. A task only moves if its
-// core has too many.
-pub fn Placement.rebalance(edit self, quotas: [Size; core_count]) -> Int {
-  require quotas.sum() == @homes.size
-  tested claim same as Placement.plain_rebalance
-  tested claim @loads == quotas
-  claim @homes.size == (old @homes).size
+// The list has no task twice, and has just as many from each core as that core has too many.
+pub spec fn Placement.can_spare(self, tasks: [Int], quotas: [Size; core_count]) -> Bool {
+  (every task in tasks { 0 <= task < @homes.size })
+    and (every j in 0..tasks.size {
+      every i in 0..j { tasks[i] < tasks[j] }
+    })
+    and every core in 0..core_count {
+      on_core(tasks, @homes, core) == max(@loads[core] - quotas[core], 0)
+    }
+}
 
-  @fill_vacancies(@leavers(quotas), quotas)
+spec fn on_core(tasks: [Int], homes: [Int], core: Int) -> Int {
+  tasks.count(task => homes.get(task) == core)
 }
 
 // The first half of a rebalance. Returns the tasks that have to move.
 pub simd fn Placement.leavers(self, quotas: [Size; core_count]) -> List<Size> {
+  claim @can_spare(result, quotas)
+
   var surplus = [0; core_count], total = 0
   for core in 0..core_count {
+    invariant every done in 0..core { surplus[done] == @loads[done] - quotas[done] }
+    invariant total == surplus[..core].sum(extra => max(extra, 0))
+
     surplus[core] = @loads[core] - quotas[core]
     total += max(surplus[core], 0)
   }
@@ -49,39 +58,108 @@ pub simd fn Placement.leavers(self, quotas: [Size; core_count]) -> List<Size> {
   // Whether a task moves is hard to predict, so each is written down, and kept only if it does.
   var tasks = List<Size>.filled(total, 0), found = 0
   for task, home in @homes {
+    invariant 0 <= found
+      and tasks.size == total
+      and total - found == surplus.sum(extra => max(extra, 0))
+    invariant every i in 0..found { tasks[i] < task }
+    invariant every j in 0..found {
+      every i in 0..j { tasks[i] < tasks[j] }
+    }
+
+    invariant every core in 0..core_count {
+      surplus[core] == @loads[core] - quotas[core] - @homes[..task].count(each => each == core)
+    }
+
+    invariant every core in 0..core_count {
+      on_core(tasks[..found], @homes, core) + max(surplus[core], 0)
+        == max(@loads[core] - quotas[core], 0)
+    }
+
     if found == total { break }
+    spec kept = tasks[..found]
     tasks[found] = task
+    prove tasks[..found] == kept and tasks[..found + 1] == kept + [task]
     found += Int(surplus[home] > 0)
     surplus[home] -= 1
   }
 
+  prove found == total
+  prove every extra in surplus { extra <= 0 }
+  prove tasks[..found] == tasks
   tasks
 }
 
-// The second half, which moves those tasks to the cores that have too few.
+// The second half, which moves those tasks to the cores that have too few. Returns how many moved.
 pub simd fn Placement.fill_vacancies(
   edit self,
   leavers: [Size],
   quotas: [Size; core_count],
 ) -> Int {
+  proved require quotas.sum() == @homes.size, @can_spare(leavers, quotas)
   claim @homes.size == (old @homes).size
+  claim @loads == quotas
 
   var moved = 0
   for first in 0..core_count by 64 {
+    invariant @homes.size == (old @homes).size
+      and 0 <= moved <= leavers.size
+      and @can_spare(leavers[moved..], quotas)
+    invariant every done in 0..first { @loads[done] >= quotas[done] }
+
     var vacancies = masks.bitmask_x64(k => @loads[first + k] < quotas[first + k])
     while vacancies != 0 {
+      invariant @homes.size == (old @homes).size
+        and 0 <= moved <= leavers.size
+        and @can_spare(leavers[moved..], quotas)
+      invariant every done in 0..first + 64 {
+        @loads[done] >= quotas[done] or (done >= first and has_bit(vacancies, done - first))
+      }
+
       core = first + masks.first_set_bit(vacancies)
       vacancies = masks.clear_first_set_bit(vacancies)
       while @loads[core] < quotas[core] {
-        @migrate(leavers[moved], core)
+        invariant @homes.size == (old @homes).size
+          and 0 <= moved <= leavers.size
+          and @can_spare(leavers[moved..], quotas)
+        invariant every done in 0..first + 64 {
+          done == core
+            or @loads[done] >= quotas[done]
+            or (done >= first and has_bit(vacancies, done - first))
+        }
+
+        proof if moved == leavers.size { none_falls_short(@loads, quotas) }
+        @fill_vacancy(leavers[moved], core, proof_only(leavers[moved + 1..]), proof_only(quotas))
         moved += 1
       }
     }
   }
 
+  proof none_falls_short(quotas, @loads)
   moved
 }
 
+inline fn Placement.fill_vacancy(
+  edit self,
+  task: Size,
+  core: Core,
+  rest: ProofOnly<List<Size>>,
+  quotas: ProofOnly<[Size; core_count]>,
+) {
+  proved require @can_spare([task] + rest, quotas), @loads[core] < quotas[core]
+  claim @can_spare(rest, quotas) and @homes.size == (old @homes).size
+  claim every other in 0..core_count {
+    if (old @loads)[other] >= quotas[other] { @loads[other] >= quotas[other] }
+  }
+
+  prove every later in rest { task < later < @homes.size }
+  @migrate(task, core)
+  prove every other in 0..core_count {
+    on_core(rest, @homes, other) == on_core(rest, old @homes, other)
+  }
+}
+
+// Moves tasks until each core has its quota, and returns how many moved. A task only moves if its
+// core has too many. The command does the same in the two halves above.
 pub fn Placement.plain_rebalance(edit self, quotas: [Size; core_count]) -> Int {
   require quotas.sum() == @homes.size
   claim @homes.size == (old @homes).size

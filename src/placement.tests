@@ -1,3 +1,11 @@
+// Rebalances in two halves, as the command does, and expects what the plain version gives.
+fn Placement.rebalance(edit self, quotas: [Size; core_count]) -> Int {
+  var plain = copy self
+  moved = @fill_vacancies(@leavers(quotas), quotas)
+  expect moved == plain.plain_rebalance(quotas) and self == plain
+  moved
+}
+
 fn quotas_for(homes: [Core]) -> [Size; core_count] {
   var quotas: [Size; core_count] = [0; core_count]
   for home in homes { quotas[home] += 1 }
