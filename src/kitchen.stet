@@ -1,8 +1,9 @@
 // Cooks a pancake, by running the scheduler and the chip in turn.
 import ./chip { Chip, Figures }
 import ./fast/band
+import ./fast/dealing
 import ./fast/griddle { Griddle }
-import ./fast/mover { Mover }
+import ./fast/mover { Mover, Movers }
 import ./fast/planner { Planner }
 import ./grid { cell_count, side }
 import ./heat { Warmth }
@@ -63,40 +64,58 @@ pub proof fn totals_fit(schedule: [Loads]) {
 
 pub fn cook(wanted: Shades, steps: Steps) -> Meal {
   tested claim same as plain_cook
-  tested claim result.figures.put_in == result.figures.stored + result.figures.lost
+  claim any schedule: Schedule {
+    schedule.steps.size == steps and result.is_cooked_by(schedule)
+  }
+
+  claim result.figures.put_in == result.figures.stored + result.figures.lost
+  claim every warmth in result.batter { warmth <= chip.most_heat }
   claim result.placement.homes.size == task_count
 
   var outlooks = planner.outlooks(wanted, steps), plans = Planner.new()
   var griddle = Griddle.new(), steps_left = steps
 
   // The top band has only one neighbour, so its thread has the time to move the tasks.
-  var movers: [Box<Mover>?; band.count] = [Box.of(Mover.new(task_count)), none, none, none]
+  var movers: Movers = [Box.of(Mover.new(task_count)), none, none, none]
+  spec var done = Schedule { steps: [] }
   while steps_left > 0 {
+    invariant done.steps.size == steps - steps_left and mover.all_have(movers, task_count)
+    invariant every loads in done.steps { loads.sum() == task_count }
+    invariant movers[0] is some(top)
+      and (done.steps.last() else top.placement.loads) == top.placement.loads
+    invariant griddle.model == state.cooked(done.steps) and griddle.is_counted()
+
     plans.revise(outlooks, task_count)
     round = min(steps_per_round, steps_left)
     steps_left -= round
     griddle.cook(
       plans.shares,
+      proof_only(task_count),
       round,
       edit movers,
-      (edit chore, turn) => {
-        if edit chore is some(worker) { worker.work(plans.shares, turn) }
-      },
       edit outlooks,
       (edit outlook, number, doses, batter) => {
         outlook.appraise(number, plans.plan, doses, batter, steps_left)
       },
     )
+
+    proof dealing.quotas_are_the_shares(plans.shares, task_count)
+    spec done = Schedule {
+      steps: state.extended(done.steps, dealing.quotas_of(plans.shares), round),
+    }
   }
 
-  done = movers[0] else panic("the top band keeps the tasks")
-  Meal {
+  top = movers[0] else panic("the top band keeps the tasks")
+  meal = Meal {
     shades: griddle.shades(),
     batter: griddle.batter(),
     figures: griddle.figures(),
-    placement: done.placement,
-    migrations: done.migrations,
+    placement: top.placement,
+    migrations: top.migrations,
   }
+
+  prove meal.is_cooked_by(done)
+  meal
 }
 
 // This says what a cook is. The command runs `cook`, which has to give exactly the same meal.

@@ -47,10 +47,13 @@ pub fn Pancake.shades(self) -> Shades {
   shades
 }
 
+pub spec fn is_shade_of(darkness: F32, dose: Int) -> Bool {
+  Int.of(dose) is some(whole) and identical(darkness, shade(F32(whole)))
+}
+
 pub spec fn are_shades_of(shades: Shades, doses: Cells) -> Bool {
   every cell in 0..cell_count {
-    Int.of(doses.at(cell / side, cell % side)) is some(dose)
-      and identical(shades[cell], shade(F32(dose)))
+    is_shade_of(shades[cell], doses.at(cell / side, cell % side))
   }
 }
 

@@ -101,6 +101,7 @@ pub type Band {
 // These aren't the fields' defaults, since the program would then hold a copy of them all.
 pub fn Band.new() -> Band {
   claim every number in 0..count { result.follows(number, State.cold()) } by { starts_cold() }
+  claim every number in 0..count { are_counted(result.doses, State.cold().doses, number) }
 
   Band {
     doses: raw,

@@ -1,14 +1,17 @@
 // The chip and the pancake on it, cooked in bands on several threads.
 import parallel
 import /src/chip { Figures }
-import /src/grid { cell_count, core_count, cores_across, side }
+import /src/grid { cell_count, side }
 import /src/heat { Warmth }
 import /src/model/cells { Cells }
 import /src/model/state { Loads, State }
+import /src/model/step
 import /src/pancake
 import /src/picture { Shades }
 import ./band { Band, Doses, Order, Post, Posts }
+import ./dealing
 import ./level { Level }
+import ./mover { Movers }
 import ./sweep { Layer }
 import ./vector { CoreGrid, lanes, strands }
 
@@ -20,62 +23,151 @@ pub type Griddle {
   latest: Int where 0 <= it < 2,
   // The peak so far, which is only kept up to date while it's low enough to matter to a band.
   known_peak: Level,
+  // What the model would hold by now.
+  pub readonly model: ProofOnly<State>,
+}
+  claim @bands.size == band.count and @posts.size == 2 and @model.is_in_range()
+  claim every k in 0..band.count { @bands[k].follows(k, @model) }
+  claim band.all_follow(@posts[@latest], @model)
+
+// The doses are up to date, as they are between rounds.
+pub spec fn Griddle.is_counted(self) -> Bool {
+  every k in 0..band.count { band.are_counted(@bands[k].doses, @model.doses, k) }
 }
 
 pub fn Griddle.new() -> Griddle {
+  claim result.model == State.cold() and result.is_counted()
+
+  proof state.starts_well()
   Griddle {
     bands: List.filled(band.count, Band.new()),
     posts: List.filled(2, [Post.cold(); band.count]),
     latest: 0,
     known_peak: level.zero,
+    model: proof_only(State.cold()),
   }
 }
 
 // Where a stretch comes in its round.
 pub data Turn { is_first: Bool, is_last: Bool }
 
-// Runs heat steps with these numbers of tasks on the cores. To save the threads a meeting, each
-// band's thread also does other work: `before_each` stretch on its item of `chores`, and
-// `after_last` on its item of `notes`.
-pub inline fn Griddle.cook<C: Any, N: Any>(
+// Runs heat steps with as many tasks on each core as its share, which add up to `tasks`. To save
+// the threads a meeting, each band's thread also does other work. If it has a mover, it moves the
+// tasks to match, and it runs `after_last` on its item of `notes`.
+pub inline fn Griddle.cook<N: Any>(
   edit self,
-  loads: CoreGrid,
+  shares: CoreGrid,
+  tasks: ProofOnly<Int>,
   steps: Size,
-  edit chores: [C; band.count],
-  before_each: pure fn(edit C, Turn),
+  edit movers: Movers,
   edit notes: [N; band.count],
   after_last: pure fn(edit N, band.Number, Doses, Layer),
 ) {
-  if @known_peak < band.resume { @known_peak = @peak() }
-  edit bands = @bands[..]
-  stretches = steps.ceil_div(band.longest_stretch)
-  for stretch in 0..stretches {
-    turn = Turn { is_first: stretch == 0, is_last: stretch == stretches - 1 }
-    order = Order { loads, steps: (steps + stretch) / stretches, peak: @known_peak }
-    model: ProofOnly<State> = proof_only(State.cold())
-    tasks: ProofOnly<Loads> = proof_only([0; core_count])
-    doses: ProofOnly<Cells> = proof_only(model.doses)
-    @posts.edit_two(@latest, 1 - @latest, (edit before, edit after) => {
-      parallel.each_index(band.count, k => {
-        before_each(edit chores[k], turn)
-        bands[k].cook(k, order, before, edit after[k], model, tasks)
-        if turn.is_last {
-          bands[k].count_doses(k, doses)
-          after_last(edit notes[k], k, bands[k].doses, bands[k].batter)
-        }
-      })
-    })
+  proved require dealing.is_dealt(shares, tasks), mover.all_have(movers, tasks), @is_counted()
+  claim @model == (old @model).after(dealing.quotas_of(shares), steps) and @is_counted()
+  claim mover.have_got_to(old movers, movers, shares, tasks, steps > 0, steps > 0)
 
-    @latest = 1 - @latest
+  if @known_peak < band.resume { @known_peak = @peak() }
+  loads: ProofOnly<Loads> = proof_only(dealing.quotas_of(shares))
+  proof dealing.quotas_are_the_shares(shares, tasks)
+
+  var left = steps
+  while left > 0 {
+    invariant 0 <= left <= steps and @model == (old @model).after(loads, steps - left)
+    invariant left > 0 or @is_counted()
+    invariant mover.have_got_to(
+      old movers,
+      movers,
+      shares,
+      tasks,
+      left < steps,
+      left == 0 and steps > 0,
+    )
+
+    // The stretches are as few as they can be, and of about the same length.
+    order = Order {
+      loads: shares,
+      steps: left / left.ceil_div(band.longest_stretch),
+      peak: @known_peak,
+    }
+
+    turn = Turn { is_first: left == steps, is_last: left == order.steps }
+    proof state.goes_on_longer(old @model, loads, steps - left, order.steps)
+    @cook_stretch(order, turn, loads, tasks, edit movers, edit notes, after_last)
+    left -= order.steps
   }
 }
 
+inline fn Griddle.cook_stretch<N: Any>(
+  edit self,
+  order: Order,
+  turn: Turn,
+  loads: ProofOnly<Loads>,
+  tasks: ProofOnly<Int>,
+  edit movers: Movers,
+  edit notes: [N; band.count],
+  after_last: pure fn(edit N, band.Number, Doses, Layer),
+) {
+  proved require vector.lists_all(order.loads, loads), dealing.is_dealt(order.loads, tasks)
+  proved require mover.have_got_to(movers, movers, order.loads, tasks, not turn.is_first, false)
+  claim @model == (old @model).after(loads, order.steps)
+  claim if turn.is_last { @is_counted() }
+  claim mover.have_got_to(old movers, movers, order.loads, tasks, true, turn.is_last)
+
+  start: ProofOnly<State> = proof_only(@model)
+  end: ProofOnly<State> = proof_only(@model.after(loads, order.steps))
+  doses: ProofOnly<Cells> = proof_only(end.doses)
+  proof state.goes_on(start, loads, order.steps)
+
+  edit bands = @bands[..]
+  @posts.edit_two(@latest, 1 - @latest, (edit before, edit after) => {
+    parallel.each_index(band.count, k => {
+      invariant every later in k..band.count { bands[later].follows(later, start) }
+      invariant every done in 0..k {
+        bands[done].follows(done, end)
+          and after[done].follows(done, end)
+          and (not turn.is_last or band.are_counted(bands[done].doses, doses, done))
+      }
+
+      invariant every i in 0..band.count {
+        (movers[i] is none) == ((old movers)[i] is none)
+          and mover.has_got_to(
+            movers[i],
+            order.loads,
+            tasks,
+            i < k or not turn.is_first,
+            i < k and turn.is_last,
+          )
+      }
+
+      mover.take_turn(edit movers[k], order.loads, tasks, turn)
+      bands[k].cook(k, order, before, edit after[k], start, loads)
+      if turn.is_last {
+        bands[k].count_doses(k, doses)
+        after_last(edit notes[k], k, bands[k].doses, bands[k].batter)
+      }
+    })
+  })
+
+  (@latest, @model) = (1 - @latest, end)
+}
+
 pub fn Griddle.shades(self) -> Shades {
+  proved require @is_counted()
+  claim pancake.are_shades_of(result, @model.doses)
+
   var shades = [F32(0); cell_count]
   for cell in 0..cell_count {
+    invariant every done in 0..cell {
+      pancake.is_shade_of(shades[done], @model.doses.at(done / side, done % side))
+    }
+
     (x, y) = (cell % side, cell / side)
     place = band.places[y]
+    proof band.is_placed(y)
+    prove band.has_row_of(@bands[place.band].doses[place.row], @model.doses, y)
     dose = @bands[place.band].doses[place.row][x % strands][x / strands]
+    prove dose == @model.doses.at(y, x)
     shades[cell] = pancake.shade(F32(dose))
   }
 
@@ -83,30 +175,57 @@ pub fn Griddle.shades(self) -> Shades {
 }
 
 pub fn Griddle.batter(self) -> [Warmth; cell_count] {
-  var cells: [Warmth; cell_count] = [0; cell_count]
-  for cell in 0..cell_count {
-    (x, y) = (cell % side, cell / side)
-    cells[cell] = i32(level.to_heat(vector.at_column(@bands[band.places[y].band].batter[y], x)))
-  }
+  claim @model.batter.is_listed_in(result)
 
-  cells
+  @heat_in(:batter)
 }
 
-pub fn Griddle.figures(self) -> Figures {
-  var stored = 0
-  for place in band.places {
+fn Griddle.heat_in(self, layer: step.Layer) -> [Warmth; cell_count] {
+  spec expected = if layer is :chip { @model.chip } else { @model.batter }
+  claim expected.is_listed_in(result)
+
+  spec modelled = if layer is :chip { @model.chip } else { @model.batter }
+  var warmth: [Warmth; cell_count] = [0; cell_count]
+  for cell in 0..cell_count {
+    invariant every done in 0..cell { warmth[done] == modelled.at(done / side, done % side) }
+
+    (x, y) = (cell % side, cell / side)
+    place = band.places[y]
     post = @posts[@latest][place.band]
-    for row in [post.chip[place.row], post.batter[place.row]] {
-      stored += row.sum(levels => levels.sum(level.to_heat))
-    }
+    row = if layer is :chip { post.chip[place.row] } else { post.batter[place.row] }
+    proof band.is_posted(@posts[@latest], @model, y)
+    prove sweep.shows(row, modelled, y)
+    proof level.to_heat_is_exact(vector.at_column(row, x), modelled.at(y, x))
+    warmth[cell] = i32(level.to_heat(vector.at_column(row, x)))
   }
 
+  warmth
+}
+
+// Each of the ledger's three figures is counted, and none is worked out from the others.
+pub fn Griddle.figures(self) -> Figures {
+  claim result.has_ledger_of(@model)
+
+  (under, over) = (@heat_in(:chip), @heat_in(:batter))
+  var put_in = 0, lost = 0
+  for k, part in @bands {
+    invariant put_in == @model.put_in.rows_total(0, band.rows_above(k))
+    invariant lost == @model.lost.rows_total(0, band.rows_above(k))
+
+    proof band.totals_add_up(part.put_in, 4, @model.put_in, k)
+    proof band.totals_add_up(part.lost, 1, @model.lost, k)
+    put_in += 4 * part.put_in.sum()
+    lost += part.lost.sum()
+  }
+
+  proof cells.list_adds_up(@model.chip, under, side)
+  proof cells.list_adds_up(@model.batter, over, side)
   Figures {
     trips: @bands.sum(part => part.trips.sum()),
     peak: level.to_heat(@peak()),
-    put_in: 4 * @bands.sum(part => part.put_in.sum()),
-    stored,
-    lost: @bands.sum(part => part.lost.sum()),
+    put_in,
+    stored: under.sum(warmth => Int(warmth)) + over.sum(warmth => Int(warmth)),
+    lost,
   }
 }
 

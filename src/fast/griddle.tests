@@ -8,17 +8,19 @@ fn compare(rounds: Int, loads_for: fn(Int) -> ([Size; core_count], Size)) -> Fig
   var griddle = Griddle.new(), plain = Chip.new(), plain_pancake = Pancake.new()
   for round in 0..rounds {
     (loads, steps) = loads_for(round)
-    var chores = [0; band.count], visits = [0; band.count]
+    var movers: Movers = [none, none, none, none], visits = [0; band.count]
+    movers[round % band.count] = Box.of(mover.Mover.new(loads.sum()))
     griddle.cook(
       vector.core_grid_of(core => F32(loads[core])),
+      proof_only(loads.sum()),
       steps,
-      edit chores,
-      (edit count, turn) => { count += Int(turn.is_first) + Int(turn.is_last) },
+      edit movers,
       edit visits,
       (edit count, _, _, _) => { count += 1 },
     )
 
-    expect chores == [2 * min(steps, 1); band.count] and visits == [min(steps, 1); band.count]
+    expect visits == [min(steps, 1); band.count]
+    expect steps == 0 or movers[round % band.count]?.placement.loads == loads
     for _ in 0..steps {
       plain.step(loads)
       plain_pancake.brown(plain.heat.batter())

@@ -2,6 +2,7 @@
 // stretches has the time to spare for all of it.
 import /src/grid { core_count }
 import /src/placement { Placement }
+import ./band
 import ./dealing
 import ./griddle { Turn }
 import ./vector { CoreGrid }
@@ -38,5 +39,55 @@ pub fn Mover.work(edit self, shares: CoreGrid, turn: Turn) {
   if turn.is_last {
     @migrations += @placement.fill_vacancies(@leavers, @quotas)
     @leavers.clear()
+  }
+}
+
+// A thread can only edit its own item of a list, so each band has a place for the one mover.
+pub type Movers = [Box<Mover>?; band.count]
+
+pub inline fn take_turn(
+  edit mover: Box<Mover>?,
+  shares: CoreGrid,
+  tasks: ProofOnly<Int>,
+  turn: Turn,
+) {
+  proved require dealing.is_dealt(shares, tasks),
+    has_got_to(mover, shares, tasks, not turn.is_first, false)
+  claim (mover is none) == (old mover is none)
+    and has_got_to(mover, shares, tasks, true, turn.is_last)
+
+  if edit mover is some(worker) { worker.work(shares, turn) }
+}
+
+// Says how far a mover has got with a round's shares, and that it still has all the tasks.
+pub spec fn has_got_to(
+  mover: Box<Mover>?,
+  shares: CoreGrid,
+  tasks: Int,
+  is_begun: Bool,
+  is_done: Bool,
+) -> Bool {
+  worker = mover else return true
+  worker.placement.homes.size == tasks
+    and (not is_begun or worker.quotas == dealing.quotas_of(shares))
+    and (not is_done or worker.placement.loads == dealing.quotas_of(shares))
+}
+
+pub spec fn have_got_to(
+  before: Movers,
+  now: Movers,
+  shares: CoreGrid,
+  tasks: Int,
+  is_begun: Bool,
+  is_done: Bool,
+) -> Bool {
+  every k in 0..band.count {
+    (now[k] is none) == (before[k] is none) and has_got_to(now[k], shares, tasks, is_begun, is_done)
+  }
+}
+
+pub spec fn all_have(movers: Movers, tasks: Int) -> Bool {
+  every k in 0..band.count {
+    if movers[k] is some(worker) { worker.placement.homes.size == tasks }
   }
 }

@@ -181,6 +181,25 @@ pub proof fn goes_on(state: State, loads: Loads, steps: Int) {
   }
 }
 
+pub proof fn goes_on_longer(state: State, loads: Loads, steps: Int, more: Int) {
+  require steps >= 0, more >= 0
+  claim state.after(loads, steps).after(loads, more) == state.after(loads, steps + more)
+
+  if more > 0 { goes_on_longer(state, loads, steps, more - 1) }
+}
+
+// A schedule with some more steps, which all have the same loads.
+pub spec fn extended(schedule: [Loads], loads: Loads, steps: Int) -> List<Loads> {
+  opaque
+
+  require steps >= 0
+  claim result.size == schedule.size + steps and (steps == 0 or result.last() == loads)
+  claim every each in result { each == loads or schedule.has(each) }
+  claim cooked(result) == cooked(schedule).after(loads, steps)
+
+  if steps == 0 { schedule } else { extended(schedule, loads, steps - 1) + [loads] }
+}
+
 // Spreading can't make a cell hotter than the hottest was, so only power can. Heat from outside
 // these rows of cores comes one row of cells nearer in each step.
 pub proof fn warms_slowly(

@@ -445,6 +445,56 @@ pub spec fn has_totals(totals: Totals, scale: Int, amounts: Cells, number: Numbe
   }
 }
 
+pub spec fn rows_above(number: Int) -> Int {
+  require 0 <= number <= count
+
+  2 * seams[number]
+}
+
+// So the lanes together have what the model does in the band's rows.
+pub proof fn totals_add_up(totals: Totals, scale: Int, amounts: Cells, number: Number) {
+  require scale == 1 or scale == 4, has_totals(totals, scale, amounts, number)
+  claim amounts.rows_total(0, rows_above(number)) + scale * totals.sum()
+    == amounts.rows_total(0, rows_above(number + 1))
+
+  (from, to) = (rows_above(number), rows_above(number + 1))
+  prove every k in 0..=lanes {
+    scale * totals[..k].sum() == first_lanes(amounts, from, to, k)
+  }
+
+  lanes_make_rows(amounts, from, to)
+}
+
+spec fn first_lanes(amounts: Cells, from: Int, to: Int, lane_count: Int) -> Int {
+  if lane_count <= 0 { return 0 }
+  first_lanes(amounts, from, to, lane_count - 1) + lane_total(amounts, from, to, lane_count - 1)
+}
+
+proof fn lanes_make_rows(amounts: Cells, from: Int, to: Int) {
+  require 0 <= from <= to
+  decreases to - from
+  claim amounts.rows_total(0, from) + first_lanes(amounts, from, to, lanes)
+    == amounts.rows_total(0, to)
+
+  if from < to {
+    lanes_make_rows(amounts, from, to - 1)
+    lanes_make_a_row(amounts, from, to - 1, lanes)
+  } else {
+    prove every k in 0..=lanes { first_lanes(amounts, from, to, k) == 0 }
+  }
+}
+
+proof fn lanes_make_a_row(amounts: Cells, from: Int, y: Int, lane_count: Int) {
+  require from <= y, 0 <= lane_count
+  claim first_lanes(amounts, from, y + 1, lane_count)
+    == first_lanes(amounts, from, y, lane_count) + amounts.row_total(y, strands * lane_count)
+
+  if lane_count > 0 {
+    lanes_make_a_row(amounts, from, y, lane_count - 1)
+    unfold amounts.row_total(y, strands * lane_count) 4
+  }
+}
+
 // The same, for floats that are whole numbers up to `most`.
 spec fn is_lane_total(
   sums: Vector,
