@@ -22,6 +22,7 @@ data Header { is_text: Bool, width: Size, height: Size, white: u16, pixels: [u8]
 // Reads a picture and fits it to the grid. Most have a byte for each pixel, and need no copy.
 pub fn read_shades(bytes: [u8]) -> Shades {
   tested claim same as plain_read_shades
+  claim never panics
 
   header = read_header(bytes)
   pixels = header.byte_pixels() else return plain_read_shades(bytes)
@@ -31,6 +32,9 @@ pub fn read_shades(bytes: [u8]) -> Shades {
 // Returns the pixels, if they're all there and are a byte each.
 fn Header.byte_pixels(self) -> [u8]? {
   claim never panics
+  claim if succeeds and result is some(bytes) {
+    bytes.size == @width * @height and bytes.all(byte => byte <= @white)
+  }
 
   count = @width * @height
   if @is_text or @white > 255 or @pixels.size < count { return none }
@@ -41,6 +45,8 @@ fn Header.byte_pixels(self) -> [u8]? {
 fn plain_read_shades(bytes: [u8]) -> Shades { parse(bytes).fit() }
 
 simd fn brightest(pixels: [u8]) -> u8 {
+  claim pixels.all(pixel => pixel <= result)
+
   var most = u8(0)
   for pixel in pixels { most = max(most, pixel) }
   most

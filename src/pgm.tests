@@ -55,3 +55,9 @@ test "and it's refused for the same reasons" {
   expect read_shades("P5 3 3 97# a long comment\nab") fails :too_bright
   expect read_shades("P5 1 1 97 ab") == [0.0; grid.cell_count]
 }
+
+test "a picture that's one pixel wide or high is fitted too" {
+  (width, height) = each((5000, 1), (1, 5000))
+  shades = read_shades(concat(["P5 {width} {height} 255\n", List.filled(5000, u8(0))]))
+  expect shades.count(shade => shade > 0.0) == 2 * grid.side
+}

@@ -27,6 +27,7 @@ pub inline fn fit(width: Size, height: Size, white: u16, pixel: fn(Int) -> u16) 
     var ink = 0.0
     each_overlap(cell / side * cell_size - top, cell_size, pixel_size, height, (y, tall) => {
       each_overlap(cell % side * cell_size - left, cell_size, pixel_size, width, (x, wide) => {
+        prove 0 <= tall <= pixel_size and 0 <= wide <= pixel_size
         ink += F64(tall * wide * (white - pixel(y * width + x)))
       })
     })
@@ -38,7 +39,7 @@ pub inline fn fit(width: Size, height: Size, white: u16, pixel: fn(Int) -> u16) 
 }
 
 // Visits each of `count` pixels in a line that a span touches, with the length that they share.
-fn each_overlap(start: Int, length: Int, pixel_size: Int, count: Int, visit: fn(Int, Int)) {
+inline fn each_overlap(start: Int, length: Int, pixel_size: Int, count: Int, visit: fn(Int, Int)) {
   end = start + length
   for pixel in max(start, 0) / pixel_size..min(end.ceil_div(pixel_size), count) {
     visit(pixel, min(end, (pixel + 1) * pixel_size) - max(start, pixel * pixel_size))
