@@ -33,3 +33,25 @@ test "more browning never looks paler" (a: u8, b: u8) {
   (light, dark) = (brown(F32(min(a, b)) / 100.0), brown(F32(max(a, b)) / 100.0))
   for channel in 0..3 { expect dark[channel] <= light[channel] }
 }
+
+// The red, green and blue that a 256-colour terminal shows for the pancake's middle, at this shade.
+fn shown_in_256(shade: F32, ink: Ink) -> [Int; 3] {
+  cell = disc([shade; cell_count], ink, :ansi256)[16].trim_prefix("\x1b[38;5;")
+  index = cell.cut(';').0.to_int() else panic("no colour was drawn")
+  if index >= 232 { return [8 + 10 * (index - 232); 3] }
+  levels = [0, 95, 135, 175, 215, 255]
+  [levels[(index - 16) / 36], levels[(index - 16) / 6 % 6], levels[(index - 16) % 6]]
+}
+
+test "nor does it in 256 colours, where each new colour is darker than the last" {
+  (ink, colour_count) = each((Ink.brown, 8), (Ink.grey, 24))
+  var last = shown_in_256(0.0, ink), colours = 1
+  for step in 1..=40 {  // This goes on past 1, to burnt.
+    now = shown_in_256(F32(step) / 32.0, ink)
+    for channel in 0..3 { expect now[channel] <= last[channel] }
+    colours += Int(now != last)
+    last = now
+  }
+
+  expect colours == colour_count
+}
