@@ -11,4 +11,4 @@ from cooking import cook
 
 # These were printed by the program before it was tuned.
 figures = [14_138_074, 466_897, 15_067_375_472_640, 3_264_584_830]
-cook("a million steps", ["--seed", "0", "--steps", "1000000"], figures=figures)
+cook("a million steps", ["--seed", "0", "--steps", "1000000"], figures=figures, most_seconds=60)

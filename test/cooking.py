@@ -5,6 +5,9 @@ import re
 import subprocess
 import time
 
+# Only an optimized build has this file beside it. `stet test --thorough --scripts` makes one.
+IS_OPTIMIZED = os.path.exists(os.environ["PROGRAM"] + ".needs")
+
 
 def pgm(darkness):
     pixels = (round(255 * (1 - darkness(x, y))) for y in range(64) for x in range(64))
@@ -15,7 +18,7 @@ def numbers(line):
     return [float(word.replace(",", "")) for word in re.findall(r"\d[\d,.]*", line)]
 
 
-def cook(name, arguments, picture=b"", figures=None):
+def cook(name, arguments, picture=b"", figures=None, most_seconds=10):
     """Checks the rules that hold for any run, and returns its error and an even pancake's."""
     start = time.monotonic()
     command = [os.environ["PROGRAM"], *arguments]
@@ -23,7 +26,7 @@ def cook(name, arguments, picture=b"", figures=None):
     seconds = time.monotonic() - start
     lines = output.decode().splitlines()
     print(f"{name}: {seconds:.2f}s, {lines[-1]}")
-    assert seconds < 60, "tens of thousands of steps should take seconds, even in a development build"
+    assert seconds < (most_seconds if IS_OPTIMIZED else 60), "a cook should take seconds at most"
 
     tasks, cores, heat, score = map(numbers, lines[-4:])
     assert tasks[0] == 2048
