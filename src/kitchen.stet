@@ -62,6 +62,7 @@ pub proof fn totals_fit(schedule: [Loads]) {
   cells.rows_are_bounded(cooked.batter, side, chip.most_heat)
 }
 
+// The claims tie the meal to the model, so the rules in model/state.stet hold for it.
 pub fn cook(wanted: Shades, steps: Steps) -> Meal {
   tested claim same as plain_cook
   claim any schedule: Schedule {

@@ -27,6 +27,7 @@ pub inline fn fit(width: Size, height: Size, white: u16, pixel: fn(Int) -> u16) 
     var ink = 0.0
     each_overlap(cell / side * cell_size - top, cell_size, pixel_size, height, (y, tall) => {
       each_overlap(cell % side * cell_size - left, cell_size, pixel_size, width, (x, wide) => {
+        // Callers that never panic need this, to rule out an overflow.
         prove 0 <= tall <= pixel_size and 0 <= wide <= pixel_size
         ink += F64(tall * wide * (white - pixel(y * width + x)))
       })

@@ -174,9 +174,10 @@ pub simd fn Band.cook(
     invariant has_gained(@put_in, put_in, 4, so_far.put_in, number, done * most_put_in)
     invariant has_gained(@lost, lost, 1, so_far.lost, number, done * most_lost)
 
-    spec now = model.after(loads, order.steps - steps_left - 1)
+    spec earlier = order.steps - steps_left - 1
+    spec now = model.after(loads, earlier)
     proof {
-      state.goes_on(model, loads, order.steps - steps_left - 1)
+      state.goes_on(model, loads, earlier)
       state.stays_in_range(now, loads)
     }
 
@@ -186,49 +187,31 @@ pub simd fn Band.cook(
     }
 
     proof if is_calm {
-      stays_calm(
-        now,
-        loads,
-        number,
-        order.steps,
-        order.steps - steps_left - 1,
-        is_watched,
-        @thresholds,
-        @power,
-      )
+      stays_calm(now, loads, number, order.steps, earlier, is_watched, @thresholds, @power)
     }
 
-    added = @own_power(number, proof_only(now), loads)
-    proof gains(
-      @put_in,
-      put_in,
-      added,
-      4,
-      now.put_in,
-      now.power(loads),
-      number,
-      (order.steps - steps_left - 1) * most_put_in,
-      most_put_in,
-    )
-    put_in = vector.add(put_in, added)
-
     spec new_doses = @new_doses
+    added = @own_power(number, proof_only(now), loads)
     margin = if is_calm { steps_left } else { 2 * steps_left }
     taken = @step(number, margin, proof_only(now.heat_step(loads)))
-    proof gains(
-      @lost,
-      lost,
-      taken,
-      1,
-      now.lost,
-      now.heat_step(loads).lost(),
-      number,
-      (order.steps - steps_left - 1) * most_lost,
-      most_lost,
-    )
-    lost = vector.add(lost, taken)
+    proof {
+      (power, losses) = (now.power(loads), now.heat_step(loads).lost())
+      gains(
+        @put_in,
+        put_in,
+        added,
+        4,
+        now.put_in,
+        power,
+        number,
+        earlier * most_put_in,
+        most_put_in,
+      )
+      gains(@lost, lost, taken, 1, now.lost, losses, number, earlier * most_lost, most_lost)
+      doses_grow(@doses, new_doses, @new_doses, now, loads, number, room)
+    }
 
-    proof doses_grow(@doses, new_doses, @new_doses, now, loads, number, room)
+    (put_in, lost) = (vector.add(put_in, added), vector.add(lost, taken))
     room -= state.most_dose
   }
 

@@ -181,10 +181,9 @@ pub fn Griddle.batter(self) -> [Warmth; cell_count] {
 }
 
 fn Griddle.heat_in(self, layer: step.Layer) -> [Warmth; cell_count] {
-  spec expected = if layer is :chip { @model.chip } else { @model.batter }
-  claim expected.is_listed_in(result)
+  claim @model.heat_in(layer).is_listed_in(result)
 
-  spec modelled = if layer is :chip { @model.chip } else { @model.batter }
+  spec modelled = @model.heat_in(layer)
   var warmth: [Warmth; cell_count] = [0; cell_count]
   for cell in 0..cell_count {
     invariant every done in 0..cell { warmth[done] == modelled.at(done / side, done % side) }

@@ -31,6 +31,10 @@ pub spec fn State.cold() -> State {
   State { chip: zeros, batter: zeros, put_in: zeros, lost: zeros, doses: zeros, throttled: [] }
 }
 
+pub spec fn State.heat_in(self, layer: step.Layer) -> Cells {
+  if layer is :chip { @chip } else { @batter }
+}
+
 // The core in row y and column x is as hot as the hottest of its cells.
 pub spec fn State.reading(self, y: Int, x: Int) -> Int {
   max(
@@ -258,6 +262,14 @@ pub proof fn totals_grow_slowly(schedule: [Loads]) {
   }
 }
 
+// Whatever the schedule, heat is conserved, and each cell stays between 20 °C and 236 °C.
+pub proof fn keeps_its_heat(schedule: [Loads]) {
+  spec model = cooked(schedule)
+  spec most = (236 - heat.room_celsius) * heat.per_degree
+  claim model.put_in.total() == model.chip.total() + model.batter.total() + model.lost.total()
+  claim model.chip.is_within(0, side, most) and model.batter.is_within(0, side, most)
+}
+
 // A core that's over 230 °C does no work, in that step or any later one, until it's down to 220 °C.
 pub proof fn rests_until_cool(schedule: [Loads], y: Int, x: Int, tripped: Int, now: Int) {
   require 0 <= y < cores_across, 0 <= x < cores_across, 0 <= tripped <= now < schedule.size
@@ -276,6 +288,17 @@ pub proof fn rests_until_cool(schedule: [Loads], y: Int, x: Int, tripped: Int, n
 
   if now > tripped { rests_until_cool(schedule, y, x, tripped, now - 1) }
   prove cooked(schedule[..=now]) == cooked(schedule[..now]).next(schedule[now])
+}
+
+// Any other core runs all the tasks that it has room for, and only those add heat.
+pub proof fn works_when_cool(state: State, loads: Loads, y: Int, x: Int) {
+  spec celsius = if state.was_throttled(y / 2, x / 2) { 220 } else { 230 }
+
+  require cells.is_on_grid(y, x)
+  require state.reading(y / 2, x / 2) <= (celsius - heat.room_celsius) * heat.per_degree
+
+  claim state.next(loads).put_in.at(y, x) - state.put_in.at(y, x)
+    == min(loads[y / 2 * cores_across + x / 2], chip.slots) * chip.task_power
 }
 
 // A step never takes any browning away, and adds none to batter that's at 120 °C or below.
