@@ -64,7 +64,6 @@ pub fn Chip.figures(self) -> Figures {
     if @follows(model) and model.is_balanced() { result.has_ledger_of(model) }
   } by {
     model_cells.list_adds_up(model.chip, @heat.chip(), side)
-    model_cells.list_adds_up(model.batter, @heat.batter(), side)
   }
 
   Figures {
@@ -98,8 +97,6 @@ pub simd fn Chip.step(edit self, loads: [Size; core_count]) {
       @is_throttled[core] == model.must_rest(core / cores_across, core % cores_across)
     }
 
-    prove model.power(loads).is_listed_in(power_from(@running))
-    prove @heat.holds(model.heat_step(loads).next_chip(), model.heat_step(loads).next_batter())
     model_cells.list_adds_up(model.power(loads), power_from(@running), side)
     model_cells.rows_add_up(model.put_in, model.power(loads), model.next(loads).put_in, side)
   }

@@ -93,7 +93,6 @@ pub fn Heat.step(edit self, power: [i32; cell_count]) {
   spec spread = @cells
   conduct(edit @cells, upward.gap, upward.conductance, edit flows)
   spec risen = @cells
-  prove @put_in == @cells.sum() + @lost
 
   @lost += cool(edit @cells[..cell_count], chip_to_heat_sink)
   prove @put_in == @cells.sum() + @lost

@@ -57,9 +57,6 @@ pub proof fn totals_fit(schedule: [Loads]) {
   state.totals_grow_slowly(schedule)
   cooked = state.cooked(schedule)
   cells.rows_are_bounded(cooked.put_in, side, schedule.size * state.most_power)
-  cells.rows_are_bounded(cooked.lost, side, schedule.size * chip.most_heat)
-  cells.rows_are_bounded(cooked.chip, side, chip.most_heat)
-  cells.rows_are_bounded(cooked.batter, side, chip.most_heat)
 }
 
 // The claims tie the meal to the model, so the rules in model/state.stet hold for it.
@@ -80,7 +77,6 @@ pub fn cook(wanted: Shades, steps: Steps) -> Meal {
   var movers: Movers = [Box.of(Mover.new(task_count)), none, none, none]
   spec var done = Schedule { steps: [] }
   while steps_left > 0 {
-    invariant done.steps.size == steps - steps_left and mover.all_have(movers, task_count)
     invariant every loads in done.steps { loads.sum() == task_count }
     invariant movers[0] is some(top)
       and (done.steps.last() else top.placement.loads) == top.placement.loads
@@ -115,7 +111,6 @@ pub fn cook(wanted: Shades, steps: Steps) -> Meal {
     migrations: top.migrations,
   }
 
-  prove meal.is_cooked_by(done)
   meal
 }
 
@@ -131,7 +126,6 @@ fn plain_cook(wanted: Shades, steps: Steps) -> Meal {
   var chip = Chip.new(), pancake = Pancake.new()
   spec var done = Schedule { steps: [] }
   for step in 0..steps {
-    invariant placement.homes.size == task_count and done.steps.size == step
     invariant every loads in done.steps { loads.sum() == task_count }
     invariant (done.steps.last() else placement.loads) == placement.loads
     invariant chip.follows(state.cooked(done.steps))

@@ -48,7 +48,6 @@ pub simd fn Placement.leavers(self, quotas: [Size; core_count]) -> List<Size> {
 
   var surplus = [0; core_count], total = 0
   for core in 0..core_count {
-    invariant every done in 0..core { surplus[done] == @loads[done] - quotas[done] }
     invariant total == surplus[..core].sum(extra => max(extra, 0))
 
     surplus[core] = @loads[core] - quotas[core]
@@ -76,16 +75,12 @@ pub simd fn Placement.leavers(self, quotas: [Size; core_count]) -> List<Size> {
     }
 
     if found == total { break }
-    spec kept = tasks[..found]
     tasks[found] = task
-    prove tasks[..found] == kept and tasks[..found + 1] == kept + [task]
     found += Int(surplus[home] > 0)
     surplus[home] -= 1
   }
 
   prove found == total
-  prove every extra in surplus { extra <= 0 }
-  prove tasks[..found] == tasks
   tasks
 }
 
@@ -108,9 +103,6 @@ pub simd fn Placement.fill_vacancies(
 
     var vacancies = masks.bitmask_x64(k => @loads[first + k] < quotas[first + k])
     while vacancies != 0 {
-      invariant @homes.size == (old @homes).size
-        and 0 <= moved <= leavers.size
-        and @can_spare(leavers[moved..], quotas)
       invariant every done in 0..first + 64 {
         @loads[done] >= quotas[done] or (done >= first and has_bit(vacancies, done - first))
       }
@@ -118,22 +110,19 @@ pub simd fn Placement.fill_vacancies(
       core = first + masks.first_set_bit(vacancies)
       vacancies = masks.clear_first_set_bit(vacancies)
       while @loads[core] < quotas[core] {
-        invariant @homes.size == (old @homes).size
-          and 0 <= moved <= leavers.size
-          and @can_spare(leavers[moved..], quotas)
         invariant every done in 0..first + 64 {
           done == core
             or @loads[done] >= quotas[done]
             or (done >= first and has_bit(vacancies, done - first))
         }
 
-        proof if moved == leavers.size { none_falls_short(@loads, quotas) }
         @fill_vacancy(leavers[moved], core, proof_only(leavers[moved + 1..]), proof_only(quotas))
         moved += 1
       }
     }
   }
 
+  // No core has too few, and the totals are the same, so none has too many.
   proof none_falls_short(quotas, @loads)
   moved
 }
@@ -151,11 +140,7 @@ inline fn Placement.fill_vacancy(
     if (old @loads)[other] >= quotas[other] { @loads[other] >= quotas[other] }
   }
 
-  prove every later in rest { task < later < @homes.size }
   @migrate(task, core)
-  prove every other in 0..core_count {
-    on_core(rest, @homes, other) == on_core(rest, old @homes, other)
-  }
 }
 
 // Moves tasks until each core has its quota, and returns how many moved. A task only moves if its

@@ -160,6 +160,7 @@ pub simd fn Band.cook(
     spec done = order.steps - steps_left
     spec so_far = model.after(loads, done)
 
+    // The rows that are still right shrink toward the band's own.
     invariant has_cells(
       @chip,
       @batter,
@@ -169,10 +170,12 @@ pub simd fn Band.cook(
     )
     invariant are_set(@thresholds, so_far, number, if is_calm { 0 } else { steps_left })
     invariant if is_calm { runs_freely(@power, loads, number, reach, is_watched) }
+
+    // The floats that hold this stretch's doses and ledger stay small enough to be exact.
     invariant has_doses(@doses, @new_doses, so_far.doses, number)
       and has_room(@new_doses, number, room)
-    invariant has_gained(@put_in, put_in, 4, so_far.put_in, number, done * most_put_in)
-    invariant has_gained(@lost, lost, 1, so_far.lost, number, done * most_lost)
+      and has_gained(@put_in, put_in, 4, so_far.put_in, number, done * most_put_in)
+      and has_gained(@lost, lost, 1, so_far.lost, number, done * most_lost)
 
     spec earlier = order.steps - steps_left - 1
     spec now = model.after(loads, earlier)
@@ -441,11 +444,6 @@ simd fn Band.throttle(
       peak = vector.larger(peak, reading)
     }
 
-    prove every row in 0..cores_across {
-      row == y
-        or (identical(@thresholds[row], thresholds[row]) and identical(@power[row], power[row]))
-    }
-
     proof throttles(
       upper,
       lower,
@@ -483,17 +481,7 @@ inline fn Band.own_power(
   )
 
   var total = [F32(0); lanes]
-  proof exact.conversion(0)
   for y in seams[number]..seams[number + 1] {
-    invariant is_lane_total(
-      total,
-      4,
-      model.power(loads),
-      2 * seams[number],
-      2 * y,
-      (y - seams[number]) * 2 * state.most_power,
-    )
-
     proof adds_power(total, @power[y], model, loads, seams[number], y)
     total = vector.add(total, vector.add(@power[y][0], @power[y][1]))
   }
@@ -528,17 +516,9 @@ simd fn Band.step(edit self, number: Number, margin: Int, model: ProofOnly<Step>
     _ = pass.finish_row(edit @chip, edit @batter, y, model)
   }
 
-  proof exact.conversion(0)
   for y in first..first + rows {
     invariant pass.is_at(y, model) and is_swept(@chip, @batter, model, start, y, end)
     invariant is_lane_total(lost, 1, model.lost(), first, y, (y - first) * sweep.most_lost)
-    invariant every i in 0..rows {
-      if first + i < y {
-        is_browned(@new_doses[i], (old @new_doses)[i], model.next_batter(), first + i)
-      } else {
-        identical(@new_doses[i], (old @new_doses)[i])
-      }
-    }
 
     taken = pass.finish_row(edit @chip, edit @batter, y, model)
     proof adds_losses(lost, taken, model.lost(), first, y)
@@ -566,7 +546,6 @@ simd fn Band.make_room_for_doses(edit self, number: Number, model: ProofOnly<Cel
   var fullest = [no_dose; lanes]
   for i in 0..rows_of(number).1 {
     invariant vector.is_between(fullest, -2e7, 2e7)
-    invariant every row in 0..i { is_under(@new_doses[row], fullest) }
 
     proof are_doses(@doses[i], @new_doses[i], model, rows_of(number).0 + i)
     fullest = vector.larger(fullest, highest(@new_doses[i]))
@@ -590,14 +569,6 @@ pub simd fn Band.count_doses(edit self, number: Number, model: ProofOnly<Cells>)
   claim are_counted(@doses, model, number)
 
   for y in 0..rows_of(number).1 {
-    invariant every i in 0..rows_of(number).1 {
-      if i < y {
-        is_row_counted(@doses[i], @new_doses[i], model, rows_of(number).0 + i)
-      } else {
-        is_dosed(@doses[i], @new_doses[i], model, rows_of(number).0 + i)
-      }
-    }
-
     spec (doses, new_doses) = (@doses[y], @new_doses[y])
     move_doses(edit @doses[y], edit @new_doses[y])
     proof moves_doses(doses, new_doses, @doses[y], @new_doses[y], model, rows_of(number).0 + y)

@@ -35,16 +35,11 @@ pub simd fn deal_again(
   claim is_dealt(shares, result) and 0 <= result <= task_count
 
   var sums = [F32(0); lanes]
-  proof nothing_is_tallied()
   for y in 0..cores_across {
-    invariant tallies(sums, shares[..y])
-
     row = due_now(plan[y], debts[y])
     proof tallies_row(row)
     proof tallies_both(sums, vector.add(row[0], row[1]), shares[..y], [row])
-    spec earlier = shares[..y]
     shares[y] = row
-    prove identical(shares[..y + 1], earlier + [row])
     sums = vector.add(sums, vector.add(row[0], row[1]))
   }
 
@@ -107,15 +102,12 @@ fn take_back(edit shares: CoreGrid, excess: Size, dealt: ProofOnly<Int>) {
     invariant is_dealt(shares, dealt - excess + left) and 0 < left <= excess
     invariant every done in core..core_count { counts(shares)[done] == 0 }
 
-    proof share_is_part(shares, core, dealt - excess + left)
     proof exact.to_int(share_of(shares, core), counts(shares)[core])
     taken = min(vector.whole(vector.at_core(shares, core)), left)
     add_tasks(edit shares, core, -taken, proof_only(dealt - excess + left))
     left -= taken
     if left == 0 { return }
   }
-
-  prove counts(shares).sum() == 0
 }
 
 pub fn park(edit shares: CoreGrid, spare: Size, dealt: ProofOnly<Int>) {
@@ -124,8 +116,6 @@ pub fn park(edit shares: CoreGrid, spare: Size, dealt: ProofOnly<Int>) {
 
   each_corner = spare / parking.size
   for i, corner in parking {
-    invariant is_dealt(shares, dealt + i * each_corner)
-
     add_tasks(edit shares, corner, each_corner, proof_only(dealt + i * each_corner))
   }
 
@@ -153,7 +143,6 @@ inline fn add_tasks(edit shares: CoreGrid, core: Core, more: Int, dealt: ProofOn
   }
 
   vector.at_core(edit shares, core) += F32(more)
-  prove differs_at(old shares, shares, core)
   proof one_share_changes(old shares, shares, core, dealt, more)
 }
 
@@ -166,10 +155,6 @@ pub simd fn quotas_of(shares: CoreGrid) -> [Size; core_count] {
 
   var ordered: [Size; core_count] = [0; core_count]
   for y, row in shares {
-    invariant every core in 0..y * cores_across {
-      ordered[core] == share_of(shares, core).to_int_clamped(0, exact.limit)
-    }
-
     for half in 0..2 {
       invariant every core in 0..y * cores_across + half * lanes {
         ordered[core] == share_of(shares, core).to_int_clamped(0, exact.limit)
@@ -177,10 +162,6 @@ pub simd fn quotas_of(shares: CoreGrid) -> [Size; core_count] {
 
       values = vector.of(k => row[k % 2][half * lanes / 2 + k / 2])
       for k in 0..lanes {
-        invariant every core in 0..y * cores_across + half * lanes + k {
-          ordered[core] == share_of(shares, core).to_int_clamped(0, exact.limit)
-        }
-
         ordered[y * cores_across + half * lanes + k] = values[k].to_int_clamped(0, exact.limit)
       }
     }
@@ -195,19 +176,5 @@ pub proof fn quotas_are_the_shares(shares: CoreGrid, tasks: Int) {
   claim vector.lists_all(shares, quotas_of(shares)) and quotas_of(shares).sum() == tasks
 
   quotas = quotas_of(shares)
-  prove every core in 0..core_count { exact.equals(share_of(shares, core), quotas[core]) } by {
-    prove exact.is_count(share_of(shares, core), exact.limit)
-    prove quotas[core] == exact.value(share_of(shares, core))
-  }
-
-  prove quotas == counts(shares)
-  prove every y in 0..cores_across {
-    every j in 0..2 {
-      every k in 0..lanes {
-        exact.equals(shares[y][j][k], quotas[y * cores_across + 2 * k + j])
-      }
-    }
-  } by {
-    prove identical(shares[y][j][k], share_of(shares, y * cores_across + 2 * k + j))
-  }
+  prove every core in 0..core_count { exact.equals(share_of(shares, core), quotas[core]) }
 }

@@ -128,10 +128,6 @@ pub proof fn order(a: F32, b: F32, m: Int, n: Int) {
   if m == n {
     is_the_conversion(a, m)
     is_the_conversion(b, m)
-  } else if m < n {
-    prove a < b
-  } else {
-    prove a > b
   }
 }
 

@@ -122,7 +122,6 @@ inline fn Griddle.cook_stretch<N: Any>(
   edit bands = @bands[..]
   @posts.edit_two(@latest, 1 - @latest, (edit before, edit after) => {
     parallel.each_index(band.count, k => {
-      invariant every later in k..band.count { bands[later].follows(later, start) }
       invariant every done in 0..k {
         bands[done].follows(done, end)
           and after[done].follows(done, end)
@@ -167,7 +166,6 @@ pub fn Griddle.shades(self) -> Shades {
     proof band.is_placed(y)
     prove band.has_row_of(@bands[place.band].doses[place.row], @model.doses, y)
     dose = @bands[place.band].doses[place.row][x % strands][x / strands]
-    prove dose == @model.doses.at(y, x)
     shades[cell] = pancake.shade(F32(dose))
   }
 
@@ -193,7 +191,6 @@ fn Griddle.heat_in(self, layer: step.Layer) -> [Warmth; cell_count] {
     post = @posts[@latest][place.band]
     row = if layer is :chip { post.chip[place.row] } else { post.batter[place.row] }
     proof band.is_posted(@posts[@latest], @model, y)
-    prove sweep.shows(row, modelled, y)
     proof level.to_heat_is_exact(vector.at_column(row, x), modelled.at(y, x))
     warmth[cell] = i32(level.to_heat(vector.at_column(row, x)))
   }

@@ -114,6 +114,7 @@ pub fn Planner.revise(edit self, outlooks: Outlooks, task_count: Size) {
   edit debts = @debts[..]
   edit shares = @shares[..]
   parallel.each_index(band.count, k => {
+    // Each thread counts what it deals, so that `finish` needn't read every share.
     invariant are_tallied(sums, shares, k)
 
     sums[k] = follow(
@@ -150,10 +151,7 @@ simd fn follow(
   claim dealing.tallies(result.dealt, shares)
 
   var planned = [F32(0); lanes], dealt = [F32(0); lanes]
-  proof dealing.nothing_is_tallied()
   for i, edit loads in plan {
-    invariant dealing.tallies(dealt, shares[..i])
-
     slopes = convolve.gather(
       forecast.measured,
       number * part_rows + i,
@@ -168,7 +166,6 @@ simd fn follow(
     proof {
       dealing.tallies_row(shares[i])
       dealing.tallies_both(dealt, vector.add(shares[i][0], shares[i][1]), earlier, [shares[i]])
-      prove identical(shares[..i + 1], earlier + [shares[i]])
     }
 
     planned = vector.add(planned, vector.add(loads[0], loads[1]))
@@ -183,14 +180,10 @@ simd fn Planner.finish(edit self, sums: [Sums; band.count], task_count: Size) {
   claim dealing.is_dealt(@shares, task_count)
 
   var planned = [F32(0); lanes], all_dealt = [F32(0); lanes]
-  proof dealing.nothing_is_tallied()
   for k, part in sums {
-    invariant dealing.tallies(all_dealt, @shares[..k * part_rows])
-
     proof {
       (earlier, rows) = (@shares[..k * part_rows], @shares[k * part_rows..(k + 1) * part_rows])
       dealing.tallies_both(all_dealt, part.dealt, earlier, rows)
-      prove identical(@shares[..(k + 1) * part_rows], earlier + rows)
     }
 
     (planned, all_dealt) = (vector.add(planned, part.planned), vector.add(all_dealt, part.dealt))

@@ -96,14 +96,12 @@ pub inline fn warm_chip(
 
     below = warmed(chip, power, min(y + 1, side - 1), model)
     spec was_filled = filled
-    spec before = chip
     for j in 0..strands {
       flow = vector.of(k => level.flow(row[j][k], below[j][k], share))
       chip[y][j] = vector.subtract(filled[j], flow)
       filled[j] = vector.add(below[j], flow)
     }
 
-    prove every other in 0..side { other == y or identical(chip[other], before[other]) }
     prove every j in 0..strands {
       every k in 0..lanes {
         level.holds(chip[y][j][k], model.spread_chip().at(y, strands * k + j))
@@ -111,7 +109,6 @@ pub inline fn warm_chip(
             or level.holds(filled[j][k], with_inflow(across, :chip, y + 1, strands * k + j)))
       }
     } by {
-      step.stages_are_in_range(model)
       chip_drains(was_filled[j][k], row[j][k], below[j][k], across, y, strands * k + j)
       if y + 1 < side {
         chip_fills(row[j][k], below[j][k], across, y + 1, strands * k + j)
@@ -152,12 +149,6 @@ inline fn warmed(chip: Layer, power: Power, y: Int, model: ProofOnly<Step>) -> R
   for j in 0..strands {
     arriving = if j > 0 { flows[j - 1] } else { vector.from_previous(flows[strands - 1]) }
     row[j] = vector.add(vector.subtract(row[j], flows[j]), arriving)
-  }
-
-  prove every j in 0..strands {
-    every k in 0..lanes {
-      identical(row[j][k], before[j][k] - flows[j][k] + west_of(flows, j, k))
-    }
   }
 
   proof chip_spreads_across(before, flows, row, model.warmed(), y)
@@ -279,7 +270,6 @@ inline fn BatterSweep.flow_south(edit self, batter: Layer, y: Int, model: ProofO
   } by {
     rim.matches_the_batter(y, j, k)
     if y >= 0 and (old self).is_at(y, model) {
-      step.stages_are_in_range(model)
       batter_drains(
         (old @filled)[j][k],
         @row[j][k],

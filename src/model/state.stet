@@ -169,8 +169,6 @@ pub proof fn stays_in_range(state: State, loads: Loads) {
   claim state.heat_step(loads).is_in_range()
   claim state.next(loads).is_in_range()
 
-  prove state.heat_step(loads).warmed().is_within(0, side, chip.most_heat)
-
   step.stays_within(state.heat_step(loads), -1, side + 1, chip.most_heat)
 }
 
@@ -231,8 +229,6 @@ pub proof fn warms_slowly(
     warms_slowly(state, loads, from, to, hottest, strongest, steps - 1)
     last = state.after(loads, steps - 1)
     (top, bottom, most) = (2 * from + steps - 1, 2 * to - steps + 1, hottest + steps * strongest)
-    prove state.after(loads, steps) == last.next(loads)
-    prove most == hottest + (steps - 1) * strongest + strongest
     prove last.power(loads).is_within(top, bottom, strongest)
     step.stays_within(last.heat_step(loads), top, bottom, most)
   }
@@ -246,7 +242,6 @@ pub proof fn a_step_adds_little(state: State, loads: Loads) {
 
   stays_in_range(state, loads)
   step.spreading_stays_within(state.heat_step(loads).warmed(), :chip, -1, side + 1, chip.most_heat)
-  step.spreading_stays_within(state.batter, :batter, -1, side + 1, chip.most_heat)
 }
 
 pub proof fn totals_grow_slowly(schedule: [Loads]) {
@@ -258,7 +253,6 @@ pub proof fn totals_grow_slowly(schedule: [Loads]) {
     earlier = schedule[..schedule.size - 1]
     totals_grow_slowly(earlier)
     a_step_adds_little(cooked(earlier), loads)
-    prove cooked(schedule) == cooked(earlier).next(loads)
   }
 }
 

@@ -136,6 +136,8 @@ pub proof fn conserves_heat(step: Step) {
     == step.next_chip().total() + step.next_batter().total() + step.lost().total()
 
   cells.rows_add_up(step.chip, step.power, step.warmed(), side)
+
+  // Heat only moves from cell to cell as it spreads along each layer.
   across_conserves(step.warmed(), :chip, side)
   across_conserves(step.batter, :batter, side)
   down_conserves(across(step.warmed(), :chip), :chip)
@@ -171,7 +173,6 @@ proof fn down_conserves(warmth: Cells, layer: Layer) {
   claim down(warmth, layer).total() == warmth.total()
 
   leaves_southward(warmth, layer, side)
-  prove southward(warmth, layer, side, side) == 0
 }
 
 // What flows into row y from the row above, in its first columns.
@@ -209,8 +210,6 @@ pub proof fn spreading_stays_within(warmth: Cells, layer: Layer, from: Int, to: 
   require warmth.is_within(from, to, most)
   claim across(warmth, layer).is_within(from, to, most)
   claim down(across(warmth, layer), layer).is_within(from + 1, to - 1, most)
-
-  prove across(warmth, layer).is_within(from, to, most)
 }
 
 pub proof fn stays_within(step: Step, from: Int, to: Int, most: Int) {
@@ -229,7 +228,4 @@ pub proof fn stages_are_in_range(step: Step) {
   claim step.batter.is_within(0, side, chip.most_heat)
   claim across(step.warmed(), :chip).is_within(0, side, chip.most_heat)
   claim across(step.batter, :batter).is_within(0, side, chip.most_heat)
-
-  spreading_stays_within(step.warmed(), :chip, 0, side, chip.most_heat)
-  spreading_stays_within(step.batter, :batter, 0, side, chip.most_heat)
 }

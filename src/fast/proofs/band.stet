@@ -27,8 +27,6 @@ pub spec fn all_follow(posts: Posts, model: State) -> Bool {
 pub proof fn is_placed(y: Int) {
   require 0 <= y < side
   claim rows_of(places[y].band).0 + places[y].row == y and places[y].row < rows_of(places[y].band).1
-
-  cases y
 }
 
 pub proof fn is_posted(posts: Posts, model: State, y: Int) {
@@ -56,7 +54,6 @@ proof fn starts_cold() {
   }
 
   level.of_holds(0)
-  thresholds_hold()
   exact.conversion(-exact.limit)
   prove every y in 0..side {
     every k in 0..lanes { sweep.in_lane(State.cold().chip, y, k) == 0 }
@@ -166,13 +163,6 @@ spec fn is_powered(power: CoreRow, model: State, loads: Loads, y: Int) -> Bool {
   }
 }
 
-proof fn thresholds_hold() {
-  claim level.holds(limit, chip.limit) and level.holds(resume, chip.resume)
-
-  level.of_holds(chip.limit)
-  level.of_holds(chip.resume)
-}
-
 proof fn demand_is_exact(shares: CoreRow, demand: CoreRow, loads: Loads, y: Int) {
   require 0 <= y < cores_across, vector.lists(shares, loads, y)
   require every j in 0..2 {
@@ -226,18 +216,10 @@ proof fn senses(upper: Row, lower: Row, thresholds: CoreRow, model: State, y: In
   require sweep.shows(upper, model.chip, 2 * y), sweep.shows(lower, model.chip, 2 * y + 1)
   claim is_above(upper, lower, thresholds, j, k) == model.must_rest(y, 2 * k + j)
 
-  x = strands * k + 2 * j
-  (a, b) = (model.chip.at(2 * y, x), model.chip.at(2 * y, x + 1))
-  (c, d) = (model.chip.at(2 * y + 1, x), model.chip.at(2 * y + 1, x + 1))
   (top, bottom) =
     (larger(upper[2 * j][k], upper[2 * j + 1][k]), larger(lower[2 * j][k], lower[2 * j + 1][k]))
-  larger_holds(upper[2 * j][k], upper[2 * j + 1][k], a, b)
-  larger_holds(lower[2 * j][k], lower[2 * j + 1][k], c, d)
-  larger_holds(top, bottom, max(a, b), max(c, d))
-  thresholds_hold()
   larger_holds(larger(top, bottom), limit, model.reading(y, 2 * k + j), chip.limit)
   larger_holds(larger(top, bottom), resume, model.reading(y, 2 * k + j), chip.resume)
-  prove is_threshold(thresholds[j][k], model, y, 2 * k + j)
 }
 
 proof fn throttles(
@@ -265,7 +247,6 @@ proof fn throttles(
 
   claim is_set(now, model.next(loads), y) and is_powered(power, model, loads, y)
 
-  exact.conversion(0)
   prove every j in 0..2 {
     every k in 0..lanes {
       is_threshold(now[j][k], model.next(loads), y, 2 * k + j)
@@ -314,33 +295,13 @@ proof fn stays_calm(
 
   claim is_watched or are_set(thresholds, model.next(loads), number, 0)
 
-  prove every y in 0..cores_across {
-    if is_near(y, number, (steps - done + 1) / 2) { is_powered(power[y], model, loads, y) }
-  } by {
-    if not (is_watched and is_near(y, number, 0)) {
-      prove model.chip.is_within(2 * y, 2 * y + 2, chip.resume) by { cases number }
-      cool_cores_run(power[y], model, loads, y)
-    }
-  }
-
   if not is_watched {
     prove every y in seams[number]..seams[number + 1] {
       is_set(thresholds[y], model.next(loads), y)
     } by {
-      prove model.next(loads).chip.is_within(2 * y, 2 * y + 2, chip.resume) by { cases number }
-      cool_cores_are_set(thresholds[y], model, model.next(loads), y)
+      prove model.next(loads).chip.is_within(2 * y, 2 * y + 2, chip.resume)
     }
   }
-}
-
-proof fn cool_cores_run(power: CoreRow, model: State, loads: Loads, y: Int) {
-  require model.chip.is_within(2 * y, 2 * y + 2, chip.resume), is_demand(power, loads, y)
-  claim is_powered(power, model, loads, y)
-}
-
-proof fn cool_cores_are_set(thresholds: CoreRow, earlier: State, model: State, y: Int) {
-  require model.chip.is_within(2 * y, 2 * y + 2, chip.resume), is_set(thresholds, earlier, y)
-  claim is_set(thresholds, model, y)
 }
 
 spec fn is_under(row: [Vector], most: Vector) -> Bool {
@@ -372,7 +333,6 @@ proof fn is_power(row: CoreRow, loads: Loads, y: Int) {
   prove every j in 0..2 {
     every k in 0..lanes { 0.0 <= row[j][k] <= 25_000.0 }
   } by {
-    exact.conversion(0)
     exact.order(0.0, row[j][k], 0, state.demand(loads, y, 2 * k + j))
   }
 }
@@ -389,7 +349,6 @@ proof fn bounds_cells(layer: Layer, warmth: Cells, from: Int, to: Int, most: Vec
     every x in 0..side { 0 <= warmth.at(y, x) <= Int(highest) - (1 << 23) }
   } by {
     prove level.holds(layer[y][x % strands][x / strands], warmth.at(y, x))
-    exact.is_at_most(layer[y][x % strands][x / strands], (1 << 23) + warmth.at(y, x), highest)
   }
 }
 
@@ -410,7 +369,6 @@ proof fn bounds_demand(
     every x in 0..cores_across { state.demand(loads, y, x) <= Int(highest) }
   } by {
     prove exact.equals(demand[y][x % 2][x / 2], state.demand(loads, y, x))
-    exact.is_at_most(demand[y][x % 2][x / 2], state.demand(loads, y, x), highest)
   }
 }
 
@@ -419,8 +377,6 @@ proof fn is_a_ceiling(warmth: Level, power: F32, steps: Stretch, done: Int) {
   require warmth + F32(steps) * power <= resume
   claim Int(warmth) >= 1 << 23 and Int(power) >= 0
   claim Int(warmth) - (1 << 23) + done * Int(power) <= chip.resume
-
-  prove Int(warmth) - (1 << 23) + steps * Int(power) <= chip.resume by { cases steps }
 }
 
 // The sum of the cells in these rows that are in lane k.
@@ -458,9 +414,6 @@ pub proof fn totals_add_up(totals: Totals, scale: Int, amounts: Cells, number: N
     == amounts.rows_total(0, rows_above(number + 1))
 
   (from, to) = (rows_above(number), rows_above(number + 1))
-  prove every k in 0..=lanes {
-    scale * totals[..k].sum() == first_lanes(amounts, from, to, k)
-  }
 
   lanes_make_rows(amounts, from, to)
 }
@@ -489,10 +442,7 @@ proof fn lanes_make_a_row(amounts: Cells, from: Int, y: Int, lane_count: Int) {
   claim first_lanes(amounts, from, y + 1, lane_count)
     == first_lanes(amounts, from, y, lane_count) + amounts.row_total(y, strands * lane_count)
 
-  if lane_count > 0 {
-    lanes_make_a_row(amounts, from, y, lane_count - 1)
-    unfold amounts.row_total(y, strands * lane_count) 4
-  }
+  if lane_count > 0 { lanes_make_a_row(amounts, from, y, lane_count - 1) }
 }
 
 // The same, for floats that are whole numbers up to `most`.
@@ -545,10 +495,8 @@ proof fn adds_power(total: Vector, power: CoreRow, model: State, loads: Loads, f
   } by {
     (left, right) = (model.core_power(loads, y, 2 * k), model.core_power(loads, y, 2 * k + 1))
     exact.sum(power[0][k], power[1][k], left, right)
-    exact.sum(total[k], power[0][k] + power[1][k], exact.value(total[k]), left + right)
     prove sweep.in_lane(model.power(loads), 2 * y, k) == 2 * (left + right)
     prove sweep.in_lane(model.power(loads), 2 * y + 1, k) == 2 * (left + right)
-    unfold lane_total(model.power(loads), 2 * first, 2 * y + 2, k) 2
   }
 }
 
@@ -622,10 +570,6 @@ proof fn is_counted(
   require has_gained(before, sums, scale, amounts, number, most)
   require every k in 0..lanes { after[k] == before[k] + vector.whole(sums[k]) }
   claim has_totals(after, scale, amounts, number)
-
-  prove every k in 0..lanes { vector.whole(sums[k]) == exact.value(sums[k]) } by {
-    exact.to_int(sums[k], exact.value(sums[k]))
-  }
 }
 
 // A row's doses and its new doses add up to the model's.
@@ -700,11 +644,6 @@ proof fn moves_doses(
   claim is_row_counted(after, left, model, y)
 
   exact.conversion(-exact.limit)
-  prove every j in 0..strands {
-    every k in 0..lanes { after[j][k] == model.at(y, strands * k + j) }
-  } by {
-    exact.to_int(new_doses[j][k], model.at(y, strands * k + j) - doses[j][k] - exact.limit)
-  }
 }
 
 proof fn are_doses(doses: [Totals; strands], new_doses: Row, model: Cells, y: Int) {
@@ -821,15 +760,4 @@ proof fn bounds_doses(
     vector.is_between(fullest, -2e7, most)
   require every i in 0..rows_of(number).1 { is_under(new_doses[i], fullest) }
   claim has_room(new_doses, number, exact.limit - Int(most)) and Int(most) <= 0
-
-  prove every i in 0..rows_of(number).1 {
-    every j in 0..strands {
-      every k in 0..lanes { exact.value(new_doses[i][j][k]) <= Int(most) }
-    }
-  } by {
-    prove is_dosed(doses[i], new_doses[i], model, rows_of(number).0 + i)
-    dose = model.at(rows_of(number).0 + i, strands * k + j) - doses[i][j][k] - exact.limit
-    prove exact.equals(new_doses[i][j][k], dose)
-    exact.is_at_most(new_doses[i][j][k], dose, most)
-  }
 }

@@ -34,12 +34,7 @@ pub spec fn tallies(sums: Vector, rows: [CoreRow]) -> Bool {
     and tasks_in(sums) == rows.sum(row => tasks_in_row(row))
 }
 
-pub proof fn nothing_is_tallied() {
-  claim tallies([0.0; lanes], [])
-
-  exact.conversion(0)
-  prove every count in 0..=lanes { first_lanes([0.0; lanes], count) == 0 }
-}
+pub proof fn nothing_is_tallied() { claim tallies([0.0; lanes], []) }
 
 pub proof fn tallies_row(row: CoreRow) {
   require is_fair(row)
@@ -104,9 +99,6 @@ pub proof fn tally_is_dealt(sums: Vector, shares: CoreGrid) {
   claim is_dealt(shares, tasks_in(sums)) and are_counts(sums, 2 * chip.slots * cores_across)
 
   rows_add_up(shares, cores_across)
-  prove every core in 0..core_count { exact.is_count(share_of(shares, core), exact.limit) } by {
-    prove is_fair(shares[core / cores_across])
-  }
 }
 
 proof fn rows_add_up(shares: CoreGrid, rows: Int) {
@@ -130,8 +122,6 @@ proof fn row_adds_up(shares: CoreGrid, y: Int, count: Int) {
     row_adds_up(shares, y, count - 1)
     at = y * cores_across + 2 * count - 2
     prove counts(shares)[at] == exact.value(shares[y][0][count - 1])
-    prove counts(shares)[at + 1] == exact.value(shares[y][1][count - 1])
-    prove counts(shares)[..at + 1].sum() == counts(shares)[..at].sum() + counts(shares)[at]
   }
 }
 
@@ -155,8 +145,6 @@ proof fn share_is_part(shares: CoreGrid, core: Int, tasks: Int) {
   require 0 <= core < core_count, is_dealt(shares, tasks)
   claim exact.equals(share_of(shares, core), counts(shares)[core])
     and 0 <= counts(shares)[core] <= tasks
-
-  prove every count in counts(shares) { count >= 0 }
 }
 
 proof fn rounds_down_to_count(possible: F32) {
@@ -164,7 +152,4 @@ proof fn rounds_down_to_count(possible: F32) {
   claim exact.is_count(possible.floor(), chip.slots)
 
   prove any n in 0..=chip.slots { F64(possible.floor()) == F64(n) }
-  prove every n in 0..=chip.slots {
-    if F64(possible.floor()) == F64(n) { exact.equals(possible.floor(), n) }
-  }
 }

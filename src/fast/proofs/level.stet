@@ -57,9 +57,7 @@ pub proof fn to_heat_is_exact(level: Level, warmth: Int) {
   require holds(level, warmth)
   claim to_heat(level) == warmth
 
-  exact.conversion(1 << 23)
   exact.difference(level, zero, (1 << 23) + warmth, 1 << 23)
-  exact.to_int(level - zero, warmth)
 }
 
 // A real sum that's this near to a level is rounded to it.
@@ -142,7 +140,6 @@ pub proof fn drop_is_close(a: Level, b: Level, m: Int, n: Int) {
   require holds(a, m), holds(b, n)
   claim is_drop(drop(a, b), m - n)
 
-  prove F64(a) == F64((1 << 23) + m) and F64(b) == F64((1 << 23) + n)
   prove F64(m - n) + 0.4 <= F64(drop(a, b)) <= F64(m - n) + 0.7 by { cases drop(a, b) >= 0.0 }
 }
 
@@ -214,9 +211,6 @@ pub proof fn cools(level: Level, warmth: Int, conductance: Int) {
   prove identical(level, of(warmth))
   left = (1 << 23) + warmth - step.share(warmth, conductance)
   exact.conversion(left)
-  prove cooled(level, fraction(conductance)) == F32(left) by {
-    cases conductance == heat.batter_to_air
-  }
 
   exact.difference(level, cooled(level, fraction(conductance)), (1 << 23) + warmth, left)
 }

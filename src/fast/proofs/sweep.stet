@@ -42,7 +42,6 @@ proof fn warms(cell: F32, power: F32, model: Step, y: Int, x: Int) {
   require level.holds(cell, model.chip.at(y, x)), exact.equals(power, model.power.at(y, x))
   claim level.holds(cell + power, model.warmed().at(y, x))
 
-  step.stages_are_in_range(model)
   exact.sum(cell, power, (1 << 23) + model.chip.at(y, x), model.power.at(y, x))
 }
 
@@ -62,12 +61,7 @@ proof fn flows_east(row: Row, warmth: Cells, y: Int, j: Int, k: Int) {
     if x + 1 < side { warmth.at(y, x) - warmth.at(y, x + 1) } else { 0 },
   )
 
-  neighbours(row, warmth, y, j, k)
   column = strands * k + j
-  prove chip_eastward[j][k]
-      == if column + 1 < side { level.fraction(heat.along_chip) } else { 0.0 } by {
-    cases j, k
-  }
 
   east = warmth.at(y, if column + 1 < side { column + 1 } else { 0 })
   level.flow_is_close(
@@ -244,7 +238,6 @@ proof fn exchanges(
   (out, into) =
     (level.drop(row[j][k], east_of(row, j, k)), level.drop(west_of(row, j, k), row[j][k]))
   level.drop_is_close(row[j][k], east_of(row, j, k), here, east)
-  level.drop_is_close(west_of(row, j, k), row[j][k], west, here)
   if j == 0 {
     level.gives(row[j][k], out, shares[j][k], here, here - east, outward)
     level.receives(
@@ -368,9 +361,6 @@ proof fn losses_add_up(row: Row, lost: Cells, y: Int) {
       and 0 <= in_lane(lost, y, k) <= most_lost
   } by {
     (a, b) = (lost.at(y, strands * k), lost.at(y, strands * k + 1))
-    (c, d) = (lost.at(y, strands * k + 2), lost.at(y, strands * k + 3))
     exact.sum(row[0][k], row[1][k], a, b)
-    exact.sum(row[2][k], row[3][k], c, d)
-    exact.sum(row[0][k] + row[1][k], row[2][k] + row[3][k], a + b, c + d)
   }
 }
