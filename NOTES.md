@@ -13,6 +13,7 @@
 6. A damaged picture is refused with a reason. It never crashes the command.
 7. Tens of thousands of heat steps finish in seconds.
 8. The command's cook gives exactly what `plain_cook` does, on any number of threads.
+9. No cell is colder than the room, or hotter than 236 °C.
 
 ## Other rules
 - A picture of any size is scaled so that its longer side spans the pancake, and is centred on
@@ -24,7 +25,7 @@
 - A made-up picture is a cat, a panda, a smiley, a flower or a fish. Its seed is printed above it.
   Giving both a picture and `--seed` is refused.
 - Anything after a PGM picture's last pixel is ignored.
-- `--steps` goes from 0 to 10 billion, which keeps the heat ledger within 64 bits. Under about
-  5,000 steps, a dark picture comes out underdone.
+- `--steps` goes from 0 to 10 billion, which keeps the heat ledger and the browning within 64 bits.
+  Under about 5,000 steps, a dark picture comes out underdone.
 - The exit code is 1 for a damaged picture, 2 for a wrong option or a file that can't be read, and
   3 if the output couldn't be written.

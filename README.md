@@ -75,6 +75,10 @@ gets the same answer to the last bit from src/fast/:
   rows around it, so they only meet twice in a round, and once more to revise the plan.
 - **The scheduler runs on those threads too** (planner.stet), with its sums in the same order.
 
+src/model/ says what a step does in exact arithmetic. Only proofs use it: the rules are proved of
+the model, and both versions are proved to follow it. So a change to the physics goes in all three.
+`stet doc FILE --code` prints a file without its proofs.
+
 ## Speed
 Six cooks of 90,000 steps took from 1.0 to 1.6 s on four shared cores with AVX-512, depending on how
 busy the host was, and peaked at 2.8 MB. The plain version took 7.8 to 8.9 s on one core, and peaked
@@ -83,26 +87,43 @@ long, and on one core about twice as long. It relies on fused multiply-adds, so 
 on an x86 processor from before AVX2.
 
 ## What's proved
-Of the code that the command runs:
-- Every task sits on exactly one core, and is counted there once. A cook ends with all 2,048.
-- No input can crash the PGM reader. That it reads the right pixels, and scaling them, are only
-  tested.
+These hold for the cook that the command runs, with any picture and any `--steps`. They hold for
+the plain cook too.
+- **Tasks.** Every task sits on exactly one core, and is counted there once. The tasks that are
+  dealt in a round add up to 2,048, and those are what the chip runs. When the round ends, each core
+  has just the tasks that it was dealt. (The fast cook moves them while the round is cooking.)
+- **Throttling.** A core that's over 230 °C does no work until it's down to 220 °C. Every other core
+  runs all the tasks that it has room for, and only running tasks add heat.
+- **Heat** put in equals heat stored plus heat lost, exactly. Each of the three is counted, and none
+  is worked out from the others.
+- **Temperature.** No cell is ever colder than the room, or hotter than 236 °C.
+- **Browning.** In each step, a cell browns by the square of how far its own batter is above 120 °C,
+  rounded down to 16ths of a degree, and by nothing else. So it never gets paler, and cooler batter
+  doesn't brown.
+- **Exactness.** The fast cook's floats give just what whole numbers would. The ledger and the
+  browning fit in 64 bits, even after 10 billion steps with every core flat out.
 
-Of the plain version, which the command's cook is only tested to match:
-- Migration gives each core just the number of tasks that it was dealt.
-- In each step, a core that's over its limit runs no task, and nor does one that has yet to cool.
-  Every other core runs all the tasks that it has room for. Only running tasks add heat.
-- Heat put in equals heat stored plus heat lost, exactly.
-- A step of cooking never takes away any of a cell's browning.
+No input can crash the code that reads a PGM picture and scales it, short of using up the memory.
+
+Where the proofs stop:
+- They're about the meal that a cook returns. That it does return, and doesn't panic or hang, is
+  only tested, and so is printing it.
+- They hold for any plan, so they don't say that the scheduler's is a good one.
+- They take the conductances and the pancake's outline from the same constants as the code.
+- The prover can't show that a float's rounding is exact. So the compiler tries every whole number
+  up to 2^24 and every heat that a cell can have, and the proofs build on that (src/fast/exact.stet).
+- They treat the four threads as if they took turns, which Stet guarantees gives the same result.
 
 ## What's only tested
-- The fast cook gives exactly the plain one's pancake, figures and placement of tasks. That's tried
-  on whole cooks and on each part, and the scripts in test/ and slow/ try it on real threads.
-- In the fast cook, heat put in equals heat stored plus heat lost. Each of the three is counted.
+- The fast cook makes the plain one's plans and moves the same tasks, and so gives exactly the same
+  meal. That's tried on whole cooks and on each part, and the scripts in test/ and slow/ try it on
+  real threads.
+- The counts of moves and of throttlings, and the peak temperature that's printed.
 - Heat spreads as it does in a plain floating-point model, and the forecast matches the chip.
-- The browning curve, the scaling of pictures, the made-up pictures and the drawing.
-- The pancake looks like its picture, the printed error matches the pancake that's drawn, and a
-  cook takes seconds at most. The scripts in test/ check these on the built program.
-
-It's checked at run time, in every round, that each core has the tasks that it was dealt, and that
-no cell is colder than the room or hotter than 236 °C.
+- The PGM reader gets the right pixels, with or without a copy, and refuses a damaged picture.
+- The scaling of pictures, the made-up pictures and the drawing, where a darker shade never looks
+  paler in true colour or in 256 colours.
+- The pancake looks like its picture, and the printed error matches the pancake that's drawn. The
+  scripts in test/ check these on the built program.
+- The usual cook takes under a second. Only `stet test --thorough --scripts` checks that, since it
+  optimizes the program.
