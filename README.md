@@ -100,8 +100,8 @@ the plain cook too.
 - **Browning.** In each step, a cell browns by the square of how far its own batter is above 120 °C,
   rounded down to 16ths of a degree, and by nothing else. So it never gets paler, and cooler batter
   doesn't brown.
-- **Exactness.** The fast cook's floats give just what whole numbers would. The ledger and the
-  browning fit in 64 bits, even after 10 billion steps with every core flat out.
+- **Exactness.** The fast cook's floats give just the heat and the browning that whole numbers
+  would. The totals fit in 64 bits, even after 10 billion steps with every core flat out.
 
 No input can crash the code that reads a PGM picture and scales it, short of using up the memory.
 
@@ -111,7 +111,8 @@ Where the proofs stop:
 - They hold for any plan, so they don't say that the scheduler's is a good one.
 - They take the conductances and the pancake's outline from the same constants as the code.
 - The prover can't show that a float's rounding is exact. So the compiler tries every whole number
-  up to 2^24 and every heat that a cell can have, and the proofs build on that (src/fast/exact.stet).
+  up to 2^24, and every heat that a cell can have, and the proofs build on what it finds
+  (src/fast/exact.stet).
 - They treat the four threads as if they took turns, which Stet guarantees gives the same result.
 
 ## What's only tested
