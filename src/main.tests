@@ -37,3 +37,10 @@ test "each mistake has its message and its exit code" with scenarios {
     expect run_command("black.pgm --seed 1").stderr.contains("a picture or --seed, but not both")
   })
 }
+
+test "the peak that's printed counts the last step's heat" with scenarios {
+  with_tool(() => {
+    // The spare tasks keep a corner flat out, which warms it by over 5 °C in a step.
+    expect run_command("--seed 1 --steps 1").stdout.contains("and peaked at 25 °C")
+  })
+}
