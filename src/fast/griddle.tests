@@ -3,9 +3,10 @@ import /src/chip { Chip }
 import /src/grid { core_count, cores_across }
 import /src/pancake { Pancake }
 
-// Cooks each round on a griddle and on a plain chip, and expects them to agree on everything.
+// Cooks each round on a griddle and on a plain chip, and expects them to agree on everything. Their
+// peak has to be the most heat that any cell has had after any step.
 fn compare(rounds: Int, loads_for: fn(Int) -> ([Size; core_count], Size)) -> Figures {
-  var griddle = Griddle.new(), plain = Chip.new(), plain_pancake = Pancake.new()
+  var griddle = Griddle.new(), plain = Chip.new(), plain_pancake = Pancake.new(), hottest = 0
   for round in 0..rounds {
     (loads, steps) = loads_for(round)
     var movers: Movers = [none, none, none, none], visits = [0; band.count]
@@ -24,8 +25,10 @@ fn compare(rounds: Int, loads_for: fn(Int) -> ([Size; core_count], Size)) -> Fig
     for _ in 0..steps {
       plain.step(loads)
       plain_pancake.brown(plain.heat.batter())
+      for warmth in plain.heat.chip() { hottest = max(hottest, Int(warmth)) }
     }
 
+    expect plain.figures().peak == hottest
     expect griddle.figures() == plain.figures()
     expect griddle.batter()[..] == plain.heat.batter()
     expect griddle.shades() == plain_pancake.shades()
