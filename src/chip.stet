@@ -26,7 +26,7 @@ pub type Chip {
   pub readonly is_throttled: [Bool; core_count] = [false; core_count],
   // How many tasks each core ran in the latest step.
   pub readonly running: [Running; core_count] = [0; core_count],
-  // How many times a core has gone over its limit, and the hottest that one has been.
+  // How many times a core has been throttled, and the hottest that one has been as a step began.
   pub readonly trips: Int = 0,
   pub readonly peak: Int = 0,
 }
@@ -68,11 +68,18 @@ pub fn Chip.figures(self) -> Figures {
 
   Figures {
     trips: @trips,
-    peak: @peak,
+    peak: peak_with(@heat.chip(), @peak),
     put_in: @heat.put_in,
     stored: @heat.stored(),
     lost: @heat.lost,
   }
+}
+
+// The sensors are read as a step begins, so their peak leaves out the cells as they are now.
+pub fn peak_with(cells: [Warmth], sensed: Int) -> Int {
+  var peak = sensed
+  for warmth in cells { peak = max(peak, Int(warmth)) }
+  peak
 }
 
 // Runs one heat step, with `loads[core]` tasks on each core.

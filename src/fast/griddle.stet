@@ -218,7 +218,7 @@ pub fn Griddle.figures(self) -> Figures {
   proof cells.list_adds_up(@model.batter, over, side)
   Figures {
     trips: @bands.sum(part => part.trips.sum()),
-    peak: level.to_heat(@peak()),
+    peak: chip.peak_with(under, level.to_heat(@peak())),
     put_in,
     stored: under.sum(warmth => Int(warmth)) + over.sum(warmth => Int(warmth)),
     lost,
