@@ -1,6 +1,7 @@
 #!/usr/bin/env python3
 """Pipes in far more than the picture, and expects the built program to stop reading."""
 import os
+import random
 import subprocess
 
 COMMAND = [os.environ["PROGRAM"], "-", "--steps", "0"]
@@ -30,3 +31,21 @@ def check(start, filler):
 FRAME = b"P5 2 2 255\n\x00\xff\x80\x40"
 assert check(b"\0\0", b"\0") == 1
 assert check(FRAME, FRAME) == 0
+
+# Any form and size of picture, whole or damaged anywhere, with anything after it.
+draw = random.Random(0)
+codes = set()
+for _ in range(60):
+    width, height = draw.choices([1, 7, 200], k=2)
+    white = draw.choice([9, 200, 60000])
+    pixels = [draw.randint(0, white) for _ in range(width * height)]
+    as_text, at = draw.random() < 0.5, draw.choice([None, draw.randrange(len(pixels))])
+    if at is not None:
+        pixels[at] = white + 1
+    header = [b"P2" if as_text else b"P5", b"%d" % width, b"%d" % height, b"%d" % white]
+    if draw.random() < 0.25:
+        header[draw.randrange(4)] = draw.choice([b"0", b"x"])
+    samples = (b"%d " % p if as_text else p.to_bytes(1 + (white > 255), "big") for p in pixels)
+    picture = b" ".join(header) + b"\n" + b"".join(samples)
+    codes.add(check(picture, draw.choice([picture, b"\0", b" ", b"7", b"#", draw.randbytes(99)])))
+assert codes == {0, 1}
