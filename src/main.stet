@@ -6,6 +6,7 @@ import unix { Terminal }
 import ./doodle
 import ./kitchen { Steps }
 import ./pgm
+import ./picture { Shades }
 import ./report { Order, Screen }
 
 // Browns a picture into a pancake, by moving busy tasks around the chip that it's cooking on.
@@ -20,10 +21,18 @@ Options is cli.Cli { picture as "PICTURE" }
 // A seed that's chosen for the user is short, so that it's easy to type again.
 const short_seeds = 100_000
 
+fn read_picture(file: cli.FileOrDash) -> Shades {
+  var intake = pgm.Intake.new()
+  for piece in io.reader_or_stdin(file.path()) {
+    if intake.add(piece) is some(shades) { return shades }
+  }
+
+  intake.finish()
+}
+
 fn take_order(options: Options) -> Order {
   if options.picture is some(file) {
-    bytes = io.reader_or_stdin(file.path()).read_all()
-    return Order { title: "The picture", wanted: pgm.read_shades(bytes) }
+    return Order { title: "The picture", wanted: read_picture(file) }
   }
 
   seed = options.seed else u64(Random.below(short_seeds))

@@ -61,3 +61,36 @@ test "a picture that's one pixel wide or high is fitted too" {
   shades = read_shades(concat(["P5 {width} {height} 255\n", List.filled(5000, u8(0))]))
   expect shades.count(shade => shade > 0.0) == 2 * grid.side
 }
+
+type Outcome = shades(Shades) | refused(Problem)
+
+fn outcome_of(attempt: fn() -> Shades fails Problem) -> Outcome {
+  :shades(attempt() catch problem { return :refused(problem) })
+}
+
+fn read_in_pieces(pieces: [[u8]]) -> Shades {
+  var intake = Intake.new()
+  for piece in pieces {
+    if intake.add(piece) is some(shades) { return shades }
+  }
+
+  intake.finish()
+}
+
+test "a file gets the same answer wherever it's split, even inside a number" {
+  bytes: [u8] = each(
+    "P2 02 01 0255 12 200",
+    "P2 1 1 255#c\n2550",
+    "P2 1 1 9 10x",
+    "P2 2 1 9 1",
+    "P5 2 1 255# white\n12345",
+    "P5 1 1 65535 123",
+    "P5 1 1 655350 12",
+    "P6",
+  )
+
+  whole = outcome_of(() => read_shades(bytes))
+  for at in 0..=bytes.size {
+    expect outcome_of(() => read_in_pieces([bytes[..at], bytes[at..]])) == whole
+  }
+}
