@@ -3,6 +3,16 @@
 ## Open questions
 - The spec doesn't say whether tasks may share a core. Here they may, and that is how the scheduler
   eases off: it can't stop a task, so it piles the spare ones on the chip's bare corners.
+- Should a P5 picture with extra bytes be refused? The format allows one blank after the header, and
+  more pictures after the last pixel. So a header that ends in CR LF, or in a comment line, has its
+  extra bytes cooked as pixels with no warning: the picture is shifted, and a 16-bit one can be
+  garbled. The alternative is to refuse anything after the pixels but another picture.
+- Should `--steps` stop well short of 10 billion? Very long cooks get worse, and scorch at the rim.
+  An even grey's error is 0.5% at 30,000 steps, 1.7% at 10 million and 4.0% at 100 million. The spec
+  only asks for tens of thousands. The alternative is a lower limit, or a scheduler that's tuned for
+  long cooks.
+- Should detail that's finer than a core be blurred before it's cooked? It isn't now, so a chessboard
+  of single cells comes out too dark, with an error of 53.5% where an even pancake gets 50%.
 
 ## Rules that must always hold
 1. Every task sits on exactly one core. Moving tasks never loses one or makes a second copy.
@@ -24,8 +34,11 @@
   pancake is below. A pipe, `NO_COLOR` or a terminal with under 256 colours gets plain characters.
 - A made-up picture is a cat, a panda, a smiley, a flower or a fish. Its seed is printed above it.
   Giving both a picture and `--seed` is refused.
-- Anything after a PGM picture's last pixel is ignored.
+- Anything after a PGM picture's last pixel is ignored, even if it never ends. Reading stops at
+  about twice the length of the picture, or of the part that shows that it's damaged. That much is
+  held in memory, and a pipe that stays open is waited on until it has sent that much.
+- The peak temperature is the hottest that any core was after any step, rounded down.
 - `--steps` goes from 0 to 10 billion, which keeps the heat ledger and the browning within 64 bits.
-  Under about 5,000 steps, a dark picture comes out underdone.
+  A black picture comes out underdone in under 10,000 steps, and a mid-grey one in under 5,000.
 - The exit code is 1 for a damaged picture, 2 for a wrong option or a file that can't be read, and
   3 if the output couldn't be written.

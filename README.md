@@ -109,7 +109,8 @@ Where the proofs stop:
 - They're about the meal that a cook returns. That it does return, and doesn't panic or hang, is
   only tested, and so is printing it.
 - They hold for any plan, so they don't say that the scheduler's is a good one.
-- They take the conductances and the pancake's outline from the same constants as the code.
+- They share some definitions with the code, so they wouldn't catch a mistake in those: the
+  conductances, a task's heat, the pancake's outline, and how much browning makes each shade.
 - The prover can't show that a float's rounding is exact. So the compiler tries every whole number
   up to 2^24, and every heat that a cell can have, and the proofs build on what it finds
   (src/fast/exact.stet).
@@ -121,7 +122,8 @@ Where the proofs stop:
   real threads.
 - The counts of moves and of throttlings, and the peak temperature that's printed.
 - Heat spreads as it does in a plain floating-point model, and the forecast matches the chip.
-- The PGM reader gets the right pixels, with or without a copy, and refuses a damaged picture.
+- The PGM reader gets the right pixels, with or without a copy and however the file arrives. It
+  refuses a damaged picture, and stops reading soon after it has its answer.
 - The scaling of pictures, the made-up pictures and the drawing, where a darker shade never looks
   paler in true colour or in 256 colours.
 - The pancake looks like its picture, and the printed error matches the pancake that's drawn. The
