@@ -34,9 +34,9 @@
   pancake is below. A pipe, `NO_COLOR` or a terminal with under 256 colours gets plain characters.
 - A made-up picture is a cat, a panda, a smiley, a flower or a fish. Its seed is printed above it.
   Giving both a picture and `--seed` is refused.
-- Anything after a PGM picture's last pixel is ignored, even if it never ends. Reading stops at
-  about twice the length of the picture, or of the part that shows that it's damaged. That much is
-  held in memory, and a pipe that stays open is waited on until it has sent that much.
+- Anything after a PGM picture's last pixel is ignored, even if it never ends. Reading stops at a
+  damaged header, or by about twice the length that the picture should have. That much may be held
+  in memory, and waited for if it comes through a pipe that stays open.
 - The peak temperature is the hottest that any core was after any step, rounded down.
 - `--steps` goes from 0 to 10 billion, which keeps the heat ledger and the browning within 64 bits.
   A black picture comes out underdone in under 10,000 steps, and a mid-grey one in under 5,000.
