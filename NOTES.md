@@ -1,18 +1,7 @@
 # Notes
 
 ## Open questions
-- The spec doesn't say whether tasks may share a core. Here they may, and that is how the scheduler
-  eases off: it can't stop a task, so it piles the spare ones on the chip's bare corners.
-- Should a P5 picture with extra bytes be refused? The format allows one blank after the header, and
-  more pictures after the last pixel. So a header that ends in CR LF, or in a comment line, has its
-  extra bytes cooked as pixels with no warning: the picture is shifted, and a 16-bit one can be
-  garbled. The alternative is to refuse anything after the pixels but another picture.
-- Should `--steps` stop well short of 10 billion? Very long cooks get worse, and scorch at the rim.
-  An even grey's error is 0.5% at 30,000 steps, 1.7% at 10 million and 4.0% at 100 million. The spec
-  only asks for tens of thousands. The alternative is a lower limit, or a scheduler that's tuned for
-  long cooks.
-- Should detail that's finer than a core be blurred before it's cooked? It isn't now, so a chessboard
-  of single cells comes out too dark, with an error of 53.5% where an even pancake gets 50%.
+None.
 
 ## Rules that must always hold
 1. Every task sits on exactly one core. Moving tasks never loses one or makes a second copy.
@@ -21,11 +10,19 @@
 4. The pancake is browned by the chip's heat alone, and never gets paler.
 5. The pancake looks like the picture, and the error that's printed is that pancake's error.
 6. A damaged picture is refused with a reason. It never crashes the command.
-7. Tens of thousands of heat steps finish in seconds.
+7. Tens of thousands of heat steps finish in seconds, apart from an animation's pauses.
 8. The command's cook gives exactly what `plain_cook` does, on any number of threads.
 9. No cell is colder than the room, or hotter than 236 °C.
+10. Watching never changes the cook. The report is byte for byte what it is without `--watch`.
+11. A frame shows the true state at its step, even in mid-round, for any `--watch` and on any number
+    of threads.
+12. In every frame, running, queued and stalled add up to 2,048, no throttled core's task is
+    running, and heat put in equals heat stored plus heat lost.
 
 ## Other rules
+- Tasks may share a core. The scheduler can't stop a task, so that is how it eases off.
+- A P5 picture is read as its format says, with one blank after the header. So a header that ends in
+  CR LF, or in a comment line, has its extra bytes cooked as pixels, with no warning.
 - A picture of any size is scaled so that its longer side spans the pancake, and is centred on
   white. The pancake is round, so the corners are cut off, and don't count toward the error.
 - White is unbrowned batter and black is the darkest brown. Batter can burn past that, which counts
@@ -40,5 +37,15 @@
 - The peak temperature is the hottest that any core was after any step, rounded down.
 - `--steps` goes from 0 to 10 billion, which keeps the heat ledger and the browning within 64 bits.
   A black picture comes out underdone in under 10,000 steps, and a mid-grey one in under 5,000.
+- `--watch N` takes 1 to 10 billion. There's a frame after every Nth step and after the last, and
+  then the report. `--steps 0` has no frames.
+- A frame's moves are those made for its own step and earlier ones, and not for the next.
+- Where the report is in plain characters, so are the frames, and they don't pause. No line ends in
+  a space.
+- On a colour terminal, each frame replaces the last and stays a tenth of a second. A frame leaves
+  out what doesn't fit, and never wraps or scrolls. A window of 80 by 24 has at least the step, two
+  maps, the key, Work and Hot. Ctrl-C leaves the terminal as usable as before.
+- Each frame is written as soon as it's reached, and memory doesn't grow with their number. The cook
+  stops at the first frame that can't be written.
 - The exit code is 1 for a damaged picture, 2 for a wrong option or a file that can't be read, and
-  3 if the output couldn't be written.
+  3 if the output couldn't be written. A closed pipe ends the command quietly, with 141.
