@@ -4,7 +4,7 @@ import ./fast/band
 import ./fast/dealing
 import ./fast/griddle { Griddle }
 import ./fast/mover { Mover, Movers }
-import ./fast/planner { Planner }
+import ./fast/planner { Outlooks, Planner }
 import ./grid { cell_count, side }
 import ./heat { Warmth }
 import ./model/cells
@@ -59,7 +59,94 @@ pub proof fn totals_fit(schedule: [Loads]) {
   cells.rows_are_bounded(cooked.put_in, side, schedule.size * state.most_power)
 }
 
-// The claims tie the meal to the model, so the rules in model/state.stet hold for it.
+// A cook that's under way. It can stop after any step, even in mid-round, and go on as if it
+// hadn't.
+pub type Kitchen {
+  pub readonly steps: Steps,
+  // How many of those steps are done.
+  pub readonly step: Steps,
+  outlooks: Outlooks,
+  plans: Planner,
+  griddle: Griddle,
+  movers: Movers,
+  done: ProofOnly<Schedule>,
+}
+  claim @done.steps.size == @step and @step <= @steps
+  claim every loads in @done.steps { loads.sum() == task_count }
+  claim @griddle.model == state.cooked(@done.steps) and @griddle.is_counted()
+  claim mover.all_have(@movers, task_count)
+  claim @movers[0] is some(top)
+    and (@done.steps.last() else top.placement.loads) == top.placement.loads
+  claim @step % steps_per_round == 0 or dealing.is_dealt(@plans.shares, task_count)
+
+pub fn Kitchen.new(wanted: Shades, steps: Steps) -> Kitchen {
+  claim result.steps == steps and result.step == 0
+
+  Kitchen {
+    steps,
+    step: 0,
+    outlooks: planner.outlooks(wanted, steps),
+    plans: Planner.new(),
+    griddle: Griddle.new(),
+    // The top band has only one neighbour, so its thread has the time to move the tasks.
+    movers: [Box.of(Mover.new(task_count)), none, none, none],
+    done: proof_only(Schedule { steps: [] }),
+  }
+}
+
+pub fn Kitchen.cook_until(edit self, stop: Steps) {
+  require @step <= stop <= @steps
+  claim @step == stop and @steps == old @steps
+
+  while @step < stop {
+    @cook_in_round(min(stop, (@step + 1).round_up(steps_per_round)))
+  }
+}
+
+// Cooks a round, or a part of one. The scheduler mustn't notice a stop, so it only plans as a round
+// begins, and only appraises the pancake as one ends.
+fn Kitchen.cook_in_round(edit self, stop: Steps) {
+  require @step < stop <= @steps
+  claim @step == stop and @steps == old @steps
+
+  if @step % steps_per_round == 0 { @plans.revise(@outlooks, task_count) }
+  (steps, steps_left) = (stop - @step, @steps - stop)
+  plan = @plans.plan
+  @griddle.cook(
+    @plans.shares,
+    proof_only(task_count),
+    steps,
+    edit @movers,
+    edit @outlooks,
+    (edit outlook, number, doses, batter) => {
+      if stop % steps_per_round == 0 { outlook.appraise(number, plan, doses, batter, steps_left) }
+    },
+  )
+
+  proof dealing.quotas_are_the_shares(@plans.shares, task_count)
+  @step = stop
+  @done = proof_only(
+    Schedule { steps: state.extended(@done.steps, dealing.quotas_of(@plans.shares), steps) }
+  )
+}
+
+// The meal so far. The claims tie it to the model, so the rules in model/state.stet hold for it.
+pub fn Kitchen.meal(self) -> Meal {
+  claim result.is_cooked_by(@done)
+  claim result.figures.put_in == result.figures.stored + result.figures.lost
+  claim every warmth in result.batter { warmth <= chip.most_heat }
+  claim result.placement.homes.size == task_count
+
+  top = @movers[0] else panic("the top band keeps the tasks")
+  Meal {
+    shades: @griddle.shades(),
+    batter: @griddle.batter(),
+    figures: @griddle.figures(),
+    placement: top.placement,
+    migrations: top.migrations,
+  }
+}
+
 pub fn cook(wanted: Shades, steps: Steps) -> Meal {
   tested claim same as plain_cook
   claim any schedule: Schedule {
@@ -70,62 +157,27 @@ pub fn cook(wanted: Shades, steps: Steps) -> Meal {
   claim every warmth in result.batter { warmth <= chip.most_heat }
   claim result.placement.homes.size == task_count
 
-  var outlooks = planner.outlooks(wanted, steps), plans = Planner.new()
-  var griddle = Griddle.new(), steps_left = steps
-
-  // The top band has only one neighbour, so its thread has the time to move the tasks.
-  var movers: Movers = [Box.of(Mover.new(task_count)), none, none, none]
-  spec var done = Schedule { steps: [] }
-  while steps_left > 0 {
-    invariant every loads in done.steps { loads.sum() == task_count }
-    invariant movers[0] is some(top)
-      and (done.steps.last() else top.placement.loads) == top.placement.loads
-    invariant griddle.model == state.cooked(done.steps) and griddle.is_counted()
-
-    plans.revise(outlooks, task_count)
-    round = min(steps_per_round, steps_left)
-    steps_left -= round
-    griddle.cook(
-      plans.shares,
-      proof_only(task_count),
-      round,
-      edit movers,
-      edit outlooks,
-      (edit outlook, number, doses, batter) => {
-        outlook.appraise(number, plans.plan, doses, batter, steps_left)
-      },
-    )
-
-    proof dealing.quotas_are_the_shares(plans.shares, task_count)
-    spec done = Schedule {
-      steps: state.extended(done.steps, dealing.quotas_of(plans.shares), round),
-    }
-  }
-
-  top = movers[0] else panic("the top band keeps the tasks")
-  meal = Meal {
-    shades: griddle.shades(),
-    batter: griddle.batter(),
-    figures: griddle.figures(),
-    placement: top.placement,
-    migrations: top.migrations,
-  }
-
-  meal
+  var kitchen = Kitchen.new(wanted, steps)
+  kitchen.cook_until(steps)
+  kitchen.meal()
 }
 
-// This says what a cook is. The command runs `cook`, which has to give exactly the same meal.
-fn plain_cook(wanted: Shades, steps: Steps) -> Meal {
+fn plain_cook(wanted: Shades, steps: Steps) -> Meal { plain_cook_until(wanted, steps, steps) }
+
+// This says what a cook is, up to any of its steps. The command runs a Kitchen, which has to give
+// exactly the same meal.
+fn plain_cook_until(wanted: Shades, steps: Steps, stop: Steps) -> Meal {
+  require stop <= steps
   claim result.placement.homes.size == task_count
   claim any schedule: Schedule {
-    schedule.steps.size == steps and result.is_cooked_by(schedule)
+    schedule.steps.size == stop and result.is_cooked_by(schedule)
   }
 
   var scheduler = Scheduler.new(wanted, task_count), dealer = Dealer.new()
   var placement = Placement.new(task_count), migrations = 0
   var chip = Chip.new(), pancake = Pancake.new()
   spec var done = Schedule { steps: [] }
-  for step in 0..steps {
+  for step in 0..stop {
     invariant every loads in done.steps { loads.sum() == task_count }
     invariant (done.steps.last() else placement.loads) == placement.loads
     invariant chip.follows(state.cooked(done.steps))

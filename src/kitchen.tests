@@ -40,3 +40,25 @@ test "and so it does for a speckled picture of any darkness" (seed: u64) {
   for edit shade in wanted { shade = F32(darkest * rng.float()) }
   expect cook(wanted, steps) == plain_cook(wanted, steps)
 }
+
+test "a kitchen that stops at and around a round's ends has the plain meal at each stop" {
+  set_time_limit(120s)
+  wanted = doodle.make_up(1).shades
+  var kitchen = Kitchen.new(wanted, 110)
+  for stop in [0, 1, 13, 24, 25, 25, 26, 50, 77, 110] {
+    kitchen.cook_until(stop)
+    expect kitchen.meal() == plain_cook_until(wanted, 110, stop)
+  }
+}
+
+test "stopping anywhere, however often, doesn't change the meal" (seed: u64) {
+  set_time_limit(120s)
+  var rng = random.new(seed)
+  (wanted, steps, longest) = (doodle.make_up(seed).shades, rng.below(150), 1 + rng.below(40))
+  var kitchen = Kitchen.new(wanted, steps)
+  while kitchen.step < steps {
+    kitchen.cook_until(min(kitchen.step + 1 + rng.below(longest), steps))
+  }
+
+  expect kitchen.meal() == cook(wanted, steps)
+}
