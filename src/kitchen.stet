@@ -5,7 +5,7 @@ import ./fast/dealing
 import ./fast/griddle { Griddle }
 import ./fast/mover { Mover, Movers }
 import ./fast/planner { Outlooks, Planner }
-import ./grid { cell_count, side }
+import ./grid { cell_count, core_count, side }
 import ./heat { Warmth }
 import ./model/cells
 import ./model/state { Loads, State }
@@ -26,6 +26,9 @@ pub type Steps = Int where 0 <= it <= most_steps
 pub data Meal {
   shades: Shades,
   batter: [Warmth; cell_count],
+  chip: [Warmth; cell_count],
+  // Whether each core was throttled during the latest step.
+  is_throttled: [Bool; core_count],
   figures: Figures,
   placement: Placement,
   migrations: Int,
@@ -42,6 +45,8 @@ spec fn Meal.is_cooked_by(self, schedule: Schedule) -> Bool {
     and (schedule.steps.last() else @placement.loads) == @placement.loads
     and @figures.has_ledger_of(model)
     and model.batter.is_listed_in(@batter)
+    and model.chip.is_listed_in(@chip)
+    and model.has_throttled(@is_throttled)
     and pancake.are_shades_of(@shades, model.doses)
 }
 
@@ -140,7 +145,9 @@ pub fn Kitchen.meal(self) -> Meal {
   top = @movers[0] else panic("the top band keeps the tasks")
   Meal {
     shades: @griddle.shades(),
-    batter: @griddle.batter(),
+    batter: @griddle.heat_in(:batter),
+    chip: @griddle.heat_in(:chip),
+    is_throttled: @griddle.throttled(),
     figures: @griddle.figures(),
     placement: top.placement,
     migrations: top.migrations,
@@ -195,9 +202,19 @@ fn plain_cook_until(wanted: Shades, steps: Steps, stop: Steps) -> Meal {
     spec done = Schedule { steps: done.steps + [placement.loads] }
   }
 
-  var batter: [Warmth; cell_count] = [0; cell_count]
-  batter.copy_from(chip.heat.batter())
-  meal = Meal { shades: pancake.shades(), batter, figures: chip.figures(), placement, migrations }
+  var over: [Warmth; cell_count] = [0; cell_count], under: [Warmth; cell_count] = [0; cell_count]
+  over.copy_from(chip.heat.batter())
+  under.copy_from(chip.heat.chip())
+  meal = Meal {
+    shades: pancake.shades(),
+    batter: over,
+    chip: under,
+    is_throttled: chip.is_throttled,
+    figures: chip.figures(),
+    placement,
+    migrations,
+  }
+
   prove meal.is_cooked_by(done)
   meal
 }

@@ -151,8 +151,11 @@ pub simd fn Band.cook(
   }
 
   // The ceiling covers the whole of an inner band, which then has nothing to learn from its
-  // sensors. A threshold that's left low does no harm, since the next reading is below it.
+  // sensors. Any of its cores that was throttled has cooled, and starts again.
   is_watched = not is_calm or number == 0 or number == count - 1 or ceiling > order.peak
+  if not is_watched {
+    for y in seams[number]..seams[number + 1] { @thresholds[y] = unthrottled }
+  }
 
   var put_in = [F32(0); lanes], lost = [F32(0); lanes], room = 0
   proof exact.conversion(0)
@@ -168,7 +171,11 @@ pub simd fn Band.cook(
       number,
       if is_calm { steps_left } else { 2 * steps_left },
     )
-    invariant are_set(@thresholds, so_far, number, if is_calm { 0 } else { steps_left })
+    invariant if is_watched or done > 0 {
+      are_set(@thresholds, so_far, number, if is_calm { 0 } else { steps_left })
+    }
+
+    invariant is_watched or are_released(@thresholds, number)
     invariant if is_calm { runs_freely(@power, loads, number, reach, is_watched) }
 
     // The floats that hold this stretch's doses and ledger stay small enough to be exact.

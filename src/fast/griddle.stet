@@ -1,7 +1,7 @@
 // The chip and the pancake on it, cooked in bands on several threads.
 import parallel
 import /src/chip { Figures }
-import /src/grid { cell_count, side }
+import /src/grid { cell_count, core_count, cores_across, side }
 import /src/heat { Warmth }
 import /src/model/cells { Cells }
 import /src/model/state { Loads, State }
@@ -172,13 +172,22 @@ pub fn Griddle.shades(self) -> Shades {
   shades
 }
 
-pub fn Griddle.batter(self) -> [Warmth; cell_count] {
-  claim @model.batter.is_listed_in(result)
+// Whether each core was throttled during the latest step.
+pub fn Griddle.throttled(self) -> [Bool; core_count] {
+  claim @model.has_throttled(result)
 
-  @heat_in(:batter)
+  var is_throttled = [false; core_count]
+  for core in 0..core_count {
+    (x, y) = (core % cores_across, core / cores_across)
+    place = band.places[2 * y]
+    thresholds = @posts[@latest][place.band].thresholds[place.row / 2]
+    is_throttled[core] = thresholds[x % 2][x / 2] == band.resume
+  }
+
+  is_throttled
 }
 
-fn Griddle.heat_in(self, layer: step.Layer) -> [Warmth; cell_count] {
+pub fn Griddle.heat_in(self, layer: step.Layer) -> [Warmth; cell_count] {
   claim @model.heat_in(layer).is_listed_in(result)
 
   spec modelled = @model.heat_in(layer)

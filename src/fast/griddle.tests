@@ -30,7 +30,9 @@ fn compare(rounds: Int, loads_for: fn(Int) -> ([Size; core_count], Size)) -> Fig
 
     expect plain.figures().peak == hottest
     expect griddle.figures() == plain.figures()
-    expect griddle.batter()[..] == plain.heat.batter()
+    expect griddle.heat_in(:batter)[..] == plain.heat.batter()
+    expect griddle.heat_in(:chip)[..] == plain.heat.chip()
+    expect griddle.throttled() == plain.is_throttled
     expect griddle.shades() == plain_pancake.shades()
   }
 
@@ -64,6 +66,25 @@ test "so does a calm one, where a single core heats up, throttles and cools" {
 
     (loads, 26)
   })
+}
+
+// The busy cores lose their tasks while they may be throttled. A step later their band can be calm,
+// and so not read its sensors.
+test "a core isn't left marked as throttled when its band turns calm" {
+  busy_steps = each(100..112)
+  figures = compare(8, round => {
+    var loads: [Size; core_count] = [0; core_count]
+    loads[0] = 100
+    for y in 11..13 {
+      for x in 15..17 {
+        loads[y * cores_across + x] = if round == 0 { 8 } else { 0 }
+      }
+    }
+
+    (loads, if round == 0 { busy_steps } else { 1 })
+  })
+
+  expect figures.trips > 0
 }
 
 test "the peak is found when it's in a calm inner band" {

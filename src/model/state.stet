@@ -47,6 +47,13 @@ pub spec fn State.was_throttled(self, y: Int, x: Int) -> Bool {
   @throttled.get(y * cores_across + x) else false
 }
 
+// The list says which cores were throttled in the latest step.
+pub spec fn State.has_throttled(self, is_throttled: [Bool; core_count]) -> Bool {
+  every core in 0..core_count {
+    is_throttled[core] == @was_throttled(core / cores_across, core % cores_across)
+  }
+}
+
 // Whether that core is throttled in the coming step.
 pub spec fn State.must_rest(self, y: Int, x: Int) -> Bool {
   @reading(y, x) > if @was_throttled(y, x) { chip.resume } else { chip.limit }

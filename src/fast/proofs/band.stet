@@ -96,13 +96,9 @@ spec fn is_near(y: Int, number: Number, margin: Int) -> Bool {
   seams[number] - margin <= y < seams[number + 1] + margin
 }
 
-// A core's threshold is the model's, unless the core is too cool for that to matter.
+// A core's threshold is the lower one just if the model has it throttled.
 spec fn is_threshold(threshold: F32, model: State, y: Int, x: Int) -> Bool {
-  if model.reading(y, x) > chip.resume {
-    threshold == if model.was_throttled(y, x) { resume } else { limit }
-  } else {
-    threshold == resume or threshold == limit
-  }
+  threshold == if model.was_throttled(y, x) { resume } else { limit }
 }
 
 spec fn is_set(thresholds: CoreRow, model: State, y: Int) -> Bool {
@@ -117,6 +113,10 @@ spec fn are_set(thresholds: CoreGrid, model: State, number: Number, margin: Int)
   every y in 0..cores_across {
     if is_near(y, number, margin) { is_set(thresholds[y], model, y) }
   }
+}
+
+spec fn are_released(thresholds: CoreGrid, number: Number) -> Bool {
+  every y in seams[number]..seams[number + 1] { identical(thresholds[y], unthrottled) }
 }
 
 spec fn is_demand(power: CoreRow, loads: Loads, y: Int) -> Bool {
@@ -286,7 +286,7 @@ proof fn stays_calm(
   require if is_watched {
     every y in seams[number]..seams[number + 1] { is_powered(power[y], model, loads, y) }
   } else {
-    0 < number < count - 1 and are_set(thresholds, model, number, 0)
+    0 < number < count - 1 and are_released(thresholds, number)
   }
 
   claim every y in 0..cores_across {
