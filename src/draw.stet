@@ -7,7 +7,7 @@ import ./picture { Shades }
 // The picture is drawn in greys, and the pancake in browns.
 pub type Ink = grey | brown
 
-const characters = ".:-=+*#%@"
+pub const characters = ".:-=+*#%@"
 const reset = "\x1b[0m"
 
 // These run from pale batter, at 0, to the darkest brown, at 1. The last two are burnt.
@@ -34,7 +34,7 @@ pub fn disc(shades: Shades, ink: Ink, support: ColorSupport) -> List<Text> {
       upper = shade_at(shades, 2 * row * side + x)
       lower = shade_at(shades, (2 * row + 1) * side + x)
       match support {
-        :plain | :no_color | :ansi16 => line.add(character(upper, lower))
+        :plain | :no_color | :ansi16 => line.push(character(upper, lower))
         :ansi256 =>
           line.add(block(upper.map(s => indexed(s, ink)), lower.map(s => indexed(s, ink))))
         :true_color => line.add(block(upper.map(s => rgb(s, ink)), lower.map(s => rgb(s, ink))))
@@ -49,11 +49,12 @@ fn shade_at(shades: Shades, cell: Cell) -> F32? {
   if grid.has_batter[cell] { shades[cell] } else { none }
 }
 
-fn character(upper: F32?, lower: F32?) -> Str {
-  first = (upper else lower) else return " "
-  at = nearest((first + (lower else first)) / 2.0, characters.size)
-  characters[at..at + 1]
+fn character(upper: F32?, lower: F32?) -> u8 {
+  first = (upper else lower) else return ' '
+  character_for((first + (lower else first)) / 2.0)
 }
+
+pub fn character_for(shade: F32) -> u8 { characters[nearest(shade, characters.size)] }
 
 // A half with no colour keeps the terminal's own background.
 fn block(upper: Text?, lower: Text?) -> Text {

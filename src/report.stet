@@ -10,7 +10,7 @@ import ./picture { Shades }
 pub data Order { title: Text, wanted: Shades }
 pub data Screen { support: ColorSupport, columns: Int }
 
-const gap = "  "
+pub const gap = "  "
 
 pub fn text(order: Order, meal: Meal, screen: Screen) -> Text {
   cooked = meal.shades
@@ -22,11 +22,12 @@ pub fn text(order: Order, meal: Meal, screen: Screen) -> Text {
     before + [""] + after
   }
 
-  lines = drawing + [""] + figures(meal) + [score(cooked, order.wanted)]
-  lines.map(line => "{line.trim_end()}\n").join("")
+  join_lines(drawing + [""] + figures(meal, order.wanted))
 }
 
-fn figures(meal: Meal) -> List<Text> {
+pub fn join_lines(lines: [Text]) -> Text { lines.map(line => "{line.trim_end()}\n").join("") }
+
+pub fn figures(meal: Meal, wanted: Shades) -> List<Text> {
   tasks = meal.placement.loads.sum().with_commas()
   moves = meal.migrations.with_commas()
   trips = meal.figures.trips.with_commas()
@@ -37,6 +38,7 @@ fn figures(meal: Meal) -> List<Text> {
     "Tasks  {tasks} on {core_count.with_commas()} cores, moved {moves} times",
     "Cores  throttled {trips} times, and peaked at {heat.to_celsius(meal.figures.peak)} °C",
     "Heat   {put_in} put in = {stored} stored + {lost} lost",
+    score(meal.shades, wanted),
   ]
 }
 

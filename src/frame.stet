@@ -1,0 +1,89 @@
+// What a watcher is shown of a cook after one step, and how that looks in plain characters.
+import ./chip
+import ./draw
+import ./grid { Core, core_count, cores_across }
+import ./heat
+import ./kitchen { Meal }
+import ./picture { Shades }
+import ./report
+import ./work
+
+pub data Frame { step: Int, steps: Int, wanted: Shades, meal: Meal }
+
+// The maps, from left to right.
+pub table View | title: Str {
+  tasks        | "Tasks"
+  heat         | "Heat"
+  pancake      | "Pancake"
+}
+
+// From 0 to 8 is that many tasks, and the last is for any more.
+pub type Crowding = Int where 0 <= it <= chip.slots + 1
+
+// These go up from room temperature, and the last has no top.
+pub const heat_bands = 9
+pub const degrees_per_band = 25
+pub type HeatBand = Int where 0 <= it < heat_bands
+
+// This is none if the core was throttled, whatever it holds.
+pub fn Frame.crowding(self, core: Core) -> Crowding? {
+  if @meal.is_throttled[core] { none } else { min(@meal.placement.loads[core], chip.slots + 1) }
+}
+
+pub fn Frame.heat_band(self, core: Core) -> HeatBand {
+  var hottest = 0
+  for cell in grid.cells_over(core) { hottest = max(hottest, Int(@meal.chip[cell])) }
+  min(hottest / (degrees_per_band * heat.per_degree), heat_bands - 1)
+}
+
+// The mean shade of the batter over the core, if there is any.
+pub fn Frame.shade(self, core: Core) -> F32? {
+  var total = 0.0, count = 0
+  for cell in grid.cells_over(core) {
+    if grid.has_batter[cell] {
+      (total, count) = (total + F64(@meal.shades[cell]), count + 1)
+    }
+  }
+
+  if count == 0 { none } else { F32(total / F64(count)) }
+}
+
+pub fn Frame.heading(self) -> Text { "Step {@step.with_commas()} of {@steps.with_commas()}" }
+
+// The Work and Hot lines.
+pub fn Frame.activity(self) -> List<Text> {
+  tasks = work.count(@meal.placement.loads, @meal.is_throttled)
+  var throttled = 0, covered = 0
+  for core in 0..core_count {
+    if not @meal.is_throttled[core] { continue }
+    throttled += 1
+    covered += Int(grid.cells_over(core).any(cell => grid.has_batter[cell]))
+  }
+
+  (running, queued) = (tasks.running.with_commas(), tasks.queued.with_commas())
+  [
+    "Work   {running} running + {queued} queued + {tasks.stalled.with_commas()} stalled",
+    "Hot    {throttled.with_commas()} throttled, {covered.with_commas()} under batter",
+  ]
+}
+
+pub fn Frame.plain_text(self) -> Text {
+  titles = View.all.map(view => view.title.pad_end(cores_across)).join(report.gap)
+  maps = List.filled_by(cores_across, y => View.all.map(view => @row(view, y)).join(report.gap))
+  report.join_lines(
+    [@heading(), titles] + maps + @activity() + report.figures(@meal, @wanted) + [""]
+  )
+}
+
+fn Frame.row(self, view: View, y: Int) -> Text {
+  var line = ""
+  for core in y * cores_across..(y + 1) * cores_across {
+    line.push(match view {
+      :tasks => if @crowding(core) is some(tasks) { ".12345678+"[tasks] } else { 'X' }
+      :heat => draw.characters[@heat_band(core)]
+      :pancake => if @shade(core) is some(shade) { draw.character_for(shade) } else { ' ' }
+    })
+  }
+
+  line
+}
