@@ -3,12 +3,16 @@ import ./chip
 import ./draw
 import ./grid { Core, core_count, cores_across }
 import ./heat
-import ./kitchen { Meal }
+import ./kitchen { Kitchen, Meal }
 import ./picture { Shades }
 import ./report
 import ./work
 
 pub data Frame { step: Int, steps: Int, wanted: Shades, meal: Meal }
+
+pub fn Frame.of(cooking: Kitchen, wanted: Shades) -> Frame {
+  Frame { step: cooking.step, steps: cooking.steps, wanted, meal: cooking.meal() }
+}
 
 // The maps, from left to right.
 pub table View | title: Str {

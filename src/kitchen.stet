@@ -20,7 +20,7 @@ pub const task_count = 2048
 
 const steps_per_round = 25
 
-const most_steps = 10_000_000_000
+pub const most_steps = 10_000_000_000
 pub type Steps = Int where 0 <= it <= most_steps
 
 pub data Meal {

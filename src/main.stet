@@ -1,4 +1,4 @@
-// pancake [PICTURE | --seed N] [--steps N]
+// pancake [PICTURE | --seed N] [--steps N] [--watch N]
 import cli
 import io
 import terminal
@@ -8,12 +8,14 @@ import ./kitchen { Steps }
 import ./pgm
 import ./picture { Shades }
 import ./report { Order, Screen }
+import ./watch
 
 // Browns a picture into a pancake, by moving busy tasks around the chip that it's cooking on.
 data Options {
   picture: cli.FileOrDash?,  // a greyscale picture in PGM format, or - for standard input
   seed: u64?,                // which picture to make up, when none is given (random by default)
   steps: Steps = 30_000,     // how many heat steps to cook for
+  watch: watch.Interval?,    // show the chip after every N steps
 } where picture is none or seed is none, "give a picture or --seed, but not both"
 
 Options is cli.Cli { picture as "PICTURE" }
@@ -51,6 +53,16 @@ fn screen() -> Screen {
   Screen { support: terminal.palette(:output), columns }
 }
 
+fn serve(order: Order, options: Options) {
+  meal = if options.watch is some(interval) {
+    watch.cook(order.wanted, options.steps, interval)
+  } else {
+    kitchen.cook(order.wanted, options.steps)
+  }
+
+  io.with_stdout(add => add(report.text(order, meal, screen())))
+}
+
 fn main() -> u8 {
   options = cli.read<Options>("pancake") catch e { return cli.report(e) }
   order = take_order(options) catch e {
@@ -60,8 +72,7 @@ fn main() -> u8 {
     }
   }
 
-  meal = kitchen.cook(order.wanted, options.steps)
-  io.with_stdout(add => add(report.text(order, meal, screen()))) catch e {
+  serve(order, options) catch e {
     return io.report(3, "pancake: the output is incomplete: {e}")
   }
 

@@ -44,3 +44,37 @@ test "the peak that's printed counts the last step's heat" with scenarios {
     expect run_command("--seed 1 --steps 1").stdout.contains("and peaked at 25 °C")
   })
 }
+
+test "there's a frame after every Nth step and after the last, and then the usual report"
+    with scenarios {
+  (steps, interval, shown) = each(
+    (0, 5, List<Int>()),
+    (3, 1, [1, 2, 3]),
+    (50, 25, [25, 50]),
+    (51, 20, [20, 40, 51]),
+    (7, 10_000_000_000, [7]),
+  )
+  with_tool(() => {
+    watched = run_command("black.pgm --steps {steps} --watch {interval}")
+    usual = run_command("black.pgm --steps {steps}").stdout
+    frames = watched.stdout.strip_suffix(usual) else panic("the report is different")
+    lines = frames.lines()
+    expect watched.exit_code == 0 and watched.stderr == "" and lines.size == 41 * shown.size
+    for i, step in shown { expect lines[41 * i] == "Step {step} of {steps}" }
+  })
+}
+
+test "--watch takes only a whole number from 1 to 10 billion" with scenarios {
+  wrong = each("0", "-1", "10000000001", "99999999999999999999", "1.5", "x", "")
+  with_tool(() => {
+    refused = run_command("--seed 1 --watch {wrong}")
+    expect refused.exit_code == 2 and refused.stdout == "" and refused.stderr.contains("--watch")
+  })
+}
+
+test "a damaged picture gets no frames" with scenarios {
+  with_tool(() => {
+    refused = run_command("- --watch 10", input: "P2 2 2 9 0 9 6\n")
+    expect refused.exit_code == 1 and refused.stdout == "" and refused.stderr.contains("picture")
+  })
+}

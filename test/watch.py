@@ -1,0 +1,93 @@
+#!/usr/bin/env python3
+"""Watches cooks through a pipe, on real threads."""
+import hashlib
+import os
+import re
+import signal
+import subprocess
+import time
+
+from cooking import IS_OPTIMIZED, numbers
+
+PROGRAM = os.environ["PROGRAM"]
+LONGEST = [PROGRAM, "--seed", "1", "--steps", "10000000000"]
+FRAME_LINES = 41
+
+
+def run(*arguments, picture="", cores=4):
+    command, settings = [PROGRAM, *map(str, arguments)], {"STET_CORES": str(cores)}
+    return subprocess.check_output(command, input=picture.encode(), env=settings).decode()
+
+
+def frames(steps, interval, cores=4):
+    """Checks the rules that hold for every frame, and returns the frames by their steps."""
+    usual = run("--seed", 1, "--steps", steps)
+    output = run("--seed", 1, "--steps", steps, "--watch", interval, cores=cores)
+    assert output.endswith(usual) and " \n" not in output
+    found = {}
+    for frame in output.removesuffix(usual).split("\n\n")[:-1]:
+        lines = frame.split("\n")
+        found[int(numbers(lines[0])[0])] = frame
+        work, hot, _, _, heat, _ = map(numbers, lines[34:])
+        tasks = "".join(line[:32] for line in lines[2:34])
+        assert sum(work) == 2048 and heat[0] == heat[1] + heat[2]
+        assert work[0] == sum(map(int, re.findall(r"\d", tasks))) + 8 * tasks.count("+")
+        assert hot[0] == tasks.count("X")
+    assert list(found) == [*range(interval, steps, interval), steps]
+    assert lines[-4:] == usual.splitlines()[-4:]
+    return found
+
+
+# The owner's cases. The last column begins the SHA-256 of all that's printed.
+for name, picture, steps, interval, digest in [
+    ("-", "P2 1 1 9 9\n", 2, 1, "ce0910c2288e5485"),
+    ("-", "P2 1 1 9 9\n", 130, 60, "fcb8f14e240e922f"),
+    ("squares.pgm", "P2 2 2 9  0 9  6 3\n", 51, 25, "03f905fcb8824b35"),
+    ("hook.pgm", "P2 4 4 9\n9 9 9 9\n9 0 4 9\n9 9 0 9\n9 9 9 9\n", 2000, 990, "fc4c5a1a20d2c185"),
+    ("pale.pgm", "P2 3 2 20\n20 17 20\n15 20 19\n", 3010, 10000000000, "564f470b97c362a9"),
+    ("-", "P2 2 2 9  0 9  6 3\n", 0, 5, "bb059f3c8a477c0e"),
+]:
+    if name != "-":
+        with open(name, "w") as file:
+            file.write(picture)
+    output = run(name, "--steps", steps, "--watch", interval, picture=picture * (name == "-"))
+    assert hashlib.sha256(output.encode()).hexdigest().startswith(digest), output
+
+# A step's frame doesn't depend on the interval or on the threads. This cook throttles all over.
+every_step = frames(610, 1)
+for interval, cores in (7, 1), (13, 2), (25, 3), (99, 4):
+    assert frames(610, interval, cores).items() <= every_step.items()
+
+if IS_OPTIMIZED:
+    start = time.monotonic()
+    frames(30_000, 100)
+    assert time.monotonic() - start < 5, "the usual cook should take seconds, even if it's watched"
+
+
+def memory_after(process, count):
+    """Reads some more frames, and returns the most memory that the process has used, in KB."""
+    for _ in range(count * FRAME_LINES):
+        assert process.stdout.readline()
+    with open(f"/proc/{process.pid}/status") as file:
+        return int(re.search(r"VmHWM:\s+(\d+)", file.read())[1])
+
+
+# Frames come while the longest cook goes on, and it ends when its reader leaves, as `head` does.
+# Kept frames would take over 3 KB each.
+pipes = dict(stdout=subprocess.PIPE, stderr=subprocess.PIPE)
+for interval, count in ("100", 1), ("1", 1000):
+    process = subprocess.Popen(LONGEST + ["--watch", interval], **pipes)
+    try:
+        early = memory_after(process, 1 + count // 10)
+        assert memory_after(process, count) < early + 1000
+        process.stdout.close()
+        assert process.wait(20) == -signal.SIGPIPE and process.stderr.read() == b""
+    finally:
+        process.kill()
+
+# A full disk ends it just as it ends a cook that isn't watched.
+with open("/dev/full", "w") as full:
+    pipes = dict(stdout=full, stderr=subprocess.PIPE, timeout=20)
+    watched = subprocess.run(LONGEST + ["--watch", "100"], **pipes)
+    usual = subprocess.run([PROGRAM, "--steps", "0"], **pipes)
+assert (watched.returncode, watched.stderr) == (3, usual.stderr)
