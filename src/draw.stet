@@ -26,6 +26,12 @@ const browns_per_shade = 4
 // The nearest that a 256-colour terminal has, from 0 to 1.
 const browns_of_256 = [230, 223, 222, 179, 172, 130, 94, 52]
 
+// Without 256 colours, everything is drawn in plain characters.
+pub table has_colour(support: ColorSupport) -> Bool {
+  :plain or :no_color or :ansi16 => false
+  :ansi256 or :true_color        => true
+}
+
 // Returns lines that are each `side` columns wide.
 pub fn disc(shades: Shades, ink: Ink, support: ColorSupport) -> List<Text> {
   List.filled_by(side / 2, row => {
@@ -33,11 +39,11 @@ pub fn disc(shades: Shades, ink: Ink, support: ColorSupport) -> List<Text> {
     for x in 0..side {
       upper = shade_at(shades, 2 * row * side + x)
       lower = shade_at(shades, (2 * row + 1) * side + x)
-      match support {
-        :plain | :no_color | :ansi16 => line.push(character(upper, lower))
-        :ansi256 =>
-          line.add(block(upper.map(s => indexed(s, ink)), lower.map(s => indexed(s, ink))))
-        :true_color => line.add(block(upper.map(s => rgb(s, ink)), lower.map(s => rgb(s, ink))))
+      if has_colour(support) {
+        top = upper.map(shade => colour(shade, ink, support))
+        line.add(block(top, lower.map(shade => colour(shade, ink, support))))
+      } else {
+        line.push(character(upper, lower))
       }
     }
 
@@ -57,13 +63,17 @@ fn character(upper: F32?, lower: F32?) -> u8 {
 pub fn character_for(shade: F32) -> u8 { characters[nearest(shade, characters.size)] }
 
 // A half with no colour keeps the terminal's own background.
-fn block(upper: Text?, lower: Text?) -> Text {
+pub fn block(upper: Text?, lower: Text?) -> Text {
   match (upper, lower) {
     (some(top), some(bottom)) => "\x1b[38;{top};48;{bottom}m▀{reset}"
     (some(top), none) => "\x1b[38;{top}m▀{reset}"
     (none, some(bottom)) => "\x1b[38;{bottom}m▄{reset}"
     (none, none) => " "
   }
+}
+
+pub fn colour(shade: F32, ink: Ink, support: ColorSupport) -> Text {
+  if support is :true_color { rgb(shade, ink) } else { indexed(shade, ink) }
 }
 
 fn indexed(shade: F32, ink: Ink) -> Text {
