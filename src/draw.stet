@@ -8,7 +8,7 @@ import ./picture { Shades }
 pub type Ink = grey | brown
 
 pub const characters = ".:-=+*#%@"
-const reset = "\x1b[0m"
+pub const reset = "\x1b[0m"
 
 // These run from pale batter, at 0, to the darkest brown, at 1. The last two are burnt.
 const browns = [

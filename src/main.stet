@@ -55,7 +55,7 @@ fn screen() -> Screen {
 
 fn serve(order: Order, options: Options) {
   meal = if options.watch is some(interval) {
-    watch.cook(order.wanted, options.steps, interval)
+    watch.cook(order.wanted, options.steps, interval, screen().support) else return
   } else {
     kitchen.cook(order.wanted, options.steps)
   }

@@ -1,5 +1,7 @@
 // These tests run the real main on a simulated machine.
-import server/scenarios { CommandResult, run_command }
+import tasks
+import extra/tui
+import server/scenarios { CommandResult, HostProcess, run_command, start_command }
 
 const black = "P2 1 1 1 0"
 
@@ -76,5 +78,59 @@ test "a damaged picture gets no frames" with scenarios {
   with_tool(() => {
     refused = run_command("- --watch 10", input: "P2 2 2 9 0 9 6\n")
     expect refused.exit_code == 1 and refused.stdout == "" and refused.stderr.contains("picture")
+  })
+}
+
+fn start_in_colour(arguments: Str) -> HostProcess {
+  start_command("TERM=xterm-256color {arguments}", piped_input: black, has_terminal: true)
+}
+
+fn on_screen(tool: HostProcess, columns: Size = 80, rows: Size = 24) -> Text {
+  var pane = tui.Pane.new(columns, rows, 0)
+  _ = pane.push("$ pancake\r\n{tool.terminal_output().replace("\n", "\r\n")}")
+  pane.frame(0).text().trim_end()
+}
+
+test "on a colour terminal each frame stays a tenth of a second, and the report follows"
+    with scenarios {
+  with_tool(() => {
+    tool = start_in_colour("- --steps 25 --watch 10")
+    _ = tasks.sleep(50ms)
+    for step in [10, 20, 25] {
+      expect on_screen(tool).starts_with("Step {step} of 25") and tool.exit_code() is none
+      _ = tasks.sleep(100ms)
+    }
+
+    usual = start_in_colour("- --steps 25")
+    expect tool.exit_code() == 0 and usual.wait_for_exit(1s) == 0
+    expect tool.terminal_output().ends_with(usual.terminal_output())
+    expect on_screen(tool, 80, 99) == on_screen(usual, 80, 99)
+  })
+}
+
+test "an animation follows the window's size, and Ctrl-C puts the screen back" with scenarios {
+  with_tool(() => {
+    tool = start_in_colour("- --steps 10000000000 --watch 1")
+    _ = tasks.sleep(50ms)
+    expect not on_screen(tool, 100, 30).contains("Pancake")
+    tool.resize(100, 30)
+    _ = tasks.sleep(100ms)
+    expect on_screen(tool, 100, 30).contains("Pancake")
+    tool.signal(:int)
+    expect tool.wait_for_exit(10ms) == 130 and on_screen(tool) == "$ pancake"
+  })
+}
+
+test "a terminal gets the same as a pipe if it has no colour, and no animation if there are no steps"
+    with scenarios {
+  with_tool(() => {
+    arguments = "black.pgm --steps 3 --watch 1"
+    setting = each("TERM=xterm", "TERM=xterm-256color NO_COLOR=1")
+    plain = start_command("{setting} {arguments}", has_terminal: true)
+    expect plain.wait_for_exit(50ms) == 0 and plain.stdout() == run_command(arguments).stdout
+
+    (watched, usual) = (start_in_colour("- --steps 0 --watch 1"), start_in_colour("- --steps 0"))
+    expect watched.wait_for_exit(50ms) == 0 and usual.wait_for_exit(50ms) == 0
+    expect watched.terminal_output() == usual.terminal_output()
   })
 }
