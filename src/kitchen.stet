@@ -137,7 +137,7 @@ fn Kitchen.cook_in_round(edit self, stop: Steps) {
 
 // The meal so far. The claims tie it to the model, so the rules in model/state.stet hold for it.
 pub fn Kitchen.meal(self) -> Meal {
-  claim result.is_cooked_by(@done)
+  claim @done.steps.size == @step and result.is_cooked_by(@done)
   claim result.figures.put_in == result.figures.stored + result.figures.lost
   claim every warmth in result.batter { warmth <= chip.most_heat }
   claim result.placement.homes.size == task_count

@@ -178,9 +178,15 @@ pub fn Griddle.throttled(self) -> [Bool; core_count] {
 
   var is_throttled = [false; core_count]
   for core in 0..core_count {
+    invariant every done in 0..core {
+      is_throttled[done] == @model.was_throttled(done / cores_across, done % cores_across)
+    }
+
     (x, y) = (core % cores_across, core / cores_across)
     place = band.places[2 * y]
     thresholds = @posts[@latest][place.band].thresholds[place.row / 2]
+    proof band.is_posted(@posts[@latest], @model, 2 * y)
+    proof band.shows_throttling(thresholds, @model, y, x)
     is_throttled[core] = thresholds[x % 2][x / 2] == band.resume
   }
 

@@ -41,6 +41,13 @@ pub proof fn is_posted(posts: Posts, model: State, y: Int) {
   is_placed(y)
 }
 
+pub proof fn shows_throttling(thresholds: CoreRow, model: State, y: Int, x: Int) {
+  require is_set(thresholds, model, y), 0 <= x < cores_across
+  claim (thresholds[x % 2][x / 2] == resume) == model.was_throttled(y, x)
+
+  prove is_threshold(thresholds[x % 2][x / 2], model, y, x)
+}
+
 proof fn starts_cold() {
   spec cold = State.cold()
   claim every y in 0..side {
