@@ -128,7 +128,6 @@ fn Kitchen.cook_in_round(edit self, stop: Steps) {
     },
   )
 
-  proof dealing.quotas_are_the_shares(@plans.shares, task_count)
   @step = stop
   @done = proof_only(
     Schedule { steps: state.extended(@done.steps, dealing.quotas_of(@plans.shares), steps) }

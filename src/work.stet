@@ -13,6 +13,7 @@ pub fn count(loads: [Size; core_count], is_throttled: [Bool; core_count]) -> Wor
 
   var running = 0, queued = 0, stalled = 0
   for core, load in loads {
+    // Each claim holds of the cores so far.
     invariant running + queued + stalled == loads[..core].sum()
     invariant running == on_working_cores(loads, is_throttled, core, each => min(each, 8))
     invariant queued == on_working_cores(loads, is_throttled, core, each => max(each - 8, 0))

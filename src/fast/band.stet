@@ -175,6 +175,7 @@ pub simd fn Band.cook(
       are_set(@thresholds, so_far, number, if is_calm { 0 } else { steps_left })
     }
 
+    // Cores whose sensors aren't read stay unthrottled.
     invariant is_watched or are_released(@thresholds, number)
     invariant if is_calm { runs_freely(@power, loads, number, reach, is_watched) }
 

@@ -186,7 +186,6 @@ pub fn Griddle.throttled(self) -> [Bool; core_count] {
     place = band.places[2 * y]
     thresholds = @posts[@latest][place.band].thresholds[place.row / 2]
     proof band.is_posted(@posts[@latest], @model, 2 * y)
-    proof band.shows_throttling(thresholds, @model, y, x)
     is_throttled[core] = thresholds[x % 2][x / 2] == band.resume
   }
 

@@ -41,13 +41,6 @@ pub proof fn is_posted(posts: Posts, model: State, y: Int) {
   is_placed(y)
 }
 
-pub proof fn shows_throttling(thresholds: CoreRow, model: State, y: Int, x: Int) {
-  require is_set(thresholds, model, y), 0 <= x < cores_across
-  claim (thresholds[x % 2][x / 2] == resume) == model.was_throttled(y, x)
-
-  prove is_threshold(thresholds[x % 2][x / 2], model, y, x)
-}
-
 proof fn starts_cold() {
   spec cold = State.cold()
   claim every y in 0..side {
@@ -305,8 +298,6 @@ proof fn stays_calm(
   if not is_watched {
     prove every y in seams[number]..seams[number + 1] {
       is_set(thresholds[y], model.next(loads), y)
-    } by {
-      prove model.next(loads).chip.is_within(2 * y, 2 * y + 2, chip.resume)
     }
   }
 }
