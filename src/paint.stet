@@ -108,8 +108,9 @@ fn key(view: View, support: ColorSupport) -> Line {
 
 fn words(text: Str) -> Line { Line { text, width: text.char_count() } }
 
+// These are half as tall as a line, so they don't run into the map above.
 fn swatches(colours: [Text]) -> Line {
-  Line { text: colours.map(each => draw.block(each, each)).join(""), width: colours.size }
+  Line { text: colours.map(each => draw.block(none, each)).join(""), width: colours.size }
 }
 
 fn joined(parts: [Line]) -> Line {

@@ -22,7 +22,7 @@ test "a window of 80 by 24 has the step, two square maps, the key, Work and Hot"
   expect lines[..2] == ["Step 1,200 of 30,000", "Tasks                             Heat"]
   expect lines[2..18].all(line => line == "{"▀".repeat(32)}  {"▀".repeat(32)}")
   expect lines[18..].join("\n") == """
-    0 ▀▀▀▀▀▀▀▀▀ 8 ▀ more ▀ throttled  20 °C ▀▀▀▀▀▀▀▀▀ 220 °C or more
+    0 ▄▄▄▄▄▄▄▄▄ 8 ▄ more ▄ throttled  20 °C ▄▄▄▄▄▄▄▄▄ 220 °C or more
     Work   8 running + 2,040 queued + 0 stalled
     Hot    0 throttled, 0 under batter
     Tasks  2,048 on 1,024 cores, moved 0 times
@@ -33,7 +33,7 @@ test "a window of 80 by 24 has the step, two square maps, the key, Work and Hot"
 
 test "one of 100 by 25 has everything" {
   lines = screen(100, 25)
-  expect lines[1].ends_with("  Pancake") and lines[18].ends_with("  pale ▀▀▀▀▀▀▀▀▀ dark")
+  expect lines[1].ends_with("  Pancake") and lines[18].ends_with("  pale ▄▄▄▄▄▄▄▄▄ dark")
   expect lines[9].char_count() == 100 and lines[24].starts_with("Error")
 }
 
