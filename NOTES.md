@@ -45,6 +45,11 @@ None.
 - On a colour terminal, each frame replaces the last and stays a tenth of a second. A frame leaves
   out what doesn't fit, and never wraps or scrolls. A window of 80 by 24 has at least the step, two
   maps, the key, Work and Hot. Ctrl-C leaves the terminal as usable as before.
+- An animation has two maps from 66 columns and three from 100, and none in under 32 columns or 21
+  rows. A line that's too wide is left out whole, and a short window loses the last lines. A window
+  of unknown size counts as 80 by 24.
+- An animation is on the terminal's alternate screen, so only the report stays when it ends. Ctrl-C
+  prints no report. Ctrl-Z leaves the shell on that screen until the cook is resumed and ends.
 - Each frame is written as soon as it's reached, and memory doesn't grow with their number. The cook
   stops at the first frame that can't be written.
 - The exit code is 1 for a damaged picture, 2 for a wrong option or a file that can't be read, and

@@ -7,6 +7,7 @@ moves 2,048 busy tasks around so that their heat browns a picture into it.
     tmp/pancake                        # makes up a picture
     tmp/pancake --seed 1               # makes up the same one each time
     tmp/pancake --seed 1 --steps 3000  # too short a cook, so the cores throttle
+    tmp/pancake --seed 1 --watch 100   # shows the chip after every 100 steps
     printf 'P2 2 2 9  0 9  6 3' > squares.pgm
     tmp/pancake squares.pgm            # any PGM file (P2 or P5), or - for standard input
 
@@ -57,6 +58,74 @@ Error  5.5% RMS, where an evenly browned pancake gets 30.6%
 
 The error is the root mean square of the difference in shade, where white to black is 100%.
 
+**Very long cooks come out worse,** and scorch at the rim. An even grey's error is 0.5% at 30,000
+steps, 1.7% at 10 million and 4.0% at 100 million. **So does very fine detail,** since a picture
+isn't blurred first. A chessboard of single cells gets 53.5%, where an even pancake gets 50%.
+
+## Watching
+`--watch N` shows a frame after every Nth step and after the last, and then the usual report. This
+is the first frame of `--seed 1 --watch 20010`, in plain text:
+
+```
+Step 20,010 of 30,000
+Tasks                             Heat                              Pancake
+X.......1111112211111111.......+  @=...::-=+************+=-::...=@             ----------
+......112121122222211222.1......  =:..:-=+****************+=-:..:=          ----------------
+......22222222222222222222......  ...:-=********************=-:...         ------------------
+...11212122122222222122121311...  ..:-+**********************+-:..       ----------------------
+..1122232212222222222122222211..  .:-+************************+-:.      --+++=------------=+++--
+..1223222321112112111222232121..  :-=**************************=-:     -=*****=----------=*****=-
+.121321222212222222212222222121.  :=+***************************=:     -+******----------******+-
+.121222122221211112122221222221.  -+***********++++++***********+-    --*******=:::..:::=*******--
+12212222222111222211122222221221  +**********++++++++++**********+   ---*****+-..........-+*****---
+.22122222.112212212211.22222122.  +********++++++++++++++********+   ---+***-..............-***+---
+12111221.12122222222121112211121  +*******++++++++++++++++*******+   ----**:................:**----
+2122121.2222111221112121.2211212  *******++++++++++++++++++*******  ------:..................:------
+12122211221111211211111211222121  ******++++++++++++++++++++******  -----:.....:........:.....:-----
+12222112112322122123321121122221  *****+++++*#**++++****+++++*****  -----.....=**-....-**=.....-----
+21222111132212111131223.11112212  *****++++*****++++*****++++*****  ----:....=***+....+***=....:----
+211222213222221111222223.2212122  ****++++******++++******++++****  ----:...+****+....+****+...:----
+21121212222122.11122122221112112  ****+++*******++++*******+++****  ----:..-*****-....-*****-..:----
+2222221222222.222212221221222222  ****+++******++++++******+++****  ----...-****+......+****-...----
+112211213223212..212322312112211  ****++++#****++++++****#++++****  ----:..:+***-......-***+:..:----
+22221221122211233211222112112112  ****+++++***++****++***+++++****  ----:...:==-..-==-..-==:...:----
+211222212..2223223221..222222112  *****++++++++******++++++++*****  ----:........:****:........:----
+12122112221111322311112221222121  +****+++++++++#**#+++++++++****+   ----........:+**+:........----
+12222222221132122123112222222221  +*****++++++**+**+**+++++++****+   ----:.....:+-.::.-+:.....:----
+122122111121222..222121211221221  =*****++++++***++***++++++*****+   -----:.....=*-..-*=.....:-----
+11212221112213233331221212221211  -+*****++++++******++++++*****+-    -----:.....=****=.....:-----
+.112121221212.2232.212122121211.  :=+*****++++++****++++++*****+=:     -----:.....-==-.....:-----
+..1221222212221.11221122222121..  :-=*******++++++++++++*******=-:     ------:............:------
+..1122221222211111122221221211..  .:-+********++++++++********+-:.      -------:::....:::-------
+....122222121222222121222221....  ..:-+**********************+-:..       ----------------------
+....112212121222122121112211....  ...:-=+******************+=-:...         ------------------
+......11222122211222122211......  =:..:-=+****************+=-:..:=          ----------------
+X.....11112122111122121111.....+  @=...::-=+************+=-::...=@             ----------
+Work   1,491 running + 270 queued + 287 stalled
+Hot    2 throttled, 0 under batter
+Tasks  2,048 on 1,024 cores, moved 217,566 times
+Cores  throttled 9,344 times, and peaked at 232 °C
+Heat   351,993,004,032 put in = 3,515,250,057 stored + 348,477,753,975 lost
+Error  16.9% RMS, where an evenly browned pancake gets 30.6%
+```
+
+Each map has a character for each core, and lies as the picture does.
+
+| Map | What it shows | How to read it |
+|-|-|-|
+| Tasks | Each core during the step | `X` is throttled, whatever it holds. Otherwise `.` is no tasks, `1` to `8` is that many, and `+` is more. |
+| Heat | Its hottest cell after the step | `.:-=+*#%@` are bands of 25 °C, from under 45 °C to 220 °C or more. |
+| Pancake | The mean shade of its batter so far | `.` is pale, `@` is dark, and a space has no batter. |
+
+**Work** counts the tasks that ran in the step, those queued beyond a working core's eight, and
+those stalled on a throttled core. **Hot** counts the `X` cores, and those of them with batter over
+any cell. The last four lines are the report's, as they stand after the step. Here the spare tasks
+are parked on the four bare corners, and two of those are throttled, which does the pancake no harm.
+
+On a colour terminal it's an animation, of about ten frames a second. The maps have a key, and
+throttled cores are red in Tasks. A window of 100 by 25 has room for all three maps and the figures,
+and one of 80 by 24 leaves out Pancake and the error. Ctrl-C stops it.
+
 ## How it works
 - **The chip** has 32 by 32 cores. Each runs up to 8 tasks, stops above 230 °C, and starts again at
   220 °C. Heat spreads through 64 by 64 cells of chip and a disc of batter above them, and leaks to
@@ -66,9 +135,9 @@ The error is the root mean square of the difference in shade, where white to bla
   the finished pancake, and shifts tasks toward what will be too pale and away from what will be
   too dark. Spare tasks pile up on the four bare corners, where most throttling happens.
 
-src/kitchen.stet has the loop that ties these together, in two versions. `plain_cook` and the
-modules in src/ say what a cook is, so read and change those first. The command runs `cook`, which
-gets the same answer to the last bit from src/fast/:
+src/kitchen.stet has the loop that ties these together, in two versions. `plain_cook_until` and the
+modules in src/ say what a cook is, so read and change those first. The command runs a `Kitchen`,
+which can stop after any step for a frame, and gets the same answer to the last bit from src/fast/:
 - **Floats do the whole-number arithmetic** (level.stet), 16 cells at a time, and a step is two
   sweeps down the rows (sweep.stet).
 - **Four threads each cook a band of rows** (band.stet, griddle.stet). A band also works out the
@@ -86,6 +155,8 @@ at 1.7 MB, since it needs no runtime for threads. With only AVX2 the fast one ta
 long, and on one core about twice as long. It relies on fused multiply-adds, so expect it to be slow
 on an x86 processor from before AVX2.
 
+In plain text, the usual cook takes about 0.1 s with `--watch 100`, and 6 s with `--watch 1`.
+
 ## What's proved
 These hold for the cook that the command runs, with any picture and any `--steps`. They hold for
 the plain cook too.
@@ -102,12 +173,16 @@ the plain cook too.
   doesn't brown.
 - **Exactness.** The fast cook's floats give just the heat and the browning that whole numbers
   would. The totals fit in 64 bits, even after 10 billion steps with every core flat out.
+- **Frames.** All of that holds wherever the cook stops for a frame, even in mid-round. The tasks,
+  throttled cores, heat, shades and ledger that a frame is drawn from are the model's after just
+  that many steps. Running, queued and stalled add up to the 2,048 tasks, and a throttled core's
+  tasks are never counted as running or queued.
 
 No input can crash the code that reads a PGM picture and scales it, short of using up the memory.
 
 Where the proofs stop:
-- They're about the meal that a cook returns. That it does return, and doesn't panic or hang, is
-  only tested, and so is printing it.
+- They're about the meal that a cook returns, at its end or for a frame. That it does return, and
+  doesn't panic or hang, is only tested, and so is printing it.
 - They hold for any plan, so they don't say that the scheduler's is a good one.
 - They share some definitions with the code, so they wouldn't catch a mistake in those: the
   conductances, a task's heat, the pancake's outline, and how much browning makes each shade.
@@ -120,6 +195,11 @@ Where the proofs stop:
 - The fast cook makes the plain one's plans and moves the same tasks, and so gives exactly the same
   meal. That's tried on whole cooks and on each part, and the scripts in test/ and slow/ try it on
   real threads.
+- Stopping for frames doesn't change the plans, so the report is the same with `--watch`, and a
+  step's frame is the same for any N and on any number of threads.
+- Which steps get a frame, its maps and its Hot line. The animation's timing, how it fits a window,
+  and the terminal's state after Ctrl-C.
+- A watched cook stops when its output can't be written, and its memory doesn't grow.
 - The counts of moves and of throttlings, and the peak temperature that's printed.
 - Heat spreads as it does in a plain floating-point model, and the forecast matches the chip.
 - The PGM reader gets the right pixels, with or without a copy and however the file arrives. It
