@@ -168,7 +168,14 @@ pub fn cook(wanted: Shades, steps: Steps) -> Meal {
   kitchen.meal()
 }
 
-fn plain_cook(wanted: Shades, steps: Steps) -> Meal { plain_cook_until(wanted, steps, steps) }
+fn plain_cook(wanted: Shades, steps: Steps) -> Meal {
+  claim result.placement.homes.size == task_count
+  claim any schedule: Schedule {
+    schedule.steps.size == steps and result.is_cooked_by(schedule)
+  }
+
+  plain_cook_until(wanted, steps, steps)
+}
 
 // This says what a cook is, up to any of its steps. The command runs a Kitchen, which has to give
 // exactly the same meal.
