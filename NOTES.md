@@ -1,7 +1,11 @@
 # Notes
 
 ## Open questions
-None.
+- The ticket for `--off` doesn't say what happens if every core is off. The tasks would have nowhere
+  to sit (rule 1), so that's refused as a wrong option, even with `--steps 0`. Is that right?
+- Nor does it say where spare tasks go if a corner is off. They go to the cores that are on and
+  farthest from the middle (see below). If all the bare cores are off, that burns the batter over
+  those few. Would the owner rather have them spread out?
 
 ## Rules that must always hold
 1. Every task sits on exactly one core. Moving tasks never loses one or makes a second copy.
@@ -18,9 +22,18 @@ None.
     of threads.
 12. In every frame, running, queued and stalled add up to 2,048, no throttled core's task is
     running, and heat put in equals heat stored plus heat lost.
+13. A core that's off holds no task in any step, adds no heat, and is never throttled.
+14. Without `--off`, the report and the plain frames are byte for byte what they were before that
+    option, and nothing is slower.
 
 ## Other rules
 - Tasks may share a core. The scheduler can't stop a task, so that is how it eases off.
+- Spare tasks are shared among the cores that are on and farthest from the pancake's middle, going
+  by each one's nearest cell. Those are the corners that are on, if any is. The first of them in
+  reading order takes the remainder, and has every task before the first step.
+- `--off` takes only digits, with no sign or blank. Leading zeros and a range like `5-5` are fine.
+- The plan for a core that's off is always zero, so it takes no share when tasks are short. The
+  batter above it still counts toward the error, and toward its neighbours' plans.
 - A P5 picture is read as its format says, with one blank after the header. So a header that ends in
   CR LF, or in a comment line, has its extra bytes cooked as pixels, with no warning.
 - A picture of any size is scaled so that its longer side spans the pancake, and is centred on
@@ -48,6 +61,8 @@ None.
 - An animation has two maps from 66 columns and three from 100, and none in under 32 columns or 21
   rows. A line that's too wide is left out whole, and a short window loses the last lines. A window
   of unknown size counts as 80 by 24.
+- In an animation, one, two and three tasks are blue, green and yellow, and a core that's off is
+  purple. If any is off, the key says so, and has `9+` for `8` and `more`, to fit under its map.
 - An animation is on the terminal's alternate screen, so only the report stays when it ends. Ctrl-C
   prints no report. Ctrl-Z leaves the shell on that screen until the cook is resumed and ends.
 - Each frame is written as soon as it's reached, and memory doesn't grow with their number. The cook
