@@ -12,9 +12,10 @@ pub data Window { support: ColorSupport, columns: Size, rows: Size }
 // Colours take up no room, so a line keeps count of its columns.
 data Line { text: Text, width: Int }
 
-// These are from the 256 colours, which a true-colour terminal has too. Tasks go from grey through
-// blues to white, so that nothing is near a throttled core's red.
-const crowding_colours = [236, 19, 20, 26, 32, 38, 44, 80, 123, 231]
+// These are from the 256 colours, which a true-colour terminal has too. Nearly every busy core
+// has one, two or three tasks, so those are blue, green and yellow. More go through pale tints to
+// white, and nothing is near a throttled core's red.
+const crowding_colours = [236, 26, 40, 226, 222, 218, 183, 153, 123, 231]
 const throttled_colour = "5;196"
 const heat_colours = [233, 53, 90, 126, 162, 203, 208, 220, 229]
 

@@ -63,3 +63,17 @@ test "each character shows two cores, and only a throttled one is red" {
   expect top.contains("  \x1b[38;5;229;48;5;233m▀") and top.contains("\x1b[38;2;78;40;18m▄")
   expect text.lines()[2..18].sum(line => line.count("5;196")) == 1
 }
+
+// How many levels of red, green and blue lie between two colours of the 6 by 6 by 6 cube.
+fn levels_apart(a: Int, b: Int) -> Int {
+  [36, 6, 1].sum(place => ((a - 16) / place % 6 - (b - 16) / place % 6).abs())
+}
+
+test "one, two and three tasks have colours that are far apart, and far from red" {
+  [_, one, two, three, ..] = crowding_colours
+  for (a, b) in [(one, two), (two, three), (one, three), (each(one, two, three), 196)] {
+    expect levels_apart(a, b) >= 5
+  }
+
+  expect Set.of(crowding_colours).size == crowding_colours.size
+}
