@@ -14,14 +14,15 @@ pub const has_batter: [Bool; cell_count] = disc()
 
 fn disc() -> [Bool; cell_count] {
   var inside = [false; cell_count]
-  for cell in 0..cell_count {
-    // These run from the chip's middle to the cell's middle, in half cells.
-    across = 2 * (cell % side) + 1 - side
-    down = 2 * (cell / side) + 1 - side
-    inside[cell] = across * across + down * down <= side * side
-  }
-
+  for cell in 0..cell_count { inside[cell] = squared_radius(cell) <= side * side }
   inside
+}
+
+// The radius runs from the chip's middle to the cell's middle, in half cells.
+pub fn squared_radius(cell: Cell) -> Int {
+  across = 2 * (cell % side) + 1 - side
+  down = 2 * (cell / side) + 1 - side
+  across * across + down * down
 }
 
 pub fn core_under(cell: Cell) -> Core { cell / side / 2 * cores_across + cell % side / 2 }

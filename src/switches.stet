@@ -1,0 +1,42 @@
+// Which cores are switched off for the whole cook, and so where the spare tasks go.
+import arrays
+import ./block { Block }
+import ./grid { Core, core_count }
+
+pub type Switches {
+  pub readonly is_off: [Bool; core_count],
+  // Tasks can't be stopped, so spare ones pile up on the cores that are on and farthest from the
+  // batter. Those are the corners, unless all four are off.
+  pub readonly parking: List<Core>,
+}
+  claim @parking.size > 0 and every core in @parking { not @is_off[core] }
+
+// Switches off just the cores in these blocks. It's none if that's all of them, since the tasks
+// have to sit somewhere.
+pub fn Switches.turn_off(blocks: [Block]) -> Switches? {
+  var is_off = [false; core_count]
+  for core in 0..core_count { is_off[core] = blocks.any(each => each.has(core)) }
+  parking = farthest_on(is_off)
+  if parking.is_empty() { none } else { Switches { is_off, parking } }
+}
+
+pub fn Switches.on_count(self) -> Int { @is_off.count(is_off => not is_off) }
+
+fn farthest_on(is_off: [Bool; core_count]) -> List<Core> {
+  var cores = List<Core>(), farthest = 0
+  for core in 0..core_count {
+    distance = remoteness(core)
+    if is_off[core] or distance < farthest { continue }
+    if distance > farthest { cores.clear() }
+    farthest = distance
+    cores.push(core)
+  }
+
+  cores
+}
+
+// This goes by a core's nearest cell, so a bare core is farther than any that's under batter.
+fn remoteness(core: Core) -> Int {
+  [a, b, c, d] = arrays.map(grid.cells_over(core), cell => grid.squared_radius(cell))
+  min(min(a, b), min(c, d))
+}
