@@ -1,9 +1,10 @@
 import ./grid { cell_count }
+import ./helpers { all_on }
 
 // Every task is on core 0, and all is cold and pale.
 fn raw() -> Frame {
   white = [F32(0); cell_count]
-  Frame { step: 1200, steps: 30_000, wanted: white, meal: kitchen.cook(white, 0) }
+  Frame { step: 1200, steps: 30_000, wanted: white, meal: kitchen.cook(white, all_on(), 0) }
 }
 
 test "a frame has its step, three maps side by side, and its figures" {

@@ -14,6 +14,7 @@ import ./picture { Shades }
 import ./placement { Placement }
 import ./quotas { Dealer }
 import ./scheduler { Scheduler }
+import ./switches { Switches }
 
 // This is enough to brown the whole pancake at once, with some to spare.
 pub const task_count = 2048
@@ -29,6 +30,7 @@ pub data Meal {
   chip: [Warmth; cell_count],
   // Whether each core was throttled during the latest step.
   is_throttled: [Bool; core_count],
+  switches: Switches,
   figures: Figures,
   placement: Placement,
   migrations: Int,
@@ -84,17 +86,17 @@ pub type Kitchen {
     and (@done.steps.last() else top.placement.loads) == top.placement.loads
   claim @step % steps_per_round == 0 or dealing.is_dealt(@plans.shares, task_count)
 
-pub fn Kitchen.new(wanted: Shades, steps: Steps) -> Kitchen {
+pub fn Kitchen.new(wanted: Shades, switches: Switches, steps: Steps) -> Kitchen {
   claim result.steps == steps and result.step == 0
 
   Kitchen {
     steps,
     step: 0,
     outlooks: planner.outlooks(wanted, steps),
-    plans: Planner.new(),
+    plans: Planner.new(switches),
     griddle: Griddle.new(),
     // The top band has only one neighbour, so its thread has the time to move the tasks.
-    movers: [Box.of(Mover.new(task_count)), none, none, none],
+    movers: [Box.of(Mover.new(task_count, switches.parking[0])), none, none, none],
     done: proof_only(Schedule { steps: [] }),
   }
 }
@@ -147,13 +149,14 @@ pub fn Kitchen.meal(self) -> Meal {
     batter: @griddle.heat_in(:batter),
     chip: @griddle.heat_in(:chip),
     is_throttled: @griddle.throttled(),
+    switches: @plans.switches,
     figures: @griddle.figures(),
     placement: top.placement,
     migrations: top.migrations,
   }
 }
 
-pub fn cook(wanted: Shades, steps: Steps) -> Meal {
+pub fn cook(wanted: Shades, switches: Switches, steps: Steps) -> Meal {
   tested claim same as plain_cook
   claim any schedule: Schedule {
     schedule.steps.size == steps and result.is_cooked_by(schedule)
@@ -163,31 +166,31 @@ pub fn cook(wanted: Shades, steps: Steps) -> Meal {
   claim every warmth in result.batter { warmth <= chip.most_heat }
   claim result.placement.homes.size == task_count
 
-  var kitchen = Kitchen.new(wanted, steps)
+  var kitchen = Kitchen.new(wanted, switches, steps)
   kitchen.cook_until(steps)
   kitchen.meal()
 }
 
-fn plain_cook(wanted: Shades, steps: Steps) -> Meal {
+fn plain_cook(wanted: Shades, switches: Switches, steps: Steps) -> Meal {
   claim result.placement.homes.size == task_count
   claim any schedule: Schedule {
     schedule.steps.size == steps and result.is_cooked_by(schedule)
   }
 
-  plain_cook_until(wanted, steps, steps)
+  plain_cook_until(wanted, switches, steps, steps)
 }
 
 // This says what a cook is, up to any of its steps. The command runs a Kitchen, which has to give
 // exactly the same meal.
-fn plain_cook_until(wanted: Shades, steps: Steps, stop: Steps) -> Meal {
+fn plain_cook_until(wanted: Shades, switches: Switches, steps: Steps, stop: Steps) -> Meal {
   require stop <= steps
   claim result.placement.homes.size == task_count
   claim any schedule: Schedule {
     schedule.steps.size == stop and result.is_cooked_by(schedule)
   }
 
-  var scheduler = Scheduler.new(wanted, task_count), dealer = Dealer.new()
-  var placement = Placement.new(task_count), migrations = 0
+  var scheduler = Scheduler.new(wanted, task_count, switches), dealer = Dealer.new()
+  var placement = Placement.new(task_count, switches.parking[0]), migrations = 0
   var chip = Chip.new(), pancake = Pancake.new()
   spec var done = Schedule { steps: [] }
   for step in 0..stop {
@@ -198,7 +201,7 @@ fn plain_cook_until(wanted: Shades, steps: Steps, stop: Steps) -> Meal {
 
     if step % steps_per_round == 0 {
       scheduler.revise(pancake.shades(), chip.heat.batter(), steps - step)
-      migrations += placement.plain_rebalance(dealer.deal(scheduler.plan, task_count))
+      migrations += placement.plain_rebalance(dealer.deal(scheduler.plan, task_count, switches))
     }
 
     chip.step(placement.loads)
@@ -216,6 +219,7 @@ fn plain_cook_until(wanted: Shades, steps: Steps, stop: Steps) -> Meal {
     batter: over,
     chip: under,
     is_throttled: chip.is_throttled,
+    switches,
     figures: chip.figures(),
     placement,
     migrations,

@@ -1,6 +1,7 @@
 import random
 import ./doodle
 import ./grid { cell_count, side }
+import ./helpers { all_on, off, some_off }
 
 // A short cook can only brown lightly. The scripts in test/ cook for the full time.
 test "a short cook browns a faint picture, and keeps its books" {
@@ -10,7 +11,7 @@ test "a short cook browns a faint picture, and keeps its books" {
     if cell % side < 24 and cell / side < 40 { wanted[cell] = 0.1 }
   }
 
-  meal = cook(wanted, 2010)
+  meal = cook(wanted, all_on(), 2010)
   shades = meal.shades
   expect pancake.error(shades, wanted) < pancake.even_error(wanted) / 3.0
   expect shades[28 * side + 12].is_near(0.1, 0.01)
@@ -21,8 +22,8 @@ test "a short cook browns a faint picture, and keeps its books" {
 }
 
 test "a white picture leaves the batter cold, with every task parked" {
-  meal = cook([0.0; cell_count], 200)
-  expect meal.placement.homes.all(home => quotas.parking.has(home))
+  meal = cook([0.0; cell_count], all_on(), 200)
+  expect meal.placement.homes.all(home => [0, 31, 992, 1023].has(home))
   expect meal.batter.all(warmth => warmth < heat.per_degree)
 }
 
@@ -30,7 +31,7 @@ test "a white picture leaves the batter cold, with every task parked" {
 test "a cook gives exactly the plain version's meal" {
   set_time_limit(120s)
   (wanted, steps) = (doodle.make_up(each(0, 3)).shades, each(0, 1, 13, 14, 26, 413))
-  expect cook(wanted, steps) == plain_cook(wanted, steps)
+  expect cook(wanted, all_on(), steps) == plain_cook(wanted, all_on(), steps)
 }
 
 test "and so it does for a speckled picture of any darkness" (seed: u64) {
@@ -38,16 +39,16 @@ test "and so it does for a speckled picture of any darkness" (seed: u64) {
   var rng = random.new(seed), wanted = [F32(0); cell_count]
   (darkest, steps) = (rng.float().powi(4), rng.below(60))
   for edit shade in wanted { shade = F32(darkest * rng.float()) }
-  expect cook(wanted, steps) == plain_cook(wanted, steps)
+  expect cook(wanted, all_on(), steps) == plain_cook(wanted, all_on(), steps)
 }
 
 test "a kitchen that stops at and around a round's ends has the plain meal at each stop" {
   set_time_limit(120s)
   wanted = doodle.make_up(1).shades
-  var kitchen = Kitchen.new(wanted, 110)
+  var kitchen = Kitchen.new(wanted, all_on(), 110)
   for stop in [0, 1, 13, 24, 25, 25, 26, 50, 77, 110] {
     kitchen.cook_until(stop)
-    expect kitchen.meal() == plain_cook_until(wanted, 110, stop)
+    expect kitchen.meal() == plain_cook_until(wanted, all_on(), 110, stop)
   }
 }
 
@@ -55,10 +56,36 @@ test "stopping anywhere, however often, doesn't change the meal" (seed: u64) {
   set_time_limit(120s)
   var rng = random.new(seed)
   (wanted, steps, longest) = (doodle.make_up(seed).shades, rng.below(150), 1 + rng.below(40))
-  var kitchen = Kitchen.new(wanted, steps)
+  var kitchen = Kitchen.new(wanted, all_on(), steps)
   while kitchen.step < steps {
     kitchen.cook_until(min(kitchen.step + 1 + rng.below(longest), steps))
   }
 
-  expect kitchen.meal() == cook(wanted, steps)
+  expect kitchen.meal() == cook(wanted, all_on(), steps)
+}
+
+// Looks before the first step, and after each.
+fn check_cores_stay_off(wanted: Shades, switches: Switches, steps: Steps) {
+  var kitchen = Kitchen.new(wanted, switches, steps)
+  for stop in 0..=steps {
+    kitchen.cook_until(stop)
+    meal = kitchen.meal()
+    expect meal.placement.homes.count(home => not switches.is_off[home]) == task_count
+    for core, is_off in switches.is_off { expect not (is_off and meal.is_throttled[core]) }
+  }
+
+  expect kitchen.meal() == plain_cook(wanted, switches, steps)
+}
+
+test "no task sits on a core that's off, even if that's a corner or all but one core" {
+  set_time_limit(120s)
+  blocks = each("1,1", "1,1 32,1 1,32 32,32 16,16", "1-32,1-15 1-32,17-32 1-15,16 17-32,16")
+  check_cores_stay_off([1.0; cell_count], off(blocks), 110)
+}
+
+test "and with any cores off, a cook gives the plain version's meal" (seed: u64) {
+  set_time_limit(120s)
+  var rng = random.new(seed)
+  switches = some_off(edit rng)
+  check_cores_stay_off(doodle.make_up(seed).shades, switches, rng.below(60))
 }

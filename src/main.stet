@@ -1,13 +1,15 @@
-// pancake [PICTURE | --seed N] [--steps N] [--watch N]
+// pancake [PICTURE | --seed N] [--steps N] [--watch N] [--off COLUMNS,ROWS]...
 import cli
 import io
 import terminal
 import unix { Terminal }
+import ./block { Block }
 import ./doodle
 import ./kitchen { Steps }
 import ./pgm
 import ./picture { Shades }
 import ./report { Order, Screen }
+import ./switches { Switches }
 import ./watch
 
 // Browns a picture into a pancake, by moving busy tasks around the chip that it's cooking on.
@@ -16,9 +18,10 @@ data Options {
   seed: u64?,                // which picture to make up, when none is given (random by default)
   steps: Steps = 30_000,     // how many heat steps to cook for
   watch: watch.Interval?,    // show the chip after every N steps
+  off: List<Block>,          // cores to switch off, such as 5,2 or 8-11,7-9, from 1 to 32
 } where picture is none or seed is none, "give a picture or --seed, but not both"
 
-Options is cli.Cli { picture as "PICTURE" }
+Options is cli.Cli { picture as "PICTURE", off as "--off COLUMNS,ROWS" }
 
 // A seed that's chosen for the user is short, so that it's easy to type again.
 const short_seeds = 100_000
@@ -53,11 +56,11 @@ fn screen() -> Screen {
   Screen { support: terminal.palette(:output), columns }
 }
 
-fn serve(order: Order, options: Options) {
+fn serve(order: Order, switches: Switches, options: Options) {
   meal = if options.watch is some(interval) {
-    watch.cook(order.wanted, options.steps, interval, screen().support) else return
+    watch.cook(order.wanted, switches, options.steps, interval, screen().support) else return
   } else {
-    kitchen.cook(order.wanted, options.steps)
+    kitchen.cook(order.wanted, switches, options.steps)
   }
 
   io.with_stdout(add => add(report.text(order, meal, screen())))
@@ -65,6 +68,9 @@ fn serve(order: Order, options: Options) {
 
 fn main() -> u8 {
   options = cli.read<Options>("pancake") catch e { return cli.report(e) }
+  switches = Switches.turn_off(options.off)
+    else return cli.report(cli.invalid("pancake", "--off has to leave a core on for the tasks"))
+
   order = take_order(options) catch e {
     return match e {
       pgm.Problem(problem) => io.report(1, "pancake: can't use that picture: {problem.message}")
@@ -72,7 +78,7 @@ fn main() -> u8 {
     }
   }
 
-  serve(order, options) catch e {
+  serve(order, switches, options) catch e {
     return io.report(3, "pancake: the output is incomplete: {e}")
   }
 

@@ -74,6 +74,23 @@ test "--watch takes only a whole number from 1 to 10 billion" with scenarios {
   })
 }
 
+test "--off may be repeated, and the Tasks line counts the cores that are on" with scenarios {
+  with_tool(() => {
+    cooked = run_command("black.pgm --steps 30 --off 8-11,7-9 --off 11-12,9 --off=1,1")
+    expect cooked.exit_code == 0 and cooked.stdout.contains("Tasks  2,048 on 1,010 cores, moved")
+  })
+}
+
+test "--off refuses a wrong block, or blocks that leave no core on" with scenarios {
+  wrong =
+    each("0,5", "10,30-33", "12-9,4", "7", "-1,5", "", "1-32,1-32", "1-32,1-9 --off 1-32,9-32")
+  with_tool(() => {
+    refused = run_command("--seed 1 --off {wrong}")
+    expect refused.exit_code == 2 and refused.stdout == ""
+    expect refused.stderr.lines()[0].contains("--off")
+  })
+}
+
 test "a damaged picture gets no frames" with scenarios {
   with_tool(() => {
     refused = run_command("- --watch 10", input: "P2 2 2 9 0 9 6\n")

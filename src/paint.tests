@@ -1,11 +1,12 @@
 import extra/tui
 import ./grid { cell_count }
+import ./helpers { all_on }
 import ./kitchen
 
 // Every task is on core 0, and all is cold and pale.
 fn raw() -> Frame {
   white = [F32(0); cell_count]
-  Frame { step: 1200, steps: 30_000, wanted: white, meal: kitchen.cook(white, 0) }
+  Frame { step: 1200, steps: 30_000, wanted: white, meal: kitchen.cook(white, all_on(), 0) }
 }
 
 // What a terminal shows, if it was full of other text before the frame was drawn.

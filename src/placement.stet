@@ -9,13 +9,13 @@ pub type Placement { pub readonly homes: List<Core>, pub readonly loads: [Size; 
   claim every core in 0..core_count { @loads[core] == @homes.count(home => home == core) }
   claim @loads.sum() == @homes.size
 
-// Every task starts on core 0.
-pub fn Placement.new(task_count: Size) -> Placement {
+// Every task starts on the same core.
+pub fn Placement.new(task_count: Size, start: Core) -> Placement {
   claim result.homes.size == task_count
 
   var loads: [Size; core_count] = [0; core_count]
-  loads[0] = task_count
-  Placement { homes: List.filled(task_count, 0), loads }
+  loads[start] = task_count
+  Placement { homes: List.filled(task_count, start), loads }
 }
 
 fn Placement.migrate(edit self, task: Size, to: Core) {

@@ -13,7 +13,7 @@ fn quotas_for(homes: [Core]) -> [Size; core_count] {
 }
 
 test "a task stays put unless its core has too many" {
-  var placement = Placement.new(3)
+  var placement = Placement.new(3, 0)
   expect placement.rebalance(quotas_for([0, 5, 1023])) == 2
   expect placement.homes == [5, 1023, 0]
   expect placement.rebalance(quotas_for([0, 5, 1023])) == 0
@@ -22,7 +22,7 @@ test "a task stays put unless its core has too many" {
 }
 
 test "any quotas are met, with the fewest moves" (rounds: List<[Core; 6]>) {
-  var placement = Placement.new(6)
+  var placement = Placement.new(6, 0)
   for homes in rounds {
     quotas = quotas_for(homes)
     surplus =

@@ -1,10 +1,8 @@
 // Turns a plan, which asks for fractions of tasks, into a whole number of tasks for each core.
 import ./chip
 import ./forecast { PerCore }
-import ./grid { Core, core_count, cores_across }
-
-// Tasks can't be stopped, so spare ones pile up on the corner cores, far from the batter.
-pub const parking: [Core; 4] = [0, cores_across - 1, core_count - cores_across, core_count - 1]
+import ./grid { core_count }
+import ./switches { Switches }
 
 // What each core is still owed from earlier rounds. So a core whose plan is a quarter of a task
 // gets a task in one round of every four.
@@ -12,7 +10,12 @@ pub type Dealer { owed: PerCore = [0.0; core_count] }
 
 pub fn Dealer.new() -> Dealer { Dealer {} }
 
-pub fn Dealer.deal(edit self, plan: PerCore, task_count: Size) -> [Size; core_count] {
+pub fn Dealer.deal(
+  edit self,
+  plan: PerCore,
+  task_count: Size,
+  switches: Switches,
+) -> [Size; core_count] {
   // Whatever the plan asks for, each task gets one place.
   claim result.sum() == task_count
 
@@ -21,7 +24,7 @@ pub fn Dealer.deal(edit self, plan: PerCore, task_count: Size) -> [Size; core_co
     invariant quotas.sum() + spare == task_count
 
     due = @owed[core] + plan[core]
-    quota = due.to_int_clamped(0, min(chip.slots, spare))
+    quota = due.to_int_clamped(0, min(switches.room(core), spare))
     quotas[core] += quota
     spare -= quota
 
@@ -29,8 +32,9 @@ pub fn Dealer.deal(edit self, plan: PerCore, task_count: Size) -> [Size; core_co
     @owed[core] = min(due - F32(quota), F32(chip.slots))
   }
 
-  each_corner = spare / parking.size
-  for corner in parking { quotas[corner] += each_corner }
+  parking = switches.parking
+  each_place = spare / parking.size
+  for place in parking { quotas[place] += each_place }
   quotas[parking[0]] += spare % parking.size
   quotas
 }

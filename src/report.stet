@@ -1,7 +1,7 @@
 // What's printed when the pancake is done.
 import colors { ColorSupport }
 import ./draw
-import ./grid { core_count, side }
+import ./grid { side }
 import ./heat
 import ./kitchen { Meal }
 import ./pancake
@@ -35,7 +35,7 @@ pub fn figures(meal: Meal, wanted: Shades) -> List<Text> {
   stored = meal.figures.stored.with_commas()
   lost = meal.figures.lost.with_commas()
   [
-    "Tasks  {tasks} on {core_count.with_commas()} cores, moved {moves} times",
+    "Tasks  {tasks} on {meal.switches.on_count().with_commas()} cores, moved {moves} times",
     "Cores  throttled {trips} times, and peaked at {heat.to_celsius(meal.figures.peak)} °C",
     "Heat   {put_in} put in = {stored} stored + {lost} lost",
     score(meal.shades, wanted),

@@ -1,10 +1,11 @@
 import ./grid { cell_count }
+import ./helpers { all_on }
 
 fn raw_lines(columns: Int) -> List<Text> {
   var halves = [F32(0); cell_count]
   halves[cell_count / 2..].fill(1.0)
   order = Order { title: "The picture", wanted: halves }
-  text(order, kitchen.cook(halves, 0), Screen { support: :plain, columns })
+  text(order, kitchen.cook(halves, all_on(), 0), Screen { support: :plain, columns })
     .lines()
     .map(line => "{line}")
 }

@@ -10,6 +10,7 @@ import ./grid { cell_count, core_count }
 import ./heat
 import ./pancake
 import ./picture { Shades }
+import ./switches { Switches }
 
 // These are in degrees above the room.
 const onset = F32(pancake.onset_celsius - heat.room_celsius)
@@ -24,14 +25,15 @@ const gain: F32 = 1.0
 pub type Scheduler {
   wanted: Shades,
   task_count: Size,
+  switches: Switches,
   footprint: Footprint,
   pub readonly plan: PerCore = [0.0; core_count],
   // The batter's temperature now, if every forecast had been right.
   expected: PerCell = [0.0; cell_count],
 }
 
-pub fn Scheduler.new(wanted: Shades, task_count: Size) -> Scheduler {
-  Scheduler { wanted, task_count, footprint: forecast.measured }
+pub fn Scheduler.new(wanted: Shades, task_count: Size, switches: Switches) -> Scheduler {
+  Scheduler { wanted, task_count, switches, footprint: forecast.measured }
 }
 
 // Improves the plan, given the pancake so far and the heat that's in its batter.
@@ -77,7 +79,7 @@ inline fn Scheduler.follow(edit self, slopes: PerCore) {
   rate = rate_for(@footprint)
   var total = F32(0)
   for core in 0..core_count {
-    @plan[core] = (@plan[core] + rate * slopes[core]).clamp(0.0, F32(chip.slots))
+    @plan[core] = (@plan[core] + rate * slopes[core]).clamp(0.0, F32(@switches.room(core)))
     total += @plan[core]
   }
 

@@ -1,4 +1,5 @@
 import math
+import ./helpers { all_on, off }
 
 test "a cell asks for heat if it will be too pale, and refuses it if it will be too dark" {
   time_left: F32 = 1.0 / 2500.0  // At 50 degrees above the onset, this browns by 1.
@@ -15,10 +16,19 @@ test "tasks go to what still needs browning, within the number that there are" {
   // The top half is already done.
   var cooked = [F32(0); cell_count]
   cooked[..cell_count / 2].fill(1.0)
-  var scheduler = Scheduler.new([1.0; cell_count], 100)
+  var scheduler = Scheduler.new([1.0; cell_count], 100, all_on())
   for _ in 0..5 { scheduler.revise(cooked, [0; cell_count], 30_000) }
 
   expect scheduler.plan[..12 * 32].all(load => load == 0.0)
   expect scheduler.plan[24 * 32 + 16] > 0.1
   expect math.sum(scheduler.plan).is_near(100.0, 0.01)
+}
+
+test "cores that are off have no plan, so the others share all the tasks" {
+  var scheduler = Scheduler.new([1.0; cell_count], 100, off("1-32,1-16"))
+  for _ in 0..5 {
+    scheduler.revise([0.0; cell_count], [0; cell_count], 30_000)
+    expect scheduler.plan[..16 * 32].all(load => load == 0.0)
+    expect math.sum(scheduler.plan).is_near(100.0, 0.01)
+  }
 }

@@ -1,6 +1,7 @@
 // Which cores are switched off for the whole cook, and so where the spare tasks go.
 import arrays
 import ./block { Block }
+import ./chip
 import ./grid { Core, core_count }
 
 pub type Switches {
@@ -21,6 +22,11 @@ pub fn Switches.turn_off(blocks: [Block]) -> Switches? {
 }
 
 pub fn Switches.on_count(self) -> Int { @is_off.count(is_off => not is_off) }
+
+// The most tasks that the scheduler may plan for a core.
+pub fn Switches.room(self, core: Core) -> Int {
+  if @is_off[core] { 0 } else { chip.slots }
+}
 
 fn farthest_on(is_off: [Bool; core_count]) -> List<Core> {
   var cores = List<Core>(), farthest = 0

@@ -9,6 +9,7 @@ import ./frame { Frame }
 import ./kitchen { Kitchen, Meal, Steps }
 import ./paint { Window }
 import ./picture { Shades }
+import ./switches { Switches }
 
 // How many steps there are from one frame to the next.
 pub type Interval = Int where 1 <= it <= kitchen.most_steps
@@ -27,8 +28,14 @@ const leave_screen = "{draw.reset}{show_cursor}\x1b[?1049l"
 
 // The cook stops at the first frame that can't be written. It gives no meal if a signal stopped it,
 // and that signal ends the command once main returns.
-pub fn cook(wanted: Shades, steps: Steps, interval: Interval, support: ColorSupport) -> Meal? {
-  var cooking = Kitchen.new(wanted, steps)
+pub fn cook(
+  wanted: Shades,
+  switches: Switches,
+  steps: Steps,
+  interval: Interval,
+  support: ColorSupport,
+) -> Meal? {
+  var cooking = Kitchen.new(wanted, switches, steps)
   if draw.has_colour(support) {
     if animate(edit cooking, wanted, interval, support) is some(signal) {
       Signals.exit_with_signal(signal)

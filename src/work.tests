@@ -1,4 +1,5 @@
 import ./doodle
+import ./helpers { all_on }
 import ./kitchen { Kitchen }
 
 test "a working core runs eight tasks and queues the rest, and a throttled one stalls them all" {
@@ -11,7 +12,7 @@ test "a working core runs eight tasks and queues the rest, and a throttled one s
 // This cook is too short for its picture, so cores throttle all over the chip.
 test "in every step of a cook, the heat that goes in is just that of the running tasks" {
   set_time_limit(120s)
-  var cook = Kitchen.new(doodle.make_up(1).shades, 300), put_in = 0, most_throttled = 0
+  var cook = Kitchen.new(doodle.make_up(1).shades, all_on(), 300), put_in = 0, most_throttled = 0
   for step in 1..=300 {
     cook.cook_until(step)
     meal = cook.meal()

@@ -2,7 +2,6 @@
 // each band deals to its own cores, and only if the total is too high is that done again.
 import /src/chip
 import /src/grid { Core, core_count, cores_across }
-import /src/quotas { parking }
 import ./exact
 import ./vector { CoreGrid, CoreRow, Vector, lanes }
 
@@ -15,11 +14,11 @@ pub data Debts { before: CoreRow, after: CoreRow }
 pub const no_debts = Debts { before: vector.no_cores[0], after: vector.no_cores[0] }
 
 // Begins a new deal for a row of cores, as if there were no end of tasks.
-pub inline fn deal_row(plan: CoreRow, edit debts: Debts) -> CoreRow {
+pub inline fn deal_row(plan: CoreRow, room: CoreRow, edit debts: Debts) -> CoreRow {
   claim is_fair(result)
 
   debts.before = debts.after
-  shares = due_now(plan, debts)
+  shares = due_now(plan, room, debts)
   settle(plan, shares, edit debts)
   shares
 }
@@ -28,6 +27,7 @@ pub inline fn deal_row(plan: CoreRow, edit debts: Debts) -> CoreRow {
 // Returns how many it dealt.
 pub simd fn deal_again(
   plan: CoreGrid,
+  room: CoreGrid,
   task_count: Size,
   edit debts: [Debts; cores_across],
   edit shares: CoreGrid,
@@ -36,7 +36,7 @@ pub simd fn deal_again(
 
   var sums = [F32(0); lanes]
   for y in 0..cores_across {
-    row = due_now(plan[y], debts[y])
+    row = due_now(plan[y], room[y], debts[y])
     proof tallies_row(row)
     proof tallies_both(sums, vector.add(row[0], row[1]), shares[..y], [row])
     shares[y] = row
@@ -69,16 +69,16 @@ pub inline fn count_tasks(sums: Vector, shares: ProofOnly<CoreGrid>) -> Int {
   total
 }
 
-inline fn due_now(plan: CoreRow, debts: Debts) -> CoreRow {
+inline fn due_now(plan: CoreRow, room: CoreRow, debts: Debts) -> CoreRow {
   claim is_fair(result)
 
-  [whole_tasks(debts.before[0], plan[0]), whole_tasks(debts.before[1], plan[1])]
+  [whole_tasks(debts.before[0], plan[0], room[0]), whole_tasks(debts.before[1], plan[1], room[1])]
 }
 
-inline fn whole_tasks(owed: Vector, plan: Vector) -> Vector {
+inline fn whole_tasks(owed: Vector, plan: Vector, room: Vector) -> Vector {
   claim are_counts(result, chip.slots)
 
-  possible = vector.smaller(vector.larger(vector.add(owed, plan), [0.0; lanes]), [slots; lanes])
+  possible = vector.smaller(vector.larger(vector.add(owed, plan), [0.0; lanes]), room)
   prove every k in 0..lanes { exact.is_count(possible[k].floor(), chip.slots) } by {
     rounds_down_to_count(possible[k])
   }
@@ -110,20 +110,20 @@ fn take_back(edit shares: CoreGrid, excess: Size, dealt: ProofOnly<Int>) {
   }
 }
 
-pub fn park(edit shares: CoreGrid, spare: Size, dealt: ProofOnly<Int>) {
+pub fn park(edit shares: CoreGrid, parking: [Core], spare: Size, dealt: ProofOnly<Int>) {
   proved require is_dealt(shares, dealt), 0 <= dealt, dealt + spare <= exact.limit
   claim is_dealt(shares, dealt + spare)
 
-  each_corner = spare / parking.size
-  for i, corner in parking {
-    add_tasks(edit shares, corner, each_corner, proof_only(dealt + i * each_corner))
+  each_place = spare / parking.size
+  for i, place in parking {
+    add_tasks(edit shares, place, each_place, proof_only(dealt + i * each_place))
   }
 
   add_tasks(
     edit shares,
     parking[0],
     spare % parking.size,
-    proof_only(dealt + parking.size * each_corner),
+    proof_only(dealt + parking.size * each_place),
   )
 }
 

@@ -10,7 +10,7 @@ fn compare(rounds: Int, loads_for: fn(Int) -> ([Size; core_count], Size)) -> Fig
   for round in 0..rounds {
     (loads, steps) = loads_for(round)
     var movers: Movers = [none, none, none, none], visits = [0; band.count]
-    movers[round % band.count] = Box.of(mover.Mover.new(loads.sum()))
+    movers[round % band.count] = Box.of(mover.Mover.new(loads.sum(), 0))
     griddle.cook(
       vector.core_grid_of(core => F32(loads[core])),
       proof_only(loads.sum()),

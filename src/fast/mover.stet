@@ -1,6 +1,6 @@
 // Moves the tasks while the chip cooks. That's done in two halves, since neither of a round's
 // stretches has the time to spare for all of it.
-import /src/grid { core_count }
+import /src/grid { Core, core_count }
 import /src/placement { Placement }
 import ./band
 import ./dealing
@@ -16,10 +16,10 @@ pub type Mover {
 }
   claim @quotas.sum() == @placement.homes.size and @placement.can_spare(@leavers, @quotas)
 
-pub fn Mover.new(task_count: Size) -> Mover {
+pub fn Mover.new(task_count: Size, start: Core) -> Mover {
   claim result.placement.homes.size == task_count and result.quotas == result.placement.loads
 
-  placement = Placement.new(task_count)
+  placement = Placement.new(task_count, start)
   Mover { quotas: placement.loads, placement }
 }
 

@@ -3,7 +3,7 @@ import /src/grid { Core }
 data Round { homes: [Core; 6], is_split: Bool }
 
 test "it moves the tasks that the plain version does, in one turn or in two" (rounds: List<Round>) {
-  var mover = Mover.new(6), plain = Placement.new(6), migrations = 0
+  var mover = Mover.new(6, 0), plain = Placement.new(6, 0), migrations = 0
   for round in rounds {
     var quotas: [Size; core_count] = [0; core_count]
     for home in round.homes { quotas[home] += 1 }

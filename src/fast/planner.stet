@@ -1,11 +1,11 @@
 // scheduler.stet's plan, to the last bit, worked out in the griddle's bands.
 import parallel
-import /src/chip
 import /src/forecast
 import /src/grid { cores_across, side }
 import /src/picture { Shades }
 import /src/pancake
 import /src/scheduler
+import /src/switches { Switches }
 import ./band { Doses, Rows }
 import ./convolve
 import ./dealing { Debts }
@@ -86,13 +86,18 @@ pub type Planner {
   pub readonly plan: CoreGrid,
   pub readonly shares: CoreGrid,
   debts: [Debts; cores_across],
+  pub readonly switches: Switches,
+  // The most that may be planned for each core, which is 0 if it's off.
+  room: CoreGrid,
 }
 
-pub fn Planner.new() -> Planner {
+pub fn Planner.new(switches: Switches) -> Planner {
   Planner {
     plan: vector.no_cores,
     shares: vector.no_cores,
     debts: [dealing.no_debts; cores_across],
+    switches,
+    room: vector.core_grid_of(core => F32(switches.room(core))),
   }
 }
 
@@ -120,6 +125,7 @@ pub fn Planner.revise(edit self, outlooks: Outlooks, task_count: Size) {
     sums[k] = follow(
       k,
       outlooks,
+      @room,
       edit plan.chunk(k, part_rows),
       edit debts.chunk(k, part_rows),
       edit shares.chunk(k, part_rows),
@@ -143,6 +149,7 @@ const rate: F32 = scheduler.rate_for(forecast.measured)
 simd fn follow(
   number: band.Number,
   outlooks: Outlooks,
+  room: CoreGrid,
   edit plan: [CoreRow],
   edit debts: [Debts],
   edit shares: [CoreRow],
@@ -152,17 +159,18 @@ simd fn follow(
 
   var planned = [F32(0); lanes], dealt = [F32(0); lanes]
   for i, edit loads in plan {
+    row = number * part_rows + i
     slopes = convolve.gather(
       forecast.measured,
-      number * part_rows + i,
+      row,
       y => outlooks[band.places[y].band].worth[band.places[y].row],
     )
     for j in 0..2 {
-      loads[j] = vector.of(k => (loads[j][k] + rate * slopes[j][k]).clamp(0.0, F32(chip.slots)))
+      loads[j] = vector.of(k => (loads[j][k] + rate * slopes[j][k]).clamp(0.0, room[row][j][k]))
     }
 
     spec earlier = shares[..i]
-    shares[i] = dealing.deal_row(loads, edit debts[i])
+    shares[i] = dealing.deal_row(loads, room[row], edit debts[i])
     proof {
       dealing.tallies_row(shares[i])
       dealing.tallies_both(dealt, vector.add(shares[i][0], shares[i][1]), earlier, [shares[i]])
@@ -194,10 +202,10 @@ simd fn Planner.finish(edit self, sums: [Sums; band.count], task_count: Size) {
   var dealt = dealing.count_tasks(all_dealt, proof_only(@shares))
   if not has_room { ration(edit @plan, task_count) }
   if not has_room or dealt > task_count {
-    dealt = dealing.deal_again(@plan, task_count, edit @debts, edit @shares)
+    dealt = dealing.deal_again(@plan, @room, task_count, edit @debts, edit @shares)
   }
 
-  dealing.park(edit @shares, task_count - dealt, proof_only(dealt))
+  dealing.park(edit @shares, @switches.parking, task_count - dealt, proof_only(dealt))
 }
 
 // Scales the plan down if it asks for more tasks than there are.

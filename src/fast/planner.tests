@@ -1,6 +1,8 @@
 import random
+import /src/chip
 import /src/grid { cell_count }
 import /src/heat { Warmth }
+import /src/helpers { all_on, some_off }
 import /src/quotas
 import /src/scheduler { Scheduler }
 
@@ -8,16 +10,17 @@ test "the plan is the plain scheduler's, whether or not tasks are short" (seed: 
   var rng = random.new(seed), wanted = [F32(0); cell_count]
   for edit shade in wanted { shade = F32(rng.float()) }
   (task_count, steps) = (1 + rng.below(3000), 1 + rng.below(100_000))
-  var plain = Scheduler.new(wanted, task_count), cooked = [F32(0); cell_count]
+  switches = if each(false, true) { some_off(edit rng) } else { all_on() }
+  var plain = Scheduler.new(wanted, task_count, switches), cooked = [F32(0); cell_count]
   var batter: [Warmth; cell_count] = [0; cell_count]
-  var planner = Planner.new()
+  var planner = Planner.new(switches)
   var all = outlooks(wanted, steps)
   var dealer = quotas.Dealer.new()
   for _ in 0..4 {
     plain.revise(cooked, batter, steps)
     planner.revise(all, task_count)
     expect planner.plan == vector.core_grid_of(core => plain.plan[core])
-    expect dealing.quotas_of(planner.shares) == dealer.deal(plain.plan, task_count)
+    expect dealing.quotas_of(planner.shares) == dealer.deal(plain.plan, task_count, switches)
 
     for number, edit outlook in all {
       var doses = band.raw, levels = [vector.row_of(_ => level.zero); side]
