@@ -24,14 +24,18 @@ pub table View | title: Str {
 // From 0 to 8 is that many tasks, and the last is for any more.
 pub type Crowding = Int where 0 <= it <= chip.slots + 1
 
+// What the Tasks map says of a core.
+pub type Status = working(Crowding) | throttled | off
+
 // These go up from room temperature, and the last has no top.
 pub const heat_bands = 9
 pub const degrees_per_band = 25
 pub type HeatBand = Int where 0 <= it < heat_bands
 
-// This is none if the core was throttled, whatever it holds.
-pub fn Frame.crowding(self, core: Core) -> Crowding? {
-  if @meal.is_throttled[core] { none } else { min(@meal.placement.loads[core], chip.slots + 1) }
+pub fn Frame.status(self, core: Core) -> Status {
+  if @meal.switches.is_off[core] { return :off }
+  if @meal.is_throttled[core] { return :throttled }
+  :working(min(@meal.placement.loads[core], chip.slots + 1))
 }
 
 pub fn Frame.heat_band(self, core: Core) -> HeatBand {
@@ -83,7 +87,11 @@ fn Frame.row(self, view: View, y: Int) -> Text {
   var line = ""
   for core in y * cores_across..(y + 1) * cores_across {
     line.push(match view {
-      :tasks => if @crowding(core) is some(tasks) { ".12345678+"[tasks] } else { 'X' }
+      :tasks => match @status(core) {
+        :working(tasks) => ".12345678+"[tasks]
+        :throttled => 'X'
+        :off => 'o'
+      }
       :heat => draw.characters[@heat_band(core)]
       :pancake => if @shade(core) is some(shade) { draw.character_for(shade) } else { ' ' }
     })

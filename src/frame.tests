@@ -1,5 +1,5 @@
 import ./grid { cell_count }
-import ./helpers { all_on }
+import ./helpers { all_on, off }
 
 // Every task is on core 0, and all is cold and pale.
 fn raw() -> Frame {
@@ -32,6 +32,12 @@ test "Tasks counts up to eight, and marks a throttled core whatever it holds" {
   _ = shown.meal.placement.plain_rebalance(loads)
   shown.meal.is_throttled[43..45].fill(true)
   expect shown.row(:tasks, 1) == ".12345678++XX..................."
+}
+
+test "a core that's off is marked, and isn't counted as on or as throttled" {
+  shown = Frame { ..raw(), meal: kitchen.cook([0.0; cell_count], off("5-6,2"), 0) }
+  expect shown.row(:tasks, 1) == "....oo.........................."
+  expect shown.plain_text().contains("0 throttled, 0 under batter\nTasks  2,048 on 1,022 cores")
 }
 
 test "Heat goes by a core's hottest cell, in bands of 25 °C" {

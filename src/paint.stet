@@ -17,6 +17,7 @@ data Line { text: Text, width: Int }
 // white, and nothing is near a throttled core's red.
 const crowding_colours = [236, 26, 40, 226, 222, 218, 183, 153, 123, 231]
 const throttled_colour = "5;196"
+const off_colour = "5;127"
 const heat_colours = [233, 53, 90, 126, 162, 203, 208, 220, 229]
 
 // Each character stands for two cores, one above the other, so a map is square.
@@ -57,7 +58,7 @@ fn maps(shown: Frame, window: Window) -> List<Line> {
 
   [beside(views.map(view => words(view.title)))]
     + List.filled_by(map_rows, row => beside(views.map(view => map_row(shown, view, row, window))))
-    + [beside(views.map(view => key(view, window.support)))]
+    + [beside(views.map(view => key(shown, view, window.support)))]
 }
 
 fn map_row(shown: Frame, view: View, row: Int, window: Window) -> Line {
@@ -72,7 +73,11 @@ fn map_row(shown: Frame, view: View, row: Int, window: Window) -> Line {
 
 fn colour(shown: Frame, view: View, core: Core, support: ColorSupport) -> Text? {
   match view {
-    :tasks => if shown.crowding(core) is some(tasks) { of_tasks(tasks) } else { throttled_colour }
+    :tasks => match shown.status(core) {
+      :working(tasks) => of_tasks(tasks)
+      :throttled => throttled_colour
+      :off => off_colour
+    }
     :heat => of_heat(shown.heat_band(core))
     :pancake => shown.shade(core).map(shade => draw.colour(shade, :brown, support))
   }
@@ -82,9 +87,19 @@ fn of_tasks(tasks: Crowding) -> Text { "5;{crowding_colours[tasks]}" }
 
 fn of_heat(band: HeatBand) -> Text { "5;{heat_colours[band]}" }
 
-fn key(view: View, support: ColorSupport) -> Line {
+// A key can be no wider than its map, so the one for Tasks is tighter when it has more to name.
+fn key(shown: Frame, view: View, support: ColorSupport) -> Line {
   top_band = heat.room_celsius + (frame.heat_bands - 1) * frame.degrees_per_band
   joined(match view {
+    :tasks if shown.meal.switches.is_off.has(true) => [
+      words("0"),
+      swatches(List.filled_by(chip.slots + 2, tasks => of_tasks(tasks))),
+      words("{chip.slots + 1}+ "),
+      swatches([throttled_colour]),
+      words(" throttled "),
+      swatches([off_colour]),
+      words(" off"),
+    ]
     :tasks => [
       words("0 "),
       swatches(List.filled_by(chip.slots + 1, tasks => of_tasks(tasks))),

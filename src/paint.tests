@@ -1,6 +1,6 @@
 import extra/tui
 import ./grid { cell_count }
-import ./helpers { all_on }
+import ./helpers { all_on, off }
 import ./kitchen
 
 // Every task is on core 0, and all is cold and pale.
@@ -10,10 +10,15 @@ fn raw() -> Frame {
 }
 
 // What a terminal shows, if it was full of other text before the frame was drawn.
-fn screen(columns: Size, rows: Size, support: ColorSupport = :ansi256) -> List<Text> {
+fn screen(
+  columns: Size,
+  rows: Size,
+  support: ColorSupport = :ansi256,
+  shown: Frame = raw(),
+) -> List<Text> {
   var pane = tui.Pane.new(columns, rows, 0)
   _ = pane.push("?".repeat(columns * rows))
-  _ = pane.push(over_window(raw(), Window { support, columns, rows }).replace("\n", "\r\n"))
+  _ = pane.push(over_window(shown, Window { support, columns, rows }).replace("\n", "\r\n"))
   expect pane.lines_scrolled == 0
   pane.frame(0).text().trim_end().lines().map(line => "{line.trim_end()}")
 }
@@ -77,4 +82,21 @@ test "one, two and three tasks have colours that are far apart, and far from red
   }
 
   expect Set.of(crowding_colours).size == crowding_colours.size
+}
+
+fn with_one_off() -> Frame {
+  Frame { ..raw(), meal: kitchen.cook([0.0; cell_count], off("1,2"), 0) }
+}
+
+test "a core that's off has a colour of its own, which the key names" {
+  text = over_window(with_one_off(), Window { support: :ansi256, columns: 100, rows: 25 })
+  expect text.lines()[2].starts_with("\x1b[38;5;231;48;5;127m▀")
+  expect text.lines()[18].contains("\x1b[38;5;127m▄\x1b[0m off") and text.count("5;127") == 2
+}
+
+test "that key fits wherever the usual one does" {
+  (columns, rows) = each((32, 21), (66, 21), (80, 24), (100, 25))
+  (lines, usual) = (screen(columns, rows, shown: with_one_off()), screen(columns, rows))
+  expect lines.size == usual.size and lines[18].starts_with("0▄▄▄▄▄▄▄▄▄▄9+ ▄ throttled ▄ off")
+  expect lines[18].pad_end(32).char_list()[32..] == usual[18].char_list()[32..]
 }

@@ -1,0 +1,57 @@
+#!/usr/bin/env python3
+"""Cooks with some cores off, on real threads."""
+import hashlib
+import os
+import re
+import subprocess
+
+from cooking import numbers
+
+SQUARES = "P2 2 2 9  0 9  6 3\n"
+
+
+def run(arguments, picture="", cores=4):
+    command, settings = [os.environ["PROGRAM"], *arguments.split()], {"STET_CORES": str(cores)}
+    return subprocess.check_output(command, input=picture.encode(), env=settings).decode()
+
+
+with open("squares.pgm", "w") as file:
+    file.write(SQUARES)
+
+# The owner's cases. The last column begins the SHA-256 of all that's printed.
+for arguments, picture, digest in [
+    ("squares.pgm --steps 12000 --off 8-11,7-9", SQUARES, "00b9e5b949b3aad7"),
+    ("- --steps 1 --watch 1 --off 5,2", "P2 1 1 9 9\n", "c24bcf028335daa9"),
+    (
+        "- --steps 60 --watch 35 --off 6-12,8-9 --off 10,4-20 --off 32,15-18 --off 10,4",
+        SQUARES,
+        "2a5d3ed745d0e225",
+    ),
+    (
+        "- --steps 1510 --watch 1000 --off 1-32,15-17 --off 20-25,22-27",
+        "P2 1 1 9 0\n",
+        "5229e7a404d9c9b4",
+    ),
+]:
+    output = run(arguments, picture)
+    assert hashlib.sha256(output.encode()).hexdigest().startswith(digest), output
+
+# These take away where tasks start and park: a corner, all four, every bare core, and all but one.
+for blocks, on_count in [
+    ("1,1", 1023),
+    ("1,1 32,1 1,32 32,32", 1020),
+    ("1-32,1-6 1-32,27-32 1-6,1-32 27-32,1-32", 400),
+    ("1-32,1-31 1-31,32", 1),
+]:
+    arguments = "--seed 1 --steps 310" + "".join(f" --off {block}" for block in blocks.split())
+    report, output = run(arguments, cores=1), run(arguments + " --watch 20")
+    frames = output.removesuffix(report).split("\n\n")[:-1]
+    assert output.endswith(report) and len(frames) == 16
+    for frame in frames:
+        lines = frame.split("\n")
+        work, hot, tasks, _, heat, _ = map(numbers, lines[34:])
+        marks = "".join(line[:32] for line in lines[2:34])
+        assert tasks[:2] == [2048, on_count] and marks.count("o") == 1024 - on_count
+        assert sum(work) == 2048 and heat[0] == heat[1] + heat[2]
+        assert work[0] == sum(map(int, re.findall(r"\d", marks))) + 8 * marks.count("+")
+        assert hot[0] == marks.count("X")
