@@ -31,7 +31,7 @@ pub fn Switches.room(self, core: Core) -> Int {
 fn farthest_on(is_off: [Bool; core_count]) -> List<Core> {
   var cores = List<Core>(), farthest = 0
   for core in 0..core_count {
-    distance = remoteness(core)
+    distance = remoteness[core]
     if is_off[core] or distance < farthest { continue }
     if distance > farthest { cores.clear() }
     farthest = distance
@@ -42,7 +42,7 @@ fn farthest_on(is_off: [Bool; core_count]) -> List<Core> {
 }
 
 // This goes by a core's nearest cell, so a bare core is farther than any that's under batter.
-fn remoteness(core: Core) -> Int {
+const remoteness: List<Int> = List.filled_by(core_count, core => {
   [a, b, c, d] = arrays.map(grid.cells_over(core), cell => grid.squared_radius(cell))
   min(min(a, b), min(c, d))
-}
+})
