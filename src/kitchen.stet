@@ -39,17 +39,31 @@ pub data Meal {
 // The loads on the cores in each step of a cook.
 spec data Schedule { steps: List<Loads> }
 
-// The meal is what the model makes of a schedule that has every task on a core in every step, and
-// that ends with the meal's placement.
+// The meal is what the model makes of a schedule that has every task on a core that's on in every
+// step, and that ends with the meal's placement.
 spec fn Meal.is_cooked_by(self, schedule: Schedule) -> Bool {
   model = state.cooked(schedule.steps)
   (every loads in schedule.steps { loads.sum() == task_count })
+    and (every loads in schedule.steps { @switches.allow(loads) })
+    and @switches.allow(@placement.loads)
     and (schedule.steps.last() else @placement.loads) == @placement.loads
     and @figures.has_ledger_of(model)
     and model.batter.is_listed_in(@batter)
     and model.chip.is_listed_in(@chip)
     and model.has_throttled(@is_throttled)
     and pancake.are_shades_of(@shades, model.doses)
+}
+
+// So a core that's off holds none of a meal's tasks, has added no heat, and isn't throttled.
+pub proof fn stays_off(meal: Meal, schedule: Schedule, core: grid.Core) {
+  require meal.is_cooked_by(schedule), meal.switches.is_off[core]
+
+  claim not meal.placement.homes.has(core) and not meal.is_throttled[core]
+  claim every cell in grid.cells_over(core) {
+    state.cooked(schedule.steps).put_in.at(cell / side, cell % side) == 0
+  }
+
+  state.stays_idle(schedule.steps, core / grid.cores_across, core % grid.cores_across)
 }
 
 // Even with every core flat out, the longest cook's ledger and doses fit in an Int.
@@ -85,9 +99,14 @@ pub type Kitchen {
   claim @movers[0] is some(top)
     and (@done.steps.last() else top.placement.loads) == top.placement.loads
   claim @step % steps_per_round == 0 or dealing.is_dealt(@plans.shares, task_count)
+  // A core that's off has had no task, has none now, and has none coming in the rest of the round.
+  claim every loads in @done.steps { @plans.switches.allow(loads) }
+  claim @movers[0] is some(top) and @plans.switches.allow(top.placement.loads)
+  claim @step % steps_per_round == 0 or @plans.switches.allow(dealing.counts(@plans.shares))
 
 pub fn Kitchen.new(wanted: Shades, switches: Switches, steps: Steps) -> Kitchen {
   claim result.steps == steps and result.step == 0
+  claim result.plans.switches == switches
 
   Kitchen {
     steps,
@@ -104,6 +123,7 @@ pub fn Kitchen.new(wanted: Shades, switches: Switches, steps: Steps) -> Kitchen 
 pub fn Kitchen.cook_until(edit self, stop: Steps) {
   require @step <= stop <= @steps
   claim @step == stop and @steps == old @steps
+  claim @plans.switches == old @plans.switches
 
   while @step < stop {
     @cook_in_round(min(stop, (@step + 1).round_up(steps_per_round)))
@@ -115,8 +135,10 @@ pub fn Kitchen.cook_until(edit self, stop: Steps) {
 fn Kitchen.cook_in_round(edit self, stop: Steps) {
   require @step < stop <= @steps
   claim @step == stop and @steps == old @steps
+  claim @plans.switches == old @plans.switches
 
   if @step % steps_per_round == 0 { @plans.revise(@outlooks, task_count) }
+  proof dealing.quotas_are_the_shares(@plans.shares, task_count)
   (steps, steps_left) = (stop - @step, @steps - stop)
   plan = @plans.plan
   @griddle.cook(
@@ -139,6 +161,7 @@ fn Kitchen.cook_in_round(edit self, stop: Steps) {
 // The meal so far. The claims tie it to the model, so the rules in model/state.stet hold for it.
 pub fn Kitchen.meal(self) -> Meal {
   claim @done.steps.size == @step and result.is_cooked_by(@done)
+  claim result.switches == @plans.switches
   claim result.figures.put_in == result.figures.stored + result.figures.lost
   claim every warmth in result.batter { warmth <= chip.most_heat }
   claim result.placement.homes.size == task_count
@@ -158,6 +181,7 @@ pub fn Kitchen.meal(self) -> Meal {
 
 pub fn cook(wanted: Shades, switches: Switches, steps: Steps) -> Meal {
   tested claim same as plain_cook
+  claim result.switches == switches
   claim any schedule: Schedule {
     schedule.steps.size == steps and result.is_cooked_by(schedule)
   }
@@ -173,6 +197,7 @@ pub fn cook(wanted: Shades, switches: Switches, steps: Steps) -> Meal {
 
 fn plain_cook(wanted: Shades, switches: Switches, steps: Steps) -> Meal {
   claim result.placement.homes.size == task_count
+  claim result.switches == switches
   claim any schedule: Schedule {
     schedule.steps.size == steps and result.is_cooked_by(schedule)
   }
@@ -185,6 +210,7 @@ fn plain_cook(wanted: Shades, switches: Switches, steps: Steps) -> Meal {
 fn plain_cook_until(wanted: Shades, switches: Switches, steps: Steps, stop: Steps) -> Meal {
   require stop <= steps
   claim result.placement.homes.size == task_count
+  claim result.switches == switches
   claim any schedule: Schedule {
     schedule.steps.size == stop and result.is_cooked_by(schedule)
   }
@@ -196,6 +222,8 @@ fn plain_cook_until(wanted: Shades, switches: Switches, steps: Steps, stop: Step
   for step in 0..stop {
     invariant every loads in done.steps { loads.sum() == task_count }
     invariant (done.steps.last() else placement.loads) == placement.loads
+    invariant switches.allow(placement.loads)
+      and every loads in done.steps { switches.allow(loads) }
     invariant chip.follows(state.cooked(done.steps))
     invariant state.cooked(done.steps).doses.is_listed_in(pancake.doses)
 

@@ -12,6 +12,7 @@ pub type Placement { pub readonly homes: List<Core>, pub readonly loads: [Size; 
 // Every task starts on the same core.
 pub fn Placement.new(task_count: Size, start: Core) -> Placement {
   claim result.homes.size == task_count
+  claim every core in 0..core_count { core == start or result.loads[core] == 0 }
 
   var loads: [Size; core_count] = [0; core_count]
   loads[start] = task_count

@@ -16,8 +16,9 @@ pub fn Dealer.deal(
   task_count: Size,
   switches: Switches,
 ) -> [Size; core_count] {
-  // Whatever the plan asks for, each task gets one place.
+  // Whatever the plan asks for, each task gets one place, on a core that's on.
   claim result.sum() == task_count
+  claim switches.allow(result)
 
   var quotas: [Size; core_count] = [0; core_count], spare = task_count
   for core in 0..core_count {
@@ -34,7 +35,12 @@ pub fn Dealer.deal(
 
   parking = switches.parking
   each_place = spare / parking.size
-  for place in parking { quotas[place] += each_place }
+  for i, place in parking {
+    invariant quotas.sum() + spare == task_count + i * each_place
+
+    quotas[place] += each_place
+  }
+
   quotas[parking[0]] += spare % parking.size
   quotas
 }

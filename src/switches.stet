@@ -15,10 +15,20 @@ pub type Switches {
 // Switches off just the cores in these blocks. It's none if that's all of them, since the tasks
 // have to sit somewhere.
 pub fn Switches.turn_off(blocks: [Block]) -> Switches? {
+  claim (result is none) == every core in 0..core_count { blocks.any(each => each.has(core)) }
+  claim if result is some(switches) {
+    every core in 0..core_count { switches.is_off[core] == blocks.any(each => each.has(core)) }
+  }
+
   var is_off = [false; core_count]
   for core in 0..core_count { is_off[core] = blocks.any(each => each.has(core)) }
   parking = farthest_on(is_off)
   if parking.is_empty() { none } else { Switches { is_off, parking } }
+}
+
+// No core that's off has a task.
+pub spec fn Switches.allow(self, loads: [Int]) -> Bool {
+  loads.size == core_count and every core in 0..core_count { not @is_off[core] or loads[core] == 0 }
 }
 
 pub fn Switches.on_count(self) -> Int { @is_off.count(is_off => not is_off) }
@@ -29,6 +39,9 @@ pub fn Switches.room(self, core: Core) -> Int {
 }
 
 fn farthest_on(is_off: [Bool; core_count]) -> List<Core> {
+  claim every core in result { not is_off[core] }
+  claim every core in 0..core_count { is_off[core] or result.size > 0 }
+
   var cores = List<Core>(), farthest = 0
   for core in 0..core_count {
     distance = remoteness[core]

@@ -15,7 +15,9 @@ pub const no_debts = Debts { before: vector.no_cores[0], after: vector.no_cores[
 
 // Begins a new deal for a row of cores, as if there were no end of tasks.
 pub inline fn deal_row(plan: CoreRow, room: CoreRow, edit debts: Debts) -> CoreRow {
+  proved require is_room(room)
   claim is_fair(result)
+  claim heeds(result, room)
 
   debts.before = debts.after
   shares = due_now(plan, room, debts)
@@ -32,10 +34,14 @@ pub simd fn deal_again(
   edit debts: [Debts; cores_across],
   edit shares: CoreGrid,
 ) -> Int {
+  proved require every y in 0..cores_across { is_room(room[y]) }
   claim is_dealt(shares, result) and 0 <= result <= task_count
+  claim all_heed(shares, room)
 
   var sums = [F32(0); lanes]
   for y in 0..cores_across {
+    invariant every done in 0..y { heeds(shares[done], room[done]) }
+
     row = due_now(plan[y], room[y], debts[y])
     proof tallies_row(row)
     proof tallies_both(sums, vector.add(row[0], row[1]), shares[..y], [row])
@@ -43,6 +49,7 @@ pub simd fn deal_again(
     sums = vector.add(sums, vector.add(row[0], row[1]))
   }
 
+  proof rows_heed(shares, room)
   dealt = count_tasks(sums, proof_only(shares))
   if dealt > task_count {
     take_back(edit shares, dealt - task_count, proof_only(dealt))
@@ -70,13 +77,17 @@ pub inline fn count_tasks(sums: Vector, shares: ProofOnly<CoreGrid>) -> Int {
 }
 
 inline fn due_now(plan: CoreRow, room: CoreRow, debts: Debts) -> CoreRow {
+  proved require is_room(room)
   claim is_fair(result)
+  claim heeds(result, room)
 
   [whole_tasks(debts.before[0], plan[0], room[0]), whole_tasks(debts.before[1], plan[1], room[1])]
 }
 
 inline fn whole_tasks(owed: Vector, plan: Vector, room: Vector) -> Vector {
+  proved require vector.is_between(room, 0.0, slots)
   claim are_counts(result, chip.slots)
+  claim every k in 0..lanes { room[k] != 0.0 or result[k] == 0.0 }
 
   possible = vector.smaller(vector.larger(vector.add(owed, plan), [0.0; lanes]), room)
   prove every k in 0..lanes { exact.is_count(possible[k].floor(), chip.slots) } by {
@@ -96,11 +107,13 @@ inline fn settle(plan: CoreRow, shares: CoreRow, edit debts: Debts) {
 fn take_back(edit shares: CoreGrid, excess: Size, dealt: ProofOnly<Int>) {
   proved require is_dealt(shares, dealt), 0 < excess <= dealt <= exact.limit
   claim is_dealt(shares, dealt - excess)
+  claim every core in 0..core_count { counts(old shares)[core] != 0 or counts(shares)[core] == 0 }
 
   var left = excess
   for core in reverse 0..core_count {
     invariant is_dealt(shares, dealt - excess + left) and 0 < left <= excess
     invariant every done in core..core_count { counts(shares)[done] == 0 }
+    invariant every other in 0..core { counts(shares)[other] == counts(old shares)[other] }
 
     proof exact.to_int(share_of(shares, core), counts(shares)[core])
     taken = min(vector.whole(vector.at_core(shares, core)), left)
@@ -113,9 +126,17 @@ fn take_back(edit shares: CoreGrid, excess: Size, dealt: ProofOnly<Int>) {
 pub fn park(edit shares: CoreGrid, parking: [Core], spare: Size, dealt: ProofOnly<Int>) {
   proved require is_dealt(shares, dealt), 0 <= dealt, dealt + spare <= exact.limit
   claim is_dealt(shares, dealt + spare)
+  claim every core in 0..core_count {
+    parking.has(core) or counts(shares)[core] == counts(old shares)[core]
+  }
 
   each_place = spare / parking.size
   for i, place in parking {
+    invariant is_dealt(shares, dealt + i * each_place)
+    invariant every core in 0..core_count {
+      parking.has(core) or counts(shares)[core] == counts(old shares)[core]
+    }
+
     add_tasks(edit shares, place, each_place, proof_only(dealt + i * each_place))
   }
 
@@ -174,6 +195,7 @@ pub simd fn quotas_of(shares: CoreGrid) -> [Size; core_count] {
 pub proof fn quotas_are_the_shares(shares: CoreGrid, tasks: Int) {
   require is_dealt(shares, tasks)
   claim vector.lists_all(shares, quotas_of(shares)) and quotas_of(shares).sum() == tasks
+  claim every core in 0..core_count { quotas_of(shares)[core] == counts(shares)[core] }
 
   quotas = quotas_of(shares)
   prove every core in 0..core_count { exact.equals(share_of(shares, core), quotas[core]) }

@@ -18,6 +18,7 @@ pub type Mover {
 
 pub fn Mover.new(task_count: Size, start: Core) -> Mover {
   claim result.placement.homes.size == task_count and result.quotas == result.placement.loads
+  claim every core in 0..core_count { core == start or result.placement.loads[core] == 0 }
 
   placement = Placement.new(task_count, start)
   Mover { quotas: placement.loads, placement }

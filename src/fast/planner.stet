@@ -90,8 +90,11 @@ pub type Planner {
   // The most that may be planned for each core, which is 0 if it's off.
   room: CoreGrid,
 }
+  claim dealing.is_room_for(@room, @switches.is_off)
 
 pub fn Planner.new(switches: Switches) -> Planner {
+  claim result.switches == switches
+
   Planner {
     plan: vector.no_cores,
     shares: vector.no_cores,
@@ -111,8 +114,9 @@ data Sums { planned: Vector, dealt: Vector }
 pub fn Planner.revise(edit self, outlooks: Outlooks, task_count: Size) {
   proved require task_count <= exact.limit
 
-  // Whatever the plan asks for, each task gets one place.
+  // Whatever the plan asks for, each task gets one place, on a core that's on.
   claim dealing.is_dealt(@shares, task_count)
+  claim @switches == old @switches and @switches.allow(dealing.counts(@shares))
 
   var sums = [Sums { planned: [0.0; lanes], dealt: [0.0; lanes] }; band.count]
   edit plan = @plan[..]
@@ -121,6 +125,7 @@ pub fn Planner.revise(edit self, outlooks: Outlooks, task_count: Size) {
   parallel.each_index(band.count, k => {
     // Each thread counts what it deals, so that `finish` needn't read every share.
     invariant are_tallied(sums, shares, k)
+    invariant every y in 0..k * part_rows { dealing.heeds(shares[y], @room[y]) }
 
     sums[k] = follow(
       k,
@@ -132,6 +137,7 @@ pub fn Planner.revise(edit self, outlooks: Outlooks, task_count: Size) {
     )
   })
 
+  proof dealing.rows_heed(@shares, @room)
   @finish(sums, task_count)
 }
 
@@ -155,10 +161,14 @@ simd fn follow(
   edit shares: [CoreRow],
 ) -> Sums {
   require plan.size == part_rows, debts.size == part_rows, shares.size == part_rows
+  proved require every y in 0..cores_across { dealing.is_room(room[y]) }
   claim dealing.tallies(result.dealt, shares)
+  claim every i in 0..part_rows { dealing.heeds(shares[i], room[number * part_rows + i]) }
 
   var planned = [F32(0); lanes], dealt = [F32(0); lanes]
   for i, edit loads in plan {
+    invariant every done in 0..i { dealing.heeds(shares[done], room[number * part_rows + done]) }
+
     row = number * part_rows + i
     slopes = convolve.gather(
       forecast.measured,
@@ -185,7 +195,9 @@ simd fn follow(
 
 simd fn Planner.finish(edit self, sums: [Sums; band.count], task_count: Size) {
   proved require are_tallied(sums, @shares, band.count), task_count <= exact.limit
+  proved require dealing.all_heed(@shares, @room)
   claim dealing.is_dealt(@shares, task_count)
+  claim @switches == old @switches and @switches.allow(dealing.counts(@shares))
 
   var planned = [F32(0); lanes], all_dealt = [F32(0); lanes]
   for k, part in sums {

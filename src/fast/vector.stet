@@ -118,6 +118,14 @@ pub inline fn core_row_of(value: fn(Int) -> F32) -> CoreRow {
 }
 
 pub fn core_grid_of(value: fn(Core) -> F32) -> CoreGrid {
+  claim every y in 0..cores_across {
+    every j in 0..2 {
+      every k in 0..lanes {
+        identical(result[y][j][k], value(y * cores_across + 2 * k + j))
+      }
+    }
+  }
+
   var cores = no_cores
   for y, edit row in cores { row = core_row_of(x => value(y * cores_across + x)) }
   cores

@@ -302,6 +302,37 @@ pub proof fn works_when_cool(state: State, loads: Loads, y: Int, x: Int) {
     == min(loads[y / 2 * cores_across + x / 2], chip.slots) * chip.task_power
 }
 
+// A core that never has a task adds no heat, and its neighbours can't warm it until it throttles.
+pub proof fn stays_idle(schedule: [Loads], y: Int, x: Int) {
+  require 0 <= y < cores_across, 0 <= x < cores_across
+  require every loads in schedule { loads[y * cores_across + x] == 0 }
+
+  claim cooked(schedule).reading(y, x) <= chip.limit and not cooked(schedule).was_throttled(y, x)
+  claim every row in 2 * y..2 * y + 2 {
+    every column in 2 * x..2 * x + 2 { cooked(schedule).put_in.at(row, column) == 0 }
+  }
+
+  if schedule.last() is some(loads) {
+    earlier = schedule[..schedule.size - 1]
+    stays_idle(earlier, y, x)
+    idles_under_limit(cooked(earlier), loads, y, x)
+    prove cooked(schedule) == cooked(earlier).next(loads)
+  }
+}
+
+proof fn idles_under_limit(state: State, loads: Loads, y: Int, x: Int) {
+  require 0 <= y < cores_across, 0 <= x < cores_across, loads[y * cores_across + x] == 0
+  require state.is_in_range(), state.reading(y, x) <= chip.limit
+  claim state.next(loads).reading(y, x) <= chip.limit
+
+  stays_in_range(state, loads)
+  coming = state.heat_step(loads)
+  step.stays_under_limit(coming, 2 * y, 2 * x)
+  step.stays_under_limit(coming, 2 * y, 2 * x + 1)
+  step.stays_under_limit(coming, 2 * y + 1, 2 * x)
+  step.stays_under_limit(coming, 2 * y + 1, 2 * x + 1)
+}
+
 // A step never takes any browning away, and adds none to batter that's at 120 °C or below.
 pub proof fn only_hot_batter_browns(state: State, loads: Loads, y: Int, x: Int) {
   spec next = state.next(loads)

@@ -229,3 +229,15 @@ pub proof fn stages_are_in_range(step: Step) {
   claim across(step.warmed(), :chip).is_within(0, side, chip.most_heat)
   claim across(step.batter, :batter).is_within(0, side, chip.most_heat)
 }
+
+// Only its own core can take a cell over the limit. Near the limit, it loses more to the heat sink
+// than it could gain from the hottest neighbours and batter.
+pub proof fn stays_under_limit(step: Step, y: Int, x: Int) {
+  require cells.is_on_grid(y, x), step.is_in_range(), step.warmed().at(y, x) <= chip.limit
+  claim step.next_chip().at(y, x) <= chip.limit
+
+  spreading_stays_within(step.warmed(), :chip, -1, side + 1, chip.most_heat)
+  spreading_stays_within(step.batter, :batter, -1, side + 1, chip.most_heat)
+  prove across(step.warmed(), :chip).at(y, x) <= chip.limit + heat.per_degree / 4
+  prove step.spread_chip().at(y, x) <= chip.limit + heat.per_degree / 2
+}

@@ -25,6 +25,49 @@ pub spec fn is_fair(row: CoreRow) -> Bool {
   are_counts(row[0], chip.slots) and are_counts(row[1], chip.slots)
 }
 
+// No core in the row has room for more than it can run.
+pub spec fn is_room(room: CoreRow) -> Bool {
+  vector.is_between(room[0], 0.0, slots) and vector.is_between(room[1], 0.0, slots)
+}
+
+// The cores that are off have no room.
+pub spec fn is_room_for(room: CoreGrid, is_off: [Bool; core_count]) -> Bool {
+  (every y in 0..cores_across { is_room(room[y]) })
+    and every core in 0..core_count { not is_off[core] or share_of(room, core) == 0.0 }
+}
+
+// A core that has no room has no share.
+pub spec fn heeds(shares: CoreRow, room: CoreRow) -> Bool {
+  every j in 0..2 {
+    every k in 0..lanes { room[j][k] != 0.0 or shares[j][k] == 0.0 }
+  }
+}
+
+// The same for the whole chip, in tasks.
+pub spec fn all_heed(shares: CoreGrid, room: CoreGrid) -> Bool {
+  every core in 0..core_count { share_of(room, core) != 0.0 or counts(shares)[core] == 0 }
+}
+
+pub proof fn rows_heed(shares: CoreGrid, room: CoreGrid) {
+  require every y in 0..cores_across { heeds(shares[y], room[y]) }
+  claim all_heed(shares, room)
+
+  prove every core in 0..core_count {
+    share_of(room, core) != 0.0 or counts(shares)[core] == 0
+  } by {
+    core_heeds(shares, room, core)
+  }
+}
+
+proof fn core_heeds(shares: CoreGrid, room: CoreGrid, core: Int) {
+  require 0 <= core < core_count, heeds(shares[core / cores_across], room[core / cores_across])
+  claim share_of(room, core) != 0.0 or counts(shares)[core] == 0
+
+  prove share_of(room, core) != 0.0 or share_of(shares, core) == 0.0
+
+  if share_of(shares, core) == 0.0 { exact.to_int(share_of(shares, core), 0) }
+}
+
 // `sums` counts the tasks in these rows.
 pub spec fn tallies(sums: Vector, rows: [CoreRow]) -> Bool {
   opaque
