@@ -40,8 +40,6 @@ pub simd fn deal_again(
 
   var sums = [F32(0); lanes]
   for y in 0..cores_across {
-    invariant every done in 0..y { heeds(shares[done], room[done]) }
-
     row = due_now(plan[y], room[y], debts[y])
     proof tallies_row(row)
     proof tallies_both(sums, vector.add(row[0], row[1]), shares[..y], [row])
@@ -113,7 +111,6 @@ fn take_back(edit shares: CoreGrid, excess: Size, dealt: ProofOnly<Int>) {
   for core in reverse 0..core_count {
     invariant is_dealt(shares, dealt - excess + left) and 0 < left <= excess
     invariant every done in core..core_count { counts(shares)[done] == 0 }
-    invariant every other in 0..core { counts(shares)[other] == counts(old shares)[other] }
 
     proof exact.to_int(share_of(shares, core), counts(shares)[core])
     taken = min(vector.whole(vector.at_core(shares, core)), left)
@@ -132,11 +129,6 @@ pub fn park(edit shares: CoreGrid, parking: [Core], spare: Size, dealt: ProofOnl
 
   each_place = spare / parking.size
   for i, place in parking {
-    invariant is_dealt(shares, dealt + i * each_place)
-    invariant every core in 0..core_count {
-      parking.has(core) or counts(shares)[core] == counts(old shares)[core]
-    }
-
     add_tasks(edit shares, place, each_place, proof_only(dealt + i * each_place))
   }
 

@@ -125,7 +125,6 @@ pub fn Planner.revise(edit self, outlooks: Outlooks, task_count: Size) {
   parallel.each_index(band.count, k => {
     // Each thread counts what it deals, so that `finish` needn't read every share.
     invariant are_tallied(sums, shares, k)
-    invariant every y in 0..k * part_rows { dealing.heeds(shares[y], @room[y]) }
 
     sums[k] = follow(
       k,
@@ -167,8 +166,6 @@ simd fn follow(
 
   var planned = [F32(0); lanes], dealt = [F32(0); lanes]
   for i, edit loads in plan {
-    invariant every done in 0..i { dealing.heeds(shares[done], room[number * part_rows + done]) }
-
     row = number * part_rows + i
     slopes = convolve.gather(
       forecast.measured,

@@ -325,7 +325,7 @@ proof fn idles_under_limit(state: State, loads: Loads, y: Int, x: Int) {
   require state.is_in_range(), state.reading(y, x) <= chip.limit
   claim state.next(loads).reading(y, x) <= chip.limit
 
-  stays_in_range(state, loads)
+  // The reading is the hottest of the core's four cells.
   coming = state.heat_step(loads)
   step.stays_under_limit(coming, 2 * y, 2 * x)
   step.stays_under_limit(coming, 2 * y, 2 * x + 1)

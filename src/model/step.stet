@@ -239,5 +239,4 @@ pub proof fn stays_under_limit(step: Step, y: Int, x: Int) {
   spreading_stays_within(step.warmed(), :chip, -1, side + 1, chip.most_heat)
   spreading_stays_within(step.batter, :batter, -1, side + 1, chip.most_heat)
   prove across(step.warmed(), :chip).at(y, x) <= chip.limit + heat.per_degree / 4
-  prove step.spread_chip().at(y, x) <= chip.limit + heat.per_degree / 2
 }

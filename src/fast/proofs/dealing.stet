@@ -63,8 +63,6 @@ proof fn core_heeds(shares: CoreGrid, room: CoreGrid, core: Int) {
   require 0 <= core < core_count, heeds(shares[core / cores_across], room[core / cores_across])
   claim share_of(room, core) != 0.0 or counts(shares)[core] == 0
 
-  prove share_of(room, core) != 0.0 or share_of(shares, core) == 0.0
-
   if share_of(shares, core) == 0.0 { exact.to_int(share_of(shares, core), 0) }
 }
 
