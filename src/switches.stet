@@ -1,5 +1,4 @@
 // Which cores are switched off for the whole cook, and so where the spare tasks go.
-import arrays
 import ./block { Block }
 import ./chip
 import ./grid { Core, core_count }
@@ -56,6 +55,6 @@ fn farthest_on(is_off: [Bool; core_count]) -> List<Core> {
 
 // This goes by a core's nearest cell, so a bare core is farther than any that's under batter.
 const remoteness: List<Int> = List.filled_by(core_count, core => {
-  [a, b, c, d] = arrays.map(grid.cells_over(core), cell => grid.squared_radius(cell))
-  min(min(a, b), min(c, d))
+  radii = grid.cells_over(core).map(cell => grid.squared_radius(cell))
+  radii.min() else panic("a core has four cells")
 })
