@@ -5,7 +5,7 @@ import os
 import re
 import subprocess
 
-from cooking import numbers
+from cooking import cook, numbers, pgm
 
 SQUARES = "P2 2 2 9  0 9  6 3\n"
 
@@ -55,3 +55,15 @@ for blocks, on_count in [
         assert sum(work) == 2048 and heat[0] == heat[1] + heat[2]
         assert work[0] == sum(map(int, re.findall(r"\d", marks))) + 8 * marks.count("+")
         assert hot[0] == marks.count("X")
+
+
+def each_off(is_off):
+    return [f"--off={x},{y}" for x in range(1, 33) for y in range(1, 33) if is_off(x, y)]
+
+
+# Whole cooks, with an option for each core. Spare tasks stay clear of the batter, so a white
+# picture stays white even when every corner is off.
+corners = each_off(lambda x, y: x in (1, 32) and y in (1, 32))
+assert cook("white, with no corners", ["-", *corners], pgm(lambda x, y: 0))[0] == 0
+assert cook("a ramp, with no corners", ["-", *corners], pgm(lambda x, y: x / 63))[0] <= 1
+cook("one core", ["--seed", "1", *each_off(lambda x, y: (x, y) != (16, 16))])
