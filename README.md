@@ -8,6 +8,7 @@ moves 2,048 busy tasks around so that their heat browns a picture into it.
     tmp/pancake --seed 1               # makes up the same one each time
     tmp/pancake --seed 1 --steps 3000  # too short a cook, so the cores throttle
     tmp/pancake --seed 1 --watch 100   # shows the chip after every 100 steps
+    tmp/pancake --off 8-11,7-9         # switches off a block of twelve cores
     printf 'P2 2 2 9  0 9  6 3' > squares.pgm
     tmp/pancake squares.pgm            # any PGM file (P2 or P5), or - for standard input
 
@@ -113,7 +114,7 @@ Each map has a character for each core, and lies as the picture does.
 
 | Map | What it shows | How to read it |
 |-|-|-|
-| Tasks | Each core during the step | `X` is throttled, whatever it holds. Otherwise `.` is no tasks, `1` to `8` is that many, and `+` is more. |
+| Tasks | Each core during the step | `o` is off, and `X` is throttled, whatever it holds. Otherwise `.` is no tasks, `1` to `8` is that many, and `+` is more. |
 | Heat | Its hottest cell after the step | `.:-=+*#%@` are bands of 25 °C, from under 45 °C to 220 °C or more. |
 | Pancake | The mean shade of its batter so far | `.` is pale, `@` is dark, and a space has no batter. |
 
@@ -122,9 +123,38 @@ those stalled on a throttled core. **Hot** counts the `X` cores, and those of th
 any cell. The last four lines are the report's, as they stand after the step. Here the spare tasks
 are parked on the four bare corners, and two of those are throttled, which does the pancake no harm.
 
-On a colour terminal it's an animation, of about ten frames a second. The maps have a key, and
-throttled cores are red in Tasks. A window of 100 by 25 has room for all three maps and the figures,
-and one of 80 by 24 leaves out Pancake and the error. Ctrl-C stops it.
+On a colour terminal it's an animation, of about ten frames a second, and the maps have a key. In
+Tasks, one, two and three tasks are blue, green and yellow, a throttled core is red, and one that's
+off is purple. A window of 100 by 25 has room for all three maps and the figures, and one of 80 by
+24 leaves out Pancake and the error. Ctrl-C stops it.
+
+## Switching cores off
+`--off COLUMNS,ROWS` switches cores off for the whole cook. Each part is a number from 1 to 32, or a
+range that includes both ends, counting from the top left of the maps. So `--off 5,2` is the fifth
+core of the second row. The option may be repeated, and blocks may overlap, but one core has to stay
+on. `--seed 1 --off 8-11,7-9 --watch 30000` begins like this:
+
+```
+Step 30,000 of 30,000
+Tasks                             Heat                              Pancake
+X.....1.1122111112122111.......X  @=...:-=+******++*****++-::...=@             ==========
+....1.11212222222122222211......  =:..:-=+****************+=-:..:=          ================
+.....11211122122212121122211....  ...:-+***********+********+=:...         =================+
+..11122222312212112222221231....  .::=+**####****************+-:..       ==++++================
+...12132211312222122122323121...  .:-+**#####************###**+-:.      =+#*+=-===========+###+=
+...313.355412212211222222221211.  :-+**#*%@@%***********#####**+-:     =+%@@@@@==========*@@@@%+=
+.121313oooo41322222212212223221.  -+**##%*++*%*#*******##**###**=-     =%%@:...@-+======+%@@@@@#=
+.131314oooo51311121223222222221.  -+#*##%+--+%*#*++****##****#**+-    +=@#@....@:-:::::-+@@@@@@%==
+1221314oooo3.2212222123222222221  =***##%*+++#+**++++***###*##***+   ===@%@:...+........:=#@@@@%===
+12222215554123221121211222222221  +***###%%##****+++++++**####***+   ===#@%@@%+............+%@@#===
+2222223....222121121212123222221  *****##*+++***++++++++*+*##*****   ===+%%:....:........:..-%%+===
+22221222113321111122222212222212  ********++***+++++++++**+*******  =====+-...............:..-+=====
+```
+
+Those twelve cores get no tasks, and the Tasks line says `2,048 on 1,012 cores`. Heat still spreads
+through them, so the scheduler crowds their neighbours to brown the batter above. It doesn't reach
+far enough. The panda's ear has a pale hole with a burnt edge, and the error goes from 5.5% to
+17.0%. **A longer cook only burns that edge more:** the error is 28.3% at 300,000 steps.
 
 ## How it works
 - **The chip** has 32 by 32 cores. Each runs up to 8 tasks, stops above 230 °C, and starts again at
@@ -133,7 +163,8 @@ and one of 80 by 24 leaves out Pancake and the error. Ctrl-C stops it.
 - **The batter** browns above 120 °C, at a rate that's the square of the excess.
 - **The scheduler** first measures how one task's heat spreads. Then, every 25 steps, it predicts
   the finished pancake, and shifts tasks toward what will be too pale and away from what will be
-  too dark. Spare tasks pile up on the four bare corners, where most throttling happens.
+  too dark. Spare tasks pile up on the four bare corners, where most throttling happens. If any of
+  those is off, they go to the cores that are on and farthest from the middle.
 
 src/kitchen.stet has the loop that ties these together, in two versions. `plain_cook_until` and the
 modules in src/ say what a cook is, so read and change those first. The command runs a `Kitchen`,
@@ -158,13 +189,15 @@ on an x86 processor from before AVX2.
 In plain text, the usual cook takes about 0.1 s with `--watch 100`, and 6 s with `--watch 1`.
 
 ## What's proved
-These hold for the cook that the command runs, with any picture and any `--steps`. They hold for
-the plain cook too.
+These hold for the cook that the command runs, with any picture, any `--steps` and any cores off.
+They hold for the plain cook too.
 - **Tasks.** Every task sits on exactly one core, and is counted there once. The tasks that are
   dealt in a round add up to 2,048, and those are what the chip runs. When the round ends, each core
   has just the tasks that it was dealt. (The fast cook moves them while the round is cooking.)
 - **Throttling.** A core that's over 230 °C does no work until it's down to 220 °C. Every other core
   runs all the tasks that it has room for, and only running tasks add heat.
+- **Cores that are off.** Such a core holds no task at the start or in any step, adds no heat, and
+  is never throttled. Which cores an `--off` names is only tested.
 - **Heat** put in equals heat stored plus heat lost, exactly. Each of the three is counted, and none
   is worked out from the others.
 - **Temperature.** No cell is ever colder than the room, or hotter than 236 °C.
@@ -197,8 +230,10 @@ Where the proofs stop:
   real threads.
 - Stopping for frames doesn't change the plans, so the report is the same with `--watch`, and a
   step's frame is the same for any N and on any number of threads.
-- Which steps get a frame, its maps and its Hot line. The animation's timing, how it fits a window,
-  and the terminal's state after Ctrl-C.
+- Which steps get a frame, its maps, its colours and its Hot line. The animation's timing, how it
+  fits a window, and the terminal's state after Ctrl-C.
+- Reading `--off`, which cores it names, and the count of those that are on. That the plan for a
+  core that's off is zero, and where spare tasks then park.
 - A watched cook stops when its output can't be written, and its memory doesn't grow.
 - The counts of moves and of throttlings, and the peak temperature that's printed.
 - Heat spreads as it does in a plain floating-point model, and the forecast matches the chip.
