@@ -191,34 +191,36 @@ In plain text, the usual cook takes about 0.1 s with `--watch 100`, and 6 s with
 ## What's proved
 These hold for the cook that the command runs, with any picture, any `--steps` and any cores off.
 They hold for the plain cook too.
-- **Tasks.** Every task sits on exactly one core, and is counted there once. The tasks that are
-  dealt in a round add up to 2,048, and those are what the chip runs. When the round ends, each core
-  has just the tasks that it was dealt. (The fast cook moves them while the round is cooking.)
+- **Tasks.** Each of the 2,048 tasks sits on exactly one core, and is counted there once. In every
+  step, the chip is given all 2,048. Whenever the cook stops, each core holds just as many as it was
+  given in the last step.
 - **Throttling.** A core that's over 230 °C does no work until it's down to 220 °C. Every other core
-  runs all the tasks that it has room for, and only running tasks add heat.
+  runs its tasks, up to eight, and only running tasks add heat.
 - **Cores that are off.** Such a core holds no task at the start or in any step, adds no heat, and
   is never throttled. Which cores an `--off` names is only tested.
-- **Heat** put in equals heat stored plus heat lost, exactly. Each of the three is counted, and none
-  is worked out from the others.
+- **Heat** put in equals heat stored plus heat lost, exactly. Each figure is the true total: what
+  the cores added, what the cells hold, and what the heat sink and the air took.
 - **Temperature.** No cell is ever colder than the room, or hotter than 236 °C.
 - **Browning.** In each step, a cell browns by the square of how far its own batter is above 120 °C,
   rounded down to 16ths of a degree, and by nothing else. So it never gets paler, and cooler batter
   doesn't brown.
-- **Exactness.** The fast cook's floats give just the heat and the browning that whole numbers
-  would. The totals fit in 64 bits, even after 10 billion steps with every core flat out.
-- **Frames.** All of that holds wherever the cook stops for a frame, even in mid-round. The tasks,
-  throttled cores, heat, shades and ledger that a frame is drawn from are the model's after just
-  that many steps. Running, queued and stalled add up to the 2,048 tasks, and a throttled core's
-  tasks are never counted as running or queued.
+- **Exactness.** With the same tasks on the same cores, the fast cook's floats give just the heat
+  and the browning that whole numbers would. The totals of both fit in 64 bits, even after 10
+  billion steps with every core flat out.
+- **Frames.** All of that holds after any step at which the cook stops for a frame. The tasks,
+  throttled cores, heat and shades that it hands over are all from that same step. The count behind
+  the Work line takes each task once, and never calls a throttled core's tasks running or queued.
 
 No input can crash the code that reads a PGM picture and scales it, short of using up the memory.
 
 Where the proofs stop:
-- They're about the meal that a cook returns, at its end or for a frame. That it does return, and
-  doesn't panic or hang, is only tested, and so is printing it.
-- They hold for any plan, so they don't say that the scheduler's is a good one.
-- They share some definitions with the code, so they wouldn't catch a mistake in those: the
-  conductances, a task's heat, the pancake's outline, and how much browning makes each shade.
+- They're about the result that a cook hands over, at its end or for a frame. It's only tested that
+  the cook gets your picture and options, that it doesn't panic or hang, and that the report and the
+  frames, with their Work line, show that result.
+- They hold wherever the scheduler puts the tasks, so they don't say that it chooses well.
+- They share some definitions with the code, so they wouldn't catch a mistake in those: how readily
+  heat flows, a task's heat, the pancake's outline, the temperature at which browning starts, and
+  how much browning makes each shade.
 - The prover can't show that a float's rounding is exact. So the compiler tries every whole number
   up to 2^24, and every heat that a cell can have, and the proofs build on what it finds
   (src/fast/exact.stet).
@@ -231,7 +233,8 @@ Where the proofs stop:
 - Stopping for frames doesn't change the plans, so the report is the same with `--watch`, and a
   step's frame is the same for any N and on any number of threads.
 - Which steps get a frame, its maps, its colours and its Hot line. The animation's timing, how it
-  fits a window, and the terminal's state after Ctrl-C.
+  fits a window, and the terminal's state after Ctrl-C, which can be wrong on a slow terminal (see
+  REVIEWS.md).
 - Reading `--off`, which cores it names, and the count of those that are on. That the plan for a
   core that's off is zero, and where spare tasks then park.
 - A watched cook stops when its output can't be written, and its memory doesn't grow.
