@@ -1,5 +1,48 @@
 # Reviews
 
+## 2027-01-07, a second review, of c336307
+I found no new bug. The code is the same as in the review below, so its Ctrl-C bug and its six
+questions are still open.
+
+### For the owner to decide
+I saw each of these. An owner could fairly accept them, so they aren't counted as bugs.
+- **On a colour terminal, README.md's examples of frames vanish before they can be read.**
+  `--seed 1 --off 8-11,7-9 --watch 30000` shows its one frame for a tenth of a second, and only the
+  report stays. Any animation's last frame goes the same way. A pipe or `NO_COLOR` keeps the frames.
+- **The warning about very fine detail holds for two-cell detail too, if it straddles the cores.** A
+  64 by 64 chessboard with squares of 2 pixels gets 25.0%. Moved one pixel across and down, it gets
+  53.3%, where an even pancake gets 50%. Stripes that are 2 pixels wide and straddle them get 52.4%.
+- **README.md's own picture is refused if another follows it.** `cat squares.pgm squares.pgm |
+  pancake -` exits with 1, since the file has no final newline and its last pixel reads as `3P2`.
+  NOTES.md says that anything after the last pixel is ignored, but in P2 a blank has to come first.
+- **A P2 file that's cut inside its last number is cooked with no warning.** If
+  `P2 2 2 255 255 255 255 255` loses its last byte, a white quarter turns nearly black. Only
+  requiring a final blank would catch that, and it would refuse README.md's picture.
+- **A comment is held in memory however long it is.** `P2 2 2 9 0 #` and then 1 GB of zeros took
+  980 MB to refuse, though NOTES.md says that reading stops by about twice the picture's length.
+  I know of no real file like that.
+
+### What I tried
+- **Likeness.** 32 built pictures (even greys, gradients, halves, a dot, a ring, a line, stripes and
+  chessboards), each at seven lengths from 3,000 to 500,000 steps. 1,000 drawn seeds of up to 64
+  bits got from 4.6% to 7.6%. README.md's three printed examples are exact.
+- **Long cooks.** `--seed 1` gets 6.9% at 80 million steps. Two cooks of 10 billion steps browned at
+  about the right pace for their first 100 million, which is as far as I ran them.
+- **Cores off.** Blocks of up to 10 by 10 off at all four corners never browned a white picture, in
+  up to a million steps. Also a row off, half the chip off, and all but a row or the corners.
+- **Other builds.** Without `--off`, 300 drawn cooks printed just what the build from before that
+  option does. Whole cooks took within 2% of its time, and `--steps 0` took 0.1 ms more. The release
+  build printed the same as `stet build`'s on 300 cooks, most with cores off.
+- **A busy or limited machine.** Beside 16 busy processes the usual cook takes 0.8 s, or 6 s under
+  `nice`. Also four threads on one core, odd values of `STET_CORES`, and low limits on the stack,
+  memory, open files and file size. The runtime refuses a few of those, with a reason.
+- **Terminals.** A non-blocking one, Ctrl-S, typing during an animation, floods of stop, continue
+  and resize signals, ignored signals, a shell loop, `timeout`, and the report at 40 to 300 columns.
+  300 Ctrl-Cs at drawn moments all put a fast terminal back. Memory didn't grow in 8 minutes of
+  frames, plain or in colour.
+- **Input.** Odd file names, a typed picture, closed input, huge numbers, and a single column of 30
+  million pixels (1.3 s).
+
 ## 2027-01-07, of 49a81dd
 One minor bug, in the animation. I found no wrong figure, wrong map or panic.
 
