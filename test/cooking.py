@@ -3,10 +3,18 @@ import math
 import os
 import re
 import subprocess
+import sys
 import time
 
 # Only an optimized build has this file beside it. `stet test --thorough --scripts` makes one.
 IS_OPTIMIZED = os.path.exists(os.environ["PROGRAM"] + ".needs")
+
+
+def skip_unless_optimized():
+    if not IS_OPTIMIZED:
+        with open(os.environ["SKIP_FILE"], "w") as file:
+            file.write("a development build is 80 times slower, so add --thorough")
+        sys.exit(0)
 
 
 def pgm(darkness):

@@ -3,15 +3,11 @@
 import os
 import resource
 import subprocess
-import sys
 import time
 
-from cooking import IS_OPTIMIZED
+from cooking import skip_unless_optimized
 
-if not IS_OPTIMIZED:
-    with open(os.environ["SKIP_FILE"], "w") as file:
-        file.write("a development build is 80 times slower, so add --thorough")
-    sys.exit(0)
+skip_unless_optimized()
 
 
 def timed(cores, clock):
