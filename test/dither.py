@@ -1,0 +1,22 @@
+#!/usr/bin/env python3
+"""Cooks detail that's too fine for the chip, and expects it to come out about the right tone."""
+from statistics import mean
+
+from cooking import cook_in_colour, pgm, skip_unless_optimized
+
+skip_unless_optimized()
+
+
+def check(name, is_black):
+    wanted, cooked, (error, even_error) = cook_in_colour(pgm(is_black))
+    print(f"{name}: {mean(cooked):.3f} for {mean(wanted):.3f}, {error}% against {even_error}%")
+    assert set(wanted) == {0, 1}, "the picture is drawn unblurred"
+    assert abs(mean(cooked) - mean(wanted)) <= 0.03 and error <= even_error + 0.5
+
+
+# The owner's cases.
+check("one pixel in four", lambda x, y: x % 2 == 0 and y % 2 == 0)
+check("a chessboard", lambda x, y: (x + y) % 2)
+check("straddling squares", lambda x, y: ((x + 1) // 2 + (y + 1) // 2) % 2)
+check("straddling columns", lambda x, y: (x + 1) // 2 % 2)
+check("straddling rows", lambda x, y: (y + 1) // 2 % 2)
