@@ -1,5 +1,6 @@
 #!/usr/bin/env python3
 """Cooks detail that's too fine for the chip, and expects it to come out about the right tone."""
+import random
 from statistics import mean
 
 from cooking import cook_in_colour, pgm, skip_unless_optimized
@@ -20,3 +21,12 @@ check("a chessboard", lambda x, y: (x + y) % 2)
 check("straddling squares", lambda x, y: ((x + 1) // 2 + (y + 1) // 2) % 2)
 check("straddling columns", lambda x, y: (x + 1) // 2 % 2)
 check("straddling rows", lambda x, y: (y + 1) // 2 % 2)
+
+# Any small tile that repeats, and any speckle, from nearly white to nearly black.
+draw = random.Random(0)
+for _ in range(40):
+    width, height = draw.choice([(2, 2), (1, 3), (3, 2), (3, 3), (4, 4), (64, 64)])
+    count = width * height
+    black = set(draw.sample(range(count), draw.randrange(1, count)))
+    name = f"{len(black)} of {width} by {height}"
+    check(name, lambda x, y: y % height * width + x % width in black)
