@@ -9,6 +9,6 @@ import sys
 sys.path.append(os.path.join(os.path.dirname(__file__), "..", "test"))
 from cooking import cook
 
-# These were printed by the program before it was tuned.
-figures = [14_138_074, 466_897, 15_067_375_472_640, 3_264_584_830]
+# These were printed by a build whose main calls `plain_cook`.
+figures = [14_130_246, 466_850, 15_054_353_154_048, 3_068_350_307]
 cook("a million steps", ["--seed", "0", "--steps", "1000000"], figures=figures, most_seconds=60)

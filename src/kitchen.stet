@@ -111,7 +111,7 @@ pub fn Kitchen.new(wanted: Shades, switches: Switches, steps: Steps) -> Kitchen 
   Kitchen {
     steps,
     step: 0,
-    outlooks: planner.outlooks(wanted, steps),
+    outlooks: planner.outlooks(wanted, switches, steps),
     plans: Planner.new(switches),
     griddle: Griddle.new(),
     // The top band has only one neighbour, so its thread has the time to move the tasks.
@@ -139,7 +139,7 @@ fn Kitchen.cook_in_round(edit self, stop: Steps) {
 
   if @step % steps_per_round == 0 { @plans.revise(@outlooks, task_count) }
   proof dealing.quotas_are_the_shares(@plans.shares, task_count)
-  (steps, steps_left) = (stop - @step, @steps - stop)
+  (steps, all_steps) = (stop - @step, @steps)
   plan = @plans.plan
   @griddle.cook(
     @plans.shares,
@@ -148,7 +148,9 @@ fn Kitchen.cook_in_round(edit self, stop: Steps) {
     edit @movers,
     edit @outlooks,
     (edit outlook, number, doses, batter) => {
-      if stop % steps_per_round == 0 { outlook.appraise(number, plan, doses, batter, steps_left) }
+      if stop % steps_per_round == 0 {
+        outlook.appraise(number, plan, doses, batter, stop, all_steps)
+      }
     },
   )
 
@@ -228,7 +230,7 @@ fn plain_cook_until(wanted: Shades, switches: Switches, steps: Steps, stop: Step
     invariant state.cooked(done.steps).doses.is_listed_in(pancake.doses)
 
     if step % steps_per_round == 0 {
-      scheduler.revise(pancake.shades(), chip.heat.batter(), steps - step)
+      scheduler.revise(pancake.shades(), chip.heat.batter(), step, steps)
       migrations += placement.plain_rebalance(dealer.deal(scheduler.plan, task_count, switches))
     }
 

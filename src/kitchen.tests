@@ -2,6 +2,7 @@ import random
 import ./doodle
 import ./grid { cell_count, side }
 import ./helpers { all_on, off, some_off }
+import ./scheduler
 
 // A short cook can only brown lightly. The scripts in test/ cook for the full time.
 test "a short cook browns a faint picture, and keeps its books" {
@@ -40,6 +41,13 @@ test "and so it does for a speckled picture of any darkness" (seed: u64) {
   (darkest, steps) = (rng.float().powi(4), rng.below(60))
   for edit shade in wanted { shade = F32(darkest * rng.float()) }
   expect cook(wanted, all_on(), steps) == plain_cook(wanted, all_on(), steps)
+}
+
+test "and when it goes on past the warm-up" {
+  set_time_limit(300s)
+  (wanted, switches) = (doodle.make_up(1).shades, off("8-11,7-9"))
+  steps = scheduler.warm_up_steps + 60
+  expect cook(wanted, switches, steps) == plain_cook(wanted, switches, steps)
 }
 
 test "a kitchen that stops at and around a round's ends has the plain meal at each stop" {

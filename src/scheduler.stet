@@ -6,7 +6,7 @@
 // them if that batter, its neighbours' included, will be too dark.
 import ./chip
 import ./forecast { Footprint, PerCell, PerCore }
-import ./grid { cell_count, core_count }
+import ./grid { Cell, cell_count, core_count }
 import ./heat
 import ./pancake
 import ./picture { Shades }
@@ -22,6 +22,12 @@ const settling: F32 = 0.12
 // How far a round moves the plan. From about twice this, a dark picture's plan starts to swing.
 const gain: F32 = 1.0
 
+// The whole pancake starts cold, so for this long each cell may ask for all the heat that it needs.
+pub const warm_up_steps = 4000
+
+// A cell that's too dark cancels a core's other three, if they're too pale by as much.
+const scorch_weight: F32 = 3.0
+
 pub type Scheduler {
   wanted: Shades,
   task_count: Size,
@@ -36,19 +42,33 @@ pub fn Scheduler.new(wanted: Shades, task_count: Size, switches: Switches) -> Sc
   Scheduler { wanted, task_count, switches, footprint: forecast.measured }
 }
 
-// Improves the plan, given the pancake so far and the heat that's in its batter.
-pub simd fn Scheduler.revise(edit self, cooked: Shades, batter: [heat.Warmth], steps_left: Int) {
-  require batter.size == cell_count, steps_left > 0
+// Improves the plan, given the pancake and the heat that's in its batter after `step` of `steps`.
+pub simd fn Scheduler.revise(
+  edit self,
+  cooked: Shades,
+  batter: [heat.Warmth],
+  step: Size,
+  steps: Size,
+) {
+  require batter.size == cell_count, step < steps
+
+  var core_needs = [F32(0); core_count]
+  for cell in 0..cell_count {
+    need = @wanted[cell] - cooked[cell]
+    core_needs[grid.core_under(cell)] += weigh(need, say_of(cell, @switches))
+  }
 
   settled = @footprint.spread(@plan)
-  time_left = time_for(steps_left)
+  time_left = time_for(steps - step)
   var worth = [F32(0); cell_count]
   for cell in 0..cell_count {
     // The footprint knows nothing of throttling or the pancake's rim, so what it has missed so far
     // is assumed to go on.
     @expected[cell] = settle(@expected[cell], settled[cell])
     missed = to_degrees(F32(batter[cell])) - @expected[cell]
-    value = worth_of_a_degree(@wanted[cell] - cooked[cell], settled[cell] + missed, time_left)
+    need = @wanted[cell] - cooked[cell]
+    asked = may_ask_for(need, core_needs[grid.core_under(cell)], step)
+    value = worth_of_a_degree(need, asked, settled[cell] + missed, time_left)
     worth[cell] = if grid.has_batter[cell] { value } else { 0.0 }
   }
 
@@ -62,16 +82,34 @@ pub inline fn to_degrees(warmth: F32) -> F32 { warmth / F32(heat.per_degree) }
 // Returns a temperature one round later.
 pub inline fn settle(now: F32, settled: F32) -> F32 { now + settling * (settled - now) }
 
+// A core's need is a mean over the batter above it, and this is a cell's share in that. A core
+// that's off has no need, since it could never meet one.
+pub fn say_of(cell: Cell, switches: Switches) -> F32 {
+  core = grid.core_under(cell)
+  if switches.is_off[core] or not grid.has_batter[cell] { return 0.0 }
+  1.0 / F32(grid.cells_over(core).count(each => grid.has_batter[each]))
+}
+
+// Returns what a cell adds to its core's need. Its own is negative if it's already too dark.
+pub inline fn weigh(need: F32, say: F32) -> F32 { say * min(need, scorch_weight * need) }
+
+// A cell may only ask for as much browning as its core needs. Otherwise one that can't be browned
+// by itself, such as a black pixel among white ones or a cell over a core that's off, would ask
+// ever harder as time ran out, and scorch its neighbours.
+pub inline fn may_ask_for(need: F32, core_need: F32, step: Int) -> F32 {
+  if step < warm_up_steps { need } else { min(need, core_need) }
+}
+
 // Says how much a cell would gain from being hotter than `degrees`, if it still needs `need` more
 // browning. It's negative if the cell is going to be too dark.
-pub inline fn worth_of_a_degree(need: F32, degrees: F32, time_left: F32) -> F32 {
+pub inline fn worth_of_a_degree(need: F32, asked: F32, degrees: F32, time_left: F32) -> F32 {
   excess = max(degrees - onset, 0.0)
   shortfall = max(need - time_left * excess * excess, -1.0)
 
   // Browning's slope is in proportion to the excess. A cold cell has none, so it would never ask
-  // for heat unless it used the slope at the temperature that it needs.
-  needed_excess = min((max(need, 0.0) / time_left).sqrt(), hottest - onset)
-  shortfall * max(excess, needed_excess)
+  // for heat unless it used the slope at the temperature that would brown it by `asked`.
+  asked_excess = min((max(asked, 0.0) / time_left).sqrt(), hottest - onset)
+  shortfall * max(excess, asked_excess)
 }
 
 // Moves each core's plan by its slope, within what the core and the tasks allow.

@@ -4,13 +4,13 @@ import os
 
 from cooking import cook
 
-# These were printed by the program before it was tuned, when it ran what is now `plain_cook`.
+# These were printed by a build whose main calls `plain_cook`.
 FIGURES = [
-    [299_174, 13_954, 507_411_087_360, 3_697_949_963],
-    [327_209, 14_022, 534_325_309_440, 3_715_803_476],
-    [343_044, 14_023, 547_010_420_736, 3_775_224_488],
-    [301_692, 13_959, 501_594_992_640, 3_655_782_975],
-    [316_576, 13_955, 489_125_228_544, 3_580_206_493],
+    [298_291, 13_952, 505_964_900_352, 3_557_866_227],
+    [328_840, 14_026, 532_961_341_440, 3_582_278_639],
+    [345_223, 14_024, 545_675_427_840, 3_631_397_410],
+    [301_612, 13_961, 500_226_207_744, 3_511_543_394],
+    [318_330, 13_957, 487_942_103_040, 3_455_354_322],
 ]
 SHORT_COOK = [33_898, 23_565, 64_143_519_744, 4_166_836_096]
 

@@ -20,6 +20,8 @@ const blank: Rows = [[[0.0; lanes]; strands]; band.most_rows]
 // How one band of the pancake is coming along.
 pub type Outlook {
   wanted: Rows,
+  // Each cell's share in its core's need.
+  says: Rows = blank,
   // The batter's temperature now, if every forecast had been right.
   expected: Rows = blank,
   // Where it would settle under the plan.
@@ -31,12 +33,13 @@ pub type Outlook {
 pub type Outlooks = [Outlook; band.count]
 
 // Appraises a pancake that has yet to be cooked.
-pub fn outlooks(wanted: Shades, steps: Size) -> Outlooks {
+pub fn outlooks(wanted: Shades, switches: Switches, steps: Size) -> Outlooks {
   var all = [Outlook { wanted: blank }; band.count]
   for number, edit outlook in all {
     (first, rows) = band.rows_of(number)
     for y in 0..rows {
       outlook.wanted[y] = vector.row_of(x => wanted[(first + y) * side + x])
+      outlook.says[y] = vector.row_of(x => scheduler.say_of((first + y) * side + x, switches))
     }
 
     outlook.appraise(
@@ -44,6 +47,7 @@ pub fn outlooks(wanted: Shades, steps: Size) -> Outlooks {
       vector.no_cores,
       band.raw,
       [[[level.zero; lanes]; strands]; side],
+      0,
       steps,
     )
   }
@@ -58,20 +62,34 @@ pub simd fn Outlook.appraise(
   plan: CoreGrid,
   doses: Doses,
   batter: Layer,
-  steps_left: Size,
+  step: Size,
+  steps: Size,
 ) {
+  require step <= steps
+
   (first, rows) = band.rows_of(number)
   convolve.spread(forecast.measured, plan, first, edit @settled[..rows])
-  time_left = scheduler.time_for(steps_left)
+  var needs = blank, core_needs = [vector.no_cores[0]; band.most_rows / 2]
+  for y in 0..rows {
+    for j in 0..strands {
+      dose = vector.of(k => F32(doses[y][j][k]))
+      need = vector.of(k => @wanted[y][j][k] - pancake.shade(dose[k]))
+      weighed = vector.of(k => scheduler.weigh(need[k], @says[y][j][k]))
+      needs[y][j] = need
+      core_needs[y / 2][j / 2] = vector.add(core_needs[y / 2][j / 2], weighed)
+    }
+  }
+
+  time_left = scheduler.time_for(steps - step)
   for y in 0..rows {
     for j in 0..strands {
       settled = @settled[y][j]
       expected = vector.of(k => scheduler.settle(@expected[y][j][k], settled[k]))
-      dose = vector.of(k => F32(doses[y][j][k]))
-      cooked = vector.of(k => pancake.shade(dose[k]))
+      (need, core_need) = (needs[y][j], core_needs[y / 2][j / 2])
       worth = vector.of(k => {
         missed = scheduler.to_degrees(batter[first + y][j][k] - level.zero) - expected[k]
-        scheduler.worth_of_a_degree(@wanted[y][j][k] - cooked[k], settled[k] + missed, time_left)
+        asked = scheduler.may_ask_for(need[k], core_need[k], step)
+        scheduler.worth_of_a_degree(need[k], asked, settled[k] + missed, time_left)
       })
 
       @expected[y][j] = expected

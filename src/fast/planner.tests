@@ -9,15 +9,19 @@ import /src/scheduler { Scheduler }
 test "the plan is the plain scheduler's, whether or not tasks are short" (seed: u64) {
   var rng = random.new(seed), wanted = [F32(0); cell_count]
   for edit shade in wanted { shade = F32(rng.float()) }
-  (task_count, steps) = (1 + rng.below(3000), 1 + rng.below(100_000))
+  task_count = 1 + rng.below(3000)
+
+  // The rounds after the first are either in the warm-up or past it.
+  later = each(scheduler.warm_up_steps - 1, scheduler.warm_up_steps)
+  steps = later + 1 + rng.below(100_000)
   switches = if each(false, true) { some_off(edit rng) } else { all_on() }
   var plain = Scheduler.new(wanted, task_count, switches), cooked = [F32(0); cell_count]
   var batter: [Warmth; cell_count] = [0; cell_count]
   var planner = Planner.new(switches)
-  var all = outlooks(wanted, steps)
+  var all = outlooks(wanted, switches, steps)
   var dealer = quotas.Dealer.new()
-  for _ in 0..4 {
-    plain.revise(cooked, batter, steps)
+  for step in [0, later, later, later] {
+    plain.revise(cooked, batter, step, steps)
     planner.revise(all, task_count)
     expect planner.plan == vector.core_grid_of(core => plain.plan[core])
     expect dealing.quotas_of(planner.shares) == dealer.deal(plain.plan, task_count, switches)
@@ -33,7 +37,7 @@ test "the plan is the plain scheduler's, whether or not tasks are short" (seed: 
         levels[cell / side][x % strands][x / strands] = level.of(batter[cell])
       }
 
-      outlook.appraise(number, planner.plan, doses, levels, steps)
+      outlook.appraise(number, planner.plan, doses, levels, later, steps)
     }
   }
 }
