@@ -25,6 +25,11 @@ test "raw pixels may look like blanks or comments" {
   expect parse("P5 3 1 255\n\n #").pixels == ['\n', ' ', '#']
 }
 
+test "a raw picture may have Windows line ends" {
+  expect parse("P5\r\n2 2\r\n122\r\nzzzz").pixels == ['z', 'z', 'z', 'z']
+  expect parse("P5\r\n2 2\r\n122\r\nzzz") fails :cut_short
+}
+
 test "a damaged picture is refused with its reason" {
   expect parse(each("", "P", "P6 1 1 255 abc", "GIF89a")) fails :not_pgm
   expect parse(
