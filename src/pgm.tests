@@ -99,3 +99,23 @@ test "a file gets the same answer wherever it's split, even inside a number" {
     expect outcome_of(() => read_in_pieces([bytes[..at], bytes[at..]])) == whole
   }
 }
+
+test "raw pixels read back after any end of the header, however the file arrives" {
+  comment = each("", "# white")
+  blank = if comment == "" { each(" ", "\t", "\n", "\r", "\r\n") } else { each("\n", "\r", "\r\n") }
+  awkward: [u8] = "\r\n #z"
+  samples = [awkward[each(0..5)], awkward[each(0..5)]]
+  if blank == "\r" and samples[0] == '\n' { return }  // That's a header that ends in CR LF.
+
+  (width, white, pixels) = each(
+    (2, u16(255), samples.map(sample => u16(sample))),
+    (1, u16(65535), List.filled(1, 256 * u16(samples[0]) + u16(samples[1]))),
+  )
+  expected = Picture { width, height: 1, white, pixels }
+  bytes = concat(["P5 {width} 1 {white}{comment}{blank}", samples[..]])
+  expect parse(bytes) == expected
+
+  (shades, at) = (expected.fit(), bytes.size - each(0..5))
+  expect read_in_pieces([bytes[..at], bytes[at..]]) == shades
+  expect parse(bytes[..bytes.size - 1]) fails :cut_short
+}
