@@ -34,8 +34,6 @@
 - `--off` takes only digits, with no sign or blank. Leading zeros and a range like `5-5` are fine.
 - The plan for a core that's off is always zero, so it takes no share when tasks are short. The
   batter above it still counts toward the error, and toward its neighbours' plans.
-- A P5 picture is read as its format says, with one blank after the header. So a header that ends in
-  CR LF, or in a comment line, has its extra bytes cooked as pixels, with no warning.
 - A picture of any size is scaled so that its longer side spans the pancake, and is centred on
   white. The pancake is round, so the corners are cut off, and don't count toward the error.
 - White is unbrowned batter and black is the darkest brown. Batter can burn past that, which counts

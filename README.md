@@ -57,6 +57,10 @@ Heat   534,325,309,440 put in = 3,715,803,476 stored + 530,609,505,964 lost
 Error  5.5% RMS, where an evenly browned pancake gets 30.6%
 ```
 
+A P5 picture's header ends with one blank, and CR LF counts as one. Every byte after that is a
+pixel, even a `#` or another line end, so a comment line or an empty line there is cooked with no
+warning. If a header ends in a lone CR, its first pixel can't begin with the byte 10, which is LF.
+
 The error is the root mean square of the difference in shade, where white to black is 100%.
 
 **Very long cooks come out worse,** and scorch at the rim. An even grey's error is 0.5% at 30,000

@@ -114,9 +114,10 @@ fn read_header(bytes: [u8], may_go_on: Bool) -> Header {
   if width > input.rest.size / height { fail Problem.cut_short }
 
   // In a P5 file, just one blank comes before the pixels, which may look like blanks themselves.
+  // CR LF counts as one.
   if not is_text {
     input.skip_comment()
-    _ = input.next_byte()
+    if input.next_byte() == '\r' and input.rest.starts_with("\n") { _ = input.next_byte() }
   }
 
   Header { is_text, width, height, white, pixels: input.rest }
