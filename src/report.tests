@@ -1,5 +1,5 @@
 import ./grid { cell_count }
-import ./helpers { all_on }
+import ./helpers { all_on, off }
 
 fn raw_lines(columns: Int) -> List<Text> {
   var halves = [F32(0); cell_count]
@@ -27,4 +27,16 @@ test "a wide screen has them side by side" {
   lines = raw_lines(130)
   expect lines.size == 38 and lines[0].find_bytes("The pancake") == 66
   expect lines[17] == "{"@".repeat(64)}  {".".repeat(64)}"
+}
+
+test "just a count of one has a singular noun" {
+  (blocks, cores) = each(("2-32,1 1-32,2-32", "1 core"), ("3-32,1 1-32,2-32", "2 cores"))
+  (moves, moved) = each((0, "0 times"), (1, "1 time"), (1001, "1,001 times"))
+  (trips, throttled) = each((0, "0 times"), (1, "1 time"), (1001, "1,001 times"))
+  white = [F32(0); cell_count]
+  var meal = kitchen.cook(white, off(blocks), 0)
+  (meal.migrations, meal.figures.trips) = (moves, trips)
+  lines = figures(meal, white)
+  expect lines[0] == "Tasks  2,048 on {cores}, moved {moved}"
+  expect lines[1] == "Cores  throttled {throttled}, and peaked at 20 °C"
 }

@@ -32,6 +32,8 @@ for arguments, picture, digest in [
         "P2 1 1 9 0\n",
         "5229e7a404d9c9b4",
     ),
+    ("- --steps 50 --watch 50 --off 2-32,1 --off 1-32,2-32", "P2 1 1 9 9\n", "d1e2c831fb7e9a47"),
+    ("- --steps 1 --off 3-32,1 --off 1-32,2-32", "P2 1 1 9 9\n", "093860c42fc5251c"),
 ]:
     output = run(arguments, picture)
     assert hashlib.sha256(output.encode()).hexdigest().startswith(digest), output
