@@ -29,14 +29,15 @@ pub fn join_lines(lines: [Text]) -> Text { lines.map(line => "{line.trim_end()}\
 
 pub fn figures(meal: Meal, wanted: Shades) -> List<Text> {
   tasks = meal.placement.loads.sum().with_commas()
-  moves = meal.migrations.with_commas()
-  trips = meal.figures.trips.with_commas()
+  cores = meal.switches.on_count().with_noun("core")
+  moves = meal.migrations.with_noun("time")
+  trips = meal.figures.trips.with_noun("time")
   put_in = meal.figures.put_in.with_commas()
   stored = meal.figures.stored.with_commas()
   lost = meal.figures.lost.with_commas()
   [
-    "Tasks  {tasks} on {meal.switches.on_count().with_commas()} cores, moved {moves} times",
-    "Cores  throttled {trips} times, and peaked at {heat.to_celsius(meal.figures.peak)} °C",
+    "Tasks  {tasks} on {cores}, moved {moves}",
+    "Cores  throttled {trips}, and peaked at {heat.to_celsius(meal.figures.peak)} °C",
     "Heat   {put_in} put in = {stored} stored + {lost} lost",
     score(meal.shades, wanted),
   ]
