@@ -31,6 +31,9 @@ class Terminal:
     def press_ctrl_c(self):
         os.write(self.file, b"\x03")
 
+    def send(self, number):
+        os.kill(self.child, number)
+
     def exit_code(self):
         """Waits a few seconds for it, reading nothing, and then kills the program."""
         for _ in range(100):
@@ -38,7 +41,7 @@ class Terminal:
             if child:
                 return os.waitstatus_to_exitcode(status)
             time.sleep(0.1)
-        os.kill(self.child, signal.SIGKILL)
+        self.send(signal.SIGKILL)
 
     def faults(self):
         """What the shell would find wrong, after all that has been read."""
