@@ -5,7 +5,9 @@ import terminal
 import unix { Terminal }
 import ./block { Block }
 import ./doodle
+import ./draw
 import ./kitchen { Steps }
+import ./output
 import ./pgm
 import ./picture { Shades }
 import ./report { Order, Screen }
@@ -57,13 +59,21 @@ fn screen() -> Screen {
 }
 
 fn serve(order: Order, switches: Switches, options: Options) {
-  meal = if options.watch is some(interval) {
-    watch.cook(order.wanted, switches, options.steps, interval, screen().support) else return
-  } else {
-    kitchen.cook(order.wanted, switches, options.steps)
+  support = screen().support
+  if options.watch is some(interval) and options.steps > 0 {
+    return watch.serve(order.wanted, switches, options.steps, interval, support, meal => {
+      report.text(order, meal, screen())
+    })
   }
 
-  io.with_stdout(add => add(report.text(order, meal, screen())))
+  meal = kitchen.cook(order.wanted, switches, options.steps)
+  text = report.text(order, meal, screen())
+  if not draw.has_colour(support) { return output.print(text) }
+
+  output.undo_on_signal(() => {
+    output.print_until_canceled(text)
+    draw.reset
+  })
 }
 
 fn main() -> u8 {

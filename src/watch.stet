@@ -1,12 +1,11 @@
 // Shows a cook's frames as they're reached.
 import colors { ColorSupport }
-import io
-import sockets { Signals }
 import tasks
-import unix { SignalKind, Terminal }
+import unix { Terminal }
 import ./draw
 import ./frame { Frame }
 import ./kitchen { Kitchen, Meal, Steps }
+import ./output
 import ./paint { Window }
 import ./picture { Shades }
 import ./switches { Switches }
@@ -26,60 +25,62 @@ const show_cursor = "\x1b[?25h"
 const enter_screen = "\x1b[?1049h"
 const leave_screen = "{draw.reset}{show_cursor}\x1b[?1049l"
 
-// The cook stops at the first frame that can't be written. It gives no meal if a signal stopped it,
-// and that signal ends the command once main returns.
-pub fn cook(
+// Shows the frames, and then the report. The cook stops at the first frame that can't be written.
+pub fn serve(
   wanted: Shades,
   switches: Switches,
   steps: Steps,
   interval: Interval,
   support: ColorSupport,
-) -> Meal? {
+  report_on: fn(Meal) -> Text,
+) {
+  require steps > 0
+
   var cooking = Kitchen.new(wanted, switches, steps)
   if draw.has_colour(support) {
-    if animate(edit cooking, wanted, interval, support) is some(signal) {
-      Signals.exit_with_signal(signal)
-      return none
-    }
-  } else {
-    while cooking.step < steps {
-      cooking.cook_until(next_stop(cooking, interval))
-      print(Frame.of(cooking, wanted).plain_text())
-    }
+    return animate(edit cooking, wanted, interval, support, report_on)
   }
 
-  cooking.meal()
+  while cooking.step < steps {
+    cooking.cook_until(next_stop(cooking, interval))
+    output.print(Frame.of(cooking, wanted).plain_text())
+  }
+
+  output.print(report_on(cooking.meal()))
 }
 
 fn next_stop(cooking: Kitchen, interval: Interval) -> Steps {
   min(cooking.step + interval, cooking.steps)
 }
 
-// Returns the signal that stopped the animation, if one did. The screen is put back either way.
 fn animate(
   edit cooking: Kitchen,
   wanted: Shades,
   interval: Interval,
   support: ColorSupport,
-) -> SignalKind? {
-  if cooking.steps == 0 { return none }
-
+  report_on: fn(Meal) -> Text,
+) {
   // The screen isn't taken until there's something to put on it.
   cooking.cook_until(next_stop(cooking, interval))
-  (_, received) = sockets.until_signal([:int, :term, :hup, :quit], 2s, () => {
-    print(enter_screen)
+  output.undo_on_signal(() => {
+    output.print(enter_screen)
     loop {
       // The cursor is back between frames, so the shell still has one after Ctrl-Z.
       drawing = paint.over_window(Frame.of(cooking, wanted), window(support))
-      print("{hide_cursor}{drawing}{show_cursor}")
-      if tasks.sleep(pause) is not :woke or cooking.step == cooking.steps { break }
-      if not cook_unless_canceled(edit cooking, next_stop(cooking, interval)) { break }
+      output.print_until_canceled("{hide_cursor}{drawing}{show_cursor}")
+      if tasks.sleep(pause) is not :woke { return leave_screen }
+      if cooking.step == cooking.steps { break }
+      if not cook_unless_canceled(edit cooking, next_stop(cooking, interval)) {
+        return leave_screen
+      }
     }
 
-    print(leave_screen)
-  })
+    output.print(leave_screen)
+    output.print_until_canceled(report_on(cooking.meal()))
 
-  received
+    // A slow terminal may be on either screen by now. Leaving the usual one would move the cursor.
+    "{enter_screen}{leave_screen}"
+  })
 }
 
 // Returns whether it got there.
@@ -99,6 +100,3 @@ fn window(support: ColorSupport) -> Window {
     else => Window { support, columns: 80, rows: 24 }
   }
 }
-
-// This writes at once, and fails as writing the report does.
-fn print(text: Str) { io.with_stdout(add => add(text)) }
