@@ -10,5 +10,5 @@ sys.path.append(os.path.join(os.path.dirname(__file__), "..", "test"))
 from cooking import cook
 
 # These were printed by a build whose main calls `plain_cook`.
-figures = [14_130_246, 466_850, 15_054_353_154_048, 3_068_350_307]
+figures = [14_114_201, 466_856, 15_056_152_461_312, 3_052_598_277]
 cook("a million steps", ["--seed", "0", "--steps", "1000000"], figures=figures, most_seconds=60)

@@ -82,12 +82,10 @@ pub inline fn to_degrees(warmth: F32) -> F32 { warmth / F32(heat.per_degree) }
 // Returns a temperature one round later.
 pub inline fn settle(now: F32, settled: F32) -> F32 { now + settling * (settled - now) }
 
-// A core's need is a mean over the batter above it, and this is a cell's share in that. A core
+// A core's need is a sum over the batter above it, and this is 1 if the cell counts in that. A core
 // that's off has no need, since it could never meet one.
 pub fn say_of(cell: Cell, switches: Switches) -> F32 {
-  core = grid.core_under(cell)
-  if switches.is_off[core] or not grid.has_batter[cell] { return 0.0 }
-  1.0 / F32(grid.cells_over(core).count(each => grid.has_batter[each]))
+  if grid.has_batter[cell] and not switches.is_off[grid.core_under(cell)] { 1.0 } else { 0.0 }
 }
 
 // Returns what a cell adds to its core's need. Its own is negative if it's already too dark.

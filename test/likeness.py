@@ -21,6 +21,7 @@ for name, darkness, errors in [
     ("dots", lambda x, y: x % 8 == 0 and y % 8 == 0, [9.9, 9.6, 9.1, 7.2, 2.0]),
     ("squares", squares(1, 8), [15.1, 13.9, 12.3, 7.8, 1.2]),
     ("pale squares", squares(0.18, 6), [4.7, 4.5, 4.1, 2.9, 0.7]),
+    ("faint squares", squares(0.13, 8), [3.1, 2.8, 1.9, 0.9, 0.0]),
     ("pale lines", lambda x, y: 0.09 * (x % 10 == 0), [2.9, 2.6, 1.8, 1.1, 0.5]),
     ("chessboard", lambda x, y: (x // 2 + y // 2) % 2, [49.0, 36.3, 33.5, 25.0, 5.0]),
 ]:

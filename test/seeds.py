@@ -6,11 +6,11 @@ from cooking import cook
 
 # These were printed by a build whose main calls `plain_cook`.
 FIGURES = [
-    [298_291, 13_952, 505_964_900_352, 3_557_866_227],
-    [328_840, 14_026, 532_961_341_440, 3_582_278_639],
-    [345_223, 14_024, 545_675_427_840, 3_631_397_410],
-    [301_612, 13_961, 500_226_207_744, 3_511_543_394],
-    [318_330, 13_957, 487_942_103_040, 3_455_354_322],
+    [298_450, 13_952, 506_211_569_664, 3_549_986_989],
+    [328_716, 14_022, 533_213_650_944, 3_572_748_276],
+    [344_171, 14_022, 545_982_111_744, 3_627_376_387],
+    [301_762, 13_958, 500_492_242_944, 3_508_215_569],
+    [317_741, 13_955, 488_179_150_848, 3_449_959_186],
 ]
 SHORT_COOK = [33_898, 23_565, 64_143_519_744, 4_166_836_096]
 

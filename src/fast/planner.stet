@@ -20,7 +20,7 @@ const blank: Rows = [[[0.0; lanes]; strands]; band.most_rows]
 // How one band of the pancake is coming along.
 pub type Outlook {
   wanted: Rows,
-  // Each cell's share in its core's need.
+  // Whether each cell counts in its core's need, as 1 or 0.
   says: Rows = blank,
   // The batter's temperature now, if every forecast had been right.
   expected: Rows = blank,
