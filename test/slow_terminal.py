@@ -25,7 +25,7 @@ for arguments, signals in [
     ("--steps 100", [signal.SIGHUP]),
 ]:
     terminal = Terminal(arguments)
-    terminal.read(1)
+    terminal.read(100)
     for number in signals:
         time.sleep(0.5)
         terminal.send(number)
