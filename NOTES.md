@@ -1,11 +1,9 @@
 # Notes
 
 ## Open questions
-- The ticket for `--off` doesn't say what happens if every core is off. The tasks would have nowhere
-  to sit (rule 1), so that's refused as a wrong option, even with `--steps 0`. Is that right?
-- Nor does it say where spare tasks go if a corner is off. They go to the cores that are on and
-  farthest from the middle (see below). If all the bare cores are off, that burns the batter over
-  those few. Would the owner rather have them spread out?
+- The ticket has Ctrl-C wait for a stalled terminal, but doesn't name other signals. SIGTERM, SIGHUP
+  and SIGQUIT still end the command within two seconds, so that `kill` and `timeout` work, even if
+  that leaves a stalled terminal on the alternate screen. Should they wait too?
 
 ## Rules that must always hold
 1. Every task sits on exactly one core. Moving tasks never loses one or makes a second copy.
@@ -23,17 +21,25 @@
 12. In every frame, running, queued and stalled add up to 2,048, no throttled core's task is
     running, and heat put in equals heat stored plus heat lost.
 13. A core that's off holds no task in any step, adds no heat, and is never throttled.
-14. Without `--off`, the report and the plain frames are byte for byte what they were before that
-    option, and nothing is slower.
+14. A cook of 4,000 steps or fewer keeps its exact pancake and figures, whatever is done to improve
+    longer ones.
+15. With all cores on, easing off makes no picture's error more than a point worse, however long the
+    cook, and nothing noticeably slower. test/likeness.py has the errors to compare with.
+16. One Ctrl-C leaves the terminal as usable as before, even if it's slow.
 
 ## Other rules
 - Tasks may share a core. The scheduler can't stop a task, so that is how it eases off.
 - Spare tasks are shared among the cores that are on and farthest from the pancake's middle, going
   by each one's nearest cell. Those are the corners that are on, if any is. The first of them in
   reading order takes the remainder, and has every task before the first step.
+- Switching every core off is refused as a wrong option, even with `--steps 0`.
 - `--off` takes only digits, with no sign or blank. Leading zeros and a range like `5-5` are fine.
 - The plan for a core that's off is always zero, so it takes no share when tasks are short. The
-  batter above it still counts toward the error, and toward its neighbours' plans.
+  batter above it still counts toward the error. After the first 4,000 steps, it only draws tasks to
+  the neighbours while it's hot enough to brown.
+- At 30,000 steps, detail that's too fine to cook has a mean shade within 0.03 of its picture's, and
+  an error at most half a point over an even pancake's.
+- A count of one has a singular noun, as in `on 1 core`, `moved 1 time` and `throttled 1 time`.
 - A picture of any size is scaled so that its longer side spans the pancake, and is centred on
   white. The pancake is round, so the corners are cut off, and don't count toward the error.
 - White is unbrowned batter and black is the darkest brown. Batter can burn past that, which counts
@@ -55,7 +61,7 @@
   a space.
 - On a colour terminal, each frame replaces the last and stays a tenth of a second. A frame leaves
   out what doesn't fit, and never wraps or scrolls. A window of 80 by 24 has at least the step, two
-  maps, the key, Work and Hot. Ctrl-C leaves the terminal as usable as before.
+  maps, the key, Work and Hot.
 - An animation has two maps from 66 columns and three from 100, and none in under 32 columns or 21
   rows. A line that's too wide is left out whole, and a short window loses the last lines. A window
   of unknown size counts as 80 by 24.
@@ -63,6 +69,9 @@
   purple. If any is off, the key says so, and has `9+` for `8` and `more`, to fit under its map.
 - An animation is on the terminal's alternate screen, so only the report stays when it ends. Ctrl-C
   prints no report. Ctrl-Z leaves the shell on that screen until the cook is resumed and ends.
+- Ctrl-C stops a colour frame or report at the end of a line. The command may end with the last few
+  KB of its report still queued for a slow terminal. A Ctrl-C after that goes to the shell, and can
+  cut the report short in mid-colour.
 - Each frame is written as soon as it's reached, and memory doesn't grow with their number. The cook
   stops at the first frame that can't be written.
 - The exit code is 1 for a damaged picture, 2 for a wrong option or a file that can't be read, and

@@ -22,28 +22,28 @@ The pancake
                  ==============================
               =+================================+=
            ==========================================
-         ==+*#####*+========================+*#####*+==
-       ==+%@@@@@@@@%#*====================*#%@@@@@@@@%+==
-      =+#%@@@%@@@@%@@%+==================+%@@%@@@@%@@@%#+=
+         ==+*#####++========================++#####*+==
+       ==+%@@@@@@@@%#+====================+#%@@@@@@@@%+==
+      ==*%@@@%@@@@%@@%+==================+%@@%@@@@%@@@%*==
      ==+%@@%@@@@@@@@@%*=--::::::::::::--=*%@@@@@@@@@%@@%+==
-   ====+%@@%@@@@@@%*=-:..................:-=*%@@@@@@%@@%+====
-   =====#%@@@@@%*=:..........................:=*%@@@@@%#=====
-  =======+%@@#=:.....:....................:.....:=#@@%+=======
- =========++=-....::........................::....-=++=========
- =========--....::....::::............::::....::....--=========
-==========:...::...:=#%@@%+-...::...-+%@@%#=:...::...:==========
-=========-...:...:+#@@@%%@@*:..::..:*@@%%@@@#+:...:...-=========
-======+=-:.....:*%@@@@@@@@@*:..::..:*@@@@@@@@@%*:.....:-=+======
-======+=::....-+%@@%@@%@@%*=...::...=*%@@%@@%@@%+-....::=+======
-======+=:.....-+%@@%@@%@@*:...::::...:*@@%@@%@@%+-.....:=+======
-======+=::.....:#@@@@@@%*-............-*%@@@@@@#:.....::=+======
- =====+=-:......:-+***+-:..:-+*##*+-:..:-+***+-:......:-=+=====
- =======-:...:............:=%@@@@@@%=:............:...:-=======
-  =======-:.........::...::-*@@@@@@*-::...::.........:-=======
-   =====+=-:...........:#%+-::-==-::-+%#:...........:-=+=====
-   =========::.........:+#@@+-:..:-+@@#+:.........::=========
-     ========-::....:....:+%@@%%%%@@%+:....:....::-========
-      ==========::....:....:-+****+-:....:....::==========
+   ====+%@@%@@%@@%#*=-:..................:-=*#%@@%@@%@@%+====
+   =====#%@@@%@%+-............................-+%@%@@@%#=====
+  =======+#@@#=:................................:=#@@#+=======
+ =========+==:....::........................::....:==+=========
+ =========-:....::....::::............::::....::....:-=========
+=========-:...:....:=*%@@#=-...::...-=#@@%*=:....:...:-=========
+========-:.......:+#%@%%%@@*:..::..:*@@%%%@%#+:.......:-========
+======+=-:.....:+%@@@@@@%@@*:......:*@@%@@@@@@%+:.....:-=+======
+======+=::....:+%@@%@@%@@%*-...::...-*%@@%@@%@@%+:....::=+======
+======+=:.....-+%@@%@@%%@*:...::::...:*@%%@@%@@%+-.....:=+======
+======+=:......:*@@@@@@%+-............-+%@@@@@@*:......:=+======
+ =====+=::......:-+***+-:..:-=****=-:..:-+***+-:......::=+=====
+ =======-:...:............:=#@@%%@@#=:............:...:-=======
+  =======-:.........::...::-*%%@@%%*-::...::.........:-=======
+   =======-:...........:#%=-.:-==-:.-=%#:...........:-=======
+   =========::.........:=#@%+-:..:-+%@#=:.........::=========
+     ========-::....:....:+#@@%%%%@@#+:....:....::-========
+      ==========::.........:-=****=-:.........::==========
        ===========--::....................::--===========
          =============---::::::::::::::---=============
            ==========================================
@@ -51,21 +51,24 @@ The pancake
                  ==============================
                       ====================
 
-Tasks  2,048 on 1,024 cores, moved 327,209 times
-Cores  throttled 14,022 times, and peaked at 233 °C
-Heat   534,325,309,440 put in = 3,715,803,476 stored + 530,609,505,964 lost
-Error  5.5% RMS, where an evenly browned pancake gets 30.6%
+Tasks  2,048 on 1,024 cores, moved 328,716 times
+Cores  throttled 14,022 times, and peaked at 232 °C
+Heat   533,213,650,944 put in = 3,572,748,276 stored + 529,640,902,668 lost
+Error  5.3% RMS, where an evenly browned pancake gets 30.6%
 ```
+
+The error is the root mean square of the difference in shade, where white to black is 100%.
+
+**Very long cooks come out worse.** An even grey's error is 0.5% at 30,000 steps, 1.5% at 10 million
+and 3.1% at 100 million.
+
+Detail that's too fine to cook comes out about the right tone. A dither with one black pixel in four
+gets a mean shade of 0.25. The picture is still drawn unblurred and the error is measured against
+it, so that scores 43.1%, where an even pancake gets 43.3%.
 
 A P5 picture's header ends with one blank, and CR LF counts as one. Every byte after that is a
 pixel, even a `#` or another line end, so a comment line or an empty line there is cooked with no
 warning. If a header ends in a lone CR, its first pixel can't begin with the byte 10, which is LF.
-
-The error is the root mean square of the difference in shade, where white to black is 100%.
-
-**Very long cooks come out worse,** and scorch at the rim. An even grey's error is 0.5% at 30,000
-steps, 1.7% at 10 million and 4.0% at 100 million. **So does very fine detail,** since a picture
-isn't blurred first. A chessboard of single cells gets 53.5%, where an even pancake gets 50%.
 
 ## Watching
 `--watch N` shows a frame after every Nth step and after the last, and then the usual report. This
@@ -74,43 +77,43 @@ is the first frame of `--seed 1 --watch 20010`, in plain text:
 ```
 Step 20,010 of 30,000
 Tasks                             Heat                              Pancake
-X.......1111112211111111.......+  @=...::-=+************+=-::...=@             ----------
-......112121122222211222.1......  =:..:-=+****************+=-:..:=          ----------------
-......22222222222222222222......  ...:-=********************=-:...         ------------------
+X.......1111112211111111.......X  @=...::-=+************+=-::...=@             ----------
+......112121122222211212.1......  =:..:-=+****************+=-:..:=          ----------------
+......23222222222222222232......  ...:-=********************=-:...         ------------------
 ...11212122122222222122121311...  ..:-+**********************+-:..       ----------------------
-..1122232212222222222122222211..  .:-+************************+-:.      --+++=------------=+++--
-..1223222321112112111222232121..  :-=**************************=-:     -=*****=----------=*****=-
-.121321222212222222212222222121.  :=+***************************=:     -+******----------******+-
-.121222122221211112122221222221.  -+***********++++++***********+-    --*******=:::..:::=*******--
-12212222222111222211122222221221  +**********++++++++++**********+   ---*****+-..........-+*****---
-.22122222.112212212211.22222122.  +********++++++++++++++********+   ---+***-..............-***+---
-12111221.12122222222121112211121  +*******++++++++++++++++*******+   ----**:................:**----
-2122121.2222111221112121.2211212  *******++++++++++++++++++*******  ------:..................:------
-12122211221111211211111211222121  ******++++++++++++++++++++******  -----:.....:........:.....:-----
-12222112112322122123321121122221  *****+++++*#**++++****+++++*****  -----.....=**-....-**=.....-----
-21222111132212111131223.11112212  *****++++*****++++*****++++*****  ----:....=***+....+***=....:----
-211222213222221111222223.2212122  ****++++******++++******++++****  ----:...+****+....+****+...:----
-21121212222122.11122122221112112  ****+++*******++++*******+++****  ----:..-*****-....-*****-..:----
-2222221222222.222212221221222222  ****+++******++++++******+++****  ----...-****+......+****-...----
-112211213223212..212322312112211  ****++++#****++++++****#++++****  ----:..:+***-......-***+:..:----
-22221221122211233211222112112112  ****+++++***++****++***+++++****  ----:...:==-..-==-..-==:...:----
-211222212..2223223221..222222112  *****++++++++******++++++++*****  ----:........:****:........:----
-12122112221111322311112221222121  +****+++++++++#**#+++++++++****+   ----........:+**+:........----
-12222222221132122123112222222221  +*****++++++**+**+**+++++++****+   ----:.....:+-.::.-+:.....:----
-122122111121222..222121211221221  =*****++++++***++***++++++*****+   -----:.....=*-..-*=.....:-----
-11212221112213233331221212221211  -+*****++++++******++++++*****+-    -----:.....=****=.....:-----
-.112121221212.2232.212122121211.  :=+*****++++++****++++++*****+=:     -----:.....-==-.....:-----
-..1221222212221.11221122222121..  :-=*******++++++++++++*******=-:     ------:............:------
-..1122221222211111122221221211..  .:-+********++++++++********+-:.      -------:::....:::-------
-....122222121222222121222221....  ..:-+**********************+-:..       ----------------------
-....112212121222122121112211....  ...:-=+******************+=-:...         ------------------
+..1122222212222222222122222211..  .:-+************************+-:.      --+++=------------=+++--
+..1223222321112112121222222121..  :-=**************************=-:     -=*****=----------=*****=-
+.121221222212222122213222222121.  :=+***************************=:     -+******----------******+-
+.121222122221211112122221222221.  -+**********++++++++**********+-    --*******=:::..:::=*******--
+12212222231111222212.13222221221  =**********++++++++++**********+   ---*****+-..........-+*****---
+.22122122.122112211221.22112122.  +********++++++++++++++********+   ---+***-..............-***+---
+12111232122222211222222113211121  +*******++++++++++++++++*******+   ----**:................:**----
+2121222.1112222222222111.2221212  *******++++++++++++++++++*******  ------:..................:------
+12122212211211121111211221222121  ******++++++++++++++++++++******  -----:.....:........:.....:-----
+12222221112232111123321112222221  *****+++++**#*++++*##*+++++*****  -----.....=**-....-**=.....-----
+21222111.22122122.22122.11122212  ****+++++*****++++*****+++++****  ----:....=***+....+***=....:----
+2112212.2222221111222222.2122112  ****++++******++++******++++****  ----:...+****+....+****+...:----
+21121212222122111122122221212212  ****+++*******++++*******+++****  ----:..-*****-....-*****-..:----
+22222212222121122112122221222222  ****+++******++++++******+++****  ----...-****+......+****-...----
+1122111122222.2..112322212112211  ****++++*****++++++*****++++****  ----:..:+***-......-***+:..:----
+22221221122111122111122112212112  ****+++++***++****++***+++++****  ----:...:==-..-==-..-==:...:----
+211212222..1122222222..222222112  ****+++++++++******++++++++*****  ----:........:****:........:----
+121221122221.133231.112221222121  +****+++++++++#**#+++++++++****+   ----........:+**+:........----
+12222222221132.22.23112222222221  +*****++++++**+**+**+++++++****+   ----:.....:+-.::.-+:.....:----
+122122111121221..122121111221221  =*****++++++***++***++++++*****+   -----:.....=*-..-*=.....:-----
+112122211122.323223.221112221211  -+*****++++++******++++++*****+-    -----:.....=****=.....:-----
+.112121221221122221122122121211.  :=+*****++++++****++++++*****+=:     -----:.....-==-.....:-----
+..1221222212221..1222122222121..  :-=*******++++++++++++*******=-:     ------:............:------
+..1122221222111111112222221211..  .:-+********++++++++********+-:.      -------:::....:::-------
+....122212121222222121222221....  ..:-+**********************+-:..       ----------------------
+....111212121222222121212211....  ...:-=+******************+=-:...         ------------------
 ......11222122211222122211......  =:..:-=+****************+=-:..:=          ----------------
 X.....11112122111122121111.....+  @=...::-=+************+=-::...=@             ----------
-Work   1,491 running + 270 queued + 287 stalled
-Hot    2 throttled, 0 under batter
-Tasks  2,048 on 1,024 cores, moved 217,566 times
+Work   1,461 running + 140 queued + 447 stalled
+Hot    3 throttled, 0 under batter
+Tasks  2,048 on 1,024 cores, moved 217,727 times
 Cores  throttled 9,344 times, and peaked at 232 °C
-Heat   351,993,004,032 put in = 3,515,250,057 stored + 348,477,753,975 lost
+Heat   351,951,286,272 put in = 3,512,045,435 stored + 348,439,240,837 lost
 Error  16.9% RMS, where an evenly browned pancake gets 30.6%
 ```
 
@@ -125,12 +128,18 @@ Each map has a character for each core, and lies as the picture does.
 **Work** counts the tasks that ran in the step, those queued beyond a working core's eight, and
 those stalled on a throttled core. **Hot** counts the `X` cores, and those of them with batter over
 any cell. The last four lines are the report's, as they stand after the step. Here the spare tasks
-are parked on the four bare corners, and two of those are throttled, which does the pancake no harm.
+are parked on the four bare corners, and three of those are throttled, which does the pancake no
+harm.
 
 On a colour terminal it's an animation, of about ten frames a second, and the maps have a key. In
 Tasks, one, two and three tasks are blue, green and yellow, a throttled core is red, and one that's
 off is purple. A window of 100 by 25 has room for all three maps and the figures, and one of 80 by
-24 leaves out Pancake and the error. Ctrl-C stops it.
+24 leaves out Pancake and the error.
+
+Ctrl-C stops an animation or a colour report, and puts the screen, the colours and the cursor back.
+On a slow or stalled terminal, it waits for that as long as it takes. **A second Ctrl-C ends the
+command at once,** and Ctrl-\ or `kill` within two seconds, even if the screen isn't back yet. To
+get it back, type `printf '\033[0m\033[?25h\033[?1049l'`, or `reset`.
 
 ## Switching cores off
 `--off COLUMNS,ROWS` switches cores off for the whole cook. Each part is a number from 1 to 32, or a
@@ -141,24 +150,29 @@ on. `--seed 1 --off 8-11,7-9 --watch 30000` begins like this:
 ```
 Step 30,000 of 30,000
 Tasks                             Heat                              Pancake
-X.....1.1122111112122111.......X  @=...:-=+******++*****++-::...=@             ==========
-....1.11212222222122222211......  =:..:-=+****************+=-:..:=          ================
-.....11211122122212121122211....  ...:-+***********+********+=:...         =================+
-..11122222312212112222221231....  .::=+**####****************+-:..       ==++++================
-...12132211312222122122323121...  .:-+**#####************###**+-:.      =+#*+=-===========+###+=
-...313.355412212211222222221211.  :-+**#*%@@%***********#####**+-:     =+%@@@@@==========*@@@@%+=
-.121313oooo41322222212212223221.  -+**##%*++*%*#*******##**###**=-     =%%@:...@-+======+%@@@@@#=
-.131314oooo51311121223222222221.  -+#*##%+--+%*#*++****##****#**+-    +=@#@....@:-:::::-+@@@@@@%==
-1221314oooo3.2212222123222222221  =***##%*+++#+**++++***###*##***+   ===@%@:...+........:=#@@@@%===
-12222215554123221121211222222221  +***###%%##****+++++++**####***+   ===#@%@@%+............+%@@#===
-2222223....222121121212123222221  *****##*+++***++++++++*+*##*****   ===+%%:....:........:..-%%+===
-22221222113321111122222212222212  ********++***+++++++++**+*******  =====+-...............:..-+=====
++......1.11121211211121.1......X  @=...::==+*****+******+==::...=@             ==========
+........212222222122222211......  =:..:-=+****************+=-:..:=          ================
+....11222122212222212122221.....  ...:=+********************+-::..         =================+
+...11222212122212212222222211..1  ..:=+**********************+=:..       =====+================
+...12122322211212112221222121...  .:-+****#*******************+-:.      =+*##+============+##*+=
+...212232222221121212222222121..  :-=**************************+-:     =+%@@%%*==========*@@@@%+=
+..21222oooo221222212122222222211  :=***#*=--=*******************=-     =#%%....=========+%%@@%@#=
+.121232oooo2321111222211222222..  -+**##*-::-+**+++++***********+-    ==@%%....=--:::::-+@@@@@@%==
+.322322oooo112221221113212221221  =***##*==-=++++++++++**********+   ===%%@....:........:-#@@@@%===
+1222222332222211122112.232122211  +********++++++++++++++*#******+   ===#@%%=::............=%%@#===
+12222221121121222222222112311222  +*******+*++++++++++++++**#*****   ===+%%:................-%%+===
+12221221322122211221222212111111  *******+***++++++++++++*+*******  =====+-..::...........:..-+=====
 ```
 
 Those twelve cores get no tasks, and the Tasks line says `2,048 on 1,012 cores`. Heat still spreads
-through them, so the scheduler crowds their neighbours to brown the batter above. It doesn't reach
-far enough. The panda's ear has a pale hole with a burnt edge, and the error goes from 5.5% to
-17.0%. **A longer cook only burns that edge more:** the error is 28.3% at 300,000 steps.
+through them, but too little to brown the batter above, and the scheduler eases off where their
+neighbours would scorch. So the panda's ear has a pale hole, and the error goes from 5.3% to
+12.6%. The hole is a little wider in a longer, cooler cook: the error is 13.6% at 300,000 steps, and
+14.3% at 3 million.
+
+**If every bare core is off, spare tasks burn the batter.** They stay on the cores that are on and
+farthest from the middle, which then have batter over them. A white picture with the outer four rows
+and columns off gets 4.4%, and far more in a longer cook.
 
 ## How it works
 - **The chip** has 32 by 32 cores. Each runs up to 8 tasks, stops above 230 °C, and starts again at
@@ -167,8 +181,10 @@ far enough. The panda's ear has a pale hole with a burnt edge, and the error goe
 - **The batter** browns above 120 °C, at a rate that's the square of the excess.
 - **The scheduler** first measures how one task's heat spreads. Then, every 25 steps, it predicts
   the finished pancake, and shifts tasks toward what will be too pale and away from what will be
-  too dark. Spare tasks pile up on the four bare corners, where most throttling happens. If any of
-  those is off, they go to the cores that are on and farthest from the middle.
+  too dark. After the first 4,000 steps, cold batter stops asking for heat if its core is off, or is
+  scorching the other batter above it. Spare tasks pile up on the four bare corners, where most
+  throttling happens. If any of those is off, they go to the cores that are on and farthest from the
+  middle.
 
 src/kitchen.stet has the loop that ties these together, in two versions. `plain_cook_until` and the
 modules in src/ say what a cook is, so read and change those first. The command runs a `Kitchen`,
@@ -237,8 +253,7 @@ Where the proofs stop:
 - Stopping for frames doesn't change the plans, so the report is the same with `--watch`, and a
   step's frame is the same for any N and on any number of threads.
 - Which steps get a frame, its maps, its colours and its Hot line. The animation's timing, how it
-  fits a window, and the terminal's state after Ctrl-C, which can be wrong on a slow terminal (see
-  REVIEWS.md).
+  fits a window, and the terminal's state after Ctrl-C, even if it's slow or stalls.
 - Reading `--off`, which cores it names, and the count of those that are on. That the plan for a
   core that's off is zero, and where spare tasks then park.
 - A watched cook stops when its output can't be written, and its memory doesn't grow.
@@ -250,5 +265,6 @@ Where the proofs stop:
   paler in true colour or in 256 colours.
 - The pancake looks like its picture, and the printed error matches the pancake that's drawn. The
   scripts in test/ check these on the built program.
-- The usual cook takes under a second. Only `stet test --thorough --scripts` checks that, since it
-  optimizes the program.
+- The batter around cores that are off doesn't burn, a dither keeps its tone, and easing off costs
+  at most a point of error. The usual cook takes under a second. Only `stet test --thorough
+  --scripts` checks these, since it optimizes the program.

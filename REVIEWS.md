@@ -1,5 +1,8 @@
 # Reviews
 
+Mended since these reviews: Ctrl-C on a slow terminal, CR LF in a P5 header, the burning around
+cores that are off, and the tone of very fine detail.
+
 ## 2027-01-07, a second review, of c336307
 I found no new bug. The code is the same as in the review below, so its Ctrl-C bug and its six
 questions are still open.
