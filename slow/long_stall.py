@@ -7,6 +7,6 @@ import os
 import sys
 
 sys.path.append(os.path.join(os.path.dirname(__file__), "..", "test"))
-from stalling import ENDLESS, check_ctrl_c
+from helpers.terminal import ENDLESS, check_ctrl_c
 
 check_ctrl_c(ENDLESS, 1, 70)

@@ -9,7 +9,7 @@ import struct
 import termios
 import time
 
-from cooking import IS_OPTIMIZED
+from helpers.program import IS_OPTIMIZED
 
 ENTER, LEAVE = b"\x1b[?1049h", b"\x1b[0m\x1b[?25h\x1b[?1049l"
 FRAME_END = b"\x1b[?25h"

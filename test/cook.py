@@ -2,7 +2,8 @@
 """Cooks whole pancakes with the built program, and checks what it prints against the pictures."""
 import math
 
-from cooking import cook, pgm, ring
+from helpers.pictures import pgm, ring
+from helpers.report import cook
 
 # The last column is the most error that's allowed, in percent. Sharp edges can only be soft.
 for name, darkness, most in [
@@ -13,10 +14,10 @@ for name, darkness, most in [
     ("ring", ring, 11),
     ("chessboard", lambda x, y: (x // 8 + y // 8) % 2, 16),
 ]:
-    assert cook(name, ["-"], pgm(darkness))[0] <= most
+    assert cook(name, "-", pgm(darkness))[0] <= most
 
-assert cook("a short cook", ["-", "--steps", "10000"], pgm(ring))[0] <= 11
-assert cook("a long cook", ["-", "--steps", "99999"], pgm(ring))[0] <= 11
+assert cook("a short cook", "- --steps 10000", pgm(ring))[0] <= 11
+assert cook("a long cook", "- --steps 99999", pgm(ring))[0] <= 11
 
 row = bytes(x * 256 // 4000 for x in range(4000))
-assert cook("16 million pixels", ["-"], b"P5 4000 4000 255\n" + row * 4000)[0] <= 1
+assert cook("16 million pixels", "-", b"P5 4000 4000 255\n" + row * 4000)[0] <= 1

@@ -3,7 +3,9 @@
 import random
 from statistics import mean
 
-from cooking import cook_in_colour, pgm, skip_unless_optimized
+from helpers.pictures import pgm
+from helpers.program import skip_unless_optimized
+from helpers.report import cook_in_colour
 
 skip_unless_optimized()
 
@@ -15,7 +17,7 @@ def check(name, is_black):
     assert abs(mean(cooked) - mean(wanted)) <= 0.03 and error <= even_error + 0.5
 
 
-# The owner's cases.
+# Patterns that put both black and white over every core.
 check("one pixel in four", lambda x, y: x % 2 == 0 and y % 2 == 0)
 check("a chessboard", lambda x, y: (x + y) % 2)
 check("straddling squares", lambda x, y: ((x + 1) // 2 + (y + 1) // 2) % 2)

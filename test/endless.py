@@ -1,17 +1,18 @@
 #!/usr/bin/env python3
 """Pipes in far more than the picture, and expects the built program to stop reading."""
-import os
 import random
 import subprocess
 
-COMMAND = [os.environ["PROGRAM"], "-", "--steps", "0"]
+from helpers.program import PROGRAM, run
+
+ARGUMENTS = "- --steps 0"
 MEGABYTE = 1 << 20
 
 
 def check(start, filler):
     """Sends `start`, and then `filler` again and again. 64 MB stands in for no end."""
-    pipes = dict(stdout=subprocess.PIPE, stderr=subprocess.PIPE)
-    process = subprocess.Popen(COMMAND, stdin=subprocess.PIPE, bufsize=0, **pipes)
+    pipes = dict(stdin=subprocess.PIPE, stdout=subprocess.PIPE, stderr=subprocess.PIPE)
+    process = subprocess.Popen([PROGRAM, *ARGUMENTS.split()], bufsize=0, **pipes)
     block, sent = filler * (65536 // len(filler) + 1), 0
     try:
         process.stdin.write(start)
@@ -22,7 +23,7 @@ def check(start, filler):
     printed = process.communicate()
     assert sent < MEGABYTE + len(start), f"it took {sent:,} bytes after {start[:20]}"
 
-    alone = subprocess.run(COMMAND, input=start, **pipes)
+    alone = run(ARGUMENTS, start)
     assert (process.returncode, *printed) == (alone.returncode, alone.stdout, alone.stderr)
     return process.returncode
 

@@ -1,6 +1,8 @@
 #!/usr/bin/env python3
 """Expects no picture to get more than a point worse, so that easing off costs no fine detail."""
-from cooking import cook, pgm, ring, skip_unless_optimized
+from helpers.pictures import pgm, ring
+from helpers.program import skip_unless_optimized
+from helpers.report import cook
 
 skip_unless_optimized()
 
@@ -26,4 +28,4 @@ for name, darkness, errors in [
     ("chessboard", lambda x, y: (x // 2 + y // 2) % 2, [49.0, 36.3, 33.5, 25.0, 5.0]),
 ]:
     for steps, error in zip(LENGTHS, errors, strict=True):
-        assert cook(f"{name}, {steps}", ["-", f"--steps={steps}"], pgm(darkness))[0] <= error + 1
+        assert cook(f"{name}, {steps}", f"- --steps={steps}", pgm(darkness))[0] <= error + 1

@@ -1,42 +1,24 @@
 #!/usr/bin/env python3
 """Cooks with some cores off, on real threads."""
-import hashlib
-import os
 import re
-import subprocess
 
-from cooking import cook, numbers, pgm
+from helpers.pictures import BLACK, SQUARES, WHITE, pgm
+from helpers.program import check_exact_outputs, output_of
+from helpers.report import cook, numbers
 
-SQUARES = "P2 2 2 9  0 9  6 3\n"
-
-
-def run(arguments, picture="", cores=4):
-    command, settings = [os.environ["PROGRAM"], *arguments.split()], {"STET_CORES": str(cores)}
-    return subprocess.check_output(command, input=picture.encode(), env=settings).decode()
-
-
-with open("squares.pgm", "w") as file:
-    file.write(SQUARES)
-
-# The owner's cases. The last column begins the SHA-256 of all that's printed.
-for arguments, picture, digest in [
+# Just the cores that are named go off, whether blocks overlap, cross the chip or leave only one on.
+check_exact_outputs([
     ("squares.pgm --steps 4000 --off 8-11,7-9", SQUARES, "9091f9af92f2c89b"),
-    ("- --steps 1 --watch 1 --off 5,2", "P2 1 1 9 9\n", "c24bcf028335daa9"),
+    ("- --steps 1 --watch 1 --off 5,2", WHITE, "c24bcf028335daa9"),
     (
         "- --steps 60 --watch 35 --off 6-12,8-9 --off 10,4-20 --off 32,15-18 --off 10,4",
         SQUARES,
         "2a5d3ed745d0e225",
     ),
-    (
-        "- --steps 1510 --watch 1000 --off 1-32,15-17 --off 20-25,22-27",
-        "P2 1 1 9 0\n",
-        "5229e7a404d9c9b4",
-    ),
-    ("- --steps 50 --watch 50 --off 2-32,1 --off 1-32,2-32", "P2 1 1 9 9\n", "d1e2c831fb7e9a47"),
-    ("- --steps 1 --off 3-32,1 --off 1-32,2-32", "P2 1 1 9 9\n", "093860c42fc5251c"),
-]:
-    output = run(arguments, picture)
-    assert hashlib.sha256(output.encode()).hexdigest().startswith(digest), output
+    ("- --steps 1510 --watch 1000 --off 1-32,15-17 --off 20-25,22-27", BLACK, "5229e7a404d9c9b4"),
+    ("- --steps 50 --watch 50 --off 2-32,1 --off 1-32,2-32", WHITE, "d1e2c831fb7e9a47"),
+    ("- --steps 1 --off 3-32,1 --off 1-32,2-32", WHITE, "093860c42fc5251c"),
+])
 
 # These take away where tasks start and park: a corner, all four, every bare core, and all but one.
 for blocks, on_count in [
@@ -46,7 +28,8 @@ for blocks, on_count in [
     ("1-32,1-31 1-31,32", 1),
 ]:
     arguments = "--seed 1 --steps 310" + "".join(f" --off {block}" for block in blocks.split())
-    report, output = run(arguments, cores=1), run(arguments + " --watch 20")
+    report = output_of(arguments, threads=1)
+    output = output_of(f"{arguments} --watch 20", threads=4)
     frames = output.removesuffix(report).split("\n\n")[:-1]
     assert output.endswith(report) and len(frames) == 16
     for frame in frames:
@@ -60,12 +43,12 @@ for blocks, on_count in [
 
 
 def each_off(is_off):
-    return [f"--off={x},{y}" for x in range(1, 33) for y in range(1, 33) if is_off(x, y)]
+    return " ".join(f"--off={x},{y}" for x in range(1, 33) for y in range(1, 33) if is_off(x, y))
 
 
 # Whole cooks, with an option for each core. Spare tasks stay clear of the batter, so a white
 # picture stays white even when every corner is off.
 corners = each_off(lambda x, y: x in (1, 32) and y in (1, 32))
-assert cook("white, with no corners", ["-", *corners], pgm(lambda x, y: 0))[0] == 0
-assert cook("a ramp, with no corners", ["-", *corners], pgm(lambda x, y: x / 63))[0] <= 1
-cook("one core", ["--seed", "1", *each_off(lambda x, y: (x, y) != (16, 16))])
+assert cook("white, with no corners", f"- {corners}", pgm(lambda x, y: 0))[0] == 0
+assert cook("a ramp, with no corners", f"- {corners}", pgm(lambda x, y: x / 63))[0] <= 1
+cook("one core", "--seed 1 " + each_off(lambda x, y: (x, y) != (16, 16)))

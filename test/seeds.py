@@ -1,8 +1,6 @@
 #!/usr/bin/env python3
 """Cooks the made-up pictures on real threads, and expects exactly the plain version's figures."""
-import os
-
-from cooking import cook
+from helpers.report import cook
 
 # These were printed by a build whose main calls `plain_cook`.
 FIGURES = [
@@ -15,10 +13,9 @@ FIGURES = [
 SHORT_COOK = [33_898, 23_565, 64_143_519_744, 4_166_836_096]
 
 for seed, figures in enumerate(FIGURES):
-    error, even_error = cook(f"seed {seed}", ["--seed", str(seed)], figures=figures)
+    error, even_error = cook(f"seed {seed}", f"--seed {seed}", figures=figures)
     assert error < even_error / 3
 
 # A short cook throttles all over the chip, and runs short of tasks.
-for cores in "1", "2", "3", "4":
-    os.environ["STET_CORES"] = cores
-    cook(f"on {cores} cores", ["--seed", "1", "--steps", "3000"], figures=SHORT_COOK)
+for threads in 1, 2, 3, 4:
+    cook(f"on {threads} threads", "--seed 1 --steps 3000", figures=SHORT_COOK, threads=threads)

@@ -4,7 +4,7 @@ import signal
 import time
 from multiprocessing import get_context
 
-from stalling import ENDLESS, Terminal, check_ctrl_c
+from helpers.terminal import ENDLESS, Terminal, check_ctrl_c
 
 # Wherever the output has got to: in a frame, as the animation ends, or in the report. A frame is
 # about 27 KB and the report 88 KB. Ctrl-C also throws away what's still queued for the terminal.
@@ -31,6 +31,7 @@ for arguments, signals in [
         terminal.send(number)
     assert terminal.exit_code() == -number, (arguments, signals)
 
-# The owner's cases. slow/long_stall.py stalls for a minute.
+# Ctrl-C outwaits a stall of several seconds, and a terminal that reads only 4 KB a second.
+# slow/long_stall.py stalls for a minute.
 check_ctrl_c(ENDLESS, 1, 7)
 check_ctrl_c(ENDLESS, 1, 0, bytes_per_second=4000)

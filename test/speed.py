@@ -1,19 +1,16 @@
 #!/usr/bin/env python3
 """Times the usual cook of 30,000 steps, which takes 0.1 s on four cores and 0.2 s on one."""
-import os
 import resource
-import subprocess
 import time
 
-from cooking import skip_unless_optimized
+from helpers.program import output_of, skip_unless_optimized
 
 skip_unless_optimized()
 
 
-def timed(cores, clock):
+def timed(threads, clock):
     start = clock()
-    command = [os.environ["PROGRAM"], "--seed", "1"]
-    subprocess.run(command, stdout=subprocess.DEVNULL, check=True, env={"STET_CORES": cores})
+    output_of("--seed 1", threads=threads)
     return clock() - start
 
 
@@ -23,7 +20,7 @@ def processor_time():
 
 
 # Other scripts run at the same time, so each figure is the best of several.
-work = min(timed("1", processor_time) for _ in range(5))
-wait = min(timed("4", time.monotonic) for _ in range(5))
+work = min(timed(1, processor_time) for _ in range(5))
+wait = min(timed(4, time.monotonic) for _ in range(5))
 print(f"{work:.2f}s of work on one core, and {wait:.2f}s of waiting on four")
 assert work < 1 and wait < 1

@@ -1,28 +1,22 @@
 #!/usr/bin/env python3
 """Watches cooks through a pipe, on real threads."""
-import hashlib
-import os
 import re
 import signal
 import subprocess
 import time
 
-from cooking import IS_OPTIMIZED, numbers
+from helpers.pictures import SQUARES, WHITE
+from helpers.program import IS_OPTIMIZED, PROGRAM, check_exact_outputs, output_of
+from helpers.report import numbers
 
-PROGRAM = os.environ["PROGRAM"]
 LONGEST = [PROGRAM, "--seed", "1", "--steps", "10000000000"]
 FRAME_LINES = 41
 
 
-def run(*arguments, picture="", cores=4):
-    command, settings = [PROGRAM, *map(str, arguments)], {"STET_CORES": str(cores)}
-    return subprocess.check_output(command, input=picture.encode(), env=settings).decode()
-
-
-def frames(steps, interval, cores=4):
+def frames(steps, interval, threads=4):
     """Checks the rules that hold for every frame, and returns the frames by their steps."""
-    usual = run("--seed", 1, "--steps", steps)
-    output = run("--seed", 1, "--steps", steps, "--watch", interval, cores=cores)
+    usual = output_of(f"--seed 1 --steps {steps}", threads=4)
+    output = output_of(f"--seed 1 --steps {steps} --watch {interval}", threads=threads)
     assert output.endswith(usual) and " \n" not in output
     found = {}
     for frame in output.removesuffix(usual).split("\n\n")[:-1]:
@@ -38,25 +32,22 @@ def frames(steps, interval, cores=4):
     return found
 
 
-# The owner's cases. The last column begins the SHA-256 of all that's printed.
-for name, picture, steps, interval, digest in [
-    ("-", "P2 1 1 9 9\n", 2, 1, "ce0910c2288e5485"),
-    ("-", "P2 1 1 9 9\n", 130, 60, "fcb8f14e240e922f"),
-    ("squares.pgm", "P2 2 2 9  0 9  6 3\n", 51, 25, "03f905fcb8824b35"),
-    ("hook.pgm", "P2 4 4 9\n9 9 9 9\n9 0 4 9\n9 9 0 9\n9 9 9 9\n", 2000, 990, "fc4c5a1a20d2c185"),
-    ("pale.pgm", "P2 3 2 20\n20 17 20\n15 20 19\n", 3010, 10000000000, "564f470b97c362a9"),
-    ("-", "P2 2 2 9  0 9  6 3\n", 0, 5, "bb059f3c8a477c0e"),
-]:
-    if name != "-":
-        with open(name, "w") as file:
-            file.write(picture)
-    output = run(name, "--steps", steps, "--watch", interval, picture=picture * (name == "-"))
-    assert hashlib.sha256(output.encode()).hexdigest().startswith(digest), output
+# The frames are exact in mid-round, at a round's end, with just a last frame, and with none.
+HOOK = b"P2 4 4 9\n9 9 9 9\n9 0 4 9\n9 9 0 9\n9 9 9 9\n"
+PALE = b"P2 3 2 20\n20 17 20\n15 20 19\n"
+check_exact_outputs([
+    ("- --steps 2 --watch 1", WHITE, "ce0910c2288e5485"),
+    ("- --steps 130 --watch 60", WHITE, "fcb8f14e240e922f"),
+    ("squares.pgm --steps 51 --watch 25", SQUARES, "03f905fcb8824b35"),
+    ("hook.pgm --steps 2000 --watch 990", HOOK, "fc4c5a1a20d2c185"),
+    ("pale.pgm --steps 3010 --watch 10000000000", PALE, "564f470b97c362a9"),
+    ("- --steps 0 --watch 5", SQUARES, "bb059f3c8a477c0e"),
+])
 
 # A step's frame doesn't depend on the interval or on the threads. This cook throttles all over.
 every_step = frames(610, 1)
-for interval, cores in (7, 1), (13, 2), (25, 3), (99, 4):
-    assert frames(610, interval, cores).items() <= every_step.items()
+for interval, threads in (7, 1), (13, 2), (25, 3), (99, 4):
+    assert frames(610, interval, threads).items() <= every_step.items()
 
 if IS_OPTIMIZED:
     start = time.monotonic()

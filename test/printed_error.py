@@ -1,8 +1,9 @@
 #!/usr/bin/env python3
-"""Runs the built program on a wide colour terminal, and works its error out from the colours."""
+"""Works the error out from the colours that are drawn, and expects the one that's printed."""
 import math
 
-from cooking import cook_in_colour, pgm
+from helpers.pictures import pgm
+from helpers.report import cook_in_colour
 
 picture, pancake, (printed, _) = cook_in_colour(pgm(lambda x, y: 1 - (x // 8 + y // 8) % 2))
 differences = [wanted - cooked for wanted, cooked in zip(picture, pancake)]

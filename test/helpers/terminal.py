@@ -5,6 +5,8 @@ import re
 import signal
 import time
 
+from .program import PROGRAM
+
 ENDLESS = "--steps 10000000000 --watch 100"
 
 
@@ -14,7 +16,7 @@ class Terminal:
         if self.child == 0:
             for number in signal.SIGINT, signal.SIGTERM, signal.SIGHUP:
                 signal.signal(number, signal.SIG_DFL)
-            command = [os.environ["PROGRAM"], "--seed", "1", *arguments.split()]
+            command = [PROGRAM, "--seed", "1", *arguments.split()]
             os.execve(command[0], command, {"TERM": "xterm-256color"})
         self.output = b""
 
