@@ -1,10 +1,9 @@
 #!/usr/bin/env python3
 """Cooks with some cores off, on real threads."""
-import re
-
+from helpers.frames import frames_in
 from helpers.pictures import BLACK, SQUARES, WHITE, pgm
 from helpers.program import check_exact_outputs, output_of
-from helpers.report import cook, numbers
+from helpers.report import cook
 
 # Just the cores that are named go off, whether blocks overlap, cross the chip or leave only one on.
 check_exact_outputs([
@@ -29,17 +28,10 @@ for blocks, on_count in [
 ]:
     arguments = "--seed 1 --steps 310" + "".join(f" --off {block}" for block in blocks.split())
     report = output_of(arguments, threads=1)
-    output = output_of(f"{arguments} --watch 20", threads=4)
-    frames = output.removesuffix(report).split("\n\n")[:-1]
-    assert output.endswith(report) and len(frames) == 16
+    frames = frames_in(output_of(f"{arguments} --watch 20", threads=4), report)
+    assert len(frames) == 16
     for frame in frames:
-        lines = frame.split("\n")
-        work, hot, tasks, _, heat, _ = map(numbers, lines[34:])
-        marks = "".join(line[:32] for line in lines[2:34])
-        assert tasks[:2] == [2048, on_count] and marks.count("o") == 1024 - on_count
-        assert sum(work) == 2048 and heat[0] == heat[1] + heat[2]
-        assert work[0] == sum(map(int, re.findall(r"\d", marks))) + 8 * marks.count("+")
-        assert hot[0] == marks.count("X")
+        assert frame.cores_on == on_count and frame.marks.count("o") == 1024 - on_count
 
 
 def each_off(is_off):

@@ -5,31 +5,21 @@ import signal
 import subprocess
 import time
 
+from helpers.frames import frames_in
 from helpers.pictures import SQUARES, WHITE
 from helpers.program import IS_OPTIMIZED, PROGRAM, check_exact_outputs, output_of
-from helpers.report import numbers
 
 LONGEST = [PROGRAM, "--seed", "1", "--steps", "10000000000"]
 FRAME_LINES = 41
 
 
 def frames(steps, interval, threads=4):
-    """Checks the rules that hold for every frame, and returns the frames by their steps."""
+    """Checks that the right steps have frames, and returns the frames by their steps."""
     usual = output_of(f"--seed 1 --steps {steps}", threads=4)
     output = output_of(f"--seed 1 --steps {steps} --watch {interval}", threads=threads)
-    assert output.endswith(usual) and " \n" not in output
-    found = {}
-    for frame in output.removesuffix(usual).split("\n\n")[:-1]:
-        lines = frame.split("\n")
-        found[int(numbers(lines[0])[0])] = frame
-        work, hot, _, _, heat, _ = map(numbers, lines[34:])
-        tasks = "".join(line[:32] for line in lines[2:34])
-        assert sum(work) == 2048 and heat[0] == heat[1] + heat[2]
-        assert work[0] == sum(map(int, re.findall(r"\d", tasks))) + 8 * tasks.count("+")
-        assert hot[0] == tasks.count("X")
-    assert list(found) == [*range(interval, steps, interval), steps]
-    assert lines[-4:] == usual.splitlines()[-4:]
-    return found
+    found = frames_in(output, usual)
+    assert [frame.step for frame in found] == [*range(interval, steps, interval), steps]
+    return {frame.step: frame.text for frame in found}
 
 
 # The frames are exact in mid-round, at a round's end, with just a last frame, and with none.
