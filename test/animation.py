@@ -1,15 +1,11 @@
 #!/usr/bin/env python3
 """Watches cooks on a real colour terminal, and interrupts some."""
-import fcntl
-import os
-import pty
-import select
 import signal
-import struct
 import termios
 import time
 
 from helpers.program import IS_OPTIMIZED
+from helpers.terminal import Terminal
 
 ENTER, LEAVE = b"\x1b[?1049h", b"\x1b[0m\x1b[?25h\x1b[?1049l"
 FRAME_END = b"\x1b[?25h"
@@ -17,25 +13,14 @@ FRAME_END = b"\x1b[?25h"
 
 def on_terminal(arguments, act=None):
     """Returns the exit code and the output. `act` is called once a frame has been shown."""
-    child, terminal = pty.fork()
-    if child == 0:
-        fcntl.ioctl(1, termios.TIOCSWINSZ, struct.pack("4H", 24, 80, 0, 0))
-        for number in signal.SIGINT, signal.SIGTERM, signal.SIGHUP:
-            signal.signal(number, signal.SIG_DFL)
-        program = os.environ["PROGRAM"]
-        os.execve(program, [program, "--seed", "1", *arguments.split()], {"TERM": "xterm-256color"})
-    modes, output, deadline = termios.tcgetattr(terminal), b"", time.monotonic() + 60
-    try:
-        while select.select([terminal], [], [], max(deadline - time.monotonic(), 0))[0]:
-            output += os.read(terminal, 65536)
-            if act and FRAME_END in output:
-                act = act(child, terminal)
-        os.kill(child, signal.SIGKILL)
-    except OSError:  # This is how Linux says that the program has closed the terminal.
-        pass
-    assert termios.tcgetattr(terminal) == modes
-    os.close(terminal)
-    return os.waitstatus_to_exitcode(os.waitpid(child, 0)[1]), output
+    terminal = Terminal(f"--seed 1 {arguments}", columns=80, rows=24)
+    modes = termios.tcgetattr(terminal.file)
+    if act:
+        terminal.read(until=FRAME_END)
+        act(terminal)
+    terminal.read()
+    assert termios.tcgetattr(terminal.file) == modes
+    return terminal.exit_code(), terminal.output
 
 
 start = time.monotonic()
@@ -48,15 +33,15 @@ assert (0, report) == on_terminal("--steps 95")
 
 
 def press_ctrl_c(delay):
-    def act(_, terminal):
+    def act(terminal):
         time.sleep(delay)
-        os.write(terminal, b"\x03")
+        terminal.press_ctrl_c()
 
     return act
 
 
 def send(number):
-    return lambda child, _: os.kill(child, number)
+    return lambda terminal: terminal.send(number)
 
 
 # In a pause, while a frame waits to be read, and by other signals.

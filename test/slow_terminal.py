@@ -10,7 +10,7 @@ from helpers.terminal import ENDLESS, Terminal, check_ctrl_c
 # about 27 KB and the report 88 KB. Ctrl-C also throws away what's still queued for the terminal.
 cases = [
     (arguments, read_first, 3)
-    for arguments in (ENDLESS, "--steps 100 --watch 100", "--steps 100")
+    for arguments in (ENDLESS, "--seed 1 --steps 100 --watch 100", "--seed 1 --steps 100")
     for read_first in range(1, 45_000, 4321)
 ]
 with get_context("fork").Pool(len(cases)) as pool:
@@ -22,7 +22,7 @@ for arguments, signals in [
     (ENDLESS, [signal.SIGINT, signal.SIGINT]),
     (ENDLESS, [signal.SIGINT, signal.SIGTERM]),
     (ENDLESS, [signal.SIGTERM]),
-    ("--steps 100", [signal.SIGHUP]),
+    ("--seed 1 --steps 100", [signal.SIGHUP]),
 ]:
     terminal = Terminal(arguments)
     terminal.read(100)

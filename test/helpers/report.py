@@ -1,14 +1,9 @@
 """Cooks a pancake, and reads its report."""
-import fcntl
-import os
-import pty
 import re
-import struct
-import subprocess
-import termios
 import time
 
-from .program import IS_OPTIMIZED, PROGRAM, output_of
+from .program import IS_OPTIMIZED, output_of
+from .terminal import Terminal
 
 # The green in the pancake's colour at shades of 0, 0.25 and so on.
 GREENS = [232, 188, 130, 78, 40, 20, 0]
@@ -51,21 +46,11 @@ def cook_in_colour(picture, arguments=""):
     """
     with open("picture.pgm", "wb") as file:
         file.write(picture)
-    ours, theirs = pty.openpty()
-    fcntl.ioctl(theirs, termios.TIOCSWINSZ, struct.pack("4H", 50, 140, 0, 0))
-    command = [PROGRAM, "picture.pgm", *arguments.split()]
-    settings = {"TERM": "xterm-256color", "COLORTERM": "truecolor"}
-    process = subprocess.Popen(command, stdout=theirs, env=settings)
-    os.close(theirs)
-    output = b""
-    try:
-        while chunk := os.read(ours, 65536):
-            output += chunk
-    except OSError:  # This is how Linux says that the program has closed the terminal.
-        os.close(ours)
-    assert process.wait() == 0
+    terminal = Terminal(f"picture.pgm {arguments}", columns=140, rows=50, has_true_colour=True)
+    terminal.read()
+    assert terminal.exit_code() == 0
 
-    lines, wanted, cooked = output.decode().splitlines(), [], []
+    lines, wanted, cooked = terminal.output.decode().splitlines(), [], []
     for line in lines[1:33]:
         greens = [int(green) for codes in BLOCK.findall(line) for green in codes.split(";")[3::5]]
         wanted += [1 - green / 255 for green in greens[: len(greens) // 2]]
