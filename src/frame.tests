@@ -1,14 +1,8 @@
 import ./grid { cell_count }
-import ./helpers { all_on, off }
-
-// Every task is on core 0, and all is cold and pale.
-fn raw() -> Frame {
-  white = [F32(0); cell_count]
-  Frame { step: 1200, steps: 30_000, wanted: white, meal: kitchen.cook(white, all_on(), 0) }
-}
+import ./helpers { off, raw_frame }
 
 test "a frame has its step, three maps side by side, and its figures" {
-  text = raw().plain_text()
+  text = raw_frame().plain_text()
   lines = text.lines()
   dots = ".".repeat(32)
   expect lines[0] == "Step 1,200 of 30,000"
@@ -27,7 +21,7 @@ test "a frame has its step, three maps side by side, and its figures" {
 }
 
 test "Tasks counts up to eight, and marks a throttled core whatever it holds" {
-  var shown = raw(), loads: [Size; core_count] = [0; core_count]
+  var shown = raw_frame(), loads: [Size; core_count] = [0; core_count]
   loads[32..45].copy_from([0, 1, 2, 3, 4, 5, 6, 7, 8, 9, 2000, 0, 3])
   _ = shown.meal.placement.plain_rebalance(loads)
   shown.meal.is_throttled[43..45].fill(true)
@@ -35,13 +29,13 @@ test "Tasks counts up to eight, and marks a throttled core whatever it holds" {
 }
 
 test "a core that's off is marked, and isn't counted as on or as throttled" {
-  shown = Frame { ..raw(), meal: kitchen.cook([0.0; cell_count], off("5-6,2"), 0) }
+  shown = Frame { ..raw_frame(), meal: kitchen.cook([0.0; cell_count], off("5-6,2"), 0) }
   expect shown.row(:tasks, 1) == "....oo.........................."
   expect shown.plain_text().contains("0 throttled, 0 under batter\nTasks  2,048 on 1,022 cores")
 }
 
 test "Heat goes by a core's hottest cell, in bands of 25 °C" {
-  var shown = raw()
+  var shown = raw_frame()
   for x, celsius in [45, 70, 95, 120, 145, 170, 195, 220, 236] {
     shown.meal.chip[grid.cells_over(2 * x)[x % 4]] = i32(heat.at_celsius(celsius) - 1)
     shown.meal.chip[grid.cells_over(2 * x + 1)[x % 4]] = i32(heat.at_celsius(celsius))
@@ -51,7 +45,7 @@ test "Heat goes by a core's hottest cell, in bands of 25 °C" {
 }
 
 test "Pancake averages just the cells that have batter" {
-  var shown = raw()
+  var shown = raw_frame()
   for cell in 0..cell_count { shown.meal.shades[cell] = F32(Int(grid.has_batter[cell])) }
   expect shown.row(:pancake, 0) == "           @@@@@@@@@@           "
   shown.meal.shades[grid.cells_over(16 * 32)[0]] = 0.0
@@ -60,7 +54,7 @@ test "Pancake averages just the cells that have batter" {
 }
 
 test "Hot counts a core as under batter if any of its cells is" {
-  var shown = raw()
+  var shown = raw_frame()
   shown.meal.is_throttled[..32].fill(true)
   expect shown.activity()
     == ["Work   0 running + 0 queued + 2,048 stalled", "Hot    32 throttled, 10 under batter"]

@@ -1,6 +1,9 @@
-// Chips with some cores off, for the tests of several modules.
+// Chips with some cores off, and a frame, for the tests of several modules.
 import random { Rng }
 import ./block { Block }
+import ./frame { Frame }
+import ./grid { cell_count }
+import ./kitchen
 import ./switches { Switches }
 
 // Takes blocks as --off does, with spaces between them.
@@ -27,4 +30,10 @@ pub fn some_off(edit rng: Rng) -> Switches {
 fn some_span(edit rng: Rng) -> Text {
   (a, b) = ((rng.below(56) - 11).clamp(1, 32), (rng.below(56) - 11).clamp(1, 32))
   "{min(a, b)}-{max(a, b)}"
+}
+
+// Every task is on core 0, and all is cold and pale.
+pub fn raw_frame() -> Frame {
+  white = [F32(0); cell_count]
+  Frame { step: 1200, steps: 30_000, wanted: white, meal: kitchen.cook(white, all_on(), 0) }
 }

@@ -1,20 +1,14 @@
 import extra/tui
 import ./grid { cell_count }
-import ./helpers { all_on, off }
+import ./helpers { off, raw_frame }
 import ./kitchen
-
-// Every task is on core 0, and all is cold and pale.
-fn raw() -> Frame {
-  white = [F32(0); cell_count]
-  Frame { step: 1200, steps: 30_000, wanted: white, meal: kitchen.cook(white, all_on(), 0) }
-}
 
 // What a terminal shows, if it was full of other text before the frame was drawn.
 fn screen(
   columns: Size,
   rows: Size,
   support: ColorSupport = :ansi256,
-  shown: Frame = raw(),
+  shown: Frame = raw_frame(),
 ) -> List<Text> {
   var pane = tui.Pane.new(columns, rows, 0)
   _ = pane.push("?".repeat(columns * rows))
@@ -51,7 +45,7 @@ test "any window has as many maps as fit, and whole lines that neither wrap nor 
     expect lines[9] == List.filled(map_count, "▀".repeat(32)).join("  ")
   }
 
-  in_full = raw().plain_text()
+  in_full = raw_frame().plain_text()
   fitting = in_full.lines()
     .filter(line => line.bytes.any(c => c.is_digit()) and line.char_count() <= columns)
   others = if map_count > 0 { lines[..1] + lines[19..] } else { lines }
@@ -59,7 +53,7 @@ test "any window has as many maps as fit, and whole lines that neither wrap nor 
 }
 
 test "each character shows two cores, and only a throttled one is red" {
-  var shown = raw()
+  var shown = raw_frame()
   shown.meal.is_throttled[cores_across] = true
   shown.meal.chip[0] = i32(heat.at_celsius(220))
   shown.meal.shades.fill(1.0)
@@ -85,7 +79,7 @@ test "one, two and three tasks have colours that are far apart, and far from red
 }
 
 fn with_one_off() -> Frame {
-  Frame { ..raw(), meal: kitchen.cook([0.0; cell_count], off("1,2"), 0) }
+  Frame { ..raw_frame(), meal: kitchen.cook([0.0; cell_count], off("1,2"), 0) }
 }
 
 test "a core that's off has a colour of its own, which the key names" {
