@@ -36,7 +36,10 @@ test "each mistake has its message and its exit code" with scenarios {
     expect run_command("x")
       == CommandResult { exit_code: 2, stderr: "pancake: \"x\": no such file or folder\n" }
     expect run_command("black.pgm --steps=-1").exit_code == 2
-    expect run_command("black.pgm --seed 1").stderr.contains("a picture or --seed, but not both")
+
+    both = run_command("black.pgm --seed 1")
+    expect both.exit_code == 2 and both.stdout == ""
+    expect both.stderr.contains("a picture or --seed, but not both")
   })
 }
 
@@ -91,6 +94,13 @@ test "--off refuses a wrong block, or blocks that leave no core on" with scenari
   })
 }
 
+test "a core has to stay on even if there are no steps" with scenarios {
+  with_tool(() => {
+    refused = run_command("--seed 1 --steps 0 --off 1-32,1-16 --off 1-32,17-32")
+    expect refused.exit_code == 2 and refused.stdout == "" and refused.stderr.contains("--off")
+  })
+}
+
 test "a damaged picture gets no frames" with scenarios {
   with_tool(() => {
     refused = run_command("- --watch 10", input: "P2 2 2 9 0 9 6\n")
@@ -135,6 +145,17 @@ test "an animation follows the window's size, and Ctrl-C puts the screen back" w
     expect on_screen(tool, 100, 30).contains("Pancake")
     tool.signal(:int)
     expect tool.wait_for_exit(10ms) == 130 and on_screen(tool) == "$ pancake"
+  })
+}
+
+test "the report fits the window as it is when the animation ends" with scenarios {
+  columns = each(129, 130)
+  with_tool(() => {
+    tool = start_in_colour("- --steps 1 --watch 1")
+    _ = tasks.sleep(50ms)
+    tool.resize(columns, 30)
+    expect tool.wait_for_exit(1s) == 0
+    expect tool.terminal_output().contains("  The pancake") == (columns == 130)
   })
 }
 

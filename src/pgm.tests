@@ -21,6 +21,11 @@ test "comments and any blanks may separate the numbers" {
   expect parse("P5 2 1 255# white\nab").pixels == ['a', 'b']
 }
 
+test "what follows a text picture is ignored only if it begins with a blank or a #" {
+  expect parse("P2 2 1 99 0 9{each(" ", "\n", "#")}P2 and then anything").pixels == [0, 9]
+  expect parse("P2 2 1 99 0 9P2 1 1 9 0") fails :bad_number
+}
+
 test "raw pixels may look like blanks or comments" {
   expect parse("P5 3 1 255\n\n #").pixels == ['\n', ' ', '#']
 }

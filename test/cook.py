@@ -3,6 +3,7 @@
 import math
 
 from helpers.pictures import pgm, ring
+from helpers.program import check_exact_outputs
 from helpers.report import cook
 
 # The last column is the most error that's allowed, in percent. Sharp edges can only be soft.
@@ -18,6 +19,10 @@ for name, darkness, most in [
 
 assert cook("a short cook", "- --steps 10000", pgm(ring))[0] <= 11
 assert cook("a long cook", "- --steps 99999", pgm(ring))[0] <= 11
+
+# Past the warm-up, a black pixel among white ones asks only for what its core needs.
+dots = pgm(lambda x, y: x % 2 == 0 and y % 2 == 0)
+check_exact_outputs([("dots.pgm --steps 6000", dots, "a684349053efcab2")])
 
 row = bytes(x * 256 // 4000 for x in range(4000))
 assert cook("16 million pixels", "-", b"P5 4000 4000 255\n" + row * 4000)[0] <= 1

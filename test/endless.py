@@ -3,7 +3,8 @@
 import random
 import subprocess
 
-from helpers.program import PROGRAM, run
+from helpers.pictures import SQUARES
+from helpers.program import PROGRAM, check_exact_outputs, run
 
 ARGUMENTS = "- --steps 0"
 MEGABYTE = 1 << 20
@@ -32,6 +33,11 @@ def check(start, filler):
 FRAME = b"P5 2 2 255\n\x00\xff\x80\x40"
 assert check(b"\0\0", b"\0") == 1
 assert check(FRAME, FRAME) == 0
+
+# In P2, what follows the last pixel is ignored only if something parts it from that number.
+check_exact_outputs([("- --steps 30", SQUARES + b"P2 and then anything\n", "cfc8f785a13290cf")])
+refused = run("- --steps 30", SQUARES.strip() + b"P2 1 1 9 0\n")
+assert (refused.returncode, refused.stdout) == (1, b"") and b"picture" in refused.stderr
 
 # Any form and size of picture, whole or damaged anywhere, with anything after it.
 draw = random.Random(0)

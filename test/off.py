@@ -19,6 +19,17 @@ check_exact_outputs([
     ("- --steps 1 --off 3-32,1 --off 1-32,2-32", WHITE, "093860c42fc5251c"),
 ])
 
+# Past the warm-up, the batter over them eases off. With corners off, spare tasks park elsewhere.
+check_exact_outputs([
+    ("squares.pgm --steps 12000 --off 8-11,7-9", SQUARES, "e3df69fd5d8bffcd"),
+    ("squares.pgm --steps 4060 --off 1,1 --off 9-10,9 --watch 2020", SQUARES, "0a9f59d76a73924d"),
+    (
+        "- --steps 80 --watch 45 --off 1,1 --off 32,1 --off 1,32 --off 32,32",
+        SQUARES,
+        "de92940e7f2ca243",
+    ),
+])
+
 # These take away where tasks start and park: a corner, all four, every bare core, and all but one.
 for blocks, on_count in [
     ("1,1", 1023),
