@@ -1,8 +1,6 @@
 // pancake [PICTURE | --seed N] [--steps N] [--watch N] [--off COLUMNS,ROWS]...
 import cli
 import io
-import terminal
-import unix { Terminal }
 import ./block { Block }
 import ./doodle
 import ./draw
@@ -10,9 +8,10 @@ import ./kitchen { Steps }
 import ./output
 import ./pgm
 import ./picture { Shades }
-import ./report { Order, Screen }
+import ./report { Order }
 import ./switches { Switches }
 import ./watch
+import ./window { Window }
 
 // Browns a picture into a pancake, by moving busy tasks around the chip that it's cooking on.
 data Options {
@@ -47,27 +46,16 @@ fn take_order(options: Options) -> Order {
   Order { title: "A {made_up.subject.name} (--seed {seed})", wanted: made_up.shades }
 }
 
-// A pipe has no width, and gets the narrow layout.
-fn screen() -> Screen {
-  columns = if Terminal.is_terminal(:output) and Terminal.size(:output) is :ok(width, _) {
-    width
-  } else {
-    0
-  }
-
-  Screen { support: terminal.palette(:output), columns }
-}
-
 fn serve(order: Order, switches: Switches, options: Options) {
-  support = screen().support
+  support = Window.current().support
   if options.watch is some(interval) and options.steps > 0 {
     return watch.serve(order.wanted, switches, options.steps, interval, support, meal => {
-      report.text(order, meal, screen())
+      report.text(order, meal, Window.current())
     })
   }
 
   meal = kitchen.cook(order.wanted, switches, options.steps)
-  text = report.text(order, meal, screen())
+  text = report.text(order, meal, Window.current())
   if not draw.has_colour(support) { return output.print(text) }
 
   output.undo_on_signal(() => {

@@ -6,8 +6,7 @@ import ./frame { Crowding, Frame, HeatBand, View }
 import ./grid { Core, cores_across }
 import ./heat
 import ./report { gap }
-
-pub data Window { support: ColorSupport, columns: Size, rows: Size }
+import ./window { Window }
 
 // Colours take up no room, so a line keeps count of its columns.
 data Line { text: Text, width: Int }

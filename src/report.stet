@@ -1,22 +1,21 @@
 // What's printed when the pancake is done.
-import colors { ColorSupport }
 import ./draw
 import ./grid { side }
 import ./heat
 import ./kitchen { Meal }
 import ./pancake
 import ./picture { Shades }
+import ./window { Window }
 
 pub data Order { title: Text, wanted: Shades }
-pub data Screen { support: ColorSupport, columns: Int }
 
 pub const gap = "  "
 
-pub fn text(order: Order, meal: Meal, screen: Screen) -> Text {
+pub fn text(order: Order, meal: Meal, window: Window) -> Text {
   cooked = meal.shades
-  before: List<Text> = [order.title.pad_end(side)] + draw.disc(order.wanted, :grey, screen.support)
-  after: List<Text> = ["The pancake"] + draw.disc(cooked, :brown, screen.support)
-  drawing = if screen.columns >= 2 * side + gap.size {
+  before: List<Text> = [order.title.pad_end(side)] + draw.disc(order.wanted, :grey, window.support)
+  after: List<Text> = ["The pancake"] + draw.disc(cooked, :brown, window.support)
+  drawing = if window.columns >= 2 * side + gap.size {
     List.filled_by(before.size, row => "{before[row]}{gap}{after[row]}")
   } else {
     before + [""] + after

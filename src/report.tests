@@ -1,16 +1,16 @@
 import ./grid { cell_count }
 import ./helpers { all_on, off }
 
-fn raw_lines(columns: Int) -> List<Text> {
+fn raw_lines(columns: Size) -> List<Text> {
   var halves = [F32(0); cell_count]
   halves[cell_count / 2..].fill(1.0)
   order = Order { title: "The picture", wanted: halves }
-  text(order, kitchen.cook(halves, all_on(), 0), Screen { support: :plain, columns })
+  text(order, kitchen.cook(halves, all_on(), 0), Window { support: :plain, columns, rows: 24 })
     .lines()
     .map(line => "{line}")
 }
 
-test "a narrow screen has the pancake below the picture, and the error comes last" {
+test "a narrow window has the pancake below the picture, and the error comes last" {
   lines = raw_lines(129)
   expect lines[0] == "The picture" and lines[17] == "@".repeat(64)
   expect lines[34] == "The pancake" and lines[51] == ".".repeat(64)
@@ -23,7 +23,7 @@ test "a narrow screen has the pancake below the picture, and the error comes las
     """
 }
 
-test "a wide screen has them side by side" {
+test "a wide window has them side by side" {
   lines = raw_lines(130)
   expect lines.size == 38 and lines[0].find_bytes("The pancake") == 66
   expect lines[17] == "{"@".repeat(64)}  {".".repeat(64)}"

@@ -1,14 +1,14 @@
 // Shows a cook's frames as they're reached.
 import colors { ColorSupport }
 import tasks
-import unix { Terminal }
 import ./draw
 import ./frame { Frame }
 import ./kitchen { Kitchen, Meal, Steps }
 import ./output
-import ./paint { Window }
+import ./paint
 import ./picture { Shades }
 import ./switches { Switches }
+import ./window { Window }
 
 // How many steps there are from one frame to the next.
 pub type Interval = Int where 1 <= it <= kitchen.most_steps
@@ -37,9 +37,7 @@ pub fn serve(
   require steps > 0
 
   var cooking = Kitchen.new(wanted, switches, steps)
-  if draw.has_colour(support) {
-    return animate(edit cooking, wanted, interval, support, report_on)
-  }
+  if draw.has_colour(support) { return animate(edit cooking, wanted, interval, report_on) }
 
   while cooking.step < steps {
     cooking.cook_until(next_stop(cooking, interval))
@@ -53,20 +51,14 @@ fn next_stop(cooking: Kitchen, interval: Interval) -> Steps {
   min(cooking.step + interval, cooking.steps)
 }
 
-fn animate(
-  edit cooking: Kitchen,
-  wanted: Shades,
-  interval: Interval,
-  support: ColorSupport,
-  report_on: fn(Meal) -> Text,
-) {
+fn animate(edit cooking: Kitchen, wanted: Shades, interval: Interval, report_on: fn(Meal) -> Text) {
   // The screen isn't taken until there's something to put on it.
   cooking.cook_until(next_stop(cooking, interval))
   output.undo_on_signal(() => {
     output.print(enter_screen)
     loop {
       // The cursor is back between frames, so the shell still has one after Ctrl-Z.
-      drawing = paint.over_window(Frame.of(cooking, wanted), window(support))
+      drawing = paint.over_window(Frame.of(cooking, wanted), Window.current())
       output.print_until_canceled("{hide_cursor}{drawing}{show_cursor}")
       if tasks.sleep(pause) is not :woke { return leave_screen }
       if cooking.step == cooking.steps { break }
@@ -91,12 +83,4 @@ fn cook_unless_canceled(edit cooking: Kitchen, stop: Steps) -> Bool {
   }
 
   true
-}
-
-// This is asked for each frame, since the window may be resized.
-fn window(support: ColorSupport) -> Window {
-  match Terminal.size(:output) {
-    :ok(columns, rows) if columns > 0 and rows > 0 => Window { support, columns, rows }
-    else => Window { support, columns: 80, rows: 24 }
-  }
 }
