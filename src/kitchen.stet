@@ -181,6 +181,7 @@ pub fn Kitchen.meal(self) -> Meal {
   }
 }
 
+// A whole cook. The command takes these same steps, and may stop on the way for frames.
 pub fn cook(wanted: Shades, switches: Switches, steps: Steps) -> Meal {
   tested claim same as plain_cook
   claim result.switches == switches

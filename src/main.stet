@@ -3,22 +3,19 @@ import cli
 import io
 import ./block { Block }
 import ./doodle
-import ./draw
 import ./kitchen { Steps }
-import ./output
 import ./pgm
 import ./picture { Shades }
 import ./report { Order }
+import ./serve
 import ./switches { Switches }
-import ./watch
-import ./window { Window }
 
 // Browns a picture into a pancake, by moving busy tasks around the chip that it's cooking on.
 data Options {
   picture: cli.FileOrDash?,  // a greyscale picture in PGM format, or - for standard input
   seed: u64?,                // which picture to make up, when none is given (random by default)
   steps: Steps = 30_000,     // how many heat steps to cook for
-  watch: watch.Interval?,    // show the chip after every N steps
+  watch: serve.Interval?,    // show the chip after every N steps
   off: List<Block>,          // cores to switch off, such as 5,2 or 8-11,7-9, from 1 to 32
 } where picture is none or seed is none, "give a picture or --seed, but not both"
 
@@ -46,24 +43,6 @@ fn take_order(options: Options) -> Order {
   Order { title: "A {made_up.subject.name} (--seed {seed})", wanted: made_up.shades }
 }
 
-fn serve(order: Order, switches: Switches, options: Options) {
-  support = Window.current().support
-  if options.watch is some(interval) and options.steps > 0 {
-    return watch.serve(order.wanted, switches, options.steps, interval, support, meal => {
-      report.text(order, meal, Window.current())
-    })
-  }
-
-  meal = kitchen.cook(order.wanted, switches, options.steps)
-  text = report.text(order, meal, Window.current())
-  if not draw.has_colour(support) { return output.print(text) }
-
-  output.undo_on_signal(() => {
-    output.print_until_canceled(text)
-    draw.reset
-  })
-}
-
 fn main() -> u8 {
   options = cli.read<Options>("pancake") catch e { return cli.report(e) }
   switches = Switches.turn_off(options.off)
@@ -76,7 +55,7 @@ fn main() -> u8 {
     }
   }
 
-  serve(order, switches, options) catch e {
+  serve.cook_and_show(order, switches, options.steps, options.watch) catch e {
     return io.report(3, "pancake: the output is incomplete: {e}")
   }
 
