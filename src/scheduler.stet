@@ -4,6 +4,13 @@
 // the finished pancake if that plan were kept to the end, and takes a step of gradient descent on
 // the squared error. So a core gains tasks if the batter that it warms will be too pale, and loses
 // them if that batter, its neighbours' included, will be too dark.
+//
+// A cell's *need* is the browning that it still lacks, which is negative if it's too dark already.
+// Cold batter asks for heat by its need, and all of it may do so during the *warm-up*. After that,
+// the scheduler eases off: a cold cell asks for no more than its *core's need*, which is a sum over
+// the batter above that core. Otherwise a cell that can't be browned by itself, such as a black
+// pixel among white ones or a cell over a core that's off, would ask ever harder as time ran out,
+// and scorch its neighbours.
 import ./chip
 import ./forecast { Footprint, PerCell, PerCore }
 import ./grid { Cell, cell_count, core_count }
@@ -25,7 +32,8 @@ const gain: F32 = 1.0
 // The whole pancake starts cold, so for this long each cell may ask for all the heat that it needs.
 pub const warm_up_steps = 4000
 
-// A cell that's too dark cancels a core's other three, if they're too pale by as much.
+// In a core's need, being too dark counts this many times as much as being too pale. A core has
+// four cells, so if one is too dark by as much as the other three are too pale, it needs nothing.
 const scorch_weight: F32 = 3.0
 
 pub type Scheduler {
@@ -54,8 +62,9 @@ pub simd fn Scheduler.revise(
 
   var core_needs = [F32(0); core_count]
   for cell in 0..cell_count {
-    need = @wanted[cell] - cooked[cell]
-    core_needs[grid.core_under(cell)] += weigh(need, say_of(cell, @switches))
+    if adds_to_core_need(cell, @switches) {
+      core_needs[grid.core_under(cell)] += weighted_need(@wanted[cell] - cooked[cell])
+    }
   }
 
   settled = @footprint.spread(@plan)
@@ -67,8 +76,8 @@ pub simd fn Scheduler.revise(
     @expected[cell] = settle(@expected[cell], settled[cell])
     missed = to_degrees(F32(batter[cell])) - @expected[cell]
     need = @wanted[cell] - cooked[cell]
-    asked = may_ask_for(need, core_needs[grid.core_under(cell)], step)
-    value = worth_of_a_degree(need, asked, settled[cell] + missed, time_left)
+    capped_need = cap_need(need, core_needs[grid.core_under(cell)], step)
+    value = worth_of_a_degree(need, capped_need, settled[cell] + missed, time_left)
     worth[cell] = if grid.has_batter[cell] { value } else { 0.0 }
   }
 
@@ -82,32 +91,29 @@ pub inline fn to_degrees(warmth: F32) -> F32 { warmth / F32(heat.per_degree) }
 // Returns a temperature one round later.
 pub inline fn settle(now: F32, settled: F32) -> F32 { now + settling * (settled - now) }
 
-// A core's need is a sum over the batter above it, and this is 1 if the cell counts in that. A core
-// that's off has no need, since it could never meet one.
-pub fn say_of(cell: Cell, switches: Switches) -> F32 {
-  if grid.has_batter[cell] and not switches.is_off[grid.core_under(cell)] { 1.0 } else { 0.0 }
+// A core that's off has no need, since it could never meet one.
+pub fn adds_to_core_need(cell: Cell, switches: Switches) -> Bool {
+  grid.has_batter[cell] and not switches.is_off[grid.core_under(cell)]
 }
 
-// Returns what a cell adds to its core's need. Its own is negative if it's already too dark.
-pub inline fn weigh(need: F32, say: F32) -> F32 { say * min(need, scorch_weight * need) }
+// Returns what a cell adds to its core's need. Only a negative need is scaled.
+pub inline fn weighted_need(need: F32) -> F32 { min(need, scorch_weight * need) }
 
-// A cell may only ask for as much browning as its core needs. Otherwise one that can't be browned
-// by itself, such as a black pixel among white ones or a cell over a core that's off, would ask
-// ever harder as time ran out, and scorch its neighbours.
-pub inline fn may_ask_for(need: F32, core_need: F32, step: Int) -> F32 {
+// Returns how much browning a cold cell may ask for.
+pub inline fn cap_need(need: F32, core_need: F32, step: Int) -> F32 {
   if step < warm_up_steps { need } else { min(need, core_need) }
 }
 
 // Says how much a cell would gain from being hotter than `degrees`, if it still needs `need` more
 // browning. It's negative if the cell is going to be too dark.
-pub inline fn worth_of_a_degree(need: F32, asked: F32, degrees: F32, time_left: F32) -> F32 {
+pub inline fn worth_of_a_degree(need: F32, capped_need: F32, degrees: F32, time_left: F32) -> F32 {
   excess = max(degrees - onset, 0.0)
   shortfall = max(need - time_left * excess * excess, -1.0)
 
   // Browning's slope is in proportion to the excess. A cold cell has none, so it would never ask
-  // for heat unless it used the slope at the temperature that would brown it by `asked`.
-  asked_excess = min((max(asked, 0.0) / time_left).sqrt(), hottest - onset)
-  shortfall * max(excess, asked_excess)
+  // for heat unless it used the slope at the temperature that would brown it by `capped_need`.
+  needed_excess = min((max(capped_need, 0.0) / time_left).sqrt(), hottest - onset)
+  shortfall * max(excess, needed_excess)
 }
 
 // Moves each core's plan by its slope, within what the core and the tasks allow.

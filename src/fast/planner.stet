@@ -20,8 +20,9 @@ const blank: Rows = [[[0.0; lanes]; strands]; band.most_rows]
 // How one band of the pancake is coming along.
 pub type Outlook {
   wanted: Rows,
-  // Whether each cell counts in its core's need, as 1 or 0.
-  says: Rows = blank,
+  // This is 1 where a cell adds to its core's need, and 0 elsewhere. It's in floats so that one
+  // multiplication masks a whole vector of needs.
+  core_need_mask: Rows = blank,
   // The batter's temperature now, if every forecast had been right.
   expected: Rows = blank,
   // Where it would settle under the plan.
@@ -39,7 +40,9 @@ pub fn outlooks(wanted: Shades, switches: Switches, steps: Size) -> Outlooks {
     (first, rows) = band.rows_of(number)
     for y in 0..rows {
       outlook.wanted[y] = vector.row_of(x => wanted[(first + y) * side + x])
-      outlook.says[y] = vector.row_of(x => scheduler.say_of((first + y) * side + x, switches))
+      outlook.core_need_mask[y] = vector.row_of(x => {
+        if scheduler.adds_to_core_need((first + y) * side + x, switches) { 1.0 } else { 0.0 }
+      })
     }
 
     outlook.appraise(
@@ -74,9 +77,9 @@ pub simd fn Outlook.appraise(
     for j in 0..strands {
       dose = vector.of(k => F32(doses[y][j][k]))
       need = vector.of(k => @wanted[y][j][k] - pancake.shade(dose[k]))
-      weighed = vector.of(k => scheduler.weigh(need[k], @says[y][j][k]))
+      weighted = vector.of(k => @core_need_mask[y][j][k] * scheduler.weighted_need(need[k]))
       needs[y][j] = need
-      core_needs[y / 2][j / 2] = vector.add(core_needs[y / 2][j / 2], weighed)
+      core_needs[y / 2][j / 2] = vector.add(core_needs[y / 2][j / 2], weighted)
     }
   }
 
@@ -88,8 +91,8 @@ pub simd fn Outlook.appraise(
       (need, core_need) = (needs[y][j], core_needs[y / 2][j / 2])
       worth = vector.of(k => {
         missed = scheduler.to_degrees(batter[first + y][j][k] - level.zero) - expected[k]
-        asked = scheduler.may_ask_for(need[k], core_need[k], step)
-        scheduler.worth_of_a_degree(need[k], asked, settled[k] + missed, time_left)
+        capped_need = scheduler.cap_need(need[k], core_need[k], step)
+        scheduler.worth_of_a_degree(need[k], capped_need, settled[k] + missed, time_left)
       })
 
       @expected[y][j] = expected
