@@ -139,24 +139,22 @@ fn Kitchen.cook_in_round(edit self, stop: Steps) {
 
   if @step % steps_per_round == 0 { @plans.revise(@outlooks, task_count) }
   proof dealing.quotas_are_the_shares(@plans.shares, task_count)
-  (steps, all_steps) = (stop - @step, @steps)
+  steps_to_cook = stop - @step
   plan = @plans.plan
   @griddle.cook(
     @plans.shares,
     proof_only(task_count),
-    steps,
+    steps_to_cook,
     edit @movers,
     edit @outlooks,
     (edit outlook, number, doses, batter) => {
-      if stop % steps_per_round == 0 {
-        outlook.appraise(number, plan, doses, batter, stop, all_steps)
-      }
+      if stop % steps_per_round == 0 { outlook.appraise(number, plan, doses, batter, stop, @steps) }
     },
   )
 
   @step = stop
   @done = proof_only(
-    Schedule { steps: state.extended(@done.steps, dealing.quotas_of(@plans.shares), steps) }
+    Schedule { steps: state.extended(@done.steps, dealing.quotas_of(@plans.shares), steps_to_cook) }
   )
 }
 

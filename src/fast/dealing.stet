@@ -11,7 +11,7 @@ const slots = F32(chip.slots)
 
 // What a row of cores was owed before the latest deal, and is owed after it.
 pub data Debts { before: CoreRow, after: CoreRow }
-pub const no_debts = Debts { before: vector.no_cores[0], after: vector.no_cores[0] }
+pub const no_debts = Debts { before: vector.zero_core_row, after: vector.zero_core_row }
 
 // Begins a new deal for a row of cores, as if there were no end of tasks.
 pub inline fn deal_row(plan: CoreRow, room: CoreRow, edit debts: Debts) -> CoreRow {

@@ -72,23 +72,46 @@ pub simd fn Outlook.appraise(
 
   (first, rows) = band.rows_of(number)
   convolve.spread(forecast.measured, plan, first, edit @settled[..rows])
-  var needs = blank, core_needs = [vector.no_cores[0]; band.most_rows / 2]
+  needs = @needs(number, doses)
+  @find_worth(number, needs, batter, step, steps)
+}
+
+// The browning that a band's cells still lack, and the needs of the cores under them.
+data Needs { of_cells: Rows, of_cores: [CoreRow; band.most_rows / 2] }
+
+inline fn Outlook.needs(self, number: band.Number, doses: Doses) -> Needs {
+  (_, rows) = band.rows_of(number)
+  var needs = Needs { of_cells: blank, of_cores: [vector.zero_core_row; band.most_rows / 2] }
   for y in 0..rows {
     for j in 0..strands {
       dose = vector.of(k => F32(doses[y][j][k]))
       need = vector.of(k => @wanted[y][j][k] - pancake.shade(dose[k]))
       weighted = vector.of(k => @core_need_mask[y][j][k] * scheduler.weighted_need(need[k]))
-      needs[y][j] = need
-      core_needs[y / 2][j / 2] = vector.add(core_needs[y / 2][j / 2], weighted)
+      needs.of_cells[y][j] = need
+      edit core_need = vector.cores_under(edit needs.of_cores, y, j)
+      core_need = vector.add(core_need, weighted)
     }
   }
 
+  needs
+}
+
+// Moves the expected temperatures on by a round, and works out what another degree is worth.
+inline fn Outlook.find_worth(
+  edit self,
+  number: band.Number,
+  needs: Needs,
+  batter: Layer,
+  step: Size,
+  steps: Size,
+) {
+  (first, rows) = band.rows_of(number)
   time_left = scheduler.time_for(steps - step)
   for y in 0..rows {
     for j in 0..strands {
       settled = @settled[y][j]
       expected = vector.of(k => scheduler.settle(@expected[y][j][k], settled[k]))
-      (need, core_need) = (needs[y][j], core_needs[y / 2][j / 2])
+      (need, core_need) = (needs.of_cells[y][j], vector.cores_under(needs.of_cores, y, j))
       worth = vector.of(k => {
         missed = scheduler.to_degrees(batter[first + y][j][k] - level.zero) - expected[k]
         capped_need = scheduler.cap_need(need[k], core_need[k], step)

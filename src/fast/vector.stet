@@ -13,10 +13,11 @@ pub type Row = [Vector; strands]
 
 // A row of cores. Column x is in lane x / 2 of vector x % 2, which is the lane of its cells.
 pub type CoreRow = [Vector; 2]
+pub const zero_core_row: CoreRow = [[0.0; lanes]; 2]
 
 // A number for each core.
 pub type CoreGrid = [CoreRow; cores_across]
-pub const no_cores: CoreGrid = [[[0.0; lanes]; 2]; cores_across]
+pub const no_cores: CoreGrid = [zero_core_row; cores_across]
 
 // The row has the loads of the cores in row y.
 pub spec fn lists(row: CoreRow, loads: [Size; core_count], y: Int) -> Bool {
@@ -134,6 +135,9 @@ pub fn core_grid_of(value: fn(Core) -> F32) -> CoreGrid {
 pub inline fn at_core(cores: CoreGrid, core: Core) -> edit F32 {
   cores[core / cores_across][core % 2][core % cores_across / 2]
 }
+
+// The cores that are under vector j of row y of cells, lane for lane. A core is two cells each way.
+pub inline fn cores_under(cores: [CoreRow], y: Size, j: Size) -> edit Vector { cores[y / 2][j / 2] }
 
 pub inline fn at_column(row: Row, x: Size) -> F32 { row[x % strands][x / strands] }
 
