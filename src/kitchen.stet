@@ -98,11 +98,11 @@ pub type Kitchen {
   claim mover.all_have(@movers, task_count)
   claim @movers[0] is some(top)
     and (@done.steps.last() else top.placement.loads) == top.placement.loads
-  claim @step % steps_per_round == 0 or dealing.is_dealt(@plans.shares, task_count)
+  claim @step % steps_per_round == 0 or dealing.is_dealt(@plans.quotas, task_count)
   // A core that's off has had no task, has none now, and has none coming in the rest of the round.
   claim every loads in @done.steps { @plans.switches.allow(loads) }
   claim @movers[0] is some(top) and @plans.switches.allow(top.placement.loads)
-  claim @step % steps_per_round == 0 or @plans.switches.allow(dealing.counts(@plans.shares))
+  claim @step % steps_per_round == 0 or @plans.switches.allow(dealing.counts(@plans.quotas))
 
 pub fn Kitchen.new(wanted: Shades, switches: Switches, steps: Steps) -> Kitchen {
   claim result.steps == steps and result.step == 0
@@ -138,11 +138,11 @@ fn Kitchen.cook_in_round(edit self, stop: Steps) {
   claim @plans.switches == old @plans.switches
 
   if @step % steps_per_round == 0 { @plans.revise(@outlooks, task_count) }
-  proof dealing.quotas_are_the_shares(@plans.shares, task_count)
+  proof dealing.core_order_is_exact(@plans.quotas, task_count)
   steps_to_cook = stop - @step
   plan = @plans.plan
   @griddle.cook(
-    @plans.shares,
+    @plans.quotas,
     proof_only(task_count),
     steps_to_cook,
     edit @movers,
@@ -154,7 +154,9 @@ fn Kitchen.cook_in_round(edit self, stop: Steps) {
 
   @step = stop
   @done = proof_only(
-    Schedule { steps: state.extended(@done.steps, dealing.quotas_of(@plans.shares), steps_to_cook) }
+    Schedule {
+      steps: state.extended(@done.steps, dealing.in_core_order(@plans.quotas), steps_to_cook),
+    }
   )
 }
 

@@ -321,12 +321,12 @@ simd fn Band.load(
   number: Number,
   margin: Stretch,
   before: Posts,
-  shares: CoreGrid,
+  quotas: CoreGrid,
   model: ProofOnly<State>,
   loads: ProofOnly<Loads>,
 ) {
   proved require has_cells(@chip, @batter, model, number, 0)
-  proved require all_follow(before, model), vector.lists_all(shares, loads)
+  proved require all_follow(before, model), vector.lists_all(quotas, loads)
   claim has_cells(@chip, @batter, model, number, 2 * margin)
   claim are_unthrottled(@demand, loads, number, margin)
     and are_unthrottled(@power, loads, number, margin)
@@ -351,18 +351,18 @@ simd fn Band.load(
       is_demand(@demand[row], loads, row) and is_demand(@power[row], loads, row)
     }
 
-    @demand[y] = demand_of(shares[y])
+    @demand[y] = demand_of(quotas[y])
     @power[y] = @demand[y]
-    proof demand_is_exact(shares[y], @demand[y], loads, y)
+    proof demand_is_exact(quotas[y], @demand[y], loads, y)
   }
 }
 
-inline fn demand_of(shares: CoreRow) -> CoreRow {
+inline fn demand_of(quotas: CoreRow) -> CoreRow {
   claim every j in 0..2 {
-    every k in 0..lanes { identical(result[j][k], power_of(shares[j][k])) }
+    every k in 0..lanes { identical(result[j][k], power_of(quotas[j][k])) }
   }
 
-  [vector.of(k => power_of(shares[0][k])), vector.of(k => power_of(shares[1][k]))]
+  [vector.of(k => power_of(quotas[0][k])), vector.of(k => power_of(quotas[1][k]))]
 }
 
 inline fn power_of(tasks: F32) -> F32 {

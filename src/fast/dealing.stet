@@ -20,9 +20,9 @@ pub inline fn deal_row(plan: CoreRow, room: CoreRow, edit debts: Debts) -> CoreR
   claim heeds(result, room)
 
   debts.before = debts.after
-  shares = due_now(plan, room, debts)
-  settle(plan, shares, edit debts)
-  shares
+  quotas = due_now(plan, room, debts)
+  settle(plan, quotas, edit debts)
+  quotas
 }
 
 // Does the latest deal again, for a plan that may have changed, and with just `task_count` tasks.
@@ -32,37 +32,37 @@ pub simd fn deal_again(
   room: CoreGrid,
   task_count: Size,
   edit debts: [Debts; cores_across],
-  edit shares: CoreGrid,
+  edit quotas: CoreGrid,
 ) -> Int {
   proved require every y in 0..cores_across { is_room(room[y]) }
-  claim is_dealt(shares, result) and 0 <= result <= task_count
-  claim all_heed(shares, room)
+  claim is_dealt(quotas, result) and 0 <= result <= task_count
+  claim all_heed(quotas, room)
 
   var sums = [F32(0); lanes]
   for y in 0..cores_across {
     row = due_now(plan[y], room[y], debts[y])
     proof tallies_row(row)
-    proof tallies_both(sums, vector.add(row[0], row[1]), shares[..y], [row])
-    shares[y] = row
+    proof tallies_both(sums, vector.add(row[0], row[1]), quotas[..y], [row])
+    quotas[y] = row
     sums = vector.add(sums, vector.add(row[0], row[1]))
   }
 
-  proof rows_heed(shares, room)
-  dealt = count_tasks(sums, proof_only(shares))
+  proof rows_heed(quotas, room)
+  dealt = count_tasks(sums, proof_only(quotas))
   if dealt > task_count {
-    take_back(edit shares, dealt - task_count, proof_only(dealt))
+    take_back(edit quotas, dealt - task_count, proof_only(dealt))
   }
 
-  for y, edit row in debts { settle(plan[y], shares[y], edit row) }
+  for y, edit row in debts { settle(plan[y], quotas[y], edit row) }
   min(dealt, task_count)
 }
 
-// Adds up the lanes of a tally of all the shares.
-pub inline fn count_tasks(sums: Vector, shares: ProofOnly<CoreGrid>) -> Int {
-  proved require tallies(sums, shares)
-  claim is_dealt(shares, result) and 0 <= result <= chip.slots * core_count
+// Adds up the lanes of a tally of all the quotas.
+pub inline fn count_tasks(sums: Vector, quotas: ProofOnly<CoreGrid>) -> Int {
+  proved require tallies(sums, quotas)
+  claim is_dealt(quotas, result) and 0 <= result <= chip.slots * core_count
 
-  proof tally_is_dealt(sums, shares)
+  proof tally_is_dealt(sums, quotas)
   var total = 0
   for k in 0..lanes {
     invariant total == first_lanes(sums, k) and 0 <= total <= k * 2 * chip.slots * cores_across
@@ -95,82 +95,82 @@ inline fn whole_tasks(owed: Vector, plan: Vector, room: Vector) -> Vector {
   vector.of(k => possible[k].floor())
 }
 
-inline fn settle(plan: CoreRow, shares: CoreRow, edit debts: Debts) {
+inline fn settle(plan: CoreRow, quotas: CoreRow, edit debts: Debts) {
   for j in 0..2 {
-    debts.after[j] = vector.of(k => min(debts.before[j][k] + plan[j][k] - shares[j][k], slots))
+    debts.after[j] = vector.of(k => min(debts.before[j][k] + plan[j][k] - quotas[j][k], slots))
   }
 }
 
 // Cores are dealt to in order, so it's the last ones that go short.
-fn take_back(edit shares: CoreGrid, excess: Size, dealt: ProofOnly<Int>) {
-  proved require is_dealt(shares, dealt), 0 < excess <= dealt <= exact.limit
-  claim is_dealt(shares, dealt - excess)
-  claim every core in 0..core_count { counts(old shares)[core] != 0 or counts(shares)[core] == 0 }
+fn take_back(edit quotas: CoreGrid, excess: Size, dealt: ProofOnly<Int>) {
+  proved require is_dealt(quotas, dealt), 0 < excess <= dealt <= exact.limit
+  claim is_dealt(quotas, dealt - excess)
+  claim every core in 0..core_count { counts(old quotas)[core] != 0 or counts(quotas)[core] == 0 }
 
   var left = excess
   for core in reverse 0..core_count {
-    invariant is_dealt(shares, dealt - excess + left) and 0 < left <= excess
-    invariant every done in core..core_count { counts(shares)[done] == 0 }
+    invariant is_dealt(quotas, dealt - excess + left) and 0 < left <= excess
+    invariant every done in core..core_count { counts(quotas)[done] == 0 }
 
-    proof exact.to_int(share_of(shares, core), counts(shares)[core])
-    taken = min(vector.whole(vector.at_core(shares, core)), left)
-    add_tasks(edit shares, core, -taken, proof_only(dealt - excess + left))
+    proof exact.to_int(value_at(quotas, core), counts(quotas)[core])
+    taken = min(vector.whole(vector.at_core(quotas, core)), left)
+    add_tasks(edit quotas, core, -taken, proof_only(dealt - excess + left))
     left -= taken
     if left == 0 { return }
   }
 }
 
-pub fn park(edit shares: CoreGrid, parking: [Core], spare: Size, dealt: ProofOnly<Int>) {
-  proved require is_dealt(shares, dealt), 0 <= dealt, dealt + spare <= exact.limit
-  claim is_dealt(shares, dealt + spare)
+pub fn park(edit quotas: CoreGrid, parking: [Core], spare: Size, dealt: ProofOnly<Int>) {
+  proved require is_dealt(quotas, dealt), 0 <= dealt, dealt + spare <= exact.limit
+  claim is_dealt(quotas, dealt + spare)
   claim every core in 0..core_count {
-    parking.has(core) or counts(shares)[core] == counts(old shares)[core]
+    parking.has(core) or counts(quotas)[core] == counts(old quotas)[core]
   }
 
   each_place = spare / parking.size
   for i, place in parking {
-    add_tasks(edit shares, place, each_place, proof_only(dealt + i * each_place))
+    add_tasks(edit quotas, place, each_place, proof_only(dealt + i * each_place))
   }
 
   add_tasks(
-    edit shares,
+    edit quotas,
     parking[0],
     spare % parking.size,
     proof_only(dealt + parking.size * each_place),
   )
 }
 
-inline fn add_tasks(edit shares: CoreGrid, core: Core, more: Int, dealt: ProofOnly<Int>) {
-  proved require is_dealt(shares, dealt),
-    more >= 0 or -more <= counts(shares)[core],
+inline fn add_tasks(edit quotas: CoreGrid, core: Core, more: Int, dealt: ProofOnly<Int>) {
+  proved require is_dealt(quotas, dealt),
+    more >= 0 or -more <= counts(quotas)[core],
     dealt + more <= exact.limit
-  claim is_dealt(shares, dealt + more)
+  claim is_dealt(quotas, dealt + more)
   claim every other in 0..core_count {
-    counts(shares)[other] == counts(old shares)[other] + if other == core { more } else { 0 }
+    counts(quotas)[other] == counts(old quotas)[other] + if other == core { more } else { 0 }
   }
 
   proof {
-    share_is_part(shares, core, dealt)
+    quota_is_part(quotas, core, dealt)
     exact.conversion(more)
-    exact.sum(share_of(shares, core), F32(more), counts(shares)[core], more)
+    exact.sum(value_at(quotas, core), F32(more), counts(quotas)[core], more)
   }
 
-  vector.at_core(edit shares, core) += F32(more)
-  proof one_share_changes(old shares, shares, core, dealt, more)
+  vector.at_core(edit quotas, core) += F32(more)
+  proof one_quota_changes(old quotas, quotas, core, dealt, more)
 }
 
-// Puts the shares in the cores' own order.
-pub simd fn quotas_of(shares: CoreGrid) -> [Size; core_count] {
+// Puts the quotas in the cores' own order.
+pub simd fn in_core_order(quotas: CoreGrid) -> [Size; core_count] {
   claim never panics
   claim every core in 0..core_count {
-    result[core] == share_of(shares, core).to_int_clamped(0, exact.limit)
+    result[core] == value_at(quotas, core).to_int_clamped(0, exact.limit)
   }
 
   var ordered: [Size; core_count] = [0; core_count]
-  for y, row in shares {
+  for y, row in quotas {
     for half in 0..2 {
       invariant every core in 0..y * cores_across + half * lanes {
-        ordered[core] == share_of(shares, core).to_int_clamped(0, exact.limit)
+        ordered[core] == value_at(quotas, core).to_int_clamped(0, exact.limit)
       }
 
       values = vector.of(k => row[k % 2][half * lanes / 2 + k / 2])
@@ -184,11 +184,11 @@ pub simd fn quotas_of(shares: CoreGrid) -> [Size; core_count] {
 }
 
 // So the tasks are moved to the very cores that the chip runs them on, and none is left over.
-pub proof fn quotas_are_the_shares(shares: CoreGrid, tasks: Int) {
-  require is_dealt(shares, tasks)
-  claim vector.lists_all(shares, quotas_of(shares)) and quotas_of(shares).sum() == tasks
-  claim every core in 0..core_count { quotas_of(shares)[core] == counts(shares)[core] }
+pub proof fn core_order_is_exact(quotas: CoreGrid, tasks: Int) {
+  require is_dealt(quotas, tasks)
+  claim vector.lists_all(quotas, in_core_order(quotas)) and in_core_order(quotas).sum() == tasks
+  claim every core in 0..core_count { in_core_order(quotas)[core] == counts(quotas)[core] }
 
-  quotas = quotas_of(shares)
-  prove every core in 0..core_count { exact.equals(share_of(shares, core), quotas[core]) }
+  ordered = in_core_order(quotas)
+  prove every core in 0..core_count { exact.equals(value_at(quotas, core), ordered[core]) }
 }

@@ -51,25 +51,25 @@ pub fn Griddle.new() -> Griddle {
 // Where a stretch comes in its round.
 pub data Turn { is_first: Bool, is_last: Bool }
 
-// Runs heat steps with as many tasks on each core as its share, which add up to `tasks`. To save
+// Runs heat steps with as many tasks on each core as its quota, which add up to `tasks`. To save
 // the threads a meeting, each band's thread also does other work. If it has a mover, it moves the
 // tasks to match, and it runs `after_last` on its item of `notes`.
 pub inline fn Griddle.cook<N: Any>(
   edit self,
-  shares: CoreGrid,
+  quotas: CoreGrid,
   tasks: ProofOnly<Int>,
   steps: Size,
   edit movers: Movers,
   edit notes: [N; band.count],
   after_last: pure fn(edit N, band.Number, Doses, Layer),
 ) {
-  proved require dealing.is_dealt(shares, tasks), mover.all_have(movers, tasks), @is_counted()
-  claim @model == (old @model).after(dealing.quotas_of(shares), steps) and @is_counted()
-  claim mover.have_got_to(old movers, movers, shares, tasks, steps > 0, steps > 0)
+  proved require dealing.is_dealt(quotas, tasks), mover.all_have(movers, tasks), @is_counted()
+  claim @model == (old @model).after(dealing.in_core_order(quotas), steps) and @is_counted()
+  claim mover.have_got_to(old movers, movers, quotas, tasks, steps > 0, steps > 0)
 
   if @known_peak < band.resume { @known_peak = @peak() }
-  loads: ProofOnly<Loads> = proof_only(dealing.quotas_of(shares))
-  proof dealing.quotas_are_the_shares(shares, tasks)
+  loads: ProofOnly<Loads> = proof_only(dealing.in_core_order(quotas))
+  proof dealing.core_order_is_exact(quotas, tasks)
 
   var left = steps
   while left > 0 {
@@ -78,7 +78,7 @@ pub inline fn Griddle.cook<N: Any>(
     invariant mover.have_got_to(
       old movers,
       movers,
-      shares,
+      quotas,
       tasks,
       left < steps,
       left == 0 and steps > 0,
@@ -86,7 +86,7 @@ pub inline fn Griddle.cook<N: Any>(
 
     // The stretches are as few as they can be, and of about the same length.
     order = Order {
-      loads: shares,
+      loads: quotas,
       steps: left / left.ceil_div(band.longest_stretch),
       peak: @known_peak,
     }

@@ -10,6 +10,7 @@ import ./vector { CoreGrid }
 pub type Mover {
   pub readonly placement: Placement,
   pub readonly migrations: Int = 0,
+  // The round's quotas, taken out of their lanes.
   pub readonly quotas: [Size; core_count],
   // The tasks that have yet to move for each core to have its quota.
   leavers: List<Size> = [],
@@ -24,16 +25,16 @@ pub fn Mover.new(task_count: Size, start: Core) -> Mover {
   Mover { quotas: placement.loads, placement }
 }
 
-// The chip is run by the shares, so by the end of the last turn they're where the tasks really are.
-pub fn Mover.work(edit self, shares: CoreGrid, turn: Turn) {
-  proved require dealing.is_dealt(shares, @placement.homes.size)
+// The chip is run by the quotas, so by the end of the last turn they're where the tasks really are.
+pub fn Mover.work(edit self, quotas: CoreGrid, turn: Turn) {
+  proved require dealing.is_dealt(quotas, @placement.homes.size)
   claim @placement.homes.size == old @placement.homes.size
-  claim @quotas == if turn.is_first { dealing.quotas_of(shares) } else { old @quotas }
+  claim @quotas == if turn.is_first { dealing.in_core_order(quotas) } else { old @quotas }
   claim if turn.is_last { @placement.loads == @quotas }
 
   if turn.is_first {
-    proof dealing.quotas_are_the_shares(shares, @placement.homes.size)
-    @quotas = dealing.quotas_of(shares)
+    proof dealing.core_order_is_exact(quotas, @placement.homes.size)
+    @quotas = dealing.in_core_order(quotas)
     @leavers = @placement.leavers(@quotas)
   }
 
@@ -48,42 +49,42 @@ pub type Movers = [Box<Mover>?; band.count]
 
 pub inline fn take_turn(
   edit mover: Box<Mover>?,
-  shares: CoreGrid,
+  quotas: CoreGrid,
   tasks: ProofOnly<Int>,
   turn: Turn,
 ) {
-  proved require dealing.is_dealt(shares, tasks),
-    has_got_to(mover, shares, tasks, not turn.is_first, false)
+  proved require dealing.is_dealt(quotas, tasks),
+    has_got_to(mover, quotas, tasks, not turn.is_first, false)
   claim (mover is none) == (old mover is none)
-    and has_got_to(mover, shares, tasks, true, turn.is_last)
+    and has_got_to(mover, quotas, tasks, true, turn.is_last)
 
-  if edit mover is some(worker) { worker.work(shares, turn) }
+  if edit mover is some(worker) { worker.work(quotas, turn) }
 }
 
-// Says how far a mover has got with a round's shares, and that it still has all the tasks.
+// Says how far a mover has got with a round's quotas, and that it still has all the tasks.
 pub spec fn has_got_to(
   mover: Box<Mover>?,
-  shares: CoreGrid,
+  quotas: CoreGrid,
   tasks: Int,
   is_begun: Bool,
   is_done: Bool,
 ) -> Bool {
   worker = mover else return true
   worker.placement.homes.size == tasks
-    and (not is_begun or worker.quotas == dealing.quotas_of(shares))
-    and (not is_done or worker.placement.loads == dealing.quotas_of(shares))
+    and (not is_begun or worker.quotas == dealing.in_core_order(quotas))
+    and (not is_done or worker.placement.loads == dealing.in_core_order(quotas))
 }
 
 pub spec fn have_got_to(
   before: Movers,
   now: Movers,
-  shares: CoreGrid,
+  quotas: CoreGrid,
   tasks: Int,
   is_begun: Bool,
   is_done: Bool,
 ) -> Bool {
   every k in 0..band.count {
-    (now[k] is none) == (before[k] is none) and has_got_to(now[k], shares, tasks, is_begun, is_done)
+    (now[k] is none) == (before[k] is none) and has_got_to(now[k], quotas, tasks, is_begun, is_done)
   }
 }
 

@@ -128,7 +128,7 @@ inline fn Outlook.find_worth(
 pub type Planner {
   // How many tasks each core should run on average, and how many it has this round.
   pub readonly plan: CoreGrid,
-  pub readonly shares: CoreGrid,
+  pub readonly quotas: CoreGrid,
   debts: [Debts; cores_across],
   pub readonly switches: Switches,
   // The most that may be planned for each core, which is 0 if it's off.
@@ -141,7 +141,7 @@ pub fn Planner.new(switches: Switches) -> Planner {
 
   Planner {
     plan: vector.no_cores,
-    shares: vector.no_cores,
+    quotas: vector.no_cores,
     debts: [dealing.no_debts; cores_across],
     switches,
     room: vector.core_grid_of(core => F32(switches.room(core))),
@@ -159,16 +159,16 @@ pub fn Planner.revise(edit self, outlooks: Outlooks, task_count: Size) {
   proved require task_count <= exact.limit
 
   // Whatever the plan asks for, each task gets one place, on a core that's on.
-  claim dealing.is_dealt(@shares, task_count)
-  claim @switches == old @switches and @switches.allow(dealing.counts(@shares))
+  claim dealing.is_dealt(@quotas, task_count)
+  claim @switches == old @switches and @switches.allow(dealing.counts(@quotas))
 
   var sums = [Sums { planned: [0.0; lanes], dealt: [0.0; lanes] }; band.count]
   edit plan = @plan[..]
   edit debts = @debts[..]
-  edit shares = @shares[..]
+  edit quotas = @quotas[..]
   parallel.each_index(band.count, k => {
-    // Each thread counts what it deals, so that `finish` needn't read every share.
-    invariant are_tallied(sums, shares, k)
+    // Each thread counts what it deals, so that `finish` needn't read every quota.
+    invariant are_tallied(sums, quotas, k)
 
     sums[k] = follow(
       k,
@@ -176,20 +176,20 @@ pub fn Planner.revise(edit self, outlooks: Outlooks, task_count: Size) {
       @room,
       edit plan.chunk(k, part_rows),
       edit debts.chunk(k, part_rows),
-      edit shares.chunk(k, part_rows),
+      edit quotas.chunk(k, part_rows),
     )
   })
 
-  proof dealing.rows_heed(@shares, @room)
+  proof dealing.rows_heed(@quotas, @room)
   @finish(sums, task_count)
 }
 
 // The first few threads' sums count the tasks that they dealt.
-spec fn are_tallied(sums: [Sums; band.count], shares: [CoreRow], threads: Int) -> Bool {
-  require shares.size == cores_across, threads <= band.count
+spec fn are_tallied(sums: [Sums; band.count], quotas: [CoreRow], threads: Int) -> Bool {
+  require quotas.size == cores_across, threads <= band.count
 
   every k in 0..threads {
-    dealing.tallies(sums[k].dealt, shares[k * part_rows..(k + 1) * part_rows])
+    dealing.tallies(sums[k].dealt, quotas[k * part_rows..(k + 1) * part_rows])
   }
 }
 
@@ -201,12 +201,12 @@ simd fn follow(
   room: CoreGrid,
   edit plan: [CoreRow],
   edit debts: [Debts],
-  edit shares: [CoreRow],
+  edit quotas: [CoreRow],
 ) -> Sums {
-  require plan.size == part_rows, debts.size == part_rows, shares.size == part_rows
+  require plan.size == part_rows, debts.size == part_rows, quotas.size == part_rows
   proved require every y in 0..cores_across { dealing.is_room(room[y]) }
-  claim dealing.tallies(result.dealt, shares)
-  claim every i in 0..part_rows { dealing.heeds(shares[i], room[number * part_rows + i]) }
+  claim dealing.tallies(result.dealt, quotas)
+  claim every i in 0..part_rows { dealing.heeds(quotas[i], room[number * part_rows + i]) }
 
   var planned = [F32(0); lanes], dealt = [F32(0); lanes]
   for i, edit loads in plan {
@@ -220,30 +220,30 @@ simd fn follow(
       loads[j] = vector.of(k => (loads[j][k] + rate * slopes[j][k]).clamp(0.0, room[row][j][k]))
     }
 
-    spec earlier = shares[..i]
-    shares[i] = dealing.deal_row(loads, room[row], edit debts[i])
+    spec earlier = quotas[..i]
+    quotas[i] = dealing.deal_row(loads, room[row], edit debts[i])
     proof {
-      dealing.tallies_row(shares[i])
-      dealing.tallies_both(dealt, vector.add(shares[i][0], shares[i][1]), earlier, [shares[i]])
+      dealing.tallies_row(quotas[i])
+      dealing.tallies_both(dealt, vector.add(quotas[i][0], quotas[i][1]), earlier, [quotas[i]])
     }
 
     planned = vector.add(planned, vector.add(loads[0], loads[1]))
-    dealt = vector.add(dealt, vector.add(shares[i][0], shares[i][1]))
+    dealt = vector.add(dealt, vector.add(quotas[i][0], quotas[i][1]))
   }
 
   Sums { planned, dealt }
 }
 
 simd fn Planner.finish(edit self, sums: [Sums; band.count], task_count: Size) {
-  proved require are_tallied(sums, @shares, band.count), task_count <= exact.limit
-  proved require dealing.all_heed(@shares, @room)
-  claim dealing.is_dealt(@shares, task_count)
-  claim @switches == old @switches and @switches.allow(dealing.counts(@shares))
+  proved require are_tallied(sums, @quotas, band.count), task_count <= exact.limit
+  proved require dealing.all_heed(@quotas, @room)
+  claim dealing.is_dealt(@quotas, task_count)
+  claim @switches == old @switches and @switches.allow(dealing.counts(@quotas))
 
   var planned = [F32(0); lanes], all_dealt = [F32(0); lanes]
   for k, part in sums {
     proof {
-      (earlier, rows) = (@shares[..k * part_rows], @shares[k * part_rows..(k + 1) * part_rows])
+      (earlier, rows) = (@quotas[..k * part_rows], @quotas[k * part_rows..(k + 1) * part_rows])
       dealing.tallies_both(all_dealt, part.dealt, earlier, rows)
     }
 
@@ -252,13 +252,13 @@ simd fn Planner.finish(edit self, sums: [Sums; band.count], task_count: Size) {
 
   // This sum isn't in the plain version's order, but it's within 0.01% of that one.
   has_room = vector.sum(planned) < 0.999 * F32(task_count)
-  var dealt = dealing.count_tasks(all_dealt, proof_only(@shares))
+  var dealt = dealing.count_tasks(all_dealt, proof_only(@quotas))
   if not has_room { ration(edit @plan, task_count) }
   if not has_room or dealt > task_count {
-    dealt = dealing.deal_again(@plan, @room, task_count, edit @debts, edit @shares)
+    dealt = dealing.deal_again(@plan, @room, task_count, edit @debts, edit @quotas)
   }
 
-  dealing.park(edit @shares, @switches.parking, task_count - dealt, proof_only(dealt))
+  dealing.park(edit @quotas, @switches.parking, task_count - dealt, proof_only(dealt))
 }
 
 // Scales the plan down if it asks for more tasks than there are.
@@ -269,9 +269,9 @@ simd fn ration(edit plan: CoreGrid, task_count: Size) {
   }
 
   if total > F32(task_count) {
-    share = F32(task_count) / total
+    scale = F32(task_count) / total
     for edit loads in plan {
-      for j in 0..2 { loads[j] = vector.of(k => loads[j][k] * share) }
+      for j in 0..2 { loads[j] = vector.of(k => loads[j][k] * scale) }
     }
   }
 }

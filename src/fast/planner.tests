@@ -3,7 +3,7 @@ import /src/chip
 import /src/grid { cell_count }
 import /src/heat { Warmth }
 import /src/helpers { all_on, some_off }
-import /src/quotas
+import /src/quotas { Dealer }
 import /src/scheduler { Scheduler }
 
 test "the plan is the plain scheduler's, whether or not tasks are short" (seed: u64) {
@@ -19,12 +19,12 @@ test "the plan is the plain scheduler's, whether or not tasks are short" (seed: 
   var batter: [Warmth; cell_count] = [0; cell_count]
   var planner = Planner.new(switches)
   var all = outlooks(wanted, switches, steps)
-  var dealer = quotas.Dealer.new()
+  var dealer = Dealer.new()
   for step in [0, later, later, later] {
     plain.revise(cooked, batter, step, steps)
     planner.revise(all, task_count)
     expect planner.plan == vector.core_grid_of(core => plain.plan[core])
-    expect dealing.quotas_of(planner.shares) == dealer.deal(plain.plan, task_count, switches)
+    expect dealing.in_core_order(planner.quotas) == dealer.deal(plain.plan, task_count, switches)
 
     for number, edit outlook in all {
       var doses = band.raw, levels = [vector.row_of(_ => level.zero); side]

@@ -163,10 +163,10 @@ spec fn is_powered(power: CoreRow, model: State, loads: Loads, y: Int) -> Bool {
   }
 }
 
-proof fn demand_is_exact(shares: CoreRow, demand: CoreRow, loads: Loads, y: Int) {
-  require 0 <= y < cores_across, vector.lists(shares, loads, y)
+proof fn demand_is_exact(quotas: CoreRow, demand: CoreRow, loads: Loads, y: Int) {
+  require 0 <= y < cores_across, vector.lists(quotas, loads, y)
   require every j in 0..2 {
-    every k in 0..lanes { identical(demand[j][k], power_of(shares[j][k])) }
+    every k in 0..lanes { identical(demand[j][k], power_of(quotas[j][k])) }
   }
 
   claim is_demand(demand, loads, y)
@@ -176,18 +176,18 @@ proof fn demand_is_exact(shares: CoreRow, demand: CoreRow, loads: Loads, y: Int)
       exact.equals(demand[j][k], state.demand(loads, y, 2 * k + j))
     }
   } by {
-    power_is_exact(shares[j][k], loads[y * cores_across + 2 * k + j])
+    power_is_exact(quotas[j][k], loads[y * cores_across + 2 * k + j])
   }
 }
 
-proof fn power_is_exact(share: F32, tasks: Int) {
-  require exact.equals(share, tasks), tasks >= 0
-  claim exact.equals(power_of(share), min(tasks, chip.slots) * chip.task_power)
+proof fn power_is_exact(quota: F32, tasks: Int) {
+  require exact.equals(quota, tasks), tasks >= 0
+  claim exact.equals(power_of(quota), min(tasks, chip.slots) * chip.task_power)
 
   exact.conversion(chip.slots)
-  exact.order(share, F32(chip.slots), tasks, chip.slots)
+  exact.order(quota, F32(chip.slots), tasks, chip.slots)
   if 0 < tasks < chip.slots {
-    exact.is_the_conversion(share, tasks)
+    exact.is_the_conversion(quota, tasks)
     cases tasks
   }
 }

@@ -1,4 +1,4 @@
-// How shares, which are floats in lanes, are counted as whole tasks.
+// How quotas, which are floats in lanes, are counted as whole tasks.
 part of dealing
 
 // Each lane is a whole number from 0 to `most`.
@@ -33,37 +33,37 @@ pub spec fn is_room(room: CoreRow) -> Bool {
 // The cores that are off have no room.
 pub spec fn is_room_for(room: CoreGrid, is_off: [Bool; core_count]) -> Bool {
   (every y in 0..cores_across { is_room(room[y]) })
-    and every core in 0..core_count { not is_off[core] or share_of(room, core) == 0.0 }
+    and every core in 0..core_count { not is_off[core] or value_at(room, core) == 0.0 }
 }
 
-// A core that has no room has no share.
-pub spec fn heeds(shares: CoreRow, room: CoreRow) -> Bool {
+// A core that has no room has no quota.
+pub spec fn heeds(quotas: CoreRow, room: CoreRow) -> Bool {
   every j in 0..2 {
-    every k in 0..lanes { room[j][k] != 0.0 or shares[j][k] == 0.0 }
+    every k in 0..lanes { room[j][k] != 0.0 or quotas[j][k] == 0.0 }
   }
 }
 
 // The same for the whole chip, in tasks.
-pub spec fn all_heed(shares: CoreGrid, room: CoreGrid) -> Bool {
-  every core in 0..core_count { share_of(room, core) != 0.0 or counts(shares)[core] == 0 }
+pub spec fn all_heed(quotas: CoreGrid, room: CoreGrid) -> Bool {
+  every core in 0..core_count { value_at(room, core) != 0.0 or counts(quotas)[core] == 0 }
 }
 
-pub proof fn rows_heed(shares: CoreGrid, room: CoreGrid) {
-  require every y in 0..cores_across { heeds(shares[y], room[y]) }
-  claim all_heed(shares, room)
+pub proof fn rows_heed(quotas: CoreGrid, room: CoreGrid) {
+  require every y in 0..cores_across { heeds(quotas[y], room[y]) }
+  claim all_heed(quotas, room)
 
   prove every core in 0..core_count {
-    share_of(room, core) != 0.0 or counts(shares)[core] == 0
+    value_at(room, core) != 0.0 or counts(quotas)[core] == 0
   } by {
-    core_heeds(shares, room, core)
+    core_heeds(quotas, room, core)
   }
 }
 
-proof fn core_heeds(shares: CoreGrid, room: CoreGrid, core: Int) {
-  require 0 <= core < core_count, heeds(shares[core / cores_across], room[core / cores_across])
-  claim share_of(room, core) != 0.0 or counts(shares)[core] == 0
+proof fn core_heeds(quotas: CoreGrid, room: CoreGrid, core: Int) {
+  require 0 <= core < core_count, heeds(quotas[core / cores_across], room[core / cores_across])
+  claim value_at(room, core) != 0.0 or counts(quotas)[core] == 0
 
-  if share_of(shares, core) == 0.0 { exact.to_int(share_of(shares, core), 0) }
+  if value_at(quotas, core) == 0.0 { exact.to_int(value_at(quotas, core), 0) }
 }
 
 // `sums` counts the tasks in these rows.
@@ -111,81 +111,81 @@ proof fn counts_add(a: Vector, b: Vector, sum: Vector, most_a: Int, most_b: Int,
   }
 }
 
-spec fn share_of(shares: CoreGrid, core: Int) -> F32 {
+spec fn value_at(quotas: CoreGrid, core: Int) -> F32 {
   require 0 <= core < core_count
 
-  shares[core / cores_across][core % 2][core % cores_across / 2]
+  quotas[core / cores_across][core % 2][core % cores_across / 2]
 }
 
-// Each core's share, in the cores' own order.
-pub spec fn counts(shares: CoreGrid) -> List<Int> {
+// Each core's quota, in the cores' own order.
+pub spec fn counts(quotas: CoreGrid) -> List<Int> {
   opaque
 
   claim result.size == core_count
-  claim every core in 0..core_count { result[core] == exact.value(share_of(shares, core)) }
+  claim every core in 0..core_count { result[core] == exact.value(value_at(quotas, core)) }
 
-  range_list(0, core_count).map(core => exact.value(share_of(shares, core)))
+  range_list(0, core_count).map(core => exact.value(value_at(quotas, core)))
 }
 
-// Each core's share is a whole number, and they add up to `tasks`.
-pub spec fn is_dealt(shares: CoreGrid, tasks: Int) -> Bool {
+// Each core's quota is a whole number, and they add up to `tasks`.
+pub spec fn is_dealt(quotas: CoreGrid, tasks: Int) -> Bool {
   opaque
 
-  (every core in 0..core_count { exact.is_count(share_of(shares, core), exact.limit) })
-    and counts(shares).sum() == tasks
+  (every core in 0..core_count { exact.is_count(value_at(quotas, core), exact.limit) })
+    and counts(quotas).sum() == tasks
 }
 
-pub proof fn tally_is_dealt(sums: Vector, shares: CoreGrid) {
-  require tallies(sums, shares)
-  claim is_dealt(shares, tasks_in(sums)) and are_counts(sums, 2 * chip.slots * cores_across)
+pub proof fn tally_is_dealt(sums: Vector, quotas: CoreGrid) {
+  require tallies(sums, quotas)
+  claim is_dealt(quotas, tasks_in(sums)) and are_counts(sums, 2 * chip.slots * cores_across)
 
-  rows_add_up(shares, cores_across)
+  rows_add_up(quotas, cores_across)
 }
 
-proof fn rows_add_up(shares: CoreGrid, rows: Int) {
+proof fn rows_add_up(quotas: CoreGrid, rows: Int) {
   require 0 <= rows <= cores_across
-  claim counts(shares)[..rows * cores_across].sum() == shares[..rows].sum(row => tasks_in_row(row))
+  claim counts(quotas)[..rows * cores_across].sum() == quotas[..rows].sum(row => tasks_in_row(row))
 
   if rows > 0 {
-    rows_add_up(shares, rows - 1)
-    row_adds_up(shares, rows - 1, lanes)
+    rows_add_up(quotas, rows - 1)
+    row_adds_up(quotas, rows - 1, lanes)
   }
 }
 
-proof fn row_adds_up(shares: CoreGrid, y: Int, count: Int) {
+proof fn row_adds_up(quotas: CoreGrid, y: Int, count: Int) {
   require 0 <= y < cores_across, 0 <= count <= lanes
-  claim counts(shares)[..y * cores_across + 2 * count].sum()
-    == counts(shares)[..y * cores_across].sum()
-      + first_lanes(shares[y][0], count)
-      + first_lanes(shares[y][1], count)
+  claim counts(quotas)[..y * cores_across + 2 * count].sum()
+    == counts(quotas)[..y * cores_across].sum()
+      + first_lanes(quotas[y][0], count)
+      + first_lanes(quotas[y][1], count)
 
   if count > 0 {
-    row_adds_up(shares, y, count - 1)
+    row_adds_up(quotas, y, count - 1)
     at = y * cores_across + 2 * count - 2
-    prove counts(shares)[at] == exact.value(shares[y][0][count - 1])
+    prove counts(quotas)[at] == exact.value(quotas[y][0][count - 1])
   }
 }
 
-// `after` differs from `before` in just one core's share.
+// `after` differs from `before` in just one core's quota.
 spec fn differs_at(before: CoreGrid, after: CoreGrid, core: Int) -> Bool {
   every other in 0..core_count {
-    other == core or identical(share_of(after, other), share_of(before, other))
+    other == core or identical(value_at(after, other), value_at(before, other))
   }
 }
 
-proof fn one_share_changes(before: CoreGrid, after: CoreGrid, core: Int, tasks: Int, more: Int) {
+proof fn one_quota_changes(before: CoreGrid, after: CoreGrid, core: Int, tasks: Int, more: Int) {
   require 0 <= core < core_count, is_dealt(before, tasks), differs_at(before, after, core)
-  require exact.equals(share_of(after, core), counts(before)[core] + more),
+  require exact.equals(value_at(after, core), counts(before)[core] + more),
     counts(before)[core] + more >= 0
   claim is_dealt(after, tasks + more)
 
   prove counts(after) == counts(before).with_item_at(core, counts(before)[core] + more)
 }
 
-proof fn share_is_part(shares: CoreGrid, core: Int, tasks: Int) {
-  require 0 <= core < core_count, is_dealt(shares, tasks)
-  claim exact.equals(share_of(shares, core), counts(shares)[core])
-    and 0 <= counts(shares)[core] <= tasks
+proof fn quota_is_part(quotas: CoreGrid, core: Int, tasks: Int) {
+  require 0 <= core < core_count, is_dealt(quotas, tasks)
+  claim exact.equals(value_at(quotas, core), counts(quotas)[core])
+    and 0 <= counts(quotas)[core] <= tasks
 }
 
 proof fn rounds_down_to_count(possible: F32) {
