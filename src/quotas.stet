@@ -25,7 +25,7 @@ pub fn Dealer.deal(
     invariant quotas.sum() + spare == task_count
 
     due = @owed[core] + plan[core]
-    quota = due.to_int_clamped(0, min(switches.room(core), spare))
+    quota = due.to_int_clamped(0, min(switches.capacity(core), spare))
     quotas[core] += quota
     spare -= quota
 

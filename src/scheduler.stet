@@ -121,7 +121,7 @@ inline fn Scheduler.follow(edit self, slopes: PerCore) {
   rate = rate_for(@footprint)
   var total = F32(0)
   for core in 0..core_count {
-    @plan[core] = (@plan[core] + rate * slopes[core]).clamp(0.0, F32(@switches.room(core)))
+    @plan[core] = (@plan[core] + rate * slopes[core]).clamp(0.0, F32(@switches.capacity(core)))
     total += @plan[core]
   }
 

@@ -33,7 +33,7 @@ pub spec fn Switches.allow(self, loads: [Int]) -> Bool {
 pub fn Switches.on_count(self) -> Int { @is_off.count(is_off => not is_off) }
 
 // The most tasks that the scheduler may plan for a core.
-pub fn Switches.room(self, core: Core) -> Int {
+pub fn Switches.capacity(self, core: Core) -> Int {
   if @is_off[core] { 0 } else { chip.slots }
 }
 

@@ -72,7 +72,7 @@ pub fn Post.cold() -> Post {
   }
 }
 
-// New browning is summed in F32s, which count exactly from here up to as far above 0. That's room
+// New browning is summed in F32s, which count exactly from here up to as far above 0. That's enough
 // for 9 steps at the greatest heat, and for a whole round at the usual heat.
 const no_dose: F32 = -16_777_216.0
 
@@ -157,7 +157,7 @@ pub simd fn Band.cook(
     for y in seams[number]..seams[number + 1] { @thresholds[y] = unthrottled }
   }
 
-  var put_in = [F32(0); lanes], lost = [F32(0); lanes], room = 0
+  var put_in = [F32(0); lanes], lost = [F32(0); lanes], headroom = 0
   proof exact.conversion(0)
   for steps_left in reverse 0..order.steps {
     spec done = order.steps - steps_left
@@ -181,7 +181,7 @@ pub simd fn Band.cook(
 
     // The floats that hold this stretch's doses and ledger stay small enough to be exact.
     invariant has_doses(@doses, @new_doses, so_far.doses, number)
-      and has_room(@new_doses, number, room)
+      and has_headroom(@new_doses, number, headroom)
       and has_gained(@put_in, put_in, 4, so_far.put_in, number, done * most_put_in)
       and has_gained(@lost, lost, 1, so_far.lost, number, done * most_lost)
 
@@ -192,7 +192,10 @@ pub simd fn Band.cook(
       state.stays_in_range(now, loads)
     }
 
-    if room < state.most_dose { room = @make_room_for_doses(number, proof_only(now.doses)) }
+    if headroom < state.most_dose {
+      headroom = @make_headroom_for_doses(number, proof_only(now.doses))
+    }
+
     if is_watched {
       @throttle(number, if is_calm { 0 } else { steps_left + 1 }, proof_only(now), loads)
     }
@@ -219,11 +222,11 @@ pub simd fn Band.cook(
         most_put_in,
       )
       gains(@lost, lost, taken, 1, now.lost, losses, number, earlier * most_lost, most_lost)
-      doses_grow(@doses, new_doses, @new_doses, now, loads, number, room)
+      doses_grow(@doses, new_doses, @new_doses, now, loads, number, headroom)
     }
 
     (put_in, lost) = (vector.add(put_in, added), vector.add(lost, taken))
-    room -= state.most_dose
+    headroom -= state.most_dose
   }
 
   spec cooked = model.after(loads, order.steps)
@@ -546,10 +549,10 @@ simd fn Band.step(edit self, number: Number, margin: Int, model: ProofOnly<Step>
 }
 
 // Returns how much more `new_doses` can hold, which is at least a few steps' worth.
-simd fn Band.make_room_for_doses(edit self, number: Number, model: ProofOnly<Cells>) -> Int {
+simd fn Band.make_headroom_for_doses(edit self, number: Number, model: ProofOnly<Cells>) -> Int {
   proved require has_doses(@doses, @new_doses, model, number)
   claim has_doses(@doses, @new_doses, model, number)
-  claim has_room(@new_doses, number, result) and result >= state.most_dose
+  claim has_headroom(@new_doses, number, result) and result >= state.most_dose
 
   var fullest = [no_dose; lanes]
   for i in 0..rows_of(number).1 {
@@ -573,7 +576,7 @@ simd fn Band.make_room_for_doses(edit self, number: Number, model: ProofOnly<Cel
 pub simd fn Band.count_doses(edit self, number: Number, model: ProofOnly<Cells>) {
   proved require has_doses(@doses, @new_doses, model, number)
   claim has_doses(@doses, @new_doses, model, number)
-    and has_room(@new_doses, number, 2 * exact.limit)
+    and has_headroom(@new_doses, number, 2 * exact.limit)
   claim are_counted(@doses, model, number)
 
   for y in 0..rows_of(number).1 {

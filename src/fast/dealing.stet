@@ -14,13 +14,13 @@ pub data Debts { before: CoreRow, after: CoreRow }
 pub const no_debts = Debts { before: vector.zero_core_row, after: vector.zero_core_row }
 
 // Begins a new deal for a row of cores, as if there were no end of tasks.
-pub inline fn deal_row(plan: CoreRow, room: CoreRow, edit debts: Debts) -> CoreRow {
-  proved require is_room(room)
+pub inline fn deal_row(plan: CoreRow, capacity: CoreRow, edit debts: Debts) -> CoreRow {
+  proved require is_capacity(capacity)
   claim is_fair(result)
-  claim heeds(result, room)
+  claim heeds(result, capacity)
 
   debts.before = debts.after
-  quotas = due_now(plan, room, debts)
+  quotas = due_now(plan, capacity, debts)
   settle(plan, quotas, edit debts)
   quotas
 }
@@ -29,25 +29,25 @@ pub inline fn deal_row(plan: CoreRow, room: CoreRow, edit debts: Debts) -> CoreR
 // Returns how many it dealt.
 pub simd fn deal_again(
   plan: CoreGrid,
-  room: CoreGrid,
+  capacity: CoreGrid,
   task_count: Size,
   edit debts: [Debts; cores_across],
   edit quotas: CoreGrid,
 ) -> Int {
-  proved require every y in 0..cores_across { is_room(room[y]) }
+  proved require every y in 0..cores_across { is_capacity(capacity[y]) }
   claim is_dealt(quotas, result) and 0 <= result <= task_count
-  claim all_heed(quotas, room)
+  claim all_heed(quotas, capacity)
 
   var sums = [F32(0); lanes]
   for y in 0..cores_across {
-    row = due_now(plan[y], room[y], debts[y])
+    row = due_now(plan[y], capacity[y], debts[y])
     proof tallies_row(row)
     proof tallies_both(sums, vector.add(row[0], row[1]), quotas[..y], [row])
     quotas[y] = row
     sums = vector.add(sums, vector.add(row[0], row[1]))
   }
 
-  proof rows_heed(quotas, room)
+  proof rows_heed(quotas, capacity)
   dealt = count_tasks(sums, proof_only(quotas))
   if dealt > task_count {
     take_back(edit quotas, dealt - task_count, proof_only(dealt))
@@ -74,20 +74,23 @@ pub inline fn count_tasks(sums: Vector, quotas: ProofOnly<CoreGrid>) -> Int {
   total
 }
 
-inline fn due_now(plan: CoreRow, room: CoreRow, debts: Debts) -> CoreRow {
-  proved require is_room(room)
+inline fn due_now(plan: CoreRow, capacity: CoreRow, debts: Debts) -> CoreRow {
+  proved require is_capacity(capacity)
   claim is_fair(result)
-  claim heeds(result, room)
+  claim heeds(result, capacity)
 
-  [whole_tasks(debts.before[0], plan[0], room[0]), whole_tasks(debts.before[1], plan[1], room[1])]
+  [
+    whole_tasks(debts.before[0], plan[0], capacity[0]),
+    whole_tasks(debts.before[1], plan[1], capacity[1]),
+  ]
 }
 
-inline fn whole_tasks(owed: Vector, plan: Vector, room: Vector) -> Vector {
-  proved require vector.is_between(room, 0.0, slots)
+inline fn whole_tasks(owed: Vector, plan: Vector, capacity: Vector) -> Vector {
+  proved require vector.is_between(capacity, 0.0, slots)
   claim are_counts(result, chip.slots)
-  claim every k in 0..lanes { room[k] != 0.0 or result[k] == 0.0 }
+  claim every k in 0..lanes { capacity[k] != 0.0 or result[k] == 0.0 }
 
-  possible = vector.smaller(vector.larger(vector.add(owed, plan), [0.0; lanes]), room)
+  possible = vector.smaller(vector.larger(vector.add(owed, plan), [0.0; lanes]), capacity)
   prove every k in 0..lanes { exact.is_count(possible[k].floor(), chip.slots) } by {
     rounds_down_to_count(possible[k])
   }

@@ -132,9 +132,9 @@ pub type Planner {
   debts: [Debts; cores_across],
   pub readonly switches: Switches,
   // The most that may be planned for each core, which is 0 if it's off.
-  room: CoreGrid,
+  capacity: CoreGrid,
 }
-  claim dealing.is_room_for(@room, @switches.is_off)
+  claim dealing.is_capacity_for(@capacity, @switches.is_off)
 
 pub fn Planner.new(switches: Switches) -> Planner {
   claim result.switches == switches
@@ -144,7 +144,7 @@ pub fn Planner.new(switches: Switches) -> Planner {
     quotas: vector.no_cores,
     debts: [dealing.no_debts; cores_across],
     switches,
-    room: vector.core_grid_of(core => F32(switches.room(core))),
+    capacity: vector.core_grid_of(core => F32(switches.capacity(core))),
   }
 }
 
@@ -173,14 +173,14 @@ pub fn Planner.revise(edit self, outlooks: Outlooks, task_count: Size) {
     sums[k] = follow(
       k,
       outlooks,
-      @room,
+      @capacity,
       edit plan.chunk(k, part_rows),
       edit debts.chunk(k, part_rows),
       edit quotas.chunk(k, part_rows),
     )
   })
 
-  proof dealing.rows_heed(@quotas, @room)
+  proof dealing.rows_heed(@quotas, @capacity)
   @finish(sums, task_count)
 }
 
@@ -198,15 +198,15 @@ const rate: F32 = scheduler.rate_for(forecast.measured)
 simd fn follow(
   number: band.Number,
   outlooks: Outlooks,
-  room: CoreGrid,
+  capacity: CoreGrid,
   edit plan: [CoreRow],
   edit debts: [Debts],
   edit quotas: [CoreRow],
 ) -> Sums {
   require plan.size == part_rows, debts.size == part_rows, quotas.size == part_rows
-  proved require every y in 0..cores_across { dealing.is_room(room[y]) }
+  proved require every y in 0..cores_across { dealing.is_capacity(capacity[y]) }
   claim dealing.tallies(result.dealt, quotas)
-  claim every i in 0..part_rows { dealing.heeds(quotas[i], room[number * part_rows + i]) }
+  claim every i in 0..part_rows { dealing.heeds(quotas[i], capacity[number * part_rows + i]) }
 
   var planned = [F32(0); lanes], dealt = [F32(0); lanes]
   for i, edit loads in plan {
@@ -217,11 +217,11 @@ simd fn follow(
       y => outlooks[band.places[y].band].worth[band.places[y].row],
     )
     for j in 0..2 {
-      loads[j] = vector.of(k => (loads[j][k] + rate * slopes[j][k]).clamp(0.0, room[row][j][k]))
+      loads[j] = vector.of(k => (loads[j][k] + rate * slopes[j][k]).clamp(0.0, capacity[row][j][k]))
     }
 
     spec earlier = quotas[..i]
-    quotas[i] = dealing.deal_row(loads, room[row], edit debts[i])
+    quotas[i] = dealing.deal_row(loads, capacity[row], edit debts[i])
     proof {
       dealing.tallies_row(quotas[i])
       dealing.tallies_both(dealt, vector.add(quotas[i][0], quotas[i][1]), earlier, [quotas[i]])
@@ -236,7 +236,7 @@ simd fn follow(
 
 simd fn Planner.finish(edit self, sums: [Sums; band.count], task_count: Size) {
   proved require are_tallied(sums, @quotas, band.count), task_count <= exact.limit
-  proved require dealing.all_heed(@quotas, @room)
+  proved require dealing.all_heed(@quotas, @capacity)
   claim dealing.is_dealt(@quotas, task_count)
   claim @switches == old @switches and @switches.allow(dealing.counts(@quotas))
 
@@ -251,11 +251,11 @@ simd fn Planner.finish(edit self, sums: [Sums; band.count], task_count: Size) {
   }
 
   // This sum isn't in the plain version's order, but it's within 0.01% of that one.
-  has_room = vector.sum(planned) < 0.999 * F32(task_count)
+  has_enough_tasks = vector.sum(planned) < 0.999 * F32(task_count)
   var dealt = dealing.count_tasks(all_dealt, proof_only(@quotas))
-  if not has_room { ration(edit @plan, task_count) }
-  if not has_room or dealt > task_count {
-    dealt = dealing.deal_again(@plan, @room, task_count, edit @debts, edit @quotas)
+  if not has_enough_tasks { ration(edit @plan, task_count) }
+  if not has_enough_tasks or dealt > task_count {
+    dealt = dealing.deal_again(@plan, @capacity, task_count, edit @debts, edit @quotas)
   }
 
   dealing.park(edit @quotas, @switches.parking, task_count - dealt, proof_only(dealt))

@@ -587,13 +587,13 @@ pub spec fn has_doses(doses: Doses, new_doses: Rows, model: Cells, number: Numbe
   }
 }
 
-spec fn has_room(new_doses: Rows, number: Number, room: Int) -> Bool {
-  room <= 0 or every i in 0..rows_of(number).1 { row_has_room(new_doses[i], room) }
+spec fn has_headroom(new_doses: Rows, number: Number, headroom: Int) -> Bool {
+  headroom <= 0 or every i in 0..rows_of(number).1 { row_has_headroom(new_doses[i], headroom) }
 }
 
-spec fn row_has_room(new_doses: Row, room: Int) -> Bool {
+spec fn row_has_headroom(new_doses: Row, headroom: Int) -> Bool {
   every j in 0..strands {
-    every k in 0..lanes { exact.value(new_doses[j][k]) + room <= exact.limit }
+    every k in 0..lanes { exact.value(new_doses[j][k]) + headroom <= exact.limit }
   }
 }
 
@@ -613,7 +613,7 @@ pub spec fn has_row_of(doses: [Totals; strands], model: Cells, y: Int) -> Bool {
 spec fn is_row_counted(doses: [Totals; strands], new_doses: Row, model: Cells, y: Int) -> Bool {
   is_dosed(doses, new_doses, model, y)
     and has_row_of(doses, model, y)
-    and row_has_room(new_doses, 2 * exact.limit)
+    and row_has_headroom(new_doses, 2 * exact.limit)
 }
 
 spec fn is_moved(
@@ -649,7 +649,7 @@ proof fn are_doses(doses: [Totals; strands], new_doses: Row, model: Cells, y: In
   claim is_all_between(new_doses, -2e7, 2e7)
 }
 
-// `after` has one more step's browning than `before`, wherever there was room for it.
+// `after` has one more step's browning than `before`, wherever there was headroom for it.
 spec fn is_browned(after: Row, before: Row, batter: Cells, y: Int) -> Bool {
   opaque
 
@@ -700,23 +700,23 @@ proof fn doses_grow(
   model: State,
   loads: Loads,
   number: Number,
-  room: Int,
+  headroom: Int,
 ) {
   spec next = model.next(loads)
 
   require has_doses(doses, before, model.doses, number),
-    has_room(before, number, room),
-    room >= state.most_dose
+    has_headroom(before, number, headroom),
+    headroom >= state.most_dose
   require every i in 0..rows_of(number).1 {
     is_browned(after[i], before[i], next.batter, rows_of(number).0 + i)
   }
 
   claim has_doses(doses, after, next.doses, number)
-    and has_room(after, number, room - state.most_dose)
+    and has_headroom(after, number, headroom - state.most_dose)
 
   prove every i in 0..rows_of(number).1 {
     is_dosed(doses[i], after[i], model.next(loads).doses, rows_of(number).0 + i)
-      and row_has_room(after[i], room - state.most_dose)
+      and row_has_headroom(after[i], headroom - state.most_dose)
   } by {
     row_grows(
       doses[i],
@@ -725,7 +725,7 @@ proof fn doses_grow(
       model.doses,
       model.next(loads).batter,
       rows_of(number).0 + i,
-      room,
+      headroom,
     )
   }
 }
@@ -737,12 +737,12 @@ proof fn row_grows(
   model: Cells,
   batter: Cells,
   y: Int,
-  room: Int,
+  headroom: Int,
 ) {
   require 0 <= y < side, is_dosed(doses, before, model, y), is_browned(after, before, batter, y)
-  require row_has_room(before, room), room >= state.most_dose
+  require row_has_headroom(before, headroom), headroom >= state.most_dose
   claim is_dosed(doses, after, model.plus(state.browning(batter)), y)
-  claim row_has_room(after, room - state.most_dose)
+  claim row_has_headroom(after, headroom - state.most_dose)
 }
 
 proof fn bounds_doses(
@@ -757,5 +757,5 @@ proof fn bounds_doses(
     -2e7 <= most <= 0.0,
     vector.is_between(fullest, -2e7, most)
   require every i in 0..rows_of(number).1 { is_under(new_doses[i], fullest) }
-  claim has_room(new_doses, number, exact.limit - Int(most)) and Int(most) <= 0
+  claim has_headroom(new_doses, number, exact.limit - Int(most)) and Int(most) <= 0
 }

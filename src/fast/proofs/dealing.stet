@@ -25,43 +25,43 @@ pub spec fn is_fair(row: CoreRow) -> Bool {
   are_counts(row[0], chip.slots) and are_counts(row[1], chip.slots)
 }
 
-// No core in the row has room for more than it can run.
-pub spec fn is_room(room: CoreRow) -> Bool {
-  vector.is_between(room[0], 0.0, slots) and vector.is_between(room[1], 0.0, slots)
+// No core's capacity is more than it can run.
+pub spec fn is_capacity(capacity: CoreRow) -> Bool {
+  vector.is_between(capacity[0], 0.0, slots) and vector.is_between(capacity[1], 0.0, slots)
 }
 
-// The cores that are off have no room.
-pub spec fn is_room_for(room: CoreGrid, is_off: [Bool; core_count]) -> Bool {
-  (every y in 0..cores_across { is_room(room[y]) })
-    and every core in 0..core_count { not is_off[core] or value_at(room, core) == 0.0 }
+// The cores that are off have no capacity.
+pub spec fn is_capacity_for(capacity: CoreGrid, is_off: [Bool; core_count]) -> Bool {
+  (every y in 0..cores_across { is_capacity(capacity[y]) })
+    and every core in 0..core_count { not is_off[core] or value_at(capacity, core) == 0.0 }
 }
 
-// A core that has no room has no quota.
-pub spec fn heeds(quotas: CoreRow, room: CoreRow) -> Bool {
+// A core that has no capacity has no quota.
+pub spec fn heeds(quotas: CoreRow, capacity: CoreRow) -> Bool {
   every j in 0..2 {
-    every k in 0..lanes { room[j][k] != 0.0 or quotas[j][k] == 0.0 }
+    every k in 0..lanes { capacity[j][k] != 0.0 or quotas[j][k] == 0.0 }
   }
 }
 
 // The same for the whole chip, in tasks.
-pub spec fn all_heed(quotas: CoreGrid, room: CoreGrid) -> Bool {
-  every core in 0..core_count { value_at(room, core) != 0.0 or counts(quotas)[core] == 0 }
+pub spec fn all_heed(quotas: CoreGrid, capacity: CoreGrid) -> Bool {
+  every core in 0..core_count { value_at(capacity, core) != 0.0 or counts(quotas)[core] == 0 }
 }
 
-pub proof fn rows_heed(quotas: CoreGrid, room: CoreGrid) {
-  require every y in 0..cores_across { heeds(quotas[y], room[y]) }
-  claim all_heed(quotas, room)
+pub proof fn rows_heed(quotas: CoreGrid, capacity: CoreGrid) {
+  require every y in 0..cores_across { heeds(quotas[y], capacity[y]) }
+  claim all_heed(quotas, capacity)
 
   prove every core in 0..core_count {
-    value_at(room, core) != 0.0 or counts(quotas)[core] == 0
+    value_at(capacity, core) != 0.0 or counts(quotas)[core] == 0
   } by {
-    core_heeds(quotas, room, core)
+    core_heeds(quotas, capacity, core)
   }
 }
 
-proof fn core_heeds(quotas: CoreGrid, room: CoreGrid, core: Int) {
-  require 0 <= core < core_count, heeds(quotas[core / cores_across], room[core / cores_across])
-  claim value_at(room, core) != 0.0 or counts(quotas)[core] == 0
+proof fn core_heeds(quotas: CoreGrid, capacity: CoreGrid, core: Int) {
+  require 0 <= core < core_count, heeds(quotas[core / cores_across], capacity[core / cores_across])
+  claim value_at(capacity, core) != 0.0 or counts(quotas)[core] == 0
 
   if value_at(quotas, core) == 0.0 { exact.to_int(value_at(quotas, core), 0) }
 }
