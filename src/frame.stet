@@ -21,8 +21,9 @@ pub table View | title: Str {
   pancake      | "Pancake"
 }
 
-// From 0 to 8 is that many tasks, and the last is for any more.
-pub type Crowding = Int where 0 <= it <= chip.slots + 1
+// A core with more than the eight tasks that it can run is shown as this, however many it has.
+pub const overfull = chip.slots + 1
+pub type Crowding = Int where 0 <= it <= overfull
 
 // What the Tasks map says of a core.
 pub type Status = working(Crowding) | throttled | off
@@ -35,7 +36,7 @@ pub type HeatBand = Int where 0 <= it < heat_bands
 pub fn Frame.status(self, core: Core) -> Status {
   if @meal.switches.is_off[core] { return :off }
   if @meal.is_throttled[core] { return :throttled }
-  :working(min(@meal.placement.loads[core], chip.slots + 1))
+  :working(min(@meal.placement.loads[core], overfull))
 }
 
 pub fn Frame.heat_band(self, core: Core) -> HeatBand {

@@ -2,7 +2,7 @@
 import colors { ColorSupport }
 import ./chip
 import ./draw
-import ./frame { Crowding, Frame, HeatBand, View }
+import ./frame { Crowding, Frame, HeatBand, View, overfull }
 import ./grid { Core, cores_across }
 import ./heat
 import ./report { gap }
@@ -86,28 +86,10 @@ fn of_tasks(tasks: Crowding) -> Text { "5;{crowding_colours[tasks]}" }
 
 fn of_heat(band: HeatBand) -> Text { "5;{heat_colours[band]}" }
 
-// A key can be no wider than its map, so the one for Tasks is tighter when it has more to name.
 fn key(shown: Frame, view: View, support: ColorSupport) -> Line {
   top_band = heat.room_celsius + (frame.heat_bands - 1) * frame.degrees_per_band
   joined(match view {
-    :tasks if shown.meal.switches.is_off.has(true) => [
-      words("0"),
-      swatches(List.filled_by(chip.slots + 2, tasks => of_tasks(tasks))),
-      words("{chip.slots + 1}+ "),
-      swatches([throttled_colour]),
-      words(" throttled "),
-      swatches([off_colour]),
-      words(" off"),
-    ]
-    :tasks => [
-      words("0 "),
-      swatches(List.filled_by(chip.slots + 1, tasks => of_tasks(tasks))),
-      words(" {chip.slots} "),
-      swatches([of_tasks(chip.slots + 1)]),
-      words(" more "),
-      swatches([throttled_colour]),
-      words(" throttled"),
-    ]
+    :tasks => tasks_key(shown.meal.switches.is_off.has(true))
     :heat => [
       words("{heat.room_celsius} °C "),
       swatches(List.filled_by(frame.heat_bands, band => of_heat(band))),
@@ -119,6 +101,28 @@ fn key(shown: Frame, view: View, support: ColorSupport) -> Line {
       words(" dark"),
     ]
   })
+}
+
+// A key can be no wider than its map, so this one's labels are tighter when it has more to name.
+fn tasks_key(is_any_off: Bool) -> List<Line> {
+  (idle, full, more): (Text, Text, Text) = if is_any_off {
+    ("0", "", "{overfull}+ ")
+  } else {
+    ("0 ", " {chip.slots} ", " more ")
+  }
+
+  var parts: List<Line> = [
+    words(idle),
+    swatches(List.filled_by(overfull, tasks => of_tasks(tasks))),
+    words(full),
+    swatches([of_tasks(overfull)]),
+    words(more),
+    swatches([throttled_colour]),
+    words(" throttled"),
+  ]
+
+  if is_any_off { parts += [words(" "), swatches([off_colour]), words(" off")] }
+  parts
 }
 
 fn words(text: Str) -> Line { Line { text, width: text.char_count() } }

@@ -10,7 +10,7 @@ import /src/model/step { Step }
 import /src/pancake
 import ./exact
 import ./level { Level }
-import ./sweep { BatterSweep, Layer, Power }
+import ./sweep { BatterSweep, LevelGrid, Power }
 import ./vector { CoreGrid, CoreRow, Row, Totals, Vector, lanes, strands }
 
 part proofs/band
@@ -88,8 +88,8 @@ pub type Band {
   pub readonly trips: Totals,
   pub readonly peak: Vector,
   // Between stretches, only the band's own rows of these are up to date.
-  chip: Layer,
-  pub readonly batter: Layer,
+  chip: LevelGrid,
+  pub readonly batter: LevelGrid,
   thresholds: CoreGrid,
   // The rest is scratch space for a stretch.
   demand: Power,  // This is the power that a core has unless it's throttled.
@@ -121,46 +121,46 @@ pub fn Band.new() -> Band {
 
 // What every band is told for a stretch. `loads` is the number of tasks on each core, and `peak`
 // is a level that some core is known to have reached.
-pub data Order { loads: read CoreGrid, steps: Stretch, peak: Level }
+pub data Briefing { loads: read CoreGrid, steps: Stretch, peak: Level }
 
 // Cooks for a stretch, given the posts from the one before. The last two parameters are the model's
 // state as the stretch begins, and its loads.
 pub simd fn Band.cook(
   edit self,
   number: Number,
-  order: Order,
+  briefing: Briefing,
   before: Posts,
   edit after: Post,
   model: ProofOnly<State>,
   loads: ProofOnly<Loads>,
 ) {
-  proved require model.is_in_range(), vector.lists_all(order.loads, loads)
+  proved require model.is_in_range(), vector.lists_all(briefing.loads, loads)
   proved require @follows(number, model), all_follow(before, model)
-  claim @follows(number, model.after(loads, order.steps))
-  claim after.follows(number, model.after(loads, order.steps))
+  claim @follows(number, model.after(loads, briefing.steps))
+  claim after.follows(number, model.after(loads, briefing.steps))
 
   // Heat crosses a row in a step, and can then throttle a core that also heats the row beyond. But
   // it's usually clear that no core near another band will throttle, and half as many rows will do.
-  reach = order.steps / 2 + 1
-  @load(number, reach, before, order.loads, model, loads)
-  ceiling = @ceiling_near_seams(number, reach, order.steps, model, loads)
+  reach = briefing.steps / 2 + 1
+  @load(number, reach, before, briefing.loads, model, loads)
+  ceiling = @ceiling_near_seams(number, reach, briefing.steps, model, loads)
   is_calm = ceiling <= resume
   if not is_calm {
-    @load(number, order.steps, before, order.loads, model, loads)
-    @load_thresholds(number, order.steps, before, model)
+    @load(number, briefing.steps, before, briefing.loads, model, loads)
+    @load_thresholds(number, briefing.steps, before, model)
   }
 
   // The ceiling covers the whole of an inner band, which then has nothing to learn from its
   // sensors. Any of its cores that was throttled has cooled, and starts again.
-  is_watched = not is_calm or number == 0 or number == count - 1 or ceiling > order.peak
+  is_watched = not is_calm or number == 0 or number == count - 1 or ceiling > briefing.peak
   if not is_watched {
     for y in seams[number]..seams[number + 1] { @thresholds[y] = unthrottled }
   }
 
   var put_in = [F32(0); lanes], lost = [F32(0); lanes], headroom = 0
   proof exact.conversion(0)
-  for steps_left in reverse 0..order.steps {
-    spec done = order.steps - steps_left
+  for steps_left in reverse 0..briefing.steps {
+    spec done = briefing.steps - steps_left
     spec so_far = model.after(loads, done)
 
     // The rows that are still right shrink toward the band's own.
@@ -185,7 +185,7 @@ pub simd fn Band.cook(
       and has_gained(@put_in, put_in, 4, so_far.put_in, number, done * most_put_in)
       and has_gained(@lost, lost, 1, so_far.lost, number, done * most_lost)
 
-    spec earlier = order.steps - steps_left - 1
+    spec earlier = briefing.steps - steps_left - 1
     spec now = model.after(loads, earlier)
     proof {
       state.goes_on(model, loads, earlier)
@@ -201,7 +201,7 @@ pub simd fn Band.cook(
     }
 
     proof if is_calm {
-      stays_calm(now, loads, number, order.steps, earlier, is_watched, @thresholds, @power)
+      stays_calm(now, loads, number, briefing.steps, earlier, is_watched, @thresholds, @power)
     }
 
     spec new_doses = @new_doses
@@ -229,14 +229,22 @@ pub simd fn Band.cook(
     headroom -= state.most_dose
   }
 
-  spec cooked = model.after(loads, order.steps)
+  spec cooked = model.after(loads, briefing.steps)
   spec (put_in_before, lost_before) = (@put_in, @lost)
   vector.add_to(edit @put_in, put_in)
   vector.add_to(edit @lost, lost)
   vector.add_to(edit @trips, replace(edit @new_trips, [0.0; lanes]))
   proof {
-    is_counted(put_in_before, put_in, @put_in, 4, cooked.put_in, number, order.steps * most_put_in)
-    is_counted(lost_before, lost, @lost, 1, cooked.lost, number, order.steps * most_lost)
+    is_counted(
+      put_in_before,
+      put_in,
+      @put_in,
+      4,
+      cooked.put_in,
+      number,
+      briefing.steps * most_put_in,
+    )
+    is_counted(lost_before, lost, @lost, 1, cooked.lost, number, briefing.steps * most_lost)
   }
 
   @save(number, edit after, proof_only(cooked))

@@ -21,7 +21,7 @@ pub inline fn deal_row(plan: CoreRow, capacity: CoreRow, edit debts: Debts) -> C
 
   debts.before = debts.after
   quotas = due_now(plan, capacity, debts)
-  settle(plan, quotas, edit debts)
+  update_debts(plan, quotas, edit debts)
   quotas
 }
 
@@ -53,7 +53,7 @@ pub simd fn deal_again(
     take_back(edit quotas, dealt - task_count, proof_only(dealt))
   }
 
-  for y, edit row in debts { settle(plan[y], quotas[y], edit row) }
+  for y, edit row in debts { update_debts(plan[y], quotas[y], edit row) }
   min(dealt, task_count)
 }
 
@@ -98,7 +98,7 @@ inline fn whole_tasks(owed: Vector, plan: Vector, capacity: Vector) -> Vector {
   vector.of(k => possible[k].floor())
 }
 
-inline fn settle(plan: CoreRow, quotas: CoreRow, edit debts: Debts) {
+inline fn update_debts(plan: CoreRow, quotas: CoreRow, edit debts: Debts) {
   for j in 0..2 {
     debts.after[j] = vector.of(k => min(debts.before[j][k] + plan[j][k] - quotas[j][k], slots))
   }

@@ -8,11 +8,11 @@ import /src/model/state { Loads, State }
 import /src/model/step
 import /src/pancake
 import /src/picture { Shades }
-import ./band { Band, Doses, Order, Post, Posts }
+import ./band { Band, Briefing, Doses, Post, Posts }
 import ./dealing
 import ./level { Level }
 import ./mover { Movers }
-import ./sweep { Layer }
+import ./sweep { LevelGrid }
 import ./vector { CoreGrid, lanes, strands }
 
 // The lists are on the heap, where they can reuse the memory that a picture's file was read into.
@@ -61,7 +61,7 @@ pub inline fn Griddle.cook<N: Any>(
   steps: Size,
   edit movers: Movers,
   edit notes: [N; band.count],
-  after_last: pure fn(edit N, band.Number, Doses, Layer),
+  after_last: pure fn(edit N, band.Number, Doses, LevelGrid),
 ) {
   proved require dealing.is_dealt(quotas, tasks), mover.all_have(movers, tasks), @is_counted()
   claim @model == (old @model).after(dealing.in_core_order(quotas), steps) and @is_counted()
@@ -85,39 +85,39 @@ pub inline fn Griddle.cook<N: Any>(
     )
 
     // The stretches are as few as they can be, and of about the same length.
-    order = Order {
+    briefing = Briefing {
       loads: quotas,
       steps: left / left.ceil_div(band.longest_stretch),
       peak: @known_peak,
     }
 
-    turn = Turn { is_first: left == steps, is_last: left == order.steps }
-    proof state.goes_on_longer(old @model, loads, steps - left, order.steps)
-    @cook_stretch(order, turn, loads, tasks, edit movers, edit notes, after_last)
-    left -= order.steps
+    turn = Turn { is_first: left == steps, is_last: left == briefing.steps }
+    proof state.goes_on_longer(old @model, loads, steps - left, briefing.steps)
+    @cook_stretch(briefing, turn, loads, tasks, edit movers, edit notes, after_last)
+    left -= briefing.steps
   }
 }
 
 inline fn Griddle.cook_stretch<N: Any>(
   edit self,
-  order: Order,
+  briefing: Briefing,
   turn: Turn,
   loads: ProofOnly<Loads>,
   tasks: ProofOnly<Int>,
   edit movers: Movers,
   edit notes: [N; band.count],
-  after_last: pure fn(edit N, band.Number, Doses, Layer),
+  after_last: pure fn(edit N, band.Number, Doses, LevelGrid),
 ) {
-  proved require vector.lists_all(order.loads, loads), dealing.is_dealt(order.loads, tasks)
-  proved require mover.have_got_to(movers, movers, order.loads, tasks, not turn.is_first, false)
-  claim @model == (old @model).after(loads, order.steps)
+  proved require vector.lists_all(briefing.loads, loads), dealing.is_dealt(briefing.loads, tasks)
+  proved require mover.have_got_to(movers, movers, briefing.loads, tasks, not turn.is_first, false)
+  claim @model == (old @model).after(loads, briefing.steps)
   claim if turn.is_last { @is_counted() }
-  claim mover.have_got_to(old movers, movers, order.loads, tasks, true, turn.is_last)
+  claim mover.have_got_to(old movers, movers, briefing.loads, tasks, true, turn.is_last)
 
   start: ProofOnly<State> = proof_only(@model)
-  end: ProofOnly<State> = proof_only(@model.after(loads, order.steps))
+  end: ProofOnly<State> = proof_only(@model.after(loads, briefing.steps))
   doses: ProofOnly<Cells> = proof_only(end.doses)
-  proof state.goes_on(start, loads, order.steps)
+  proof state.goes_on(start, loads, briefing.steps)
 
   edit bands = @bands[..]
   @posts.edit_two(@latest, 1 - @latest, (edit before, edit after) => {
@@ -132,15 +132,15 @@ inline fn Griddle.cook_stretch<N: Any>(
         (movers[i] is none) == ((old movers)[i] is none)
           and mover.has_got_to(
             movers[i],
-            order.loads,
+            briefing.loads,
             tasks,
             i < k or not turn.is_first,
             i < k and turn.is_last,
           )
       }
 
-      mover.take_turn(edit movers[k], order.loads, tasks, turn)
-      bands[k].cook(k, order, before, edit after[k], start, loads)
+      mover.take_turn(edit movers[k], briefing.loads, tasks, turn)
+      bands[k].cook(k, briefing, before, edit after[k], start, loads)
       if turn.is_last {
         bands[k].count_doses(k, doses)
         after_last(edit notes[k], k, bands[k].doses, bands[k].batter)

@@ -12,7 +12,7 @@ import ./dealing { Debts }
 import ./exact
 import ./level
 import ./rim
-import ./sweep { Layer }
+import ./sweep { LevelGrid }
 import ./vector { CoreGrid, CoreRow, Row, Vector, lanes, strands }
 
 const blank: Rows = [[[0.0; lanes]; strands]; band.most_rows]
@@ -64,7 +64,7 @@ pub simd fn Outlook.appraise(
   number: band.Number,
   plan: CoreGrid,
   doses: Doses,
-  batter: Layer,
+  batter: LevelGrid,
   step: Size,
   steps: Size,
 ) {
@@ -101,7 +101,7 @@ inline fn Outlook.find_worth(
   edit self,
   number: band.Number,
   needs: Needs,
-  batter: Layer,
+  batter: LevelGrid,
   step: Size,
   steps: Size,
 ) {

@@ -17,7 +17,7 @@ import ./vector { CoreGrid, CoreRow, Row, Vector, lanes, strands }
 part proofs/sweep
 
 // The level of each cell in the chip, or in the batter.
-pub type Layer = [Row; side]
+pub type LevelGrid = [Row; side]
 
 // What each core adds to each of its cells in a step.
 pub type Power = CoreGrid
@@ -31,9 +31,9 @@ pub spec fn shows(row: Row, cells: Cells, y: Int) -> Bool {
   }
 }
 
-// So are those of the layer's rows that are from `start` up to `end`.
-pub spec fn rows_show(layer: Layer, cells: Cells, start: Int, end: Int) -> Bool {
-  every y in max(start, 0)..min(end, side) { shows(layer[y], cells, y) }
+// The same holds for each row from `start` up to `end`.
+pub spec fn rows_show(levels: LevelGrid, cells: Cells, start: Int, end: Int) -> Bool {
+  every y in max(start, 0)..min(end, side) { shows(levels[y], cells, y) }
 }
 
 // A row of cores has what's added to each cell of row y.
@@ -60,7 +60,7 @@ pub const most_lost = strands * most_heat * (heat.chip_to_heat_sink + heat.batte
 
 // Warms the chip's rows from `start` up to `end`, and spreads their heat along the chip.
 pub inline fn warm_chip(
-  edit chip: Layer,
+  edit chip: LevelGrid,
   power: Power,
   start: Int,
   end: Int,
@@ -120,7 +120,7 @@ pub inline fn warm_chip(
 }
 
 // Returns a row of the chip once it has its cores' heat, and that has spread east and west.
-inline fn warmed(chip: Layer, power: Power, y: Int, model: ProofOnly<Step>) -> Row {
+inline fn warmed(chip: LevelGrid, power: Power, y: Int, model: ProofOnly<Step>) -> Row {
   require 0 <= y < side
   proved require model.is_in_range()
   proved require shows(chip[y], model.chip, y), supplies(power[y / 2], model.power, y)
@@ -168,7 +168,11 @@ pub spec fn BatterSweep.is_at(self, y: Int, model: Step) -> Bool {
   y == side or (shows(@row, across, y) and is_filled(@filled, across, :batter, y))
 }
 
-pub inline fn BatterSweep.new(batter: Layer, start: Int, model: ProofOnly<Step>) -> BatterSweep {
+pub inline fn BatterSweep.new(
+  batter: LevelGrid,
+  start: Int,
+  model: ProofOnly<Step>,
+) -> BatterSweep {
   require 0 <= start < side
   proved require rows_show(batter, model.batter, start - 1, start + 1)
   proved require model.is_in_range()
@@ -184,8 +188,8 @@ pub inline fn BatterSweep.new(batter: Layer, start: Int, model: ProofOnly<Step>)
 // Returns how much heat was lost, lane by lane.
 pub inline fn BatterSweep.finish_row(
   edit self,
-  edit chip: Layer,
-  edit batter: Layer,
+  edit chip: LevelGrid,
+  edit batter: LevelGrid,
   y: Int,
   model: ProofOnly<Step>,
 ) -> Vector {
@@ -232,7 +236,12 @@ pub inline fn BatterSweep.finish_row(
 }
 
 // Returns row y once heat has flowed between it and the next, and moves on to that one.
-inline fn BatterSweep.flow_south(edit self, batter: Layer, y: Int, model: ProofOnly<Step>) -> Row {
+inline fn BatterSweep.flow_south(
+  edit self,
+  batter: LevelGrid,
+  y: Int,
+  model: ProofOnly<Step>,
+) -> Row {
   require -1 <= y < side
   proved require model.is_in_range(), shows(@row, step.across(model.batter, :batter), max(y, 0))
   proved require shows(batter[min(y + 1, side - 1)], model.batter, min(y + 1, side - 1))
@@ -287,7 +296,7 @@ inline fn BatterSweep.flow_south(edit self, batter: Layer, y: Int, model: ProofO
 }
 
 // Returns a row of the batter once its heat has spread east and west.
-inline fn spread_batter(batter: Layer, y: Int, model: ProofOnly<Step>) -> Row {
+inline fn spread_batter(batter: LevelGrid, y: Int, model: ProofOnly<Step>) -> Row {
   require 0 <= y < side
   proved require shows(batter[y], model.batter, y)
   claim shows(result, step.across(model.batter, :batter), y)

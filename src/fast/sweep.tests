@@ -4,10 +4,13 @@ import /src/grid { cell_count }
 import /src/heat { Heat }
 import /src/model/state { State }
 
-fn layer_of(cells: [heat.Warmth]) -> Layer {
-  var layer = [vector.row_of(_ => 0.0); side]
-  for y in 0..side { layer[y] = vector.row_of(x => level.of(cells[y * side + x])) }
-  layer
+fn levels_of(cells: [heat.Warmth]) -> LevelGrid {
+  var levels = [vector.row_of(_ => 0.0); side]
+  for y in 0..side {
+    levels[y] = vector.row_of(x => level.of(cells[y * side + x]))
+  }
+
+  levels
 }
 
 // Only proofs look at the model, so a test can pass any.
@@ -24,7 +27,7 @@ test "any range of rows gets what the plain step gives it" (seed: u64) {
     }
 
     (start, end) = if rng.chance(0.5) { (0, side) } else { (rng.below(32), 32 + rng.below(33)) }
-    var under = layer_of(plain.chip()), batter = layer_of(plain.batter()), lost = plain.lost
+    var under = levels_of(plain.chip()), batter = levels_of(plain.batter()), lost = plain.lost
     warm_chip(edit under, power, start, end, any_model())
     var sweep = BatterSweep.new(batter, start, any_model())
     for y in start..end {
@@ -33,8 +36,8 @@ test "any range of rows gets what the plain step gives it" (seed: u64) {
     }
 
     plain.step(by_cell)
-    expect under[start..end] == layer_of(plain.chip())[start..end]
-    expect batter[start..end] == layer_of(plain.batter())[start..end]
+    expect under[start..end] == levels_of(plain.chip())[start..end]
+    expect batter[start..end] == levels_of(plain.batter())[start..end]
     if end - start == side { expect lost == plain.lost }
   }
 }

@@ -77,14 +77,27 @@ proof fn nothing_in_lane(zeros: Cells, from: Int, to: Int, k: Int) {
 }
 
 // The layers have the model's heat in the band's rows, and in `margin` more on each side.
-spec fn has_cells(under: Layer, over: Layer, model: State, number: Number, margin: Int) -> Bool {
+spec fn has_cells(
+  under: LevelGrid,
+  over: LevelGrid,
+  model: State,
+  number: Number,
+  margin: Int,
+) -> Bool {
   (top, bottom) = (2 * seams[number] - margin, 2 * seams[number + 1] + margin)
   sweep.rows_show(under, model.chip, top, bottom)
     and sweep.rows_show(over, model.batter, top, bottom)
 }
 
 // The rows from `start` up to `y` are finished, and the rest are ready to be.
-spec fn is_swept(under: Layer, over: Layer, model: Step, start: Int, y: Int, end: Int) -> Bool {
+spec fn is_swept(
+  under: LevelGrid,
+  over: LevelGrid,
+  model: Step,
+  start: Int,
+  y: Int,
+  end: Int,
+) -> Bool {
   sweep.rows_show(under, model.next_chip(), start, y)
     and sweep.rows_show(over, model.next_batter(), start, y)
     and sweep.rows_show(under, model.spread_chip(), y, end)
@@ -335,18 +348,25 @@ proof fn is_power(row: CoreRow, loads: Loads, y: Int) {
   }
 }
 
-proof fn bounds_cells(layer: Layer, warmth: Cells, from: Int, to: Int, most: Vector, highest: F32) {
+proof fn bounds_cells(
+  levels: LevelGrid,
+  warmth: Cells,
+  from: Int,
+  to: Int,
+  most: Vector,
+  highest: F32,
+) {
   require 0 <= from,
     to <= side,
-    sweep.rows_show(layer, warmth, from, to),
+    sweep.rows_show(levels, warmth, from, to),
     level.zero <= highest <= 1e7
-  require vector.is_between(most, -2e7, highest), every y in from..to { is_under(layer[y], most) }
+  require vector.is_between(most, -2e7, highest), every y in from..to { is_under(levels[y], most) }
   claim warmth.is_within(from, to, Int(highest) - (1 << 23))
 
   prove every y in from..to {
     every x in 0..side { 0 <= warmth.at(y, x) <= Int(highest) - (1 << 23) }
   } by {
-    prove level.holds(layer[y][x % strands][x / strands], warmth.at(y, x))
+    prove level.holds(levels[y][x % strands][x / strands], warmth.at(y, x))
   }
 }
 
