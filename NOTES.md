@@ -34,8 +34,8 @@
 - In P5, whatever follows the last pixel is ignored, even if it never ends. In P2, that's so only if
   it begins with a blank or a `#`. Anything else is read as part of the last number.
 - All that's read of a picture is held in memory, so a comment or a run of blanks is held however
-  long it is. Reading stops by about twice as far as the damage in a header, or else the picture's
-  end. That much may be waited for, if it comes through a pipe that stays open.
+  long it is. The reader needs no more than a whole picture or a damaged header, but may read up to
+  about twice that before it stops, and may wait for that much from a pipe that stays open.
 
 ### The cook
 - The scheduler can't stop a task, so it eases off by piling tasks on a core. Spare tasks are shared
