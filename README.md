@@ -1,20 +1,17 @@
 # Pancake Pictures by Scheduler
 
-A toy about thermal scheduling. A pancake lies on a simulated chip of 1,024 cores, and a scheduler
-moves 2,048 busy tasks around so that their heat browns a picture into it.
+This command is a toy for people who are curious about thermal scheduling. A pancake lies on a
+simulated chip of 1,024 cores, and a scheduler moves 2,048 busy tasks around the chip so that their
+heat browns a picture into the pancake.
+
+## Cooking a pancake
+Build the command, and then have it make up a picture and cook it:
 
     stet build -o tmp/pancake
-    tmp/pancake                        # makes up a picture
-    tmp/pancake --seed 1               # makes up the same one each time
-    tmp/pancake --seed 1 --steps 3000  # too short a cook, so the cores throttle
-    tmp/pancake --seed 1 --watch 100   # shows the chip after every 100 steps
-    tmp/pancake --off 8-11,7-9         # switches off a block of twelve cores
-    printf 'P2 2 2 9  0 9  6 3' > squares.pgm
-    tmp/pancake squares.pgm            # any PGM file (P2 or P5), or - for standard input
+    tmp/pancake --seed 1
 
-It draws the picture and then the pancake, in colour if the terminal has it. The usual 30,000 heat
-steps take under a tenth of a second. It uses up to four cores, or fewer if `STET_CORES` says so,
-and prints the same on any number. In plain text, `--seed 1` ends like this:
+It draws the picture and then the pancake, in colour if the terminal has it. A pipe gets plain text,
+so `tmp/pancake --seed 1 | tail -n 38` shows the end of the report like this:
 
 ```
 The pancake
@@ -59,20 +56,20 @@ Error  5.3% RMS, where an evenly browned pancake gets 30.6%
 
 The error is the root mean square of the difference in shade, where white to black is 100%.
 
-**Very long cooks come out worse.** An even grey's error is 0.5% at 30,000 steps, 1.5% at 10 million
-and 3.1% at 100 million.
+The same seed always makes up the same picture, and without `--seed` one is chosen at random. To
+cook a picture of your own, name a greyscale PGM file (P2 or P5), or give `-` for standard input:
 
-Detail that's too fine to cook comes out about the right tone. A dither with one black pixel in four
-gets a mean shade of 0.25. The picture is still drawn unblurred and the error is measured against
-it, so that scores 43.1%, where an even pancake gets 43.3%.
+    printf 'P2 2 2 9  0 9  6 3' > squares.pgm
+    tmp/pancake squares.pgm
 
-A P5 picture's header ends with one blank, and CR LF counts as one. Every byte after that is a
-pixel, even a `#` or another line end, so a comment line or an empty line there is cooked with no
-warning. If a header ends in a lone CR, its first pixel can't begin with the byte 10, which is LF.
+A cook usually lasts 30,000 heat steps, which take about a tenth of a second. `--steps` sets another
+length. For example, `--steps 3000` is too short a cook, so the chip's cores throttle.
 
 ## Watching
-`--watch N` shows a frame after every Nth step and after the last, and then the usual report. This
-is the first frame of `--seed 1 --watch 20010`, in plain text:
+`--watch N` shows a frame after every Nth step and after the last, and then the usual report. On a
+colour terminal, `tmp/pancake --seed 1 --watch 100` plays the frames as an animation, and only the
+report stays when it ends. To read a frame at leisure, send the output through a pipe.
+`tmp/pancake --seed 1 --watch 20010 | head -n 40` prints this:
 
 ```
 Step 20,010 of 30,000
@@ -131,10 +128,10 @@ any cell. The last four lines are the report's, as they stand after the step. He
 are parked on the four bare corners, and three of those are throttled, which does the pancake no
 harm.
 
-On a colour terminal it's an animation, of about ten frames a second, and the maps have a key. In
-Tasks, one, two and three tasks are blue, green and yellow, a throttled core is red, and one that's
-off is purple. A window of 100 by 25 has room for all three maps and the figures, and one of 80 by
-24 leaves out Pancake and the error.
+An animation shows each frame for a tenth of a second, and its maps have a key. In Tasks, one, two
+and three tasks are blue, green and yellow, a throttled core is red, and one that's off is purple. A
+window of 100 by 25 has room for all three maps and the figures, and one of 80 by 24 leaves out
+Pancake and the error.
 
 Ctrl-C stops an animation or a colour report, and puts the screen, the colours and the cursor back.
 On a slow or stalled terminal, it waits for that as long as it takes. **A second Ctrl-C ends the
@@ -145,7 +142,7 @@ get it back, type `printf '\033[0m\033[?25h\033[?1049l'`, or `reset`.
 `--off COLUMNS,ROWS` switches cores off for the whole cook. Each part is a number from 1 to 32, or a
 range that includes both ends, counting from the top left of the maps. So `--off 5,2` is the fifth
 core of the second row. The option may be repeated, and blocks may overlap, but one core has to stay
-on. `--seed 1 --off 8-11,7-9 --watch 30000` begins like this:
+on. `tmp/pancake --seed 1 --off 8-11,7-9 --watch 30000 | head -n 14` prints this:
 
 ```
 Step 30,000 of 30,000
@@ -174,6 +171,18 @@ neighbours would scorch. So the panda's ear has a pale hole, and the error goes 
 farthest from the middle, which then have batter over them. A white picture with the outer four rows
 and columns off gets 4.4%, and far more in a longer cook.
 
+## Limits
+**Very long cooks come out worse.** An even grey's error is 0.5% at 30,000 steps, 1.5% at 10 million
+and 3.1% at 100 million.
+
+**Detail that's too fine to cook only comes out about the right tone.** A dither with one black
+pixel in four gets a mean shade of 0.25. The picture is still drawn unblurred and the error is
+measured against it, so that scores 43.1%, where an even pancake gets 43.3%.
+
+**A P5 picture's header ends with one blank,** and CR LF counts as one. Every byte after that is a
+pixel, even a `#` or another line end, so a comment line or an empty line there is cooked with no
+warning. If a header ends in a lone CR, its first pixel can't begin with the byte 10, which is LF.
+
 ## How it works
 - **The chip** has 32 by 32 cores. Each runs up to 8 tasks, stops above 230 °C, and starts again at
   220 °C. Heat spreads through 64 by 64 cells of chip and a disc of batter above them, and leaks to
@@ -199,12 +208,18 @@ src/model/ says what a step does in exact arithmetic. Only proofs use it: the ru
 the model, and both versions are proved to follow it. So a change to the physics goes in all three.
 `stet doc FILE --code` prints a file without its proofs.
 
+src/serve.stet takes a cook to its frames and then to the report, and src/output.stet writes them
+and puts the terminal back after a signal.
+
 ## Speed
-Six cooks of 90,000 steps took from 1.0 to 1.6 s on four shared cores with AVX-512, depending on how
-busy the host was, and peaked at 2.8 MB. The plain version took 7.8 to 8.9 s on one core, and peaked
-at 1.7 MB, since it needs no runtime for threads. With only AVX2 the fast one takes 1.4 times as
-long, and on one core about twice as long. It relies on fused multiply-adds, so expect it to be slow
-on an x86 processor from before AVX2.
+The command runs on up to four of your computer's processors, or on fewer if `STET_CORES` says so,
+and prints the same on any number.
+
+Six cooks of 90,000 steps took from 1.0 to 1.6 s on four shared processors with AVX-512, depending
+on how busy the host was, and peaked at 2.8 MB. The plain version took 7.8 to 8.9 s on one
+processor, and peaked at 1.7 MB, since it needs no runtime for threads. With only AVX2 the fast one
+takes 1.4 times as long, and on one processor about twice as long. It relies on fused multiply-adds,
+so expect it to be slow on an x86 processor from before AVX2.
 
 In plain text, the usual cook takes about 0.1 s with `--watch 100`, and 6 s with `--watch 1`.
 
@@ -235,8 +250,8 @@ No input can crash the code that reads a PGM picture and scales it, short of usi
 
 Where the proofs stop:
 - They're about the result that a cook hands over, at its end or for a frame. It's only tested that
-  the cook gets your picture and options, that it doesn't panic or hang, and that the report and the
-  frames, with their Work line, show that result.
+  the cook gets your picture and options, that it runs all its steps and doesn't panic or hang, and
+  that the report and the frames, with their Work line, show that result.
 - They hold wherever the scheduler puts the tasks, so they don't say that it chooses well.
 - They share some definitions with the code, so they wouldn't catch a mistake in those: how readily
   heat flows, a task's heat, the pancake's outline, the temperature at which browning starts, and
@@ -247,22 +262,24 @@ Where the proofs stop:
 - They treat the four threads as if they took turns, which Stet guarantees gives the same result.
 
 ## What's only tested
+Tests check the rest, and nothing proves it. `stet test --thorough --scripts` runs them, apart from
+the two long scripts in slow/.
 - The fast cook makes the plain one's plans and moves the same tasks, and so gives exactly the same
   meal. That's tried on whole cooks and on each part, and the scripts in test/ and slow/ try it on
   real threads.
 - Stopping for frames doesn't change the plans, so the report is the same with `--watch`, and a
   step's frame is the same for any N and on any number of threads.
-- Which steps get a frame, its maps, its colours and its Hot line. The animation's timing, how it
-  fits a window, and the terminal's state after Ctrl-C, even if it's slow or stalls.
-- Reading `--off`, which cores it names, and the count of those that are on. That the plan for a
-  core that's off is zero, and where spare tasks then park.
+- The right steps get frames, and a frame has the right maps, colours and Hot line. An animation
+  keeps time and fits its window. Ctrl-C puts the terminal back, even if it's slow or stalls.
+- `--off` switches off the cores that it names, and the report counts those that are on. The plan
+  for a core that's off is zero, and spare tasks park on the farthest cores that are on.
 - A watched cook stops when its output can't be written, and its memory doesn't grow.
-- The counts of moves and of throttlings, and the peak temperature that's printed.
+- The report has the right counts of moves and of throttlings, and the right peak temperature.
 - Heat spreads as it does in a plain floating-point model, and the forecast matches the chip.
 - The PGM reader gets the right pixels, with or without a copy and however the file arrives. It
   refuses a damaged picture, and stops reading soon after it has its answer.
-- The scaling of pictures, the made-up pictures and the drawing, where a darker shade never looks
-  paler in true colour or in 256 colours.
+- Pictures are scaled, made up and drawn correctly. A darker shade never looks paler, in true colour
+  or in 256 colours.
 - The pancake looks like its picture, and the printed error matches the pancake that's drawn. The
   scripts in test/ check these on the built program.
 - The batter around cores that are off doesn't burn, a dither keeps its tone, and easing off costs
